@@ -1,0 +1,46 @@
+# Notes
+
+## Open questions
+The spec leaves these open. Each says what the app does until the farm's owner decides otherwise.
+
+1. **Is "furthest beyond" counted in days or in usual gaps?** In usual gaps. A bistro that orders every 3 days and has been silent for 12 ranks above a shop that orders every 30 and has been silent for 45.
+2. **How many gaps are "recent"?** The last eight.
+3. **Should an old order, copied in from the paper book, close a follow-up?** Every order that's entered closes it, as the spec says. But one that's older than the buyer's last order doesn't show that they're back, and is often a mistyped date. So it's refused while a follow-up is open.
+4. **Who may read why a buyer was lost?** The owner, and whoever wrote it, so that sellers can be frank. Other sellers only see that the buyer was lost.
+
+## Rules that always hold
+
+### Who may see and do what
+- A visitor sees nothing but the sign-in form. Nobody joins without the owner's invitation, and someone who is disabled is a visitor again.
+- A seller sees every buyer, and records orders, closures and calls for any of them. They can add buyers and correct their details.
+- A seller can remove only the orders and calls that they entered. The owner can remove anyone's. Anyone can remove a closure, since a buyer may tell anyone that their plans have changed.
+- Only the owner assigns a buyer, hands a follow-up to someone else, calls one off, or reopens one that was lost.
+- Only the seller who has the follow-up, or the owner, can mark a buyer lost.
+- Only the owner sees the results, imports orders, deletes a buyer and manages the team.
+- Nobody records anything in someone else's name.
+
+### The rhythm
+- A buyer's usual gap is the median of their recent gaps between orders.
+- The days of an announced closure don't count, in a gap or in the silence since the last order.
+- A buyer with fewer than three orders is never flagged, and never has an open follow-up.
+- No order or call is dated in the future.
+
+### Follow-ups
+- A buyer has at most one open follow-up.
+- An order entered by anyone closes the open follow-up.
+- Only an open follow-up can be marked lost, so nobody can do that once an order has closed it.
+- Every lost buyer has a reason.
+
+## Other rules that a user would notice
+- "Today" is the date in Poland, wherever the server or the reader is.
+- A buyer has one order a day at most, and none before the year 2000.
+- No two buyers have the same name, ignoring capitals and spacing.
+- A closure includes its first and last days, and lasts a year at most. A day that's in two closures is left out once. The day of an order always counts as open.
+- A buyer is flagged as soon as their silence is longer than their usual gap. They're *quiet* once it's one and a half times that gap and at least three days beyond it, and *running late* until then. Quiet buyers rank first.
+- A closure stops the clock, but doesn't clear a flag that the buyer already had, or end a follow-up.
+- Only a flagged buyer can be given a new follow-up, and only to someone who can sign in.
+- A buyer's past orders can't be removed while their follow-up is open.
+- Removing the order that closed a follow-up opens it again, unless another order has come since.
+- A lost buyer isn't flagged. Their next order puts them back in the book, and the results then say that they came back.
+- An order came "after a call" if someone spoke to the buyer or left a message, from the day of the assignment to the day of the order. A call that nobody answered doesn't count.
+- A follow-up that's called off leaves nothing in the results.
