@@ -1,0 +1,43 @@
+// The dialogs for a buyer's details.
+import editing { Draft }
+import ../../share/buyer_details { Details, Kind }
+import ../../src/buyers
+import ./form_parts { FormButtons, FormDialog }
+import ./layout { Field }
+
+pub view NewBuyerDialog(on.close) {
+  var draft = Draft<Details>.blank()
+
+  <FormDialog title="Add a buyer" on.close={on.close()}>
+    <form
+      edits={edit @draft}
+      key={1}
+      on.submit={
+        _ = await Server.buyers.add(form)
+        on.close()
+      }
+    >
+      <DetailsFields details={edit @draft}/>
+      <FormButtons submit="Add to the book" on.cancel={on.close()}/>
+    </form>
+  </FormDialog>
+}
+
+view DetailsFields(edit details: Draft<Details>) {
+  <Field label="Name" value={edit @details.name} required autofocus autocomplete="off"/>
+  <div class="field-pair">
+    <label>
+      "Kind"
+      <select value={edit @details.kind}>
+        for kind in Kind.all { <option value={kind.name}>{kind.label}</option> }
+      </select>
+    </label>
+    <Field label="Town" value={edit @details.town}/>
+    <Field label="Contact" value={edit @details.contact} autocomplete="off"/>
+    <Field label="Phone" type="tel" value={edit @details.phone} autocomplete="off"/>
+  </div>
+  <label>
+    "Good to know"
+    <textarea value={edit @details.note} placeholder="What they buy, and when to call"></textarea>
+  </label>
+}
