@@ -1,0 +1,127 @@
+// A buyer's ordering rhythm, and how far beyond it they are. Days are numbered, so that this is all
+// plain arithmetic.
+import time
+
+pub type Day = time.DayNumber
+
+// A closure, which includes its first and last days.
+pub data Span { first: Day, last: Day }
+
+pub const min_orders = 3
+pub const recent_gap_count = 8
+
+// The median of an even number of gaps can end in a half, so a usual gap is counted in half days.
+pub type HalfDays = Int where 2 <= it
+
+// `silence` is how many days the buyer has been open since their last order.
+pub data Rhythm { usual_gap: HalfDays, silence: Size }
+
+// A buyer is `learning` until they have enough orders to have a rhythm.
+pub type Pace = learning | steady | late | quiet
+
+pub fn Pace.is_flagged(self) -> Bool { self is :late | :quiet }
+
+spec fn is_open(day: Int, closures: [Span]) -> Bool {
+  every closure in closures { day < closure.first or closure.last < day }
+}
+
+// Counts the days from `start` up to `end`, leaving out `end` and every closure's days.
+fn open_days(start: Int, end: Int, closures: [Span]) -> Size {
+  claim result == range_list(start, end).count(day => is_open(day, closures))
+
+  var count = 0
+  for day in start..end {
+    if not closures.any(closure => closure.first <= day <= closure.last) { count += 1 }
+  }
+
+  count
+}
+
+// The day of an order counts even during a closure, so a gap is never 0.
+pub fn gap(earlier: Day, later: Day, closures: [Span]) -> Int {
+  claim result == 1 + range_list(earlier + 1, later).count(day => is_open(day, closures))
+
+  1 + open_days(earlier + 1, later, closures)
+}
+
+// `orders` has the oldest first, and so does the result.
+pub fn recent_gaps(orders: [Day], closures: [Span]) -> List<Int> {
+  claim result.size == max(0, min(orders.size - 1, 8))
+  claim every i in 0..result.size {
+    result[i] == gap(
+      orders[orders.size - result.size + i - 1],
+      orders[orders.size - result.size + i],
+      closures,
+    )
+  }
+
+  recent = orders[max(0, orders.size - recent_gap_count - 1)..]
+  List.filled_by(max(0, recent.size - 1), i => gap(recent[i], recent[i + 1], closures))
+}
+
+// Adds the two middle gaps, which are the same one if there's an odd number of them.
+fn median_in_half_days(gaps: [Int]) -> Int {
+  require gaps.size > 0
+
+  // Half of the gaps or more are no longer than the median, and half or more are no shorter.
+  claim 2 * gaps.count(days => 2 * days <= result) >= gaps.size
+  claim 2 * gaps.count(days => 2 * days >= result) >= gaps.size
+
+  sorted = gaps.sorted()
+  sorted[(sorted.size - 1) / 2] + sorted[sorted.size / 2]
+}
+
+// `orders` has the oldest first.
+pub fn rhythm_of(orders: [Day], closures: [Span], today: Day) -> Rhythm? {
+  claim (result is none) == (orders.size < 3)
+  claim if result is some(rhythm) {
+    rhythm.usual_gap == median_in_half_days(recent_gaps(orders, closures))
+      and rhythm.silence
+        == range_list(orders[orders.size - 1] + 1, today + 1).count(day => is_open(day, closures))
+  }
+
+  if orders.size < min_orders { return none }
+  Rhythm {
+    usual_gap: median_in_half_days(recent_gaps(orders, closures)),
+    silence: open_days(orders[orders.size - 1] + 1, today + 1, closures),
+  }
+}
+
+pub fn Rhythm.half_days_beyond(self) -> Int { 2 * @silence - @usual_gap }
+
+// Asking for three days as well keeps a weekend from making a daily buyer look quiet.
+pub fn pace_of(rhythm: Rhythm?) -> Pace {
+  known = rhythm else return :learning
+  beyond = known.half_days_beyond()
+  if beyond <= 0 { return :steady }
+  if 2 * beyond >= known.usual_gap and beyond >= 2 * 3 { :quiet } else { :late }
+}
+
+// Quiet buyers rank first. After that it's whoever has been silent for the most of their own usual
+// gaps, and then for the most days.
+pub fn Rhythm.ranks_above(self, other: Rhythm) -> Bool {
+  (is_quiet, other_is_quiet) = (pace_of(self) is :quiet, pace_of(other) is :quiet)
+  (is_quiet, @silence * other.usual_gap, @silence)
+    > (other_is_quiet, other.silence * @usual_gap, other.silence)
+}
+
+// What must never happen to a seller who relies on the flags, whatever the dates are.
+pub proof fn flags_are_fair(orders: [Day], closures: [Span], today: Day) {
+  spec is_flagged = pace_of(rhythm_of(orders, closures, today)).is_flagged()
+
+  // A new buyer isn't chased.
+  claim if orders.size < 3 { not is_flagged }
+
+  // Nor is one who ordered today or yesterday, or has been closed ever since their last order.
+  claim if orders.last() is some(last) and today <= last + 1 { not is_flagged }
+  claim if orders.last() is some(last)
+      and closures.any(it => it.first <= last + 1 and today <= it.last) {
+    not is_flagged
+  }
+
+  // Nobody is missed who has been silent for longer than each of their recent gaps.
+  claim if rhythm_of(orders, closures, today) is some(rhythm)
+      and recent_gaps(orders, closures).all(days => days < rhythm.silence) {
+    is_flagged
+  }
+}
