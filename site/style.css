@@ -26,3 +26,8 @@
 /* Forms */
 .form-dialog { width: 30rem }
 .field-pair { display: grid; grid-template-columns: 1fr 1fr; gap: 1rem; align-items: start }
+
+/* A buyer's page */
+.phone { display: inline-flex; align-items: center; gap: .35rem; white-space: nowrap }
+.note { white-space: pre-wrap; overflow-wrap: anywhere }
+.contact { --gap: .5rem; justify-items: start; align-items: start }

@@ -1,5 +1,5 @@
 // The list of buyers, and their details.
-import calls
+import calls { Edit }
 import fields
 import server/backend { Tx, User }
 import ../share/buyer_details { name_key, Details, Kind }
@@ -17,12 +17,23 @@ export query list(user: User, db: State) -> List<ListedBuyer> {
   })
 }
 
+export query details(user: User, db: State, id: Text) -> Details {
+  access.buyer(db, user, id).details
+}
+
 // Returns the new buyer's id.
 export mutation add(_user: User, edit db: State, edit tx: Tx, details: Details) -> Text {
   id = tx.new_id()
   check_name_is_free(db, id, details.name)
   db.buyers.insert(id, Buyer { details })
   id
+}
+
+export mutation update(user: User, edit db: State, id: Text, change: Edit<Details>) -> Details {
+  details = change.over(access.buyer(db, user, id).details)
+  check_name_is_free(db, id, details.name)
+  db.buyers.put(id, Buyer { details })
+  details
 }
 
 // A buyer who was entered twice would have their orders split, and both halves would look quiet.

@@ -1,5 +1,6 @@
 // The dialogs for a buyer's details.
 import editing { Draft }
+import router
 import ../../share/buyer_details { Details, Kind }
 import ../../src/buyers
 import ./form_parts { FormButtons, FormDialog }
@@ -13,12 +14,30 @@ pub view NewBuyerDialog(on.close) {
       edits={edit @draft}
       key={1}
       on.submit={
-        _ = await Server.buyers.add(form)
-        on.close()
+        id = await Server.buyers.add(form)
+        router.push("/buyers/{id}")
       }
     >
       <DetailsFields details={edit @draft}/>
       <FormButtons submit="Add to the book" on.cancel={on.close()}/>
+    </form>
+  </FormDialog>
+}
+
+pub view EditBuyerDialog(id: Text, details: Details, on.close) {
+  var draft = Draft.of(details)
+
+  <FormDialog title="Edit details" on.close={on.close()}>
+    <form
+      edits={edit @draft}
+      key={id}
+      on.submit={
+        await Server.buyers.update(id, form)
+        on.close()
+      }
+    >
+      <DetailsFields details={edit @draft}/>
+      <FormButtons submit="Save" on.cancel={on.close()}/>
     </form>
   </FormDialog>
 }

@@ -24,6 +24,13 @@ view BuyersScreen() at "/" in Shell {
       "Add buyer"
     </button>
   </header>
-  <DataTable table={@table} label="Buyers" empty="There are no buyers in the book yet."/>
+  <DataTable table={@table} label="Buyers" empty="There are no buyers in the book yet.">
+    view cell(buyer, field) {
+      match field {
+        "name" => <a class="row-link" href="/buyers/{buyer.id}">{buyer.name}</a>
+        else => "{@table.cell_text(buyer, field)}"
+      }
+    }
+  </DataTable>
   if @is_adding { <NewBuyerDialog on.close={@is_adding = false}/> }
 }
