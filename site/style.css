@@ -31,3 +31,10 @@
 .phone { display: inline-flex; align-items: center; gap: .35rem; white-space: nowrap }
 .note { white-space: pre-wrap; overflow-wrap: anywhere }
 .contact { --gap: .5rem; justify-items: start; align-items: start }
+.sections { --gap: 2rem }
+.history { list-style: none; margin: 0; padding: 0 }
+.history li { display: grid; grid-template-columns: 6.5rem 1fr 2rem; gap: .5rem; align-items: baseline; min-height: 2.5rem; margin: 0; padding-block: .5rem; border-bottom: 1px solid var(--border) }
+.history li > button { align-self: start; margin-block: -.25rem }
+.history time { color: var(--muted-foreground); font-variant-numeric: tabular-nums }
+.history .event { margin-inline-end: .5rem; font-weight: 500 }
+.history .event svg { display: inline; margin-inline-end: .4rem; vertical-align: -.15em }

@@ -7,6 +7,9 @@ import ./buyers
 import ./people
 import ./reset
 import ./state { database }
+import ./calendar
+import ./history
+import ./orders
 
 pub fn config() -> http.Config {
   http.Config {
@@ -18,6 +21,9 @@ pub fn config() -> http.Config {
 pub fn add(edit router: backend.Router) {
   account.add_routes(edit router)
   buyers.add_routes(edit router)
+  calendar.add_routes(edit router)
+  history.add_routes(edit router)
+  orders.add_routes(edit router)
   people.add_routes(edit router)
   reset.add_routes(edit router)
   backend.add_sign_out(edit router, database)

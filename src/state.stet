@@ -1,9 +1,13 @@
-// What the server saves, and the rules that every change has to follow. Rows are held in memory,
-// and each change is synced to a log on disk before the reply is sent.
+// What the server saves. Rows are held in memory, and each change is synced to a log on disk before
+// the reply is sent.
+part rules
+
+import time { Date }
 import server/members
-import server/saved_state
+import server/saved_state { Tx }
 import server/store
-import ../share/buyer_details { name_key, Details }
+import ../share/buyer_details { name_key, Details, Note }
+import ./calendar
 import ./roles
 import ./roles { Role }
 
@@ -18,10 +22,14 @@ pub BuyerIndexes is store.Indexes<Text, Buyer> {
   fn add_keys(edit self, _id: Text, buyer: Buyer) { @name.add_unique(name_key(buyer.details.name)) }
 }
 
+pub data Order { note: Note, entered_by: Text }
+
 pub type State {
   // By user id. These are shown to colleagues, and email addresses aren't.
   pub names: store.Table<Text, UserName> = store.Table(),
   pub buyers: store.Table<Text, Buyer, store.InMemory, BuyerIndexes> = store.Table(),  // by id
+  // By buyer and day, so each buyer's are together and in order.
+  pub orders: store.Table<(Text, Date), Order> = store.Table(),
 }
 
 pub State is store.Tables
@@ -35,22 +43,4 @@ pub const store_options: saved_state.Options = saved_state.Options {
     names: :confirmed_emails,
     top_role: Role.owner.rank(),  // so that an owner who leaves can be disabled by another
   },
-}
-
-pub State is saved_state.Stored {
-  keeps_members = true
-  keeps_jobs = true
-  staff_role = Role.owner.rank()
-
-  // This runs after every change. If a rule is broken, nothing is saved.
-  fn rules(before: State, after: State, edit tx: saved_state.Tx) {
-    State { names, buyers } = after
-    is_owner = roles.is_owner(tx.role)
-
-    only_own_name = names.all_changes(before.names, (id, _, _) => id == tx.user_id)
-    tx.guard_rule("only the owner can set someone else's name", only_own_name or is_owner)
-
-    none_deleted = buyers.all_changes(before.buyers, (_, _, buyer) => buyer is not none)
-    tx.guard_rule("only the owner deletes a buyer", none_deleted or is_owner)
-  }
 }

@@ -1,12 +1,18 @@
 // All that the book has on one buyer.
+import icons { Icon }
 import ../../share/buyer_details { Details }
 import ../../src/buyers
 import ./buyer_forms { EditBuyerDialog }
 import ./buyer_parts { kind_and_town, PhoneLink }
 import ./layout { Shell }
+import ../../src/history
+import ./dialogs { Named }
+import ./history_list { HistoryList }
 
-view BuyerScreen(id: Text) at "/buyers/{id}" in Shell {
+view BuyerScreen(id: Text, edit entries: Size = 12) at "/buyers/{id}" in Shell {
   live details = await Server.buyers.details(id)
+  live newest = await Server.history.newest(id, @entries)
+  live named = Named { id, name: @details.name }
 
   <title>{@details.name}</title>
   <header>
@@ -14,8 +20,19 @@ view BuyerScreen(id: Text) at "/buyers/{id}" in Shell {
       <h1>{@details.name}</h1>
       <p>{kind_and_town(@details)}</p>
     </hgroup>
+    <div class="row">
+      <button class="primary" on.click={dialogs.open(:order(@named))}>
+        <Icon name={icons.shopping_basket}/>
+        "Record order"
+      </button>
+    </div>
   </header>
-  <Contact id={id} details={@details}/>
+  <div class="columns">
+    <div class="wide stack sections">
+      <HistoryList buyer_id={id} history={@newest} on.more={@entries += 50}/>
+    </div>
+    <div class="stack sections"><Contact id={id} details={@details}/></div>
+  </div>
 }
 
 view Contact(id: Text, details: Details) {

@@ -6,6 +6,8 @@ import widgets/dialog
 import widgets/toasts
 import ../../src/account
 import ./sign_in { SignInAgain }
+import ../../src/calendar
+import ./dialogs { Dialogs }
 
 // Goes around every screen.
 pub view Layout(children: view()) {
@@ -29,6 +31,7 @@ pub view Doorway(children: view()) in Layout { <main class="flow narrow doorway"
 // Goes around the screens that need an account.
 pub view Shell(children: view()) in Layout {
   live me = await Server.account.me()
+  live today = await Server.calendar.today()
 
   // Shows what colleagues have done meanwhile.
   task live { await Server.follow_changes() }
@@ -53,6 +56,7 @@ pub view Shell(children: view()) in Layout {
       </div>
     </header>
     <main class="flow">children()</main>
+    <Dialogs today={@today}/>
   </div>
 }
 

@@ -1,0 +1,29 @@
+// The dialogs that record something about a buyer. They're drawn by the layout and not by the row
+// that opens them, so that a colleague's change can't take one away while it's being filled in.
+import router
+import time { Date }
+import ./order_form { OrderDialog }
+
+pub data Named { id: Text, name: Text }
+
+pub type Job = order(Named)
+
+var open_job: Job? = none
+
+pub fn open(take job: Job) { @open_job = job }
+
+fn close() { @open_job = none }
+
+pub view Dialogs(today: Date) {
+  task close_on_leaving {
+    restart on router.segments()
+
+    close()
+  }
+
+  if @open_job is some(job) {
+    match job {
+      :order(buyer) => <OrderDialog buyer={buyer} today={today} on.close={close()}/>
+    }
+  }
+}

@@ -1,0 +1,54 @@
+// A buyer's history, newest first.
+import calls
+import icons { Icon }
+import locale
+import widgets/dialog
+import ../../src/history { Entry, History }
+import ../../src/orders
+
+pub view HistoryList(buyer_id: Text, history: History, on.more) {
+  <section>
+    <h2>"History"</h2>
+    if history.entries.is_empty() {
+      <p class="empty">"Nothing yet. Three orders are enough to learn their rhythm."</p>
+    }
+    <ol class="history" tabindex="-1">
+      for entry in history.entries { <EntryRow buyer_id={buyer_id} entry={entry}/> }
+    </ol>
+    if history.has_more { <button on.click={on.more()}>"Show earlier"</button> }
+  </section>
+}
+
+view EntryRow(buyer_id: Text, entry: Entry) {
+  live name = "the order of {locale.date(entry.day)}"
+
+  fn remove() {
+    if not await dialog.confirm("Remove {@name}?", accept: "Remove", is_destructive: true) {
+      return
+    }
+
+    await Server.orders.remove(buyer_id, entry.day)
+  }
+
+  <li>
+    <time>{locale.date(entry.day)}</time>
+    <div>
+      <EventTitle event={entry.event}/>
+      <small class="muted">{entry.who}</small>
+      if not entry.note.is_blank() { <p class="note">{entry.note}</p> }
+    </div>
+    if entry.may_remove {
+      <button class="ghost icon small" aria-label="Remove {@name}" on.click={await remove()}>
+        <Icon name={icons.x}/>
+      </button>
+    }
+  </li>
+}
+
+view EventTitle(event: history.Event) {
+  match event {
+    :order => <span class="event">
+      <Icon name={icons.shopping_basket} class="success"/>"Ordered"
+    </span>
+  }
+}

@@ -1,0 +1,36 @@
+// A farm for scenes to begin with. They start on Monday 1 March 2027, at 10:00 in Poland.
+import time { Date }
+import server/scenarios { TestClient }
+import ../share/buyer_details { Details }
+import ./account { signed_in }
+import ./buyers
+import ./main { play }
+import ./orders
+import ./people { invited }
+
+pub data Farm {
+  owner: TestClient,
+  ania: TestClient,
+  ania_id: Text,
+  marek: TestClient,
+  marek_id: Text,
+}
+
+pub fn at_the_farm(scene: fn(Farm)) {
+  play(() => {
+    ((ania, ania_id), (marek, marek_id)) = (invited("Ania"), invited("Marek"))
+    scene(Farm { owner: signed_in("owner"), ania, ania_id, marek, marek_id })
+  })
+}
+
+// Counts back from the day on which the scene started.
+pub fn days_ago(days: Int) -> Date {
+  Date { year: 2027, month: 3, day: 1 }.plus_days(-days) else panic("that's too far")
+}
+
+// Has Ania enter a buyer who ordered that many days ago, and returns their id.
+pub fn Farm.buyer(self, name: Str, ordered: [Int] = []) -> Text {
+  id = @ania.send(Server.buyers.add(Details { name }))
+  for days in ordered { @ania.send(Server.orders.record(id, days_ago(days), "")) }
+  id
+}

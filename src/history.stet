@@ -1,0 +1,37 @@
+// What has happened with one buyer, as a single list.
+import time { Date }
+import server/backend { User }
+import ./access
+import ./account
+import ./state { State }
+
+pub type Event = order
+
+// `who` is the name of whoever entered it.
+pub data Entry { key id: Text, day: Date, event: Event, who: Text, note: Text, may_remove: Bool }
+
+pub data History { entries: List<Entry>, has_more: Bool }
+
+// Gives the newest `count` entries.
+export query newest(user: User, db: State, buyer_id: Text, count: Size) -> History {
+  _ = access.buyer(db, user, buyer_id)
+  var entries = order_entries(db, user, buyer_id)
+  entries.reverse()
+  has_more = entries.size > count
+  entries.truncate(count)
+  History { entries, has_more }
+}
+
+fn order_entries(db: State, user: User, buyer_id: Str) -> List<Entry> {
+  db.orders.all().under(buyer_id).map(row => {
+    (day, order) = (row.key().1, row.value())
+    Entry {
+      id: "order {day}",
+      day,
+      event: :order,
+      who: account.name_of(db, order.entered_by),
+      note: order.note,
+      may_remove: access.may_remove(user.id, user.role, order.entered_by),
+    }
+  })
+}
