@@ -10,6 +10,7 @@ import ./state { database }
 import ./calendar
 import ./history
 import ./orders
+import ./closures
 
 pub fn config() -> http.Config {
   http.Config {
@@ -24,6 +25,7 @@ pub fn add(edit router: backend.Router) {
   calendar.add_routes(edit router)
   history.add_routes(edit router)
   orders.add_routes(edit router)
+  closures.add_routes(edit router)
   people.add_routes(edit router)
   reset.add_routes(edit router)
   backend.add_sign_out(edit router, database)

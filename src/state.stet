@@ -6,7 +6,7 @@ import time { Date }
 import server/members
 import server/saved_state { Tx }
 import server/store
-import ../share/buyer_details { name_key, Details, Note }
+import ../share/buyer_details { name_key, Details, Note, ShortText }
 import ./calendar
 import ./roles
 import ./roles { Role }
@@ -24,12 +24,16 @@ pub BuyerIndexes is store.Indexes<Text, Buyer> {
 
 pub data Order { note: Note, entered_by: Text }
 
+// A closure includes its first and last days.
+pub data Closure { first: Date, last: Date, reason: ShortText } where first <= last
+
 pub type State {
   // By user id. These are shown to colleagues, and email addresses aren't.
   pub names: store.Table<Text, UserName> = store.Table(),
   pub buyers: store.Table<Text, Buyer, store.InMemory, BuyerIndexes> = store.Table(),  // by id
   // By buyer and day, so each buyer's are together and in order.
   pub orders: store.Table<(Text, Date), Order> = store.Table(),
+  pub closures: store.Table<(Text, Text), Closure> = store.Table(),  // by buyer and id
 }
 
 pub State is store.Tables

@@ -8,10 +8,13 @@ import ./layout { Shell }
 import ../../src/history
 import ./dialogs { Named }
 import ./history_list { HistoryList }
+import ../../src/closures
+import ./closure_list { ClosureList }
 
 view BuyerScreen(id: Text, edit entries: Size = 12) at "/buyers/{id}" in Shell {
   live details = await Server.buyers.details(id)
   live newest = await Server.history.newest(id, @entries)
+  live announced = await Server.closures.list(id)
   live named = Named { id, name: @details.name }
 
   <title>{@details.name}</title>
@@ -31,7 +34,10 @@ view BuyerScreen(id: Text, edit entries: Size = 12) at "/buyers/{id}" in Shell {
     <div class="wide stack sections">
       <HistoryList buyer_id={id} history={@newest} on.more={@entries += 50}/>
     </div>
-    <div class="stack sections"><Contact id={id} details={@details}/></div>
+    <div class="stack sections">
+      <Contact id={id} details={@details}/>
+      <ClosureList buyer={@named} listed={@announced}/>
+    </div>
   </div>
 }
 

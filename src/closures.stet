@@ -1,0 +1,50 @@
+// The days on which a buyer has said that they'll be closed.
+import calls
+import time { Date }
+import server/backend { Tx, User }
+import ../share/buyer_details { ShortText }
+import ./access
+import ./calendar
+import ./state { Closure, State }
+
+pub data ListedClosure { key id: Text, first: Date, last: Date, reason: Text }
+
+// Gives the latest first.
+export query list(user: User, db: State, buyer_id: Text) -> List<ListedClosure> {
+  _ = access.buyer(db, user, buyer_id)
+  var closures = db.closures.all().under(buyer_id).map(row => {
+    Closure { first, last, reason } = row.value()
+    ListedClosure { id: row.key().1, first, last, reason }
+  })
+
+  closures.sort_by(closure => -closure.first.day_number())
+  closures
+}
+
+export mutation add(
+  user: User,
+  edit db: State,
+  edit tx: Tx,
+  buyer_id: Text,
+  first: Date,
+  last: Date,
+  reason: ShortText,
+) {
+  _ = access.buyer(db, user, buyer_id)
+  calendar.check_year(first, "first")
+  if last < first {
+    fail calls.invalid("The last day can't be before the first.", field: "last")
+  }
+
+  // A slip in the year would otherwise hide a buyer's silence for years.
+  if time.days_between(first, last) >= 366 {
+    fail calls.invalid("A closure can last a year at most. Check the dates.", field: "last")
+  }
+
+  db.closures.insert((buyer_id, tx.new_id()), Closure { first, last, reason })
+}
+
+export mutation remove(user: User, edit db: State, buyer_id: Text, id: Text) {
+  _ = access.buyer(db, user, buyer_id)
+  db.closures.remove((buyer_id, id))
+}
