@@ -3,12 +3,12 @@
 /* The brown of a bolete's cap. The build works out the page's other colors from it. */
 @palette { color: #8a4b24; gray: warm }
 
-:root { --font-heading: "Iowan Old Style", Charter, Georgia, "Liberation Serif", serif }
+:root { --stem: #cdb088; --font-heading: "Iowan Old Style", Charter, Georgia, "Liberation Serif", serif }
 
 /* The frame */
 .mushroom { width: 1.5em; height: 1.5em; flex: none }
 .mushroom .cap { fill: var(--primary-text) }
-.mushroom .stem { fill: #d9bf9a }
+.mushroom .stem { fill: var(--stem) }
 .brand { font-family: var(--font-heading); font-size: 1.15rem }
 .account { flex-wrap: nowrap; justify-content: space-between }
 .account > a { display: flex; align-items: center; gap: .5rem; min-width: 0; color: inherit; text-decoration: none }
@@ -26,6 +26,13 @@
 /* Forms */
 .form-dialog { width: 30rem }
 .field-pair { display: grid; grid-template-columns: 1fr 1fr; gap: 1rem; align-items: start }
+
+.badges { display: inline-flex; flex-wrap: wrap; gap: .35rem }
+
+/* This sets the color in which a buyer's silence is drawn. */
+.is-quiet { --silence: var(--destructive) }
+.is-late { --silence: var(--warning-mark) }
+.is-steady { --silence: var(--success-mark) }
 
 /* A buyer's page */
 .phone { display: inline-flex; align-items: center; gap: .35rem; white-space: nowrap }

@@ -1,24 +1,44 @@
 // The list of buyers, and their details.
 import calls { Edit }
 import fields
-import server/backend { Tx, User }
+import time { Date }
+import server/backend { Now, Tx, User }
 import ../share/buyer_details { name_key, Details, Kind }
 import ./access
 import ./state { Buyer, State }
+import ../share/terms { Status }
+import ./calendar
+import ./standing { Standing, standing_of }
 
-pub data ListedBuyer { key id: Text, name: Text, kind: Kind, town: Text, contact: Text }
+pub data ListedBuyer {
+  key id: Text,
+  name: Text,
+  kind: Kind,
+  town: Text,
+  contact: Text,
+  status: Status,
+  usual_half_days: Int?,
+  last_order: Date?,
+  closed_until: Date?,
+}
 
 pub ListedBuyer is fields.Fields
 
-export query list(user: User, db: State) -> List<ListedBuyer> {
+pub data Profile { key id: Text, details: Details, standing: Standing }
+
+export query list(user: User, db: State, now: Now) -> List<ListedBuyer> {
+  today = calendar.farm_date(now)
   access.buyers(db, user).map(((id, buyer)) => {
     Details { name, kind, town, contact, .. } = buyer.details
-    ListedBuyer { id, name, kind, town, contact }
+    Standing { status, rhythm, last_order, closed_until, .. } = standing_of(db, id, today)
+    usual_half_days: Int? = rhythm?.usual_gap
+    ListedBuyer { id, name, kind, town, contact, status, usual_half_days, last_order, closed_until }
   })
 }
 
-export query details(user: User, db: State, id: Text) -> Details {
-  access.buyer(db, user, id).details
+export query profile(user: User, db: State, now: Now, id: Text) -> Profile {
+  details = access.buyer(db, user, id).details
+  Profile { id, details, standing: standing_of(db, id, calendar.farm_date(now)) }
 }
 
 // Returns the new buyer's id.

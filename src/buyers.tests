@@ -5,7 +5,8 @@ import ./people { invited }
 
 test "a seller adds a buyer, and a colleague finds them in the book" with scenarios, test_tabs {
   play(() => {
-    (tab, other_tab) = (invited("Ania").0.open_tab("/"), invited("Marek").0.open_tab("/"))
+    (tab, other_tab) =
+      (invited("Ania").0.open_tab("/buyers"), invited("Marek").0.open_tab("/buyers"))
     tab.click("Add buyer")
     tab.type("Name", "Sklep u Zosi")
     tab.type("Kind", "shop")
@@ -14,7 +15,8 @@ test "a seller adds a buyer, and a colleague finds them in the book" with scenar
     tab.click("Add to the book")
     expect tab.texts(css("h1")) == ["Sklep u Zosi"]
     other_tab.reload()
-    expect other_tab.texts(css("tbody td")) == ["Sklep u Zosi", "Shop", "Tarnów", "Zofia"]
+    expect other_tab.texts(css("tbody td"))
+      == ["Sklep u Zosi Zofia", "Too new", "Shop", "Tarnów", "", ""]
     expect anonymous().send(Server.buyers.list()) fails e and e.kind is :signed_out
   })
 }
@@ -41,7 +43,7 @@ test "two sellers correct the same buyer at once, and neither's change is lost"
     wait(3s)
     tab.click("Save")  // The first press stops to show Marek's change.
     tab.click("Save")
-    expect marek.send(Server.buyers.details(id))
+    expect marek.send(Server.buyers.profile(id)).details
       == Details { name: "Bistro", town: "Kraków", phone: "600 100 200" }
     expect tab.attribute("600 100 200", "href") == "tel:600100200"
     expect marek.send(Server.buyers.update(id, Edit.of(saved, saved))) fails _

@@ -22,7 +22,7 @@ fn id_of(owner: TestClient, name: Str) -> Text {
 
 test "an owner invites another, demotes them, and disables them" with scenarios, test_tabs {
   play(() => {
-    (office, since) = (signed_in("owner").open_tab("/"), checkpoint())
+    (office, since) = (signed_in("owner").open_tab("/account"), checkpoint())
     office.click("Team")
     office.type("Their name", "ann")
     office.type("Their email", "ann@example.com")

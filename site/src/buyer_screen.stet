@@ -3,25 +3,33 @@ import icons { Icon }
 import ../../share/buyer_details { Details }
 import ../../src/buyers
 import ./buyer_forms { EditBuyerDialog }
-import ./buyer_parts { kind_and_town, PhoneLink }
+import ./buyer_parts { kind_and_town, PhoneLink, StatusBadges }
 import ./layout { Shell }
 import ../../src/history
 import ./dialogs { Named }
 import ./history_list { HistoryList }
 import ../../src/closures
 import ./closure_list { ClosureList }
+import ../../src/calendar
+import ./rhythm_panel { GapChart, RhythmFigures }
 
 view BuyerScreen(id: Text, edit entries: Size = 12) at "/buyers/{id}" in Shell {
-  live details = await Server.buyers.details(id)
+  live today = await Server.calendar.today()
+  live profile = await Server.buyers.profile(id)
   live newest = await Server.history.newest(id, @entries)
   live announced = await Server.closures.list(id)
+  live details = @profile.details
+  live standing = @profile.standing
   live named = Named { id, name: @details.name }
 
   <title>{@details.name}</title>
   <header>
     <hgroup>
       <h1>{@details.name}</h1>
-      <p>{kind_and_town(@details)}</p>
+      <p class="row">
+        <StatusBadges status={@standing.status} closed_until={@standing.closed_until}/>
+        {kind_and_town(@details)}
+      </p>
     </hgroup>
     <div class="row">
       <button class="primary" on.click={dialogs.open(:order(@named))}>
@@ -30,8 +38,10 @@ view BuyerScreen(id: Text, edit entries: Size = 12) at "/buyers/{id}" in Shell {
       </button>
     </div>
   </header>
+  <RhythmFigures standing={@standing} today={@today}/>
   <div class="columns">
     <div class="wide stack sections">
+      if @standing.rhythm is some(rhythm) { <GapChart standing={@standing} rhythm={rhythm}/> }
       <HistoryList buyer_id={id} history={@newest} on.more={@entries += 50}/>
     </div>
     <div class="stack sections">

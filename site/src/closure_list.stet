@@ -57,6 +57,7 @@ pub view ClosureDialog(buyer: Named, today: Date, on.close) {
       }
     >
       <div class="field-pair">
+        // allow(unchecked-edit): Today's date is only a suggestion.
         <Field label="First day closed" name="first" type="date" value={today} required/>
         <Field label="Last day closed" name="last" type="date" required/>
       </div>

@@ -34,6 +34,7 @@ view EntryRow(buyer_id: Text, entry: Entry) {
     <time>{locale.date(entry.day)}</time>
     <div>
       <EventTitle event={entry.event}/>
+      " "
       <small class="muted">{entry.who}</small>
       if not entry.note.is_blank() { <p class="note">{entry.note}</p> }
     </div>

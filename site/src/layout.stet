@@ -40,7 +40,7 @@ pub view Shell(children: view()) in Layout {
     <header>
       <a class="brand" href="/"><Brand/></a>
       <nav>
-        <NavLink section="" href="/"><Icon name={icons.book_user}/>"Buyers"</NavLink>
+        <NavLink section="buyers" href="/buyers"><Icon name={icons.book_user}/>"Buyers"</NavLink>
         if @me.is_owner {
           <NavLink section="team" href="/team"><Icon name={icons.users}/>"Team"</NavLink>
         }

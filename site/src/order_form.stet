@@ -16,6 +16,7 @@ pub view OrderDialog(buyer: Named, today: Date, on.close) {
         on.close()
       }
     >
+      // allow(unchecked-edit): Today's date is only a suggestion.
       <Field label="Ordered on" name="day" type="date" value={today} max="{today}" required/>
       <Field label="Note" name="note" placeholder="Optional" autocomplete="off" autofocus/>
       <FormButtons submit="Save order" on.cancel={on.close()}/>

@@ -1,8 +1,28 @@
 // How the page words dates and numbers of days.
 import locale
 import time { Date }
+import ../../share/rhythm { Rhythm }
 
 pub fn days(count: Int) -> Text { count.with_noun("day", "days") }
+
+pub fn half_days(count: Int) -> Text {
+  if count % 2 == 0 { days(count / 2) } else { "{count / 2}.5 days" }
+}
+
+// This rounds down, so that a buyer who is only running late doesn't show as 1.5×.
+pub fn times_usual(rhythm: Rhythm) -> Text {
+  tenths = 20 * rhythm.silence / rhythm.usual_gap
+  "{tenths / 10}.{tenths % 10}×"
+}
+
+pub fn ago(day: Date, today: Date) -> Text {
+  count = time.days_between(day, today)
+  match count {
+    0 => "today"
+    1 => "yesterday"
+    else => "{count} days ago"
+  }
+}
 
 pub fn short_date(day: Date) -> Text { locale.date(day, :month_and_day) }
 

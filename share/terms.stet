@@ -1,0 +1,9 @@
+// The choices that the server saves or sends, with what the page calls them.
+
+// The most worrying comes first, which is how a table sorts them.
+pub table Status | label: Str     | tone: Literal {
+  quiet          | "Quiet"        | "danger"
+  late           | "Running late" | "warning"
+  steady         | "On rhythm"    | "success"
+  learning       | "Too new"      | "plain"
+}
