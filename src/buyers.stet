@@ -37,8 +37,11 @@ export query list(user: User, db: State, now: Now) -> List<ListedBuyer> {
 }
 
 export query profile(user: User, db: State, now: Now, id: Text) -> Profile {
-  details = access.buyer(db, user, id).details
-  Profile { id, details, standing: standing_of(db, id, calendar.farm_date(now)) }
+  profile_of(db, id, access.buyer(db, user, id), calendar.farm_date(now))
+}
+
+pub fn profile_of(db: State, id: Str, buyer: Buyer, today: Date) -> Profile {
+  Profile { id, details: buyer.details, standing: standing_of(db, id, today) }
 }
 
 // Returns the new buyer's id.

@@ -11,6 +11,7 @@ import ./calendar
 import ./history
 import ./orders
 import ./closures
+import ./quiet
 
 pub fn config() -> http.Config {
   http.Config {
@@ -26,6 +27,7 @@ pub fn add(edit router: backend.Router) {
   history.add_routes(edit router)
   orders.add_routes(edit router)
   closures.add_routes(edit router)
+  quiet.add_routes(edit router)
   people.add_routes(edit router)
   reset.add_routes(edit router)
   backend.add_sign_out(edit router, database)

@@ -8,6 +8,7 @@ import ./layout { Doorway }
 import ./people_screen
 import ./reset_screens
 import ./sign_in { SignInForm }
+import ./quiet_screen
 
 const config = site.Config {}
 

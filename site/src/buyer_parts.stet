@@ -4,6 +4,10 @@ import time { Date }
 import ../../share/buyer_details { Details }
 import ../../share/terms { Status }
 import ./wording
+import ../../src/buyers { Profile }
+import ./dialogs { Named }
+
+pub fn named(profile: Profile) -> Named { Named { id: profile.id, name: profile.details.name } }
 
 pub fn kind_and_town(details: Details) -> Text {
   if details.town.is_blank() {

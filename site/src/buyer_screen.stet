@@ -3,10 +3,10 @@ import icons { Icon }
 import ../../share/buyer_details { Details }
 import ../../src/buyers
 import ./buyer_forms { EditBuyerDialog }
-import ./buyer_parts { kind_and_town, PhoneLink, StatusBadges }
+import ./buyer_parts { kind_and_town, named, PhoneLink, StatusBadges }
 import ./layout { Shell }
 import ../../src/history
-import ./dialogs { Named }
+import ./dialogs
 import ./history_list { HistoryList }
 import ../../src/closures
 import ./closure_list { ClosureList }
@@ -20,7 +20,6 @@ view BuyerScreen(id: Text, edit entries: Size = 12) at "/buyers/{id}" in Shell {
   live announced = await Server.closures.list(id)
   live details = @profile.details
   live standing = @profile.standing
-  live named = Named { id, name: @details.name }
 
   <title>{@details.name}</title>
   <header>
@@ -32,7 +31,7 @@ view BuyerScreen(id: Text, edit entries: Size = 12) at "/buyers/{id}" in Shell {
       </p>
     </hgroup>
     <div class="row">
-      <button class="primary" on.click={dialogs.open(:order(@named))}>
+      <button class="primary" on.click={dialogs.open(:order(named(@profile)))}>
         <Icon name={icons.shopping_basket}/>
         "Record order"
       </button>
@@ -46,7 +45,7 @@ view BuyerScreen(id: Text, edit entries: Size = 12) at "/buyers/{id}" in Shell {
     </div>
     <div class="stack sections">
       <Contact id={id} details={@details}/>
-      <ClosureList buyer={@named} listed={@announced}/>
+      <ClosureList buyer={named(@profile)} listed={@announced}/>
     </div>
   </div>
 }

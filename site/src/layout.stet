@@ -4,6 +4,7 @@ import icons { Icon }
 import router
 import widgets/dialog
 import widgets/toasts
+import widgets/tooltips
 import ../../src/account
 import ./sign_in { SignInAgain }
 import ../../src/calendar
@@ -19,6 +20,7 @@ pub view Layout(children: view()) {
     children()
     <dialog.ConfirmDialog/>
     <toasts.ToastList/>
+    <tooltips.Tooltips/>
   </div>
 
   // The last title wins, and the screen's may be private.
@@ -40,6 +42,7 @@ pub view Shell(children: view()) in Layout {
     <header>
       <a class="brand" href="/"><Brand/></a>
       <nav>
+        <NavLink section="" href="/"><Icon name={icons.activity}/>"Quiet"</NavLink>
         <NavLink section="buyers" href="/buyers"><Icon name={icons.book_user}/>"Buyers"</NavLink>
         if @me.is_owner {
           <NavLink section="team" href="/team"><Icon name={icons.users}/>"Team"</NavLink>

@@ -15,6 +15,10 @@ pub fn times_usual(rhythm: Rhythm) -> Text {
   "{tenths / 10}.{tenths % 10}×"
 }
 
+pub fn silence(rhythm: Rhythm) -> Text {
+  "{days(rhythm.silence)} silent, usually {half_days(rhythm.usual_gap)}"
+}
+
 pub fn ago(day: Date, today: Date) -> Text {
   count = time.days_between(day, today)
   match count {

@@ -1,0 +1,99 @@
+// The first screen: who is slipping away, with the furthest gone first.
+import icons { Icon }
+import ../../src/quiet { Flagged, Ranking }
+import ./buyer_parts { ClosedBadge, kind_and_town, named }
+import ./dialogs
+import ./layout { Shell }
+import ./rhythm_strip { RhythmStrip, StripKey }
+import ./wording
+
+view QuietScreen() at "/" in Shell {
+  live ranking = await Server.quiet.ranking()
+  live quiet_ones = @ranking.flagged.filter(it => it.profile.standing.status is :quiet)
+  live late_ones = @ranking.flagged.filter(it => it.profile.standing.status is :late)
+
+  <title>"Who has gone quiet"</title>
+  <header>
+    <hgroup>
+      <h1>"Who has gone quiet"</h1>
+      <p>"Each buyer is measured against their own usual gap between orders."</p>
+    </hgroup>
+  </header>
+  if @ranking.buyer_count == 0 {
+    <EmptyBook/>
+    return
+  }
+
+  <dl class="stats">
+    <div><dt>"Quiet"</dt><dd>{@quiet_ones.size}</dd></div>
+    <div><dt>"Running late"</dt><dd>{@late_ones.size}</dd></div>
+    <div><dt>"On rhythm"</dt><dd>{@ranking.steady_count}</dd></div>
+  </dl>
+  if @ranking.flagged.is_empty() {
+    <div class="empty">
+      <Icon name={icons.sprout}/>
+      <h2>"Nobody has gone quiet"</h2>
+      <p>"Every buyer who has a rhythm is keeping to it."</p>
+    </div>
+  }
+  if not @quiet_ones.is_empty() {
+    <section class="quiet">
+      <header><h2>"Quiet"</h2><StripKey/></header>
+      <RankedList flagged={@quiet_ones}/>
+    </section>
+  }
+  if not @late_ones.is_empty() {
+    <section class="late">
+      <header>
+        <h2>"Running late"</h2>
+        <small class="muted">"Past their usual gap, but not by much yet"</small>
+      </header>
+      <RankedList flagged={@late_ones}/>
+    </section>
+  }
+}
+
+view EmptyBook() {
+  <div class="empty">
+    <Icon name={icons.book_user}/>
+    <h2>"The book is empty"</h2>
+    <p>"Add your buyers and the days they ordered. Three orders are enough to learn a rhythm."</p>
+    <div class="row"><a class="button" href="/buyers">"Add buyers"</a></div>
+  </div>
+}
+
+view RankedList(flagged: [Flagged]) {
+  <ol class="ranked" tabindex="-1">
+    for buyer in flagged { <RankedRow buyer={buyer}/> }
+  </ol>
+}
+
+view RankedRow(buyer: Flagged) {
+  live details = buyer.profile.details
+  live standing = buyer.profile.standing
+
+  <li class="is-{@standing.status.name}">
+    <strong class="times">{wording.times_usual(buyer.rhythm)}</strong>
+    <div class="who">
+      <h3><a href="/buyers/{buyer.id}">{@details.name}</a></h3>
+      <small class="muted">
+        {kind_and_town(@details)}
+        <ClosedBadge until={@standing.closed_until}/>
+      </small>
+    </div>
+    <div class="rhythm">
+      <RhythmStrip gaps={@standing.gaps} rhythm={buyer.rhythm}/>
+      <small class="silence muted">{wording.silence(buyer.rhythm)}</small>
+    </div>
+    <div class="row actions">
+      <button
+        class="ghost icon"
+        aria-label="Record an order from {@details.name}"
+        data-tip="Record an order"
+        on.click={dialogs.open(:order(named(buyer.profile)))}
+      >
+        <Icon name={icons.shopping_basket}/>
+      </button>
+    </div>
+  </li>
+}
