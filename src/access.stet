@@ -2,14 +2,18 @@
 // test the user themselves. Only the owner's invitation makes an account, so every `User` works at
 // the farm.
 import calls
-import server/backend { Tx, User }
+import server/backend { Staff, Tx, User }
 import ./roles
 import ./state { Buyer, State }
 
 // Everyone at the farm shares one book. The buyers come with their ids.
 pub fn buyers(db: State, _user: User) -> List<(Text, Buyer)> { db.buyers.all().to_list() }
 
-pub fn buyer(db: State, _user: User, id: Str) -> Buyer {
+pub fn buyer(db: State, _user: User, id: Str) -> Buyer { find_buyer(db, id) }
+
+pub fn buyer_for_owner(db: State, _staff: Staff, id: Str) -> Buyer { find_buyer(db, id) }
+
+fn find_buyer(db: State, id: Str) -> Buyer {
   db.buyers.get(id) else fail calls.not_found("That buyer isn't in the book.")
 }
 

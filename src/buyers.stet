@@ -9,6 +9,7 @@ import ./state { Buyer, State }
 import ../share/terms { Status }
 import ./calendar
 import ./standing { Standing, standing_of }
+import ./account
 
 pub data ListedBuyer {
   key id: Text,
@@ -24,7 +25,10 @@ pub data ListedBuyer {
 
 pub ListedBuyer is fields.Fields
 
-pub data Profile { key id: Text, details: Details, standing: Standing }
+// `seller` is their name.
+pub data OpenFollowUp { id: Text, seller_id: Text, seller: Text, opened_on: Date }
+
+pub data Profile { key id: Text, details: Details, standing: Standing, follow_up: OpenFollowUp? }
 
 export query list(user: User, db: State, now: Now) -> List<ListedBuyer> {
   today = calendar.farm_date(now)
@@ -41,7 +45,14 @@ export query profile(user: User, db: State, now: Now, id: Text) -> Profile {
 }
 
 pub fn profile_of(db: State, id: Str, buyer: Buyer, today: Date) -> Profile {
-  Profile { id, details: buyer.details, standing: standing_of(db, id, today) }
+  follow_up = db.open_follow_ups.get(id).map(open => OpenFollowUp {
+    id: open.id,
+    seller_id: open.seller_id,
+    seller: account.name_of(db, open.seller_id),
+    opened_on: open.opened_on,
+  })
+
+  Profile { id, details: buyer.details, standing: standing_of(db, id, today), follow_up }
 }
 
 // Returns the new buyer's id.

@@ -7,6 +7,7 @@ import ./buyers
 import ./main { play }
 import ./orders
 import ./people { invited }
+import ./follow_ups
 
 pub data Farm {
   owner: TestClient,
@@ -33,4 +34,20 @@ pub fn Farm.buyer(self, name: Str, ordered: [Int] = []) -> Text {
   id = @ania.send(Server.buyers.add(Details { name }))
   for days in ordered { @ania.send(Server.orders.record(id, days_ago(days), "")) }
   id
+}
+
+// They used to order weekly, and last did so on 9 February.
+pub fn Farm.quiet_buyer(self, name: Str) -> Text { @buyer(name, ordered: [20, 27, 34]) }
+
+// Assigns a quiet buyer to Ania, and returns their id and the follow-up's.
+pub fn Farm.followed_up(self, name: Str) -> (Text, Text) {
+  id = @quiet_buyer(name)
+  @owner.send(Server.follow_ups.assign(id, @ania_id))
+  follow_up_id = @owner.send(Server.buyers.profile(id)).follow_up?.id else panic("it's open")
+  (id, follow_up_id)
+}
+
+// Returns the name of whoever has the buyer's open follow-up.
+pub fn Farm.seller_of(self, buyer_id: Str) -> Text? {
+  @owner.send(Server.buyers.profile(buyer_id)).follow_up?.seller
 }

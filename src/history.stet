@@ -23,6 +23,7 @@ export query newest(user: User, db: State, buyer_id: Text, count: Size) -> Histo
 }
 
 fn order_entries(db: State, user: User, buyer_id: Str) -> List<Entry> {
+  is_followed_up = db.open_follow_ups.has(buyer_id)
   db.orders.all().under(buyer_id).map(row => {
     (day, order) = (row.key().1, row.value())
     Entry {
@@ -31,7 +32,7 @@ fn order_entries(db: State, user: User, buyer_id: Str) -> List<Entry> {
       event: :order,
       who: account.name_of(db, order.entered_by),
       note: order.note,
-      may_remove: access.may_remove(user.id, user.role, order.entered_by),
+      may_remove: not is_followed_up and access.may_remove(user.id, user.role, order.entered_by),
     }
   })
 }

@@ -7,6 +7,7 @@ import ./access
 import ./account
 import ./calendar
 import ./state { Order, State }
+import ./follow_ups
 
 export mutation record(
   user: User,
@@ -23,6 +24,24 @@ export mutation record(
     fail calls.invalid("{who} has already entered their order for that day.", field: "day")
   }
 
+  save(edit db, tx, buyer_id, day, note)
+}
+
+// Every order is saved by this, whoever entered it, and closes the buyer's open follow-up.
+pub fn save(edit db: State, tx: Tx, buyer_id: Str, day: Date, note: Note) {
+  if db.open_follow_ups.get(buyer_id) is some(follow_up) {
+    // An older order doesn't show that the buyer is back, and is often a mistyped date.
+    if day <= follow_up.last_order {
+      last = calendar.in_words(follow_up.last_order)
+      fail calls.invalid(
+        "That's before their last order, on {last}. Older orders can be added once their follow-up has closed.",
+        field: "day",
+      )
+    }
+
+    follow_ups.close(edit db, tx, buyer_id, follow_up, :ordered)
+  }
+
   db.orders.insert((buyer_id, day), Order { note, entered_by: tx.user_id })
 }
 
@@ -30,5 +49,12 @@ export mutation remove(user: User, edit db: State, edit tx: Tx, buyer_id: Text, 
   _ = access.buyer(db, user, buyer_id)
   order = db.orders.get((buyer_id, day)) else return
   access.check_may_remove(tx, order.entered_by)
+  if db.open_follow_ups.has(buyer_id) {
+    fail calls.invalid("Their orders can't be removed while they're being followed up.")
+  }
+
   db.orders.remove((buyer_id, day))
+
+  // A buyer mustn't be forgotten because an order was entered for them by mistake.
+  _ = follow_ups.reopen_latest(edit db, buyer_id, :ordered)
 }

@@ -12,6 +12,7 @@ import ./history
 import ./orders
 import ./closures
 import ./quiet
+import ./follow_ups
 
 pub fn config() -> http.Config {
   http.Config {
@@ -28,6 +29,7 @@ pub fn add(edit router: backend.Router) {
   orders.add_routes(edit router)
   closures.add_routes(edit router)
   quiet.add_routes(edit router)
+  follow_ups.add_routes(edit router)
   people.add_routes(edit router)
   reset.add_routes(edit router)
   backend.add_sign_out(edit router, database)

@@ -9,7 +9,8 @@ pub State is saved_state.Stored {
 
   fn rules(before: State, after: State, edit tx: Tx) {
     // A new table won't compile until it's listed here, as a reminder to give it rules.
-    State { names, buyers, orders: _, closures: _ } = after
+    State { names, buyers, orders: _, closures: _, open_follow_ups: _, closed_follow_ups: _ } =
+      after
     is_owner = roles.is_owner(tx.role)
 
     only_own_name = names.all_changes(before.names, (id, _, _) => id == tx.user_id)
@@ -30,6 +31,21 @@ pub State is saved_state.Stored {
     has_come = is_dated_by(before, after, calendar.farm_date(tx.now))
     kept_dates = tx.keeps_rule("no order or call is dated in the future", has_come)
     proved require kept_dates
+
+    is_closed = orders_close_follow_ups(before, after)
+    kept_closing = tx.keeps_rule("an order closes the open follow-up", is_closed)
+    proved require kept_closing
+
+    may_assign = is_owner or assigns_nobody(before, after)
+    kept_assigning = tx.keeps_rule("only the owner assigns a buyer or calls that off", may_assign)
+    proved require kept_assigning
+  }
+
+  // A new release also tests this on the rows that it starts with.
+  fn invariants(before: State, after: State, edit checks: saved_state.Checks) {
+    have_rhythms = follows_up_only_with_three_orders(before, after)
+    kept_three = checks.keeps_rule("a buyer who is followed up has three orders", have_rhythms)
+    proved require kept_three
   }
 }
 
@@ -43,4 +59,38 @@ fn removes_only_own_entries(before: State, after: State, tx: Tx) -> Bool {
 
 fn is_dated_by(before: State, after: State, today: Date) -> Bool {
   after.orders.all_changes(before.orders, (key, _, order) => order is none or key.1 <= today)
+}
+
+fn orders_close_follow_ups(before: State, after: State) -> Bool {
+  after.orders.all_changes(before.orders, ((buyer_id, _), _, order) => {
+    if order is none { return true }
+    if after.open_follow_ups.has(buyer_id) { return false }
+    was_open = before.open_follow_ups.get(buyer_id) else return true
+    after.closed_follow_ups.get((buyer_id, was_open.id))?.ending == :ordered
+  })
+}
+
+// A follow-up may still be closed, or go back to its seller if the order that closed it is removed.
+fn assigns_nobody(before: State, after: State) -> Bool {
+  after.open_follow_ups.all_changes(
+    before.open_follow_ups,
+    (buyer_id, was, now) => match (was, now) {
+      (some(ended), none) => after.closed_follow_ups.has((buyer_id, ended.id))
+      (none, some(reopened)) => {
+        closed = before.closed_follow_ups.get((buyer_id, reopened.id)) else return false
+        closed.ending is :ordered and closed.follow_up.seller_id == reopened.seller_id
+      }
+      else => false
+    },
+  )
+}
+
+// This can be broken by opening a follow-up, or by removing an order.
+fn follows_up_only_with_three_orders(before: State, after: State) -> Bool {
+  after.open_follow_ups.all_changes(before.open_follow_ups, (buyer_id, was, now) => {
+    was is not none or now is none or after.orders.count_under(buyer_id) >= 3
+  })
+    and after.orders.all_changes(before.orders, ((buyer_id, _), _, _) => {
+      not after.open_follow_ups.has(buyer_id) or after.orders.count_under(buyer_id) >= 3
+    })
 }

@@ -2,7 +2,7 @@
 import time { Date }
 import ../share/rhythm { Rhythm, Span }
 import ../share/terms { Status }
-import ./state { State }
+import ./state { ClosedFollowUp, State }
 
 // `days` leaves out the `closed_days`.
 pub data Gap { key ended_on: Date, days: Int, closed_days: Int }
@@ -25,6 +25,14 @@ pub fn standing_of(db: State, buyer_id: Str, today: Date) -> Standing {
     last_order: orders.last().map(day => Date.from_day_number(day)),
     closed_until: closed_until(closures, today),
   }
+}
+
+pub fn last_order(db: State, buyer_id: Str) -> Date? {
+  db.orders.all().under(buyer_id).reversed().limit(1).keys().first().map(key => key.1)
+}
+
+pub fn latest_closed(db: State, buyer_id: Str) -> ClosedFollowUp? {
+  db.closed_follow_ups.all().under(buyer_id).reversed().limit(1).values().first()
 }
 
 table status_at(pace: rhythm.Pace) -> Status {

@@ -27,6 +27,13 @@ pub data Order { note: Note, entered_by: Text }
 // A closure includes its first and last days.
 pub data Closure { first: Date, last: Date, reason: ShortText } where first <= last
 
+// `last_order` is the one after which the buyer went quiet.
+pub data FollowUp { id: Text, seller_id: Text, opened_on: Date, last_order: Date }
+
+pub type Ending = ordered | lost
+
+pub data ClosedFollowUp { follow_up: FollowUp, ending: Ending, closed_on: Date, closed_by: Text }
+
 pub type State {
   // By user id. These are shown to colleagues, and email addresses aren't.
   pub names: store.Table<Text, UserName> = store.Table(),
@@ -34,6 +41,10 @@ pub type State {
   // By buyer and day, so each buyer's are together and in order.
   pub orders: store.Table<(Text, Date), Order> = store.Table(),
   pub closures: store.Table<(Text, Text), Closure> = store.Table(),  // by buyer and id
+  // By buyer, so nobody can have two.
+  pub open_follow_ups: store.Table<Text, FollowUp> = store.Table(),
+  // By buyer and the follow-up's id, which sorts after those of earlier ones.
+  pub closed_follow_ups: store.Table<(Text, Text), ClosedFollowUp> = store.Table(),
 }
 
 pub State is store.Tables

@@ -58,3 +58,55 @@ test "no order is dated in the future" {
   expect broken_by("ania", book(), db => db.orders.put(("bistro", tomorrow), order_by("ania")))
     == "no order or call is dated in the future"
 }
+
+fn anias_follow_up() -> FollowUp {
+  FollowUp { id: "1", seller_id: "ania", opened_on: today, last_order: february(3) }
+}
+
+fn followed_up() -> State {
+  var db = book()
+  db.open_follow_ups.insert("bistro", anias_follow_up())
+  db
+}
+
+fn close(edit db: State, ending: Ending, closed_by: Str) {
+  db.open_follow_ups.remove("bistro")
+  closed = ClosedFollowUp { follow_up: anias_follow_up(), ending, closed_on: today, closed_by }
+  db.closed_follow_ups.put(("bistro", "1"), closed)
+}
+
+test "an order closes the open follow-up, and doesn't just drop it" {
+  (is_dropped, is_closed) = each((false, false), (true, false), (false, true))
+  broken = broken_by("owner", followed_up(), db => {
+    db.orders.put(("bistro", today), order_by("owner"))
+    if is_dropped { db.open_follow_ups.remove("bistro") }
+    if is_closed { close(edit db, :ordered, "owner") }
+  })
+
+  expect broken == if is_closed { none } else { some("an order closes the open follow-up") }
+}
+
+test "only the owner assigns a buyer, hands them over or calls that off" {
+  who = each("ania", "owner")
+  rule: Text? = if who == "ania" {
+    "only the owner assigns a buyer or calls that off"
+  } else {
+    none
+  }
+
+  to_marek = FollowUp { ..anias_follow_up(), seller_id: "marek" }
+  var ordered = followed_up()
+  close(edit ordered, :ordered, "marek")
+  for before in [book(), followed_up(), ordered] {
+    expect broken_by(who, before, db => db.open_follow_ups.put("bistro", to_marek)) == rule
+  }
+
+  expect broken_by(who, followed_up(), db => db.open_follow_ups.remove("bistro")) == rule
+}
+
+test "a buyer who is followed up has three orders" {
+  rule = "a buyer who is followed up has three orders"
+  expect broken_by("owner", book(), db => db.open_follow_ups.put("sklep", anias_follow_up()))
+    == rule
+  expect broken_by("owner", followed_up(), db => db.orders.remove(("bistro", february(1)))) == rule
+}

@@ -49,6 +49,7 @@ view ClosureRow(buyer_id: Text, closure: ListedClosure) {
 
 pub view ClosureDialog(buyer: Named, today: Date, on.close) {
   <FormDialog title="Add a closure" subtitle={buyer.name} on.close={on.close()}>
+    // allow(unchecked-edit): This only adds, and suggests today's date.
     <form
       key={buyer.id}
       on.submit={
@@ -57,7 +58,6 @@ pub view ClosureDialog(buyer: Named, today: Date, on.close) {
       }
     >
       <div class="field-pair">
-        // allow(unchecked-edit): Today's date is only a suggestion.
         <Field label="First day closed" name="first" type="date" value={today} required/>
         <Field label="Last day closed" name="last" type="date" required/>
       </div>

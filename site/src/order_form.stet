@@ -8,6 +8,7 @@ import ./layout { Field }
 
 pub view OrderDialog(buyer: Named, today: Date, on.close) {
   <FormDialog title="Record an order" subtitle={buyer.name} on.close={on.close()}>
+    // allow(unchecked-edit): This only adds, and suggests today's date.
     <form
       key={buyer.id}
       on.submit={
@@ -16,7 +17,6 @@ pub view OrderDialog(buyer: Named, today: Date, on.close) {
         on.close()
       }
     >
-      // allow(unchecked-edit): Today's date is only a suggestion.
       <Field label="Ordered on" name="day" type="date" value={today} max="{today}" required/>
       <Field label="Note" name="note" placeholder="Optional" autocomplete="off" autofocus/>
       <FormButtons submit="Save order" on.cancel={on.close()}/>

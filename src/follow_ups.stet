@@ -1,0 +1,99 @@
+// A follow-up is one seller's job of finding out why a buyer has gone quiet. The owner opens it,
+// and it ends when the buyer orders, when they're marked lost, or when the owner calls it off.
+import calls
+import server/backend { Staff, Tx }
+import ../share/rhythm { min_orders }
+import ./access
+import ./account
+import ./calendar
+import ./standing { last_order, latest_closed, standing_of }
+import ./state { ClosedFollowUp, Ending, FollowUp, State }
+
+// The owner's screen may be out of date, so this works out afresh whether the buyer is flagged.
+export mutation assign(staff: Staff, edit db: State, edit tx: Tx, buyer_id: Text, seller_id: Text) {
+  name = access.buyer_for_owner(db, staff, buyer_id).details.name
+  check_can_sign_in(tx, seller_id)
+  if db.open_follow_ups.get(buyer_id) is some(open) {
+    fail calls.invalid("{name} has already been assigned to {account.name_of(db, open.seller_id)}.")
+  }
+
+  if not has_enough_orders(db, buyer_id) {
+    fail calls.invalid("{name} has fewer than three orders, so they have no rhythm to fall behind.")
+  }
+
+  today = calendar.farm_date(tx.now)
+  found = standing_of(db, buyer_id, today)
+  if found.status is not :quiet | :late {
+    fail calls.invalid("{name} isn't beyond their usual gap any more.")
+  }
+
+  follow_up = FollowUp {
+    id: tx.new_id(),
+    seller_id,
+    opened_on: today,
+    last_order: found.last_order else panic("a flagged buyer has ordered"),
+  }
+
+  db.open_follow_ups.insert(buyer_id, follow_up)
+}
+
+export mutation hand_over(
+  _: Staff,
+  edit db: State,
+  edit tx: Tx,
+  buyer_id: Text,
+  id: Text,
+  seller_id: Text,
+) {
+  follow_up = still_open(db, buyer_id, id)
+  check_can_sign_in(tx, seller_id)
+  db.open_follow_ups.put(buyer_id, FollowUp { ..follow_up, seller_id })
+}
+
+export mutation call_off(_: Staff, edit db: State, buyer_id: Text, id: Text) {
+  _ = still_open(db, buyer_id, id)
+  db.open_follow_ups.remove(buyer_id)
+}
+
+// Returns the follow-up that someone saw on their screen, or else tells them what became of it.
+pub fn still_open(db: State, buyer_id: Str, id: Str) -> FollowUp {
+  if db.open_follow_ups.get(buyer_id) is some(open) and open.id == id { return open }
+  closed = db.closed_follow_ups.get((buyer_id, id))
+    else fail calls.invalid("That follow-up has been called off.")
+  who = account.name_of(db, closed.closed_by)
+  fail calls.invalid(match closed.ending {
+    :ordered => "{who} has entered an order from them, which closed this follow-up."
+    :lost => "{who} has already marked them lost."
+  })
+}
+
+pub fn close(edit db: State, tx: Tx, buyer_id: Str, follow_up: FollowUp, ending: Ending) {
+  closed_on = calendar.farm_date(tx.now)
+  closed = ClosedFollowUp { follow_up, ending, closed_on, closed_by: tx.user_id }
+  db.open_follow_ups.remove(buyer_id)
+  db.closed_follow_ups.put((buyer_id, follow_up.id), closed)
+}
+
+// Opens the buyer's latest follow-up again, if it has that ending and they haven't ordered since it
+// began. Returns whether it did.
+pub fn reopen_latest(edit db: State, buyer_id: Str, ending: Ending) -> Bool {
+  id = latest_closed(db, buyer_id)?.follow_up.id else return false
+  closed = db.closed_follow_ups.get((buyer_id, id)) else return false
+  last = last_order(db, buyer_id) else return false
+  if closed.ending != ending or last > closed.follow_up.last_order { return false }
+  if db.open_follow_ups.has(buyer_id) or not has_enough_orders(db, buyer_id) { return false }
+
+  db.closed_follow_ups.remove((buyer_id, id))
+  db.open_follow_ups.insert(buyer_id, FollowUp { ..closed.follow_up, id, last_order: last })
+  true
+}
+
+fn has_enough_orders(db: State, buyer_id: Str) -> Bool {
+  db.orders.count_under(buyer_id) >= min_orders
+}
+
+pub fn check_can_sign_in(tx: Tx, seller_id: Str) {
+  if tx.members.get(seller_id) is not some(member) or member.disabled or member.invited {
+    fail calls.invalid("That person can't sign in, so choose someone else.")
+  }
+}

@@ -1,0 +1,99 @@
+import server/scenarios { stored_rows }
+import ./account
+import ./farm { at_the_farm, days_ago }
+import ./orders
+import ./people
+
+test "the owner assigns a quiet buyer, hands them over, and calls it off" with scenarios {
+  at_the_farm(farm => {
+    (buyer, id) = farm.followed_up("Bistro")
+    expect farm.seller_of(buyer) == "Ania"
+    farm.owner.send(Server.follow_ups.hand_over(buyer, id, farm.marek_id))
+    expect farm.seller_of(buyer) == "Marek"
+    farm.owner.send(Server.follow_ups.call_off(buyer, id))
+    expect farm.seller_of(buyer) is none
+
+    // A screen that still shows the first follow-up can't touch the second.
+    farm.owner.send(Server.follow_ups.assign(buyer, farm.ania_id))
+    expect farm.owner.send(Server.follow_ups.call_off(buyer, id)) fails e
+      and e.message == "That follow-up has been called off."
+  })
+}
+
+test "a seller can't assign, hand over or call off" with scenarios {
+  at_the_farm(farm => {
+    ((buyer, id), other) = (farm.followed_up("Bistro"), farm.quiet_buyer("Sklep"))
+    for call in [
+      Server.follow_ups.assign(other, farm.ania_id),
+      Server.follow_ups.hand_over(buyer, id, farm.marek_id),
+      Server.follow_ups.call_off(buyer, id),
+    ] {
+      expect farm.ania.send(call) fails e and e.kind is :forbidden
+    }
+  })
+}
+
+test "only a flagged buyer is assigned, once, to someone who can sign in" with scenarios {
+  at_the_farm(farm => {
+    farm.owner.send(Server.people.set_disabled(farm.marek_id, true))
+    (quiet, ania) = (farm.quiet_buyer("Quiet"), farm.ania_id)
+    for (buyer, seller, reason) in [
+      (farm.buyer("New", ordered: [90, 91]), copy ania, "fewer than three orders"),
+      (farm.buyer("Steady", ordered: [7, 14, 21]), copy ania, "isn't beyond their usual gap"),
+      (farm.followed_up("Taken").0, copy ania, "already been assigned to Ania"),
+      (copy quiet, copy farm.marek_id, "can't sign in"),
+      (copy quiet, "nobody", "can't sign in"),
+    ] {
+      expect farm.owner.send(Server.follow_ups.assign(buyer, seller)) fails e
+        and e.message.contains(reason)
+    }
+  })
+}
+
+test "an order entered by anyone closes the follow-up" with scenarios {
+  at_the_farm(farm => {
+    for person in [copy farm.ania, copy farm.marek, copy farm.owner] {
+      name = person.send(Server.account.me()).name
+      (buyer, id) = farm.followed_up("Bistro {name}")
+      person.send(Server.orders.record(buyer, days_ago(19), ""))
+      expect farm.seller_of(buyer) is none
+      expect farm.owner.send(Server.follow_ups.hand_over(buyer, id, farm.marek_id)) fails e
+        and e.message == "{name} has entered an order from them, which closed this follow-up."
+    }
+  })
+}
+
+test "past orders can't be added or removed while a follow-up is open" with scenarios {
+  at_the_farm(farm => {
+    (buyer, _) = farm.followed_up("Bistro")
+    expect farm.marek.send(Server.orders.record(buyer, days_ago(21), "")) fails e
+      and e.message.contains("before their last order, on 9 February 2027")
+    expect farm.ania.send(Server.orders.remove(buyer, days_ago(20))) fails e
+      and e.message.contains("while they're being followed up")
+    expect farm.seller_of(buyer) == "Ania"
+  })
+}
+
+test "removing a mistaken order opens the follow-up again, unless another has come" with scenarios {
+  at_the_farm(farm => {
+    (buyer, _) = farm.followed_up("Bistro")
+    for days in [0, 1] {
+      farm.marek.send(Server.orders.record(buyer, days_ago(days), ""))
+    }
+
+    farm.marek.send(Server.orders.remove(buyer, days_ago(0)))
+    expect farm.seller_of(buyer) is none
+    farm.marek.send(Server.orders.remove(buyer, days_ago(1)))
+    expect farm.seller_of(buyer) == "Ania"
+    expect stored_rows("closed_follow_ups").is_empty()
+  })
+}
+
+test "a follow-up isn't opened again for a buyer who is left with two orders" with scenarios {
+  at_the_farm(farm => {
+    (buyer, _) = farm.followed_up("Bistro")
+    farm.ania.send(Server.orders.record(buyer, days_ago(0), ""))
+    for days in [34, 0] { farm.ania.send(Server.orders.remove(buyer, days_ago(days))) }
+    expect farm.seller_of(buyer) is none
+  })
+}
