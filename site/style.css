@@ -10,6 +10,7 @@
 .mushroom .cap { fill: var(--primary-text) }
 .mushroom .stem { fill: var(--stem) }
 .brand { font-family: var(--font-heading); font-size: 1.15rem }
+.count { margin-inline-start: auto }
 .account { flex-wrap: nowrap; justify-content: space-between }
 .account > a { display: flex; align-items: center; gap: .5rem; min-width: 0; color: inherit; text-decoration: none }
 
@@ -28,6 +29,7 @@
 .field-pair { display: grid; grid-template-columns: 1fr 1fr; gap: 1rem; align-items: start }
 
 .badges { display: inline-flex; flex-wrap: wrap; gap: .35rem }
+.cards { display: grid; grid-template-columns: repeat(auto-fill, minmax(min(100%, 24rem), 1fr)); gap: 1rem; margin: 0; padding: 0; list-style: none }
 
 /* This sets the color in which a buyer's silence is drawn. */
 .is-quiet { --silence: var(--destructive) }

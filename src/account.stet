@@ -5,13 +5,18 @@ import ./state { database, State }
 
 pub type UserName = state.UserName
 
-pub data Me { id: Text, name: UserName, is_owner: Bool }
+pub data Me { id: Text, name: UserName, is_owner: Bool, open_count: Int }
 
 pub fn name_of(db: State, user_id: Str) -> Text { db.names.get(user_id) else "" }
 
+// How many open follow-ups they have.
+pub fn open_count(db: State, user_id: Str) -> Int {
+  db.open_follow_ups.all().values().count(follow_up => follow_up.seller_id == user_id)
+}
+
 export query me(user: User, db: State) -> Me {
   name = db.names.get(user.id) else panic("every account is saved with a name")
-  Me { id: user.id, name, is_owner: roles.is_owner(user.role) }
+  Me { id: user.id, name, is_owner: roles.is_owner(user.role), open_count: open_count(db, user.id) }
 }
 
 export mutation sign_in(edit session: Session, email: Text, password: Password) by anyone {

@@ -1,3 +1,4 @@
+import test_tabs { css, wait }
 import server/scenarios { stored_rows }
 import ./account
 import ./farm { at_the_farm, days_ago }
@@ -95,5 +96,46 @@ test "a follow-up isn't opened again for a buyer who is left with two orders" wi
     farm.ania.send(Server.orders.record(buyer, days_ago(0), ""))
     for days in [34, 0] { farm.ania.send(Server.orders.remove(buyer, days_ago(days))) }
     expect farm.seller_of(buyer) is none
+  })
+}
+
+// ## Through the page
+
+test "a buyer who is assigned appears on that seller's list, until they order"
+    with scenarios, test_tabs {
+  at_the_farm(farm => {
+    _ = (farm.quiet_buyer("Bistro"), farm.quiet_buyer("Sklep"), farm.followed_up("Hotel"))
+    (office, mareks) = (farm.owner.open_tab("/"), farm.marek.open_tab("/follow-ups"))
+    expect mareks.is_visible("Nobody to call")
+    office.click("Assign Bistro")
+    expect office.texts(css("[role=menuitem] small")) == ["1 open", "0 open", "0 open"]
+    office.click("To Marek")
+    expect office.texts(css(".stats dt + dd")) == ["3", "1", "0", "0"]
+    wait(3s)
+    expect mareks.texts(css(".cards h2")) == ["Bistro"] and mareks.texts(css(".count")) == ["1"]
+
+    mareks.click("Record an order from Bistro")
+    mareks.click("Save order")
+    expect mareks.is_visible("Nobody to call")
+    mareks.click("Everyone's")
+    expect mareks.texts(css(".cards h2")) == ["Hotel"]
+    expect not mareks.is_visible("Hand over Hotel")
+    expect not farm.marek.open_tab("/").is_visible("Assign Sklep")
+  })
+}
+
+test "the owner sees that a seller has left, and hands their buyer over" with scenarios, test_tabs {
+  at_the_farm(farm => {
+    (buyer, _) = farm.followed_up("Bistro")
+    farm.owner.send(Server.people.set_disabled(farm.ania_id, true))
+    tab = farm.owner.open_tab("/buyers/{buyer}")
+    expect tab.texts(css(".holder .name")) == ["Ania (has left)"]
+    tab.click("Hand over Bistro")
+    tab.click("To Marek")
+    expect tab.texts(css(".holder .name")) == ["Marek"]
+    tab.click("Hand over Bistro")
+    tab.click("Call off the follow-up")
+    tab.click("Call it off")
+    expect tab.is_visible("Assign Bistro")
   })
 }

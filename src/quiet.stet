@@ -1,4 +1,4 @@
-// The buyers who are beyond their usual gap, with the furthest first.
+// The buyers who are beyond their usual gap, and those who are being followed up.
 import server/backend { Now, User }
 import ../share/rhythm { Rhythm }
 import ./access
@@ -10,6 +10,7 @@ pub data Flagged { key id: Text, profile: Profile, rhythm: Rhythm }
 
 pub data Ranking { flagged: List<Flagged> = [], steady_count: Int = 0, buyer_count: Int = 0 }
 
+// Gives the furthest beyond first.
 export query ranking(user: User, db: State, now: Now) -> Ranking {
   today = calendar.farm_date(now)
   var found = Ranking {}
@@ -24,4 +25,12 @@ export query ranking(user: User, db: State, now: Now) -> Ranking {
 
   found.flagged.sort_with((a, b) => a.rhythm.ranks_above(b.rhythm))
   found
+}
+
+// Gives those who have waited longest first.
+export query followed_up(user: User, db: State, now: Now) -> List<Profile> {
+  today = calendar.farm_date(now)
+  ids = db.open_follow_ups.all().keys()
+  profiles = ids.map(id => profile_of(db, id, access.buyer(db, user, id), today))
+  profiles.sorted_by(profile => (profile.follow_up?.opened_on else today).day_number())
 }

@@ -22,7 +22,7 @@ test "buyers are ranked by how far beyond their own gap they are" with scenarios
       "45 days silent, usually 30 days",
       "3 days silent, usually 1 day",
     ]
-    expect tab.texts(css(".stats dt + dd")) == ["2", "1", "2"]
+    expect tab.texts(css(".stats dt + dd")) == ["2", "2", "1", "2"]
   })
 }
 

@@ -13,6 +13,7 @@ import ./orders
 import ./closures
 import ./quiet
 import ./follow_ups
+import ./team
 
 pub fn config() -> http.Config {
   http.Config {
@@ -30,6 +31,7 @@ pub fn add(edit router: backend.Router) {
   closures.add_routes(edit router)
   quiet.add_routes(edit router)
   follow_ups.add_routes(edit router)
+  team.add_routes(edit router)
   people.add_routes(edit router)
   reset.add_routes(edit router)
   backend.add_sign_out(edit router, database)

@@ -9,6 +9,7 @@ import ./people_screen
 import ./reset_screens
 import ./sign_in { SignInForm }
 import ./quiet_screen
+import ./follow_ups_screen
 
 const config = site.Config {}
 

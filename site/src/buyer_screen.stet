@@ -12,8 +12,14 @@ import ../../src/closures
 import ./closure_list { ClosureList }
 import ../../src/calendar
 import ./rhythm_panel { GapChart, RhythmFigures }
+import ../../src/account
+import ../../src/team
+import ./follow_up_panel { FollowUpPanel }
+import ./seller_menu { Crew }
 
 view BuyerScreen(id: Text, edit entries: Size = 12) at "/buyers/{id}" in Shell {
+  live me = await Server.account.me()
+  live colleagues = await Server.team.active()
   live today = await Server.calendar.today()
   live profile = await Server.buyers.profile(id)
   live newest = await Server.history.newest(id, @entries)
@@ -37,6 +43,11 @@ view BuyerScreen(id: Text, edit entries: Size = 12) at "/buyers/{id}" in Shell {
       </button>
     </div>
   </header>
+  <FollowUpPanel
+    profile={@profile}
+    crew={Crew { me: @me, colleagues: @colleagues }}
+    today={@today}
+  />
   <RhythmFigures standing={@standing} today={@today}/>
   <div class="columns">
     <div class="wide stack sections">

@@ -43,6 +43,11 @@ pub view Shell(children: view()) in Layout {
       <a class="brand" href="/"><Brand/></a>
       <nav>
         <NavLink section="" href="/"><Icon name={icons.activity}/>"Quiet"</NavLink>
+        <NavLink section="follow-ups" href="/follow-ups">
+          <Icon name={icons.phone}/>
+          "Follow-ups"
+          if @me.open_count > 0 { <span class="badge primary count">{@me.open_count}</span> }
+        </NavLink>
         <NavLink section="buyers" href="/buyers"><Icon name={icons.book_user}/>"Buyers"</NavLink>
         if @me.is_owner {
           <NavLink section="team" href="/team"><Icon name={icons.users}/>"Team"</NavLink>

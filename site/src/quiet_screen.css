@@ -15,6 +15,7 @@
 .who a { color: inherit; text-decoration: none }
 .who a:hover { text-decoration: underline }
 .rhythm { grid-area: rhythm }
+.seller { grid-area: seller; display: grid; justify-items: start; gap: .15rem }
 .actions { grid-area: actions; --gap: .125rem; flex-wrap: nowrap; justify-content: end }
 
 @container (max-width: 46rem) {

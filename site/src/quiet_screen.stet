@@ -6,9 +6,15 @@ import ./dialogs
 import ./layout { Shell }
 import ./rhythm_strip { RhythmStrip, StripKey }
 import ./wording
+import ../../src/account
+import ../../src/team
+import ./seller_menu { Crew, SellerMenu }
 
 view QuietScreen() at "/" in Shell {
+  live me = await Server.account.me()
+  live colleagues = await Server.team.active()
   live ranking = await Server.quiet.ranking()
+  live crew = Crew { me: @me, colleagues: @colleagues }
   live quiet_ones = @ranking.flagged.filter(it => it.profile.standing.status is :quiet)
   live late_ones = @ranking.flagged.filter(it => it.profile.standing.status is :late)
 
@@ -26,6 +32,10 @@ view QuietScreen() at "/" in Shell {
 
   <dl class="stats">
     <div><dt>"Quiet"</dt><dd>{@quiet_ones.size}</dd></div>
+    <div>
+      <dt>"Quiet and not assigned"</dt>
+      <dd>{@quiet_ones.count(it => it.profile.follow_up is none)}</dd>
+    </div>
     <div><dt>"Running late"</dt><dd>{@late_ones.size}</dd></div>
     <div><dt>"On rhythm"</dt><dd>{@ranking.steady_count}</dd></div>
   </dl>
@@ -39,7 +49,7 @@ view QuietScreen() at "/" in Shell {
   if not @quiet_ones.is_empty() {
     <section class="quiet">
       <header><h2>"Quiet"</h2><StripKey/></header>
-      <RankedList flagged={@quiet_ones}/>
+      <RankedList flagged={@quiet_ones} crew={@crew}/>
     </section>
   }
   if not @late_ones.is_empty() {
@@ -48,7 +58,7 @@ view QuietScreen() at "/" in Shell {
         <h2>"Running late"</h2>
         <small class="muted">"Past their usual gap, but not by much yet"</small>
       </header>
-      <RankedList flagged={@late_ones}/>
+      <RankedList flagged={@late_ones} crew={@crew}/>
     </section>
   }
 }
@@ -62,13 +72,13 @@ view EmptyBook() {
   </div>
 }
 
-view RankedList(flagged: [Flagged]) {
+view RankedList(flagged: [Flagged], crew: Crew) {
   <ol class="ranked" tabindex="-1">
-    for buyer in flagged { <RankedRow buyer={buyer}/> }
+    for buyer in flagged { <RankedRow buyer={buyer} crew={crew}/> }
   </ol>
 }
 
-view RankedRow(buyer: Flagged) {
+view RankedRow(buyer: Flagged, crew: Crew) {
   live details = buyer.profile.details
   live standing = buyer.profile.standing
 
@@ -84,6 +94,9 @@ view RankedRow(buyer: Flagged) {
     <div class="rhythm">
       <RhythmStrip gaps={@standing.gaps} rhythm={buyer.rhythm}/>
       <small class="silence muted">{wording.silence(buyer.rhythm)}</small>
+    </div>
+    <div class="seller">
+      <SellerMenu profile={buyer.profile} crew={crew}/>
     </div>
     <div class="row actions">
       <button
