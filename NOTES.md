@@ -42,5 +42,5 @@ The spec leaves these open. Each says what the app does until the farm's owner d
 - A buyer's past orders can't be removed while their follow-up is open.
 - Removing the order that closed a follow-up opens it again, unless another order has come since.
 - A lost buyer isn't flagged. Their next order puts them back in the book, and the results then say that they came back.
-- An order came "after a call" if someone spoke to the buyer or left a message, from the day of the assignment to the day of the order. A call that nobody answered doesn't count.
+- An order came "after a call" if someone spoke to the buyer or left a message, after their previous order and no later than the day of the new one. A call that nobody answered doesn't count.
 - A follow-up that's called off leaves nothing in the results.

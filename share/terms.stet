@@ -7,3 +7,9 @@ pub table Status | label: Str     | tone: Literal {
   steady         | "On rhythm"    | "success"
   learning       | "Too new"      | "plain"
 }
+
+pub table CallResult | label: Str       | got_through: Bool {
+  spoke              | "Spoke to them"  | true
+  left_message       | "Left a message" | true
+  no_answer          | "No answer"      | false
+}

@@ -9,7 +9,7 @@ import ./state { Buyer, State }
 import ../share/terms { Status }
 import ./calendar
 import ./standing { Standing, standing_of }
-import ./account
+import ./profiles { Profile, profile_of }
 
 pub data ListedBuyer {
   key id: Text,
@@ -25,11 +25,6 @@ pub data ListedBuyer {
 
 pub ListedBuyer is fields.Fields
 
-// `seller` is their name.
-pub data OpenFollowUp { id: Text, seller_id: Text, seller: Text, opened_on: Date }
-
-pub data Profile { key id: Text, details: Details, standing: Standing, follow_up: OpenFollowUp? }
-
 export query list(user: User, db: State, now: Now) -> List<ListedBuyer> {
   today = calendar.farm_date(now)
   access.buyers(db, user).map(((id, buyer)) => {
@@ -42,17 +37,6 @@ export query list(user: User, db: State, now: Now) -> List<ListedBuyer> {
 
 export query profile(user: User, db: State, now: Now, id: Text) -> Profile {
   profile_of(db, id, access.buyer(db, user, id), calendar.farm_date(now))
-}
-
-pub fn profile_of(db: State, id: Str, buyer: Buyer, today: Date) -> Profile {
-  follow_up = db.open_follow_ups.get(id).map(open => OpenFollowUp {
-    id: open.id,
-    seller_id: open.seller_id,
-    seller: account.name_of(db, open.seller_id),
-    opened_on: open.opened_on,
-  })
-
-  Profile { id, details: buyer.details, standing: standing_of(db, id, today), follow_up }
 }
 
 // Returns the new buyer's id.

@@ -2,7 +2,7 @@
 import server/backend { Now, User }
 import ../share/rhythm { Rhythm }
 import ./access
-import ./buyers { Profile, profile_of }
+import ./profiles { Profile, profile_of }
 import ./calendar
 import ./state { State }
 
@@ -27,10 +27,13 @@ export query ranking(user: User, db: State, now: Now) -> Ranking {
   found
 }
 
-// Gives those who have waited longest first.
+// Gives first those who haven't been called, and then those whose last call was longest ago.
 export query followed_up(user: User, db: State, now: Now) -> List<Profile> {
   today = calendar.farm_date(now)
   ids = db.open_follow_ups.all().keys()
-  profiles = ids.map(id => profile_of(db, id, access.buyer(db, user, id), today))
-  profiles.sorted_by(profile => (profile.follow_up?.opened_on else today).day_number())
+  open = ids.map(id => profile_of(db, id, access.buyer(db, user, id), today))
+  open.sorted_by(profile => {
+    waiting_since = profile.last_call?.day else profile.follow_up?.opened_on else today
+    (profile.last_call is not none, waiting_since.day_number())
+  })
 }

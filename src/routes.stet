@@ -14,6 +14,7 @@ import ./closures
 import ./quiet
 import ./follow_ups
 import ./team
+import ./check_ins
 
 pub fn config() -> http.Config {
   http.Config {
@@ -32,6 +33,7 @@ pub fn add(edit router: backend.Router) {
   quiet.add_routes(edit router)
   follow_ups.add_routes(edit router)
   team.add_routes(edit router)
+  check_ins.add_routes(edit router)
   people.add_routes(edit router)
   reset.add_routes(edit router)
   backend.add_sign_out(edit router, database)

@@ -9,8 +9,16 @@ pub State is saved_state.Stored {
 
   fn rules(before: State, after: State, edit tx: Tx) {
     // A new table won't compile until it's listed here, as a reminder to give it rules.
-    State { names, buyers, orders: _, closures: _, open_follow_ups: _, closed_follow_ups: _ } =
-      after
+    State {
+      names,
+      buyers,
+      orders: _,
+      closures: _,
+      check_ins: _,
+      open_follow_ups: _,
+      closed_follow_ups: _,
+    } = after
+
     is_owner = roles.is_owner(tx.role)
 
     only_own_name = names.all_changes(before.names, (id, _, _) => id == tx.user_id)
@@ -51,14 +59,24 @@ pub State is saved_state.Stored {
 
 fn is_entered_in_own_name(before: State, after: State, tx: Tx) -> Bool {
   after.orders.all_new_values(before.orders, order => order.entered_by, id => id == tx.user_id)
+    and after.check_ins.all_new_values(
+      before.check_ins,
+      call => call.entered_by,
+      id => id == tx.user_id,
+    )
 }
 
 fn removes_only_own_entries(before: State, after: State, tx: Tx) -> Bool {
   after.orders.all_old_rows(before.orders, order => order.entered_by == tx.user_id)
+    and after.check_ins.all_old_rows(before.check_ins, call => call.entered_by == tx.user_id)
 }
 
 fn is_dated_by(before: State, after: State, today: Date) -> Bool {
   after.orders.all_changes(before.orders, (key, _, order) => order is none or key.1 <= today)
+    and after.check_ins.all_changes(
+      before.check_ins,
+      (key, _, call) => call is none or key.1 <= today,
+    )
 }
 
 fn orders_close_follow_ups(before: State, after: State) -> Bool {

@@ -10,6 +10,7 @@ import ../share/buyer_details { name_key, Details, Note, ShortText }
 import ./calendar
 import ./roles
 import ./roles { Role }
+import ../share/terms { CallResult }
 
 pub type UserName = Text
   where not it.is_blank() and it.char_count() <= 100, "Enter a name of up to 100 characters."
@@ -27,6 +28,8 @@ pub data Order { note: Note, entered_by: Text }
 // A closure includes its first and last days.
 pub data Closure { first: Date, last: Date, reason: ShortText } where first <= last
 
+pub data CheckIn { outcome: CallResult, note: Note, entered_by: Text }
+
 // `last_order` is the one after which the buyer went quiet.
 pub data FollowUp { id: Text, seller_id: Text, opened_on: Date, last_order: Date }
 
@@ -40,7 +43,8 @@ pub type State {
   pub buyers: store.Table<Text, Buyer, store.InMemory, BuyerIndexes> = store.Table(),  // by id
   // By buyer and day, so each buyer's are together and in order.
   pub orders: store.Table<(Text, Date), Order> = store.Table(),
-  pub closures: store.Table<(Text, Text), Closure> = store.Table(),  // by buyer and id
+  pub closures: store.Table<(Text, Text), Closure> = store.Table(),         // by buyer and id
+  pub check_ins: store.Table<(Text, Date, Text), CheckIn> = store.Table(),  // by buyer, day and id
   // By buyer, so nobody can have two.
   pub open_follow_ups: store.Table<Text, FollowUp> = store.Table(),
   // By buyer and the follow-up's id, which sorts after those of earlier ones.

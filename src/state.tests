@@ -59,6 +59,24 @@ test "no order is dated in the future" {
     == "no order or call is dated in the future"
 }
 
+test "the same three rules hold for calls" {
+  key = ("bistro", today, "1")
+  call = CheckIn { outcome: :spoke, note: "", entered_by: "ania" }
+  expect broken_by("ania", book(), db => db.check_ins.put(key, call)) is none
+  expect broken_by("marek", book(), db => db.check_ins.put(key, call))
+    == "nobody records anything in someone else's name"
+  expect broken_by(
+    "ania",
+    book(),
+    db => db.check_ins.put(("bistro", Date { ..today, day: 2 }, "1"), call),
+  ) == "no order or call is dated in the future"
+
+  var called = book()
+  called.check_ins.put(key, call)
+  expect broken_by("marek", called, db => db.check_ins.remove(key))
+    == "a seller removes only what they entered"
+}
+
 fn anias_follow_up() -> FollowUp {
   FollowUp { id: "1", seller_id: "ania", opened_on: today, last_order: february(3) }
 }

@@ -4,7 +4,7 @@ import time { Date }
 import ../../share/buyer_details { Details }
 import ../../share/terms { Status }
 import ./wording
-import ../../src/buyers { Profile }
+import ../../src/profiles { Profile }
 import ./dialogs { Named }
 
 pub fn named(profile: Profile) -> Named { Named { id: profile.id, name: profile.details.name } }

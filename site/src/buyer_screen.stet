@@ -37,6 +37,10 @@ view BuyerScreen(id: Text, edit entries: Size = 12) at "/buyers/{id}" in Shell {
       </p>
     </hgroup>
     <div class="row">
+      <button on.click={dialogs.open(:call(named(@profile)))}>
+        <Icon name={icons.phone}/>
+        "Log call"
+      </button>
       <button class="primary" on.click={dialogs.open(:order(named(@profile)))}>
         <Icon name={icons.shopping_basket}/>
         "Record order"

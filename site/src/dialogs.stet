@@ -4,10 +4,11 @@ import router
 import time { Date }
 import ./order_form { OrderDialog }
 import ./closure_list { ClosureDialog }
+import ./call_form { CallDialog }
 
 pub data Named { id: Text, name: Text }
 
-pub type Job = order(Named) | closure(Named)
+pub type Job = order(Named) | call(Named) | closure(Named)
 
 var open_job: Job? = none
 
@@ -25,6 +26,7 @@ pub view Dialogs(today: Date) {
   if @open_job is some(job) {
     match job {
       :order(buyer) => <OrderDialog buyer={buyer} today={today} on.close={close()}/>
+      :call(buyer) => <CallDialog buyer={buyer} today={today} on.close={close()}/>
       :closure(buyer) => <ClosureDialog buyer={buyer} today={today} on.close={close()}/>
     }
   }

@@ -1,7 +1,7 @@
 // An open follow-up, with all that a seller needs to make the call.
 import icons { Icon }
 import time { Date }
-import ../../src/buyers { OpenFollowUp, Profile }
+import ../../src/profiles { OpenFollowUp, Profile }
 import ./buyer_parts { ClosedBadge, kind_and_town, named, PhoneLink }
 import ./dialogs
 import ./rhythm_strip { RhythmStrip }
@@ -37,9 +37,23 @@ pub view FollowUpCard(profile: Profile, follow_up: OpenFollowUp, crew: Crew, tod
       if not @details.note.is_blank() { <small class="note muted">{@details.note}</small> }
     </div>
     <div class="progress">
-      <small class="muted">"Assigned {wording.ago(follow_up.opened_on, today)}"</small>
+      <strong>{wording.last_call(profile.last_call, today)}</strong>
+      if profile.last_call is some(call) and not call.note.is_blank() {
+        <p class="note">{call.note}</p>
+      }
+      <small class="muted">
+        if profile.last_call is some(call) { "Called by {call.who}. " }
+        "Assigned {wording.ago(follow_up.opened_on, today)}."
+      </small>
     </div>
     <footer class="row">
+      <button
+        aria-label="Log a call to {@details.name}"
+        on.click={dialogs.open(:call(named(profile)))}
+      >
+        <Icon name={icons.phone}/>
+        "Log call"
+      </button>
       <button
         aria-label="Record an order from {@details.name}"
         on.click={dialogs.open(:order(named(profile)))}

@@ -1,6 +1,6 @@
 // What's being done about a buyer, on their own page. It's empty if nothing needs to be.
 import time { Date }
-import ../../src/buyers { Profile }
+import ../../src/profiles { Profile }
 import ./seller_menu { Crew, SellerMenu }
 import ./wording
 

@@ -1,10 +1,10 @@
 // A buyer's history, newest first.
-import calls
 import icons { Icon }
 import locale
 import widgets/dialog
 import ../../src/history { Entry, History }
 import ../../src/orders
+import ../../src/check_ins
 
 pub view HistoryList(buyer_id: Text, history: History, on.more) {
   <section>
@@ -20,14 +20,19 @@ pub view HistoryList(buyer_id: Text, history: History, on.more) {
 }
 
 view EntryRow(buyer_id: Text, entry: Entry) {
-  live name = "the order of {locale.date(entry.day)}"
+  live name =
+    "the {if entry.event is :order { "order" } else { "call" }} of {locale.date(entry.day)}"
 
   fn remove() {
     if not await dialog.confirm("Remove {@name}?", accept: "Remove", is_destructive: true) {
       return
     }
 
-    await Server.orders.remove(buyer_id, entry.day)
+    if entry.event is :order {
+      await Server.orders.remove(buyer_id, entry.day)
+    } else {
+      await Server.check_ins.remove(buyer_id, entry.day, entry.id)
+    }
   }
 
   <li>
@@ -47,9 +52,19 @@ view EntryRow(buyer_id: Text, entry: Entry) {
 }
 
 view EventTitle(event: history.Event) {
-  match event {
-    :order => <span class="event">
-      <Icon name={icons.shopping_basket} class="success"/>"Ordered"
-    </span>
-  }
+  <span class="event">
+    match event {
+      :order => {
+        <Icon name={icons.shopping_basket} class="success"/>
+        "Ordered"
+      }
+      :call(outcome) => {
+        <Icon
+          name={if outcome.got_through { icons.phone } else { icons.phone_missed }}
+          class="primary"
+        />
+        {outcome.label}
+      }
+    }
+  </span>
 }

@@ -1,5 +1,6 @@
 // The first screen: who is slipping away, with the furthest gone first.
 import icons { Icon }
+import time { Date }
 import ../../src/quiet { Flagged, Ranking }
 import ./buyer_parts { ClosedBadge, kind_and_town, named }
 import ./dialogs
@@ -9,10 +10,12 @@ import ./wording
 import ../../src/account
 import ../../src/team
 import ./seller_menu { Crew, SellerMenu }
+import ../../src/calendar
 
 view QuietScreen() at "/" in Shell {
   live me = await Server.account.me()
   live colleagues = await Server.team.active()
+  live today = await Server.calendar.today()
   live ranking = await Server.quiet.ranking()
   live crew = Crew { me: @me, colleagues: @colleagues }
   live quiet_ones = @ranking.flagged.filter(it => it.profile.standing.status is :quiet)
@@ -49,7 +52,7 @@ view QuietScreen() at "/" in Shell {
   if not @quiet_ones.is_empty() {
     <section class="quiet">
       <header><h2>"Quiet"</h2><StripKey/></header>
-      <RankedList flagged={@quiet_ones} crew={@crew}/>
+      <RankedList flagged={@quiet_ones} crew={@crew} today={@today}/>
     </section>
   }
   if not @late_ones.is_empty() {
@@ -58,7 +61,7 @@ view QuietScreen() at "/" in Shell {
         <h2>"Running late"</h2>
         <small class="muted">"Past their usual gap, but not by much yet"</small>
       </header>
-      <RankedList flagged={@late_ones} crew={@crew}/>
+      <RankedList flagged={@late_ones} crew={@crew} today={@today}/>
     </section>
   }
 }
@@ -72,13 +75,13 @@ view EmptyBook() {
   </div>
 }
 
-view RankedList(flagged: [Flagged], crew: Crew) {
+view RankedList(flagged: [Flagged], crew: Crew, today: Date) {
   <ol class="ranked" tabindex="-1">
-    for buyer in flagged { <RankedRow buyer={buyer} crew={crew}/> }
+    for buyer in flagged { <RankedRow buyer={buyer} crew={crew} today={today}/> }
   </ol>
 }
 
-view RankedRow(buyer: Flagged, crew: Crew) {
+view RankedRow(buyer: Flagged, crew: Crew, today: Date) {
   live details = buyer.profile.details
   live standing = buyer.profile.standing
 
@@ -97,8 +100,19 @@ view RankedRow(buyer: Flagged, crew: Crew) {
     </div>
     <div class="seller">
       <SellerMenu profile={buyer.profile} crew={crew}/>
+      if buyer.profile.follow_up is not none or buyer.profile.last_call is not none {
+        <small class="last-call muted">{wording.last_call(buyer.profile.last_call, today)}</small>
+      }
     </div>
     <div class="row actions">
+      <button
+        class="ghost icon"
+        aria-label="Log a call to {@details.name}"
+        data-tip="Log a call"
+        on.click={dialogs.open(:call(named(buyer.profile)))}
+      >
+        <Icon name={icons.phone}/>
+      </button>
       <button
         class="ghost icon"
         aria-label="Record an order from {@details.name}"

@@ -5,7 +5,7 @@ import widgets/dialog
 import widgets/menus
 import widgets/toasts
 import ../../src/account { Me }
-import ../../src/buyers { OpenFollowUp, Profile }
+import ../../src/profiles { OpenFollowUp, Profile }
 import ../../src/follow_ups
 import ../../src/team { Colleague }
 

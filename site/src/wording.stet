@@ -2,6 +2,7 @@
 import locale
 import time { Date }
 import ../../share/rhythm { Rhythm }
+import ../../src/profiles { LastCall }
 
 pub fn days(count: Int) -> Text { count.with_noun("day", "days") }
 
@@ -26,6 +27,11 @@ pub fn ago(day: Date, today: Date) -> Text {
     1 => "yesterday"
     else => "{count} days ago"
   }
+}
+
+pub fn last_call(latest: LastCall?, today: Date) -> Text {
+  call = latest else return "Not called yet"
+  "{call.outcome.label} {ago(call.day, today)}"
 }
 
 pub fn short_date(day: Date) -> Text { locale.date(day, :month_and_day) }
