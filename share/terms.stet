@@ -6,10 +6,22 @@ pub table Status | label: Str     | tone: Literal {
   late           | "Running late" | "warning"
   steady         | "On rhythm"    | "success"
   learning       | "Too new"      | "plain"
+  lost           | "Lost"         | "plain"
 }
 
 pub table CallResult | label: Str       | got_through: Bool {
   spoke              | "Spoke to them"  | true
   left_message       | "Left a message" | true
   no_answer          | "No answer"      | false
+}
+
+pub table LossReason | label: Str {
+  supplier           | "Went to another supplier"
+  price              | "Price"
+  quality            | "Quality"
+  delivery           | "Deliveries"
+  menu               | "Dropped mushrooms"
+  shut_down          | "Closed for good"
+  unreachable        | "Couldn't be reached"
+  other              | "Something else"
 }

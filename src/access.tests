@@ -4,6 +4,8 @@ import server/two_worlds
 import ./account { signed_in }
 import ./main { play }
 import ./people { invited }
+import ./farm { new_farm }
+import ./losses
 
 // Everyone at the farm shares one book, so this tests the roles. It finds each export by itself.
 test "a seller can't use the owner's routes, and someone who has left can't use any"
@@ -23,6 +25,20 @@ test "only the owner can tell what a seller's email address is" with scenarios {
       outsiders: [bo, anonymous()],
       () => owner.post_call(Server.people.invite("Ann", "ann@example.com", :seller)),
       () => owner.post_call(Server.people.invite("Ann", "amy@example.com", :seller)),
+    )
+  })
+}
+
+test "other sellers can't tell why a buyer was lost" with scenarios {
+  set_time_limit(5m)
+  two_worlds.run(play, worlds => {
+    farm = new_farm()
+    (buyer, id) = farm.followed_up("Bistro")
+    _ = worlds.secretly_either(
+      owner: farm.ania,
+      outsiders: [copy farm.marek, anonymous()],
+      () => farm.ania.post_call(Server.losses.mark_lost(buyer, id, :price, "Too dear")),
+      () => farm.ania.post_call(Server.losses.mark_lost(buyer, id, :delivery, "Marek was late")),
     )
   })
 }

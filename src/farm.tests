@@ -17,12 +17,12 @@ pub data Farm {
   marek_id: Text,
 }
 
-pub fn at_the_farm(scene: fn(Farm)) {
-  play(() => {
-    ((ania, ania_id), (marek, marek_id)) = (invited("Ania"), invited("Marek"))
-    scene(Farm { owner: signed_in("owner"), ania, ania_id, marek, marek_id })
-  })
+pub fn new_farm() -> Farm {
+  ((ania, ania_id), (marek, marek_id)) = (invited("Ania"), invited("Marek"))
+  Farm { owner: signed_in("owner"), ania, ania_id, marek, marek_id }
 }
+
+pub fn at_the_farm(scene: fn(Farm)) { play(() => scene(new_farm())) }
 
 // Counts back from the day on which the scene started.
 pub fn days_ago(days: Int) -> Date {

@@ -23,6 +23,7 @@ export mutation assign(staff: Staff, edit db: State, edit tx: Tx, buyer_id: Text
 
   today = calendar.farm_date(tx.now)
   found = standing_of(db, buyer_id, today)
+  if found.status is :lost { fail calls.invalid("{name} has been marked lost.") }
   if found.status is not :quiet | :late {
     fail calls.invalid("{name} isn't beyond their usual gap any more.")
   }

@@ -10,10 +10,15 @@ import server/compression
 import server/config
 import server/earlier_pages
 import server/http
+import server/private_rows
 import server/saved_state
 import ./people
 import ./routes
 import ./state { database }
+import ./access
+
+// Only these two functions can read why a buyer was lost.
+claim never uses private_rows.read_as except [access.explanation, access.explanation_for_owner]
 
 fn main() {
   system.private_file_modes()  // so that this machine's other users can't read what it saves

@@ -15,6 +15,7 @@ import ./quiet
 import ./follow_ups
 import ./team
 import ./check_ins
+import ./losses
 
 pub fn config() -> http.Config {
   http.Config {
@@ -34,6 +35,7 @@ pub fn add(edit router: backend.Router) {
   follow_ups.add_routes(edit router)
   team.add_routes(edit router)
   check_ins.add_routes(edit router)
+  losses.add_routes(edit router)
   people.add_routes(edit router)
   reset.add_routes(edit router)
   backend.add_sign_out(edit router, database)

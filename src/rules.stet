@@ -17,6 +17,7 @@ pub State is saved_state.Stored {
       check_ins: _,
       open_follow_ups: _,
       closed_follow_ups: _,
+      explanations: _,
     } = after
 
     is_owner = roles.is_owner(tx.role)
@@ -47,6 +48,14 @@ pub State is saved_state.Stored {
     may_assign = is_owner or assigns_nobody(before, after)
     kept_assigning = tx.keeps_rule("only the owner assigns a buyer or calls that off", may_assign)
     proved require kept_assigning
+
+    were_open = loses_only_open_follow_ups(before, after)
+    kept_losing = tx.keeps_rule("only an open follow-up can be marked lost", were_open)
+    proved require kept_losing
+
+    may_lose = is_owner or loses_only_own_follow_ups(before, after, tx)
+    kept_losers = tx.keeps_rule("only its seller or the owner marks a follow-up lost", may_lose)
+    proved require kept_losers
   }
 
   // A new release also tests this on the rows that it starts with.
@@ -54,6 +63,10 @@ pub State is saved_state.Stored {
     have_rhythms = follows_up_only_with_three_orders(before, after)
     kept_three = checks.keeps_rule("a buyer who is followed up has three orders", have_rhythms)
     proved require kept_three
+
+    are_explained = explains_each_loss(before, after)
+    kept_reasons = checks.keeps_rule("every lost buyer has a reason", are_explained)
+    proved require kept_reasons
   }
 }
 
@@ -62,6 +75,16 @@ fn is_entered_in_own_name(before: State, after: State, tx: Tx) -> Bool {
     and after.check_ins.all_new_values(
       before.check_ins,
       call => call.entered_by,
+      id => id == tx.user_id,
+    )
+    and after.closed_follow_ups.all_new_values(
+      before.closed_follow_ups,
+      closed => closed.closed_by,
+      id => id == tx.user_id,
+    )
+    and after.explanations.all_new_values(
+      before.explanations,
+      row => row.owner,
       id => id == tx.user_id,
     )
 }
@@ -110,5 +133,29 @@ fn follows_up_only_with_three_orders(before: State, after: State) -> Bool {
   })
     and after.orders.all_changes(before.orders, ((buyer_id, _), _, _) => {
       not after.open_follow_ups.has(buyer_id) or after.orders.count_under(buyer_id) >= 3
+    })
+}
+
+fn loses_only_open_follow_ups(before: State, after: State) -> Bool {
+  after.closed_follow_ups.all_changes(before.closed_follow_ups, ((buyer_id, id), _, closed) => {
+    closed?.ending != :lost
+      or (before.open_follow_ups.get(buyer_id)?.id == id
+        and not after.open_follow_ups.has(buyer_id))
+  })
+}
+
+fn loses_only_own_follow_ups(before: State, after: State, tx: Tx) -> Bool {
+  after.closed_follow_ups.all_changes(before.closed_follow_ups, ((buyer_id, _), _, closed) => {
+    closed?.ending != :lost or before.open_follow_ups.get(buyer_id)?.seller_id == tx.user_id
+  })
+}
+
+// This can be broken by marking a follow-up lost, or by removing its explanation.
+fn explains_each_loss(before: State, after: State) -> Bool {
+  after.closed_follow_ups.all_changes(before.closed_follow_ups, (key, _, closed) => {
+    closed?.ending != :lost or after.explanations.has(key)
+  })
+    and after.explanations.all_changes(before.explanations, (key, _, explanation) => {
+      explanation is not none or after.closed_follow_ups.get(key)?.ending != :lost
     })
 }

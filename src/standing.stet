@@ -18,8 +18,9 @@ pub data Standing {
 pub fn standing_of(db: State, buyer_id: Str, today: Date) -> Standing {
   (orders, closures) = (recent_orders(db, buyer_id), closures_of(db, buyer_id))
   found = rhythm.rhythm_of(orders, closures, today.day_number())
+  is_lost = current_loss(db, buyer_id) is not none
   Standing {
-    status: status_at(rhythm.pace_of(found)),
+    status: if is_lost { :lost } else { status_at(rhythm.pace_of(found)) },
     rhythm: found,
     gaps: describe_gaps(orders, closures),
     last_order: orders.last().map(day => Date.from_day_number(day)),
@@ -33,6 +34,13 @@ pub fn last_order(db: State, buyer_id: Str) -> Date? {
 
 pub fn latest_closed(db: State, buyer_id: Str) -> ClosedFollowUp? {
   db.closed_follow_ups.all().under(buyer_id).reversed().limit(1).values().first()
+}
+
+// A buyer is lost from when they're marked so until they order again.
+pub fn current_loss(db: State, buyer_id: Str) -> ClosedFollowUp? {
+  closed = try latest_closed(db, buyer_id)
+  has_ordered = last_order(db, buyer_id) is some(day) and day > closed.follow_up.last_order
+  if closed.ending is :lost and not has_ordered { closed } else { none }
 }
 
 table status_at(pace: rhythm.Pace) -> Status {

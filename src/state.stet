@@ -4,13 +4,14 @@ part rules
 
 import time { Date }
 import server/members
+import server/private_rows { Private }
 import server/saved_state { Tx }
 import server/store
 import ../share/buyer_details { name_key, Details, Note, ShortText }
 import ./calendar
 import ./roles
 import ./roles { Role }
-import ../share/terms { CallResult }
+import ../share/terms { CallResult, LossReason }
 
 pub type UserName = Text
   where not it.is_blank() and it.char_count() <= 100, "Enter a name of up to 100 characters."
@@ -37,6 +38,9 @@ pub type Ending = ordered | lost
 
 pub data ClosedFollowUp { follow_up: FollowUp, ending: Ending, closed_on: Date, closed_by: Text }
 
+// Why a buyer was lost.
+pub data Explanation { reason: LossReason, note: Note }
+
 pub type State {
   // By user id. These are shown to colleagues, and email addresses aren't.
   pub names: store.Table<Text, UserName> = store.Table(),
@@ -49,6 +53,8 @@ pub type State {
   pub open_follow_ups: store.Table<Text, FollowUp> = store.Table(),
   // By buyer and the follow-up's id, which sorts after those of earlier ones.
   pub closed_follow_ups: store.Table<(Text, Text), ClosedFollowUp> = store.Table(),
+  // By the same key. Each belongs to whoever wrote it, and is read through access.stet.
+  pub explanations: store.Table<(Text, Text), Private<Explanation>> = store.Table(),
 }
 
 pub State is store.Tables

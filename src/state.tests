@@ -128,3 +128,32 @@ test "a buyer who is followed up has three orders" {
     == rule
   expect broken_by("owner", followed_up(), db => db.orders.remove(("bistro", february(1)))) == rule
 }
+
+fn lose(edit db: State, who: Str) {
+  close(edit db, :lost, who)
+  db.explanations.put(("bistro", "1"), Private(who, Explanation { reason: :price, note: "" }))
+}
+
+test "a follow-up that an order has closed can't be marked lost" {
+  var ordered = followed_up()
+  close(edit ordered, :ordered, "marek")
+  who = each("ania", "owner")
+  expect broken_by(who, followed_up(), db => lose(edit db, who)) is none
+  expect broken_by(who, ordered, db => lose(edit db, who))
+    == "only an open follow-up can be marked lost"
+}
+
+test "only its seller or the owner marks a follow-up lost, in their own name" {
+  expect broken_by("marek", followed_up(), db => lose(edit db, "marek"))
+    == "only its seller or the owner marks a follow-up lost"
+  expect broken_by("owner", followed_up(), db => lose(edit db, "ania"))
+    == "nobody records anything in someone else's name"
+}
+
+test "every lost buyer has a reason" {
+  rule = "every lost buyer has a reason"
+  expect broken_by("ania", followed_up(), db => close(edit db, :lost, "ania")) == rule
+  var lost = followed_up()
+  lose(edit lost, "ania")
+  expect broken_by("owner", lost, db => db.explanations.remove(("bistro", "1"))) == rule
+}
