@@ -27,6 +27,7 @@
 /* Forms */
 .form-dialog { width: 30rem }
 .choices { display: flex; flex-flow: row wrap; gap: .5rem 1.25rem; margin: 0; padding: 0; border: 0 }
+.choices.two-columns { display: grid; grid-template-columns: repeat(auto-fit, minmax(12rem, 1fr)) }
 .field-pair { display: grid; grid-template-columns: 1fr 1fr; gap: 1rem; align-items: start }
 
 .badges { display: inline-flex; flex-wrap: wrap; gap: .35rem }

@@ -36,7 +36,7 @@ export query list(user: User, db: State, now: Now) -> List<ListedBuyer> {
 }
 
 export query profile(user: User, db: State, now: Now, id: Text) -> Profile {
-  profile_of(db, id, access.buyer(db, user, id), calendar.farm_date(now))
+  profile_of(db, user, id, access.buyer(db, user, id), calendar.farm_date(now))
 }
 
 // Returns the new buyer's id.

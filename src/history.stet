@@ -4,12 +4,21 @@ import server/backend { User }
 import ./access
 import ./account
 import ./state { State }
-import ../share/terms { CallResult }
+import ../share/terms { CallResult, LossReason }
+import ./losses
 
-pub type Event = order | call(CallResult)
+// A loss has no reason for someone who may not read it.
+pub type Event = order | call(CallResult) | assigned(seller: Text) | lost(LossReason?)
 
 // `who` is the name of whoever entered it.
-pub data Entry { key id: Text, day: Date, event: Event, who: Text, note: Text, may_remove: Bool }
+pub data Entry {
+  key id: Text,
+  day: Date,
+  event: Event,
+  who: Text = "",
+  note: Text = "",
+  may_remove: Bool = false,
+}
 
 pub data History { entries: List<Entry>, has_more: Bool }
 
@@ -18,7 +27,10 @@ export query newest(user: User, db: State, buyer_id: Text, count: Size) -> Histo
   _ = access.buyer(db, user, buyer_id)
 
   // The sort is stable, so a day's entries stay in the order in which one leads to the next.
-  var entries = call_entries(db, user, buyer_id) + order_entries(db, user, buyer_id)
+  var entries = assignment_entries(db, buyer_id)
+    + call_entries(db, user, buyer_id)
+    + loss_entries(db, user, buyer_id)
+    + order_entries(db, user, buyer_id)
   entries.sort_by(entry => entry.day.day_number())
   entries.reverse()
   has_more = entries.size > count
@@ -51,6 +63,30 @@ fn call_entries(db: State, user: User, buyer_id: Str) -> List<Entry> {
       who: account.name_of(db, call.entered_by),
       note: call.note,
       may_remove: access.may_remove(user.id, user.role, call.entered_by),
+    }
+  })
+}
+
+fn assignment_entries(db: State, buyer_id: Str) -> List<Entry> {
+  var all = db.closed_follow_ups.all().under(buyer_id).map(row => row.value().follow_up)
+  if db.open_follow_ups.get(buyer_id) is some(open) { all.push(open) }
+  all.map(follow_up => Entry {
+    id: "assigned {follow_up.id}",
+    day: follow_up.opened_on,
+    event: :assigned(account.name_of(db, follow_up.seller_id)),
+  })
+}
+
+fn loss_entries(db: State, user: User, buyer_id: Str) -> List<Entry> {
+  lost = db.closed_follow_ups.all().under(buyer_id).values().filter(it => it.ending is :lost)
+  lost.map(closed => {
+    why = losses.why(db, user, buyer_id, closed.follow_up.id)
+    Entry {
+      id: "lost {closed.follow_up.id}",
+      day: closed.closed_on,
+      event: :lost(why?.reason),
+      who: account.name_of(db, closed.closed_by),
+      note: why?.note else "",
     }
   })
 }

@@ -1,4 +1,5 @@
 import tasks
+import test_tabs { css, wait }
 import server/scenarios { stored_rows }
 import ./buyers
 import ./farm { Farm, at_the_farm, days_ago }
@@ -97,5 +98,46 @@ test "only the owner reopens a lost follow-up, and not after an order" with scen
     farm.marek.send(Server.orders.record(buyer, days_ago(0), ""))
     expect farm.owner.send(Server.losses.reopen(buyer, id)) fails e
       and e.message == "They aren't marked lost any more."
+  })
+}
+
+// ## Through the page
+
+test "a seller marks a buyer lost, and the owner reopens it" with scenarios, test_tabs {
+  at_the_farm(farm => {
+    (buyer, _) = farm.followed_up("Bistro")
+    mareks = farm.marek.open_tab("/buyers/{buyer}")
+    expect not mareks.is_visible("Mark Bistro lost")
+    tab = farm.ania.open_tab("/follow-ups")
+    tab.click("Mark Bistro lost")
+    tab.click("Quality")
+    tab.type("What happened?", "Bruised caps")
+    tab.click("Mark as lost")
+    expect tab.is_visible("Nobody to call")
+
+    wait(3s)
+    expect mareks.texts(css(".event"))[..2] == ["Lost", "Assigned to Ania"]
+    expect not mareks.received_text().contains("Bruised")
+      and not mareks.screen().contains("Quality")
+    expect not mareks.is_visible("Reopen the follow-up")
+    office = farm.owner.open_tab("/buyers/{buyer}")
+    expect office.texts(css(".event"))[0] == "Lost: Quality" and office.is_visible("Bruised caps")
+    office.click("Reopen the follow-up")
+    expect office.texts(css("header .badges")) == ["Quiet"] and farm.seller_of(buyer) == "Ania"
+  })
+}
+
+test "a seller who is marking a buyer lost is told that an order has just come"
+    with scenarios, test_tabs {
+  at_the_farm(farm => {
+    (buyer, _) = farm.followed_up("Bistro")
+    tab = farm.ania.open_tab("/follow-ups")
+    tab.click("Mark Bistro lost")
+    tab.click("Price")
+    farm.marek.send(Server.orders.record(buyer, days_ago(0), ""))
+    wait(3s)
+    tab.click("Mark as lost")
+    expect tab.is_visible("Marek has entered an order from them, which closed this follow-up.")
+    expect status_of(farm, buyer) == "steady"
   })
 }

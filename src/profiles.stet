@@ -1,13 +1,21 @@
 // What the screens show about a buyer: their details, their rhythm, and what's being done about it.
 import time { Date }
+import server/backend { User }
 import ../share/buyer_details { Details }
 import ../share/terms { CallResult }
 import ./account
 import ./standing { Standing, standing_of }
 import ./state { Buyer, State }
+import ./access
 
 // `seller` is their name.
-pub data OpenFollowUp { id: Text, seller_id: Text, seller: Text, opened_on: Date }
+pub data OpenFollowUp {
+  id: Text,
+  seller_id: Text,
+  seller: Text,
+  opened_on: Date,
+  may_mark_lost: Bool,
+}
 
 pub data LastCall { day: Date, outcome: CallResult, who: Text, note: Text }
 
@@ -19,12 +27,13 @@ pub data Profile {
   last_call: LastCall?,
 }
 
-pub fn profile_of(db: State, id: Str, buyer: Buyer, today: Date) -> Profile {
+pub fn profile_of(db: State, user: User, id: Str, buyer: Buyer, today: Date) -> Profile {
   follow_up = db.open_follow_ups.get(id).map(open => OpenFollowUp {
     id: open.id,
     seller_id: open.seller_id,
     seller: account.name_of(db, open.seller_id),
     opened_on: open.opened_on,
+    may_mark_lost: access.may_mark_lost(user.id, user.role, open),
   })
 
   Profile {

@@ -15,7 +15,7 @@ export query ranking(user: User, db: State, now: Now) -> Ranking {
   today = calendar.farm_date(now)
   var found = Ranking {}
   for (id, buyer) in access.buyers(db, user) {
-    profile = profile_of(db, id, buyer, today)
+    profile = profile_of(db, user, id, buyer, today)
     found.buyer_count += 1
     if profile.standing.status is :steady { found.steady_count += 1 }
     if profile.standing.status is :quiet | :late and profile.standing.rhythm is some(rhythm) {
@@ -31,7 +31,7 @@ export query ranking(user: User, db: State, now: Now) -> Ranking {
 export query followed_up(user: User, db: State, now: Now) -> List<Profile> {
   today = calendar.farm_date(now)
   ids = db.open_follow_ups.all().keys()
-  open = ids.map(id => profile_of(db, id, access.buyer(db, user, id), today))
+  open = ids.map(id => profile_of(db, user, id, access.buyer(db, user, id), today))
   open.sorted_by(profile => {
     waiting_since = profile.last_call?.day else profile.follow_up?.opened_on else today
     (profile.last_call is not none, waiting_since.day_number())

@@ -14,8 +14,9 @@ import ../../src/calendar
 import ./rhythm_panel { GapChart, RhythmFigures }
 import ../../src/account
 import ../../src/team
-import ./follow_up_panel { FollowUpPanel }
+import ./follow_up_panel { FollowUpPanel, LossPanel }
 import ./seller_menu { Crew }
+import ../../src/losses
 
 view BuyerScreen(id: Text, edit entries: Size = 12) at "/buyers/{id}" in Shell {
   live me = await Server.account.me()
@@ -24,6 +25,7 @@ view BuyerScreen(id: Text, edit entries: Size = 12) at "/buyers/{id}" in Shell {
   live profile = await Server.buyers.profile(id)
   live newest = await Server.history.newest(id, @entries)
   live announced = await Server.closures.list(id)
+  live loss = await Server.losses.current(id)
   live details = @profile.details
   live standing = @profile.standing
 
@@ -52,6 +54,9 @@ view BuyerScreen(id: Text, edit entries: Size = 12) at "/buyers/{id}" in Shell {
     crew={Crew { me: @me, colleagues: @colleagues }}
     today={@today}
   />
+  if @loss is some(loss) {
+    <LossPanel buyer_id={id} loss={loss} may_reopen={@me.is_owner} today={@today}/>
+  }
   <RhythmFigures standing={@standing} today={@today}/>
   <div class="columns">
     <div class="wide stack sections">

@@ -5,10 +5,11 @@ import time { Date }
 import ./order_form { OrderDialog }
 import ./closure_list { ClosureDialog }
 import ./call_form { CallDialog }
+import ./lost_form { LostDialog }
 
 pub data Named { id: Text, name: Text }
 
-pub type Job = order(Named) | call(Named) | closure(Named)
+pub type Job = order(Named) | call(Named) | closure(Named) | lost(buyer: Named, follow_up_id: Text)
 
 var open_job: Job? = none
 
@@ -27,6 +28,7 @@ pub view Dialogs(today: Date) {
     match job {
       :order(buyer) => <OrderDialog buyer={buyer} today={today} on.close={close()}/>
       :call(buyer) => <CallDialog buyer={buyer} today={today} on.close={close()}/>
+      :lost(buyer, id) => <LostDialog buyer={buyer} follow_up_id={id} on.close={close()}/>
       :closure(buyer) => <ClosureDialog buyer={buyer} today={today} on.close={close()}/>
     }
   }

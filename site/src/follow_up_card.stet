@@ -7,6 +7,7 @@ import ./dialogs
 import ./rhythm_strip { RhythmStrip }
 import ./seller_menu { Crew, SellerMenu }
 import ./wording
+import ./lost_form { MarkLostButton }
 
 pub view FollowUpCard(profile: Profile, follow_up: OpenFollowUp, crew: Crew, today: Date) {
   live details = profile.details
@@ -61,6 +62,7 @@ pub view FollowUpCard(profile: Profile, follow_up: OpenFollowUp, crew: Crew, tod
         <Icon name={icons.shopping_basket}/>
         "They ordered"
       </button>
+      <MarkLostButton profile={profile} follow_up={follow_up} class="ghost end"/>
     </footer>
   </li>
 }

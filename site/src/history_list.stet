@@ -65,6 +65,15 @@ view EventTitle(event: history.Event) {
         />
         {outcome.label}
       }
+      :assigned(seller) => {
+        <Icon name={icons.user_plus} class="muted"/>
+        "Assigned to {seller}"
+      }
+      :lost(reason) => {
+        <Icon name={icons.door_open} class="danger"/>
+        "Lost"
+        if reason is some(known) { ": {known.label}" }
+      }
     }
   </span>
 }
