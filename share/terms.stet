@@ -25,3 +25,18 @@ pub table LossReason | label: Str {
   unreachable        | "Couldn't be reached"
   other              | "Something else"
 }
+
+// How a follow-up turned out.
+pub table Outcome | label: Str               | tone: Literal {
+  after_call      | "Ordered after a call"   | "success"
+  without_call    | "Ordered without a call" | "plain"
+  came_back       | "Lost, then came back"   | "warning"
+  lost            | "Lost"                   | "danger"
+}
+
+pub table Period | label: Str | days: Int? {
+  month          | "30 days"  | 30
+  quarter        | "90 days"  | 90
+  year           | "A year"   | 365
+  all_time       | "All time" | none
+}

@@ -49,3 +49,15 @@
 .history time { color: var(--muted-foreground); font-variant-numeric: tabular-nums }
 .history .event { margin-inline-end: .5rem; font-weight: 500 }
 .history .event svg { display: inline; margin-inline-end: .4rem; vertical-align: -.15em }
+
+/* The results */
+.outcome.after_call { background: var(--success-mark) }
+.outcome.without_call { background: var(--stem) }
+.outcome.came_back { background: var(--warning-mark) }
+.outcome.lost { background: var(--destructive) }
+.swatch { display: inline-block; flex: none; width: .6rem; height: .6rem; margin-inline-end: .4rem; border-radius: 2px }
+.bars { display: grid; gap: .85rem; margin: 0; padding: 0; list-style: none }
+.bars li { display: grid; grid-template-columns: 1fr auto; gap: .25rem 1rem; margin: 0 }
+.track { grid-column: 1 / -1; display: flex; gap: 2px; height: .6rem }
+.track > div { border-radius: 3px }
+.why { display: block }

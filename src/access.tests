@@ -43,7 +43,14 @@ test "other sellers can't tell why a buyer was lost" with scenarios {
   })
 }
 
-// These list what's allowed after `except`, so that a route that's added later is refused too.
+const only_for_owners: List<Text> = [
+  "/_calls/people/*",
+  "/_calls/follow_ups/*",
+  "/_calls/losses/reopen",
+  "/_calls/results/*",
+]
+
+// This lists what's allowed after `except`, so that a route that's added later is refused too.
 const not_for_visitors = """
   /_calls/* except /_calls/account/sign_in /_calls/reset/* /_calls/session /_calls/sign_out
   """
@@ -58,7 +65,7 @@ fn set_up_people(name: Str) -> Customer {
   Customer {
     people: [seller],
     staff: [owner],
-    staff_only: ["/_calls/people/*"],
+    staff_only: only_for_owners,
     refused: [(signed_out, not_for_visitors), (leaver, not_for_visitors)],
   }
 }

@@ -16,6 +16,7 @@ import ./follow_ups
 import ./team
 import ./check_ins
 import ./losses
+import ./results
 
 pub fn config() -> http.Config {
   http.Config {
@@ -36,6 +37,7 @@ pub fn add(edit router: backend.Router) {
   team.add_routes(edit router)
   check_ins.add_routes(edit router)
   losses.add_routes(edit router)
+  results.add_routes(edit router)
   people.add_routes(edit router)
   reset.add_routes(edit router)
   backend.add_sign_out(edit router, database)

@@ -10,6 +10,7 @@ import ./reset_screens
 import ./sign_in { SignInForm }
 import ./quiet_screen
 import ./follow_ups_screen
+import ./results_screen
 
 const config = site.Config {}
 

@@ -50,6 +50,9 @@ pub view Shell(children: view()) in Layout {
         </NavLink>
         <NavLink section="buyers" href="/buyers"><Icon name={icons.book_user}/>"Buyers"</NavLink>
         if @me.is_owner {
+          <NavLink section="results" href="/results">
+            <Icon name={icons.chart_bar}/>"Results"
+          </NavLink>
           <NavLink section="team" href="/team"><Icon name={icons.users}/>"Team"</NavLink>
         }
       </nav>

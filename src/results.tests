@@ -1,0 +1,90 @@
+import test_tabs { css }
+import server/scenarios
+import ./check_ins
+import ./farm { Farm, at_the_farm, days_ago }
+import ./follow_ups
+import ./losses
+import ./orders
+import ../share/terms { CallResult }
+
+fn lose(farm: Farm, name: Str, reason: LossReason, note: Str = "") -> Text {
+  (buyer, id) = farm.followed_up(name)
+  farm.ania.send(Server.losses.mark_lost(buyer, id, reason, note))
+  buyer
+}
+
+test "an order counts as after a call only if one got through during the silence" with scenarios {
+  at_the_farm(farm => {
+    // The last order was 20 days ago, and the new one is 5 days ago.
+    for (called, result, outcome) in [
+      (20, CallResult.spoke, Outcome.without_call),
+      (19, :left_message, :after_call),
+      (10, :no_answer, :without_call),
+      (5, :spoke, :after_call),
+      (4, :spoke, :without_call),
+    ] {
+      (buyer, _) = farm.followed_up("Called {called} days ago")
+      for days in [0, 5] {
+        farm.marek.send(Server.orders.record(buyer, days_ago(days), ""))
+      }
+
+      farm.ania.send(Server.check_ins.record(buyer, days_ago(called), result, ""))
+      finished = farm.owner.send(Server.results.within(:month)).last() else panic("it's listed")
+      expect finished.outcome == outcome and finished.day == days_ago(5)
+    }
+  })
+}
+
+test "the results are only for the owner" with scenarios, test_tabs {
+  at_the_farm(farm => {
+    expect farm.ania.send(Server.results.within(:year)) fails e and e.kind is :forbidden
+    expect not farm.ania.open_tab("/").is_visible("Results")
+    expect farm.owner.open_tab("/results").is_visible("No follow-ups ended in this period")
+  })
+}
+
+test "the owner sees who ordered again and who was lost, and why" with scenarios, test_tabs {
+  at_the_farm(farm => {
+    (won, id) = farm.followed_up("Won")
+    farm.owner.send(Server.follow_ups.hand_over(won, id, farm.marek_id))
+    for days in [3, 4] {
+      farm.marek.send(Server.check_ins.record(won, days_ago(days), :spoke, ""))
+    }
+
+    farm.ania.send(Server.orders.record(won, days_ago(2), ""))
+    farm.ania.send(Server.orders.record(farm.followed_up("Unprompted").0, days_ago(3), ""))
+    farm.ania.send(Server.orders.record(lose(farm, "Back", :menu), days_ago(1), ""))
+    _ = (lose(farm, "Lost A", :quality, "Bruised"), lose(farm, "Lost B", :quality))
+    _ = (lose(farm, "Lost C", :price), farm.followed_up("Still open"))
+
+    tab = farm.owner.open_tab("/results")
+    expect tab.texts(css(".stats dt + dd")) == ["1", "1", "1", "3"]
+    expect tab.texts(css(".reasons li")) == ["Quality 2", "Price 1"]
+    expect tab.attribute(css(".reasons li:last-child .lost"), "style")?.contains("50%") == true
+    expect tab.texts(css(".sellers li")) == ["Ania 2 of 5 came back", "Marek 1 of 1 came back"]
+    expect tab.attribute(css(".sellers li:first-child .lost"), "style")?.contains("60%") == true
+    expect tab.texts(css("tbody td")) == [
+      "Lost A", "Lost", "1 Mar 2027", "Ania", "0", "Quality Bruised",
+      "Lost B", "Lost", "1 Mar 2027", "Ania", "0", "Quality",
+      "Lost C", "Lost", "1 Mar 2027", "Ania", "0", "Price",
+      "Back", "Lost, then came back", "28 Feb 2027", "Ania", "0", "Dropped mushrooms",
+      "Won", "Ordered after a call", "27 Feb 2027", "Marek", "2", "",
+      "Unprompted", "Ordered without a call", "26 Feb 2027", "Ania", "0", "",
+    ]
+  })
+}
+
+test "a period of 30 days is today and the 29 before it" with scenarios, test_tabs {
+  at_the_farm(farm => {
+    for days in [29, 30] {
+      buyer = farm.buyer("Ordered {days} days ago", ordered: [50, 57, 64])
+      farm.owner.send(Server.follow_ups.assign(buyer, farm.ania_id))
+      farm.ania.send(Server.orders.record(buyer, days_ago(days), ""))
+    }
+
+    tab = farm.owner.open_tab("/results")
+    expect tab.count(css(".row-link")) == 2
+    tab.click("30 days")
+    expect tab.texts(css(".row-link")) == ["Ordered 29 days ago"]
+  })
+}
