@@ -3,7 +3,7 @@
 /* The brown of a bolete's cap. The build works out the page's other colors from it. */
 @palette { color: #8a4b24; gray: warm }
 
-:root { --stem: #cdb088; --font-heading: "Iowan Old Style", Charter, Georgia, "Liberation Serif", serif }
+:root { --stem: #cdb088; --toadstool: #cf4a38; --font-heading: "Iowan Old Style", Charter, Georgia, "Liberation Serif", serif }
 
 /* The frame */
 .mushroom { width: 1.5em; height: 1.5em; flex: none }
@@ -34,7 +34,7 @@
 .cards { display: grid; grid-template-columns: repeat(auto-fill, minmax(min(100%, 24rem), 1fr)); gap: 1rem; margin: 0; padding: 0; list-style: none }
 
 /* This sets the color in which a buyer's silence is drawn. */
-.is-quiet { --silence: var(--destructive) }
+.is-quiet { --silence: var(--toadstool) }
 .is-late { --silence: var(--warning-mark) }
 .is-steady { --silence: var(--success-mark) }
 
@@ -42,8 +42,9 @@
 .phone { display: inline-flex; align-items: center; gap: .35rem; white-space: nowrap }
 .note { white-space: pre-wrap; overflow-wrap: anywhere }
 .contact { --gap: .5rem; justify-items: start; align-items: start }
-.sections { --gap: 2rem }
-.history { list-style: none; margin: 0; padding: 0 }
+.record { --gap: 2.5rem 3rem; margin-top: 2.5rem }
+.sections { --gap: 2.25rem }
+.history { list-style: none; margin: 0 0 1rem; padding: 0 }
 .history li { display: grid; grid-template-columns: 6.5rem 1fr 2rem; gap: .5rem; align-items: baseline; min-height: 2.5rem; margin: 0; padding-block: .5rem; border-bottom: 1px solid var(--border) }
 .history li > button { align-self: start; margin-block: -.25rem }
 .history time { color: var(--muted-foreground); font-variant-numeric: tabular-nums }
@@ -54,7 +55,7 @@
 .outcome.after_call { background: var(--success-mark) }
 .outcome.without_call { background: var(--stem) }
 .outcome.came_back { background: var(--warning-mark) }
-.outcome.lost { background: var(--destructive) }
+.outcome.lost { background: var(--toadstool) }
 .swatch { display: inline-block; flex: none; width: .6rem; height: .6rem; margin-inline-end: .4rem; border-radius: 2px }
 .bars { display: grid; gap: .85rem; margin: 0; padding: 0; list-style: none }
 .bars li { display: grid; grid-template-columns: 1fr auto; gap: .25rem 1rem; margin: 0 }

@@ -10,11 +10,7 @@ import ./dialogs { Named }
 pub fn named(profile: Profile) -> Named { Named { id: profile.id, name: profile.details.name } }
 
 pub fn kind_and_town(details: Details) -> Text {
-  if details.town.is_blank() {
-    details.kind.label
-  } else {
-    "{details.kind.label} in {details.town}"
-  }
+  if details.town.is_blank() { details.kind.label } else { "{details.kind.label} · {details.town}" }
 }
 
 pub view PhoneLink(phone: Str) {

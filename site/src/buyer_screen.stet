@@ -58,7 +58,7 @@ view BuyerScreen(id: Text, edit entries: Size = 12) at "/buyers/{id}" in Shell {
     <LossPanel buyer_id={id} loss={loss} may_reopen={@me.is_owner} today={@today}/>
   }
   <RhythmFigures standing={@standing} today={@today}/>
-  <div class="columns">
+  <div class="columns record">
     <div class="wide stack sections">
       if @standing.rhythm is some(rhythm) { <GapChart standing={@standing} rhythm={rhythm}/> }
       <HistoryList buyer_id={id} history={@newest} on.more={@entries += 50}/>

@@ -13,7 +13,7 @@ pub view RhythmFigures(standing: Standing, today: Date) {
         <dd>"Median of {standing.gaps.size} gaps"</dd>
       </div>
       <div>
-        <dt>"Open days since"</dt>
+        <dt>"Silent for"</dt>
         <dd>{wording.days(rhythm.silence)}</dd>
         <dd class={standing.status.tone}>{verdict(rhythm)}</dd>
       </div>

@@ -3,7 +3,7 @@
 .since { stroke: var(--silence); stroke-width: 1.5; stroke-dasharray: 2 4 }
 .today { stroke: var(--silence); stroke-width: 2; stroke-linecap: round }
 .order { fill: var(--primary-text) }
-.missed { fill: var(--background); stroke: var(--silence, var(--destructive)); stroke-width: 1.5 }
+.missed { fill: var(--background); stroke: var(--silence, var(--toadstool)); stroke-width: 1.5 }
 .key { display: flex; align-items: center; gap: .3rem }
 .key svg { width: 12px; height: 12px }
 .key svg ~ svg { margin-inline-start: .6rem }
