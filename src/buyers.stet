@@ -25,6 +25,12 @@ pub data ListedBuyer {
 
 pub ListedBuyer is fields.Fields
 
+pub data Named { id: Text, name: Text }
+
+export query names(user: User, db: State) -> List<Named> {
+  access.buyers(db, user).map(((id, buyer)) => Named { id, name: buyer.details.name })
+}
+
 export query list(user: User, db: State, now: Now) -> List<ListedBuyer> {
   today = calendar.farm_date(now)
   access.buyers(db, user).map(((id, buyer)) => {

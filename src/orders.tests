@@ -1,7 +1,9 @@
+import tasks
 import test_tabs { css, wait }
-import server/scenarios { kill, move_clock, start }
+import server/scenarios { kill, move_clock, start, stored_rows }
 import ./farm { at_the_farm, days_ago }
 import ./history
+import ./buyers
 
 test "an order is dated today unless the seller says otherwise" with scenarios, test_tabs {
   at_the_farm(farm => {
@@ -75,5 +77,42 @@ test "a long history is shown a part at a time" with scenarios, test_tabs {
     expect tab.count(css(".history li")) == 12
     tab.click("Show earlier")
     expect tab.count(css(".history li")) == 13 and not tab.is_visible("Show earlier")
+  })
+}
+
+test "a day's orders are entered one after another" with scenarios, test_tabs {
+  at_the_farm(farm => {
+    ids = [farm.buyer("Żółta Kurka"), farm.buyer("Sklep"), farm.buyer("Hotel")]
+    tab = farm.marek.open_tab("/")
+    tab.click("Record orders")
+    tab.type("Ordered on", "2027-02-26")
+    for typed in ["zolta", "hot"] {
+      tab.type("Who ordered?", typed)
+      tab.press_in("Who ordered?", "enter")
+      tab.click("Save order")
+      expect tab.value("Who ordered?") == "" and tab.is_focused("Who ordered?")
+    }
+
+    last_orders = ids.map(id => farm.ania.send(Server.buyers.profile(id)).standing.last_order)
+    expect last_orders == [some(days_ago(3)), none, some(days_ago(3))]
+
+    tab.type("Who ordered?", "Hotel")
+    tab.click("Save order")
+    expect tab.is_visible("Marek has already entered their order for that day.")
+  })
+}
+
+test "two sellers enter the same order at once, and it's saved once" with scenarios {
+  at_the_farm(farm => {
+    (id, _) = farm.followed_up("Bistro")
+    (sellers, ordering) =
+      ([copy farm.ania, copy farm.marek], Server.orders.record(id, days_ago(0), ""))
+    simulate(only: [], () => {
+      replies = tasks.map_index(2, i => sellers[i].post_call(ordering))
+      expect replies.count(reply => reply.status() == 200) == 1
+      expect replies.count(reply => reply.contains("has already entered")) == 1
+    })
+
+    expect stored_rows("orders").size == 4 and stored_rows("closed_follow_ups").size == 1
   })
 }

@@ -5,7 +5,7 @@ import ../../share/buyer_details { Details }
 import ../../share/terms { Status }
 import ./wording
 import ../../src/profiles { Profile }
-import ./dialogs { Named }
+import ../../src/buyers { Named }
 
 pub fn named(profile: Profile) -> Named { Named { id: profile.id, name: profile.details.name } }
 

@@ -9,6 +9,7 @@ import ./buyer_forms { NewBuyerDialog }
 import ./buyer_parts { StatusBadges }
 import ./layout { Shell }
 import ./wording
+import ./order_form { RecordOrdersButton }
 
 fn columns() -> List<data_table.Column> {
   statuses = Status.all.map(it => FilterOption { value: it.name, label: it.label })
@@ -55,6 +56,7 @@ view BuyersScreen(
   <header>
     <h1>"Buyers"</h1>
     <div class="row">
+      if not @everyone.is_empty() { <RecordOrdersButton/> }
       <button class="primary" on.click={@is_adding = true}>
         <Icon name={icons.plus}/>"Add buyer"
       </button>

@@ -3,7 +3,7 @@ import time { Date }
 import widgets/toasts
 import ../../share/terms { CallResult }
 import ../../src/check_ins
-import ./dialogs { Named }
+import ../../src/buyers { Named }
 import ./form_parts { FormButtons, FormDialog }
 import ./layout { Field }
 

@@ -3,10 +3,11 @@ import icons { Icon }
 import time { Date }
 import widgets/dialog
 import ../../src/closures { ListedClosure }
-import ./dialogs { Named }
+import ./dialogs
 import ./form_parts { FormButtons, FormDialog }
 import ./layout { Field }
 import ./wording
+import ../../src/buyers { Named }
 
 pub view ClosureList(buyer: Named, listed: [ListedClosure]) {
   <section>

@@ -11,9 +11,9 @@ pub view FormDialog(title: Str, subtitle: Str = "", on.close, children: view()) 
   </dialog.Dialog>
 }
 
-pub view FormButtons(submit: Str, on.cancel) {
+pub view FormButtons(submit: Str, cancel: Str = "Cancel", on.cancel) {
   <footer>
-    <button type="button" on.click={on.cancel()}>"Cancel"</button>
+    <button type="button" on.click={on.cancel()}>{cancel}</button>
     <button class="primary">{submit}</button>
   </footer>
 }

@@ -4,8 +4,9 @@ import ../../share/terms { LossReason }
 import ../../src/losses
 import ../../src/profiles { OpenFollowUp, Profile }
 import ./buyer_parts { named }
-import ./dialogs { Named }
+import ../../src/buyers { Named }
 import ./form_parts { FormButtons, FormDialog }
+import ./dialogs
 
 pub view MarkLostButton(profile: Profile, follow_up: OpenFollowUp, ...button) {
   if follow_up.may_mark_lost {

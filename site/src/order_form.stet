@@ -1,19 +1,28 @@
-// Recording an order.
+// Recording orders, for one buyer or for several in a row.
+import icons { Icon }
+import locale
+import text_search
 import time { Date }
+import widgets/combobox
 import widgets/toasts
+import ../../share/buyer_details { Note }
+import ../../src/buyers { Named }
 import ../../src/orders
-import ./dialogs { Named }
+import ./dialogs
 import ./form_parts { FormButtons, FormDialog }
 import ./layout { Field }
 
+fn save(buyer: Named, day: Date, note: Note) {
+  await Server.orders.record(buyer.id, day, note)
+  toasts.show("Order saved for {buyer.name}.", kind: :success)
+}
+
 pub view OrderDialog(buyer: Named, today: Date, on.close) {
   <FormDialog title="Record an order" subtitle={buyer.name} on.close={on.close()}>
-    // allow(unchecked-edit): This only adds, and suggests today's date.
     <form
       key={buyer.id}
       on.submit={
-        await Server.orders.record(buyer.id, form)
-        toasts.show("Order saved for {buyer.name}.", kind: :success)
+        await save(buyer, form)
         on.close()
       }
     >
@@ -22,4 +31,64 @@ pub view OrderDialog(buyer: Named, today: Date, on.close) {
       <FormButtons submit="Save order" on.cancel={on.close()}/>
     </form>
   </FormDialog>
+}
+
+pub view RecordOrdersButton(...button) {
+  <button on.click={dialogs.open(:orders)} ...>
+    <Icon name={icons.shopping_basket}/>
+    "Record orders"
+  </button>
+}
+
+// This stays open and keeps its date, so that a day's orders can be entered one after another.
+pub view OrdersDialog(today: Date, on.close) {
+  var typed = ""
+  var usual_day = today
+  live everyone = Server.buyers.names()
+  live options = @everyone.map(all => matching(all, @typed))
+
+  fn save_next(buyer_id: Text, day: Date, note: Note) {
+    name = (@everyone else []).first_where(it => it.id == buyer_id)?.name else "them"
+    await save(Named { id: buyer_id, name }, day, note)
+    (@usual_day, @typed) = (day, "")
+  }
+
+  <FormDialog title="Record orders" subtitle="Enter as many as you have." on.close={on.close()}>
+    <form
+      on.submit={
+        await save_next(form)
+        form.reset()
+        Window.focus("order-buyer")
+      }
+    >
+      <div>
+        <label>
+          "Who ordered?"
+          <combobox.SearchableSelect
+            id="order-buyer"
+            name="buyer_id"
+            options={@options}
+            mode={:auto_highlight}
+            no_options="No buyer has that name."
+            on.search={@typed = value}
+            placeholder="Start typing a name"
+            required
+            autofocus
+          />
+        </label>
+      </div>
+      <div class="field-pair">
+        <Field label="Ordered on" name="day" type="date" value={@usual_day} max="{today}" required/>
+        <Field label="Note" name="note" placeholder="Optional" autocomplete="off"/>
+      </div>
+      <FormButtons submit="Save order" cancel="Done" on.cancel={on.close()}/>
+    </form>
+  </FormDialog>
+}
+
+fn matching(all: [Named], typed: Str) -> List<combobox.Option> {
+  var found = all.filter(buyer => text_search.contains(buyer.name, typed))
+  locale.sort_by(edit found, buyer => buyer.name)
+  found.truncate(50)
+  found.map(buyer => combobox.Option { value: buyer.id, label: buyer.name })
 }

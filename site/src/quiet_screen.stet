@@ -11,6 +11,7 @@ import ../../src/account
 import ../../src/team
 import ./seller_menu { Crew, SellerMenu }
 import ../../src/calendar
+import ./order_form { RecordOrdersButton }
 
 view QuietScreen() at "/" in Shell {
   live me = await Server.account.me()
@@ -27,6 +28,7 @@ view QuietScreen() at "/" in Shell {
       <h1>"Who has gone quiet"</h1>
       <p>"Each buyer is measured against their own usual gap between orders."</p>
     </hgroup>
+    if @ranking.buyer_count > 0 { <RecordOrdersButton class="primary"/> }
   </header>
   if @ranking.buyer_count == 0 {
     <EmptyBook/>
