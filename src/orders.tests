@@ -97,6 +97,7 @@ test "a day's orders are entered one after another" with scenarios, test_tabs {
     expect last_orders == [some(days_ago(3)), none, some(days_ago(3))]
 
     tab.type("Who ordered?", "Hotel")
+    tab.press_in("Who ordered?", "enter")
     tab.click("Save order")
     expect tab.is_visible("Marek has already entered their order for that day.")
   })

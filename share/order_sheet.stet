@@ -1,0 +1,65 @@
+// Reads orders that have been pasted from a spreadsheet. Each line has a buyer and a date, and may
+// go on with their kind and their town.
+import csv
+import time { Date }
+import unicode
+import ./buyer_details { BuyerName, Kind, ShortText }
+
+// The kind and the town are only used for a buyer who is new.
+pub data SheetOrder { buyer: BuyerName, day: Date, kind: Kind = :other, town: ShortText = "" }
+
+pub data Sheet { orders: List<SheetOrder> = [], problems: List<Text> = [] }
+
+data BadLine { why: Text }
+
+// A first line with no digit in its second cell is taken for a heading.
+pub fn read_sheet(text: Str, today: Date) -> Sheet {
+  var sheet = Sheet {}, reader = csv.reader(text, csv.guess_separator(text)), is_first = true
+  loop {
+    has_row = reader.next() catch error {
+      sheet.problems.push("Line {error.line}: a quotation mark is out of place.")
+      break
+    }
+
+    if not has_row { break }
+    cells = reader.row.map(cell => Text(unicode.trim(cell)))
+    if cells.all(cell => cell.is_empty()) { continue }
+    is_heading = is_first and cells.get(1) is some(cell) and not cell.bytes.any(c => c.is_digit())
+    is_first = false
+    if is_heading { continue }
+    order = read_order(cells, today) catch bad {
+      sheet.problems.push("Line {reader.line}: {bad.why}")
+      continue
+    }
+
+    sheet.orders.push(order)
+  }
+
+  sheet
+}
+
+fn read_order(cells: [Text], today: Date) -> SheetOrder {
+  [name, date, ..] = cells else fail BadLine { why: "it needs a buyer and then a date." }
+  buyer = BuyerName.of(name) else fail BadLine { why: "it needs a name of up to 100 characters." }
+  day = read_date(date) else fail BadLine { why: "“{date}” isn't a date such as 31.01.2027." }
+  if day > today { fail BadLine { why: "{date} hasn't come yet." } }
+  town = ShortText.of(cells.get(3) else "") else fail BadLine { why: "the town is too long." }
+  SheetOrder { buyer, day, kind: kind_named(unicode.lower(cells.get(2) else "")), town }
+}
+
+// Reads 2027-01-31, or 31.01.2027 as it's written in Poland. Slashes aren't read, since a
+// spreadsheet may have put the month first.
+fn read_date(text: Str) -> Date? {
+  day = try match text.split('.').list() {
+    [d, m, y] => Date.of(try y.to_int(), try m.to_int(), try d.to_int())
+    else => Date.parse(text)
+  }
+
+  if day.year >= 2000 { day } else { none }
+}
+
+table kind_named(word: Str) -> Kind {
+  "restaurant" or "restauracja" => :restaurant
+  "shop" or "sklep"             => :shop
+  else                          => :other
+}

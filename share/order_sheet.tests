@@ -1,0 +1,33 @@
+const today = Date { year: 2027, month: 3, day: 1 }
+
+test "reads tabs, semicolons or commas, with a heading or without" {
+  (between, heading) = (each("\t", ";", ","), each("", "Klient|Data|Rodzaj|Miasto\r\n"))
+  text = "{heading}Żółta Kurka |1.03.2027|Restauracja|Tarnów\r\n\r\n|||\r\nSklep|2027-02-28||\r\n"
+  expect read_sheet(text.replace("|", between), today) == Sheet {
+    orders: [
+      SheetOrder { buyer: "Żółta Kurka", day: today, kind: :restaurant, town: "Tarnów" },
+      SheetOrder { buyer: "Sklep", day: Date { year: 2027, month: 2, day: 28 } },
+    ],
+  }
+}
+
+test "says what's wrong with each line that it can't use" {
+  text =
+    "A;29.02.2027\nB;02/03/2026\nC;2.03.2027\n;1.03.2027\nD;1.03.27\nE;soon\nF\nG;1.03.2027\n\"H"
+  sheet = read_sheet(text, today)
+  expect sheet.orders.size == 1
+  expect sheet.problems == [
+    "Line 1: “29.02.2027” isn't a date such as 31.01.2027.",
+    "Line 2: “02/03/2026” isn't a date such as 31.01.2027.",
+    "Line 3: 2.03.2027 hasn't come yet.",
+    "Line 4: it needs a name of up to 100 characters.",
+    "Line 5: “1.03.27” isn't a date such as 31.01.2027.",
+    "Line 6: “soon” isn't a date such as 31.01.2027.",
+    "Line 7: it needs a buyer and then a date.",
+    "Line 9: a quotation mark is out of place.",
+  ]
+}
+
+test "any text can be pasted" (text: Text) {
+  expect read_sheet(text, today).orders.all(order => order.day <= today)
+}
