@@ -44,3 +44,4 @@ The spec leaves these open. Each says what the app does until the farm's owner d
 - A lost buyer isn't flagged. Their next order puts them back in the book, and the results then say that they came back.
 - An order came "after a call" if someone spoke to the buyer or left a message, after their previous order and no later than the day of the new one. A call that nobody answered doesn't count.
 - A follow-up that's called off leaves nothing in the results.
+- An import matches buyers by name, and adds those who are new. It takes up to 5,000 lines, and leaves out orders that the book already has, and past orders of a buyer whose follow-up stays open.

@@ -8,6 +8,12 @@ import ./buyer_details { BuyerName, Kind, ShortText }
 // The kind and the town are only used for a buyer who is new.
 pub data SheetOrder { buyer: BuyerName, day: Date, kind: Kind = :other, town: ShortText = "" }
 
+// So many still fit in one request.
+pub const max_orders = 5_000
+
+pub type SheetOrders = List<SheetOrder>
+  where it.size <= max_orders, "Import fewer orders at a time."
+
 pub data Sheet { orders: List<SheetOrder> = [], problems: List<Text> = [] }
 
 data BadLine { why: Text }

@@ -62,3 +62,8 @@
 .track { grid-column: 1 / -1; display: flex; gap: 2px; height: .6rem }
 .track > div { border-radius: 3px }
 .why { display: block }
+
+/* Importing */
+.import { max-width: 48rem }
+.import textarea { min-height: 12rem; max-height: 20rem; font-variant-numeric: tabular-nums }
+.preview { --gap: .5rem; margin: 0 }

@@ -17,6 +17,7 @@ import ./team
 import ./check_ins
 import ./losses
 import ./results
+import ./importing
 
 pub fn config() -> http.Config {
   http.Config {
@@ -38,6 +39,7 @@ pub fn add(edit router: backend.Router) {
   check_ins.add_routes(edit router)
   losses.add_routes(edit router)
   results.add_routes(edit router)
+  importing.add_routes(edit router)
   people.add_routes(edit router)
   reset.add_routes(edit router)
   backend.add_sign_out(edit router, database)

@@ -11,6 +11,7 @@ import ./sign_in { SignInForm }
 import ./quiet_screen
 import ./follow_ups_screen
 import ./results_screen
+import ./import_screen
 
 const config = site.Config {}
 

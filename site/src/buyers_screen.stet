@@ -10,6 +10,7 @@ import ./buyer_parts { StatusBadges }
 import ./layout { Shell }
 import ./wording
 import ./order_form { RecordOrdersButton }
+import ../../src/account
 
 fn columns() -> List<data_table.Column> {
   statuses = Status.all.map(it => FilterOption { value: it.name, label: it.label })
@@ -33,6 +34,7 @@ view BuyersScreen(
   edit page: Int = 1,
   edit page_size: Int = 50,
 ) at "/buyers" in Shell {
+  live me = await Server.account.me()
   live everyone = await Server.buyers.list()
   live query = Query {
     search: @search,
@@ -56,6 +58,7 @@ view BuyersScreen(
   <header>
     <h1>"Buyers"</h1>
     <div class="row">
+      if @me.is_owner { <a class="button ghost" href="/import">"Import"</a> }
       if not @everyone.is_empty() { <RecordOrdersButton/> }
       <button class="primary" on.click={@is_adding = true}>
         <Icon name={icons.plus}/>"Add buyer"

@@ -31,7 +31,7 @@ view QuietScreen() at "/" in Shell {
     if @ranking.buyer_count > 0 { <RecordOrdersButton class="primary"/> }
   </header>
   if @ranking.buyer_count == 0 {
-    <EmptyBook/>
+    <EmptyBook may_import={@me.is_owner}/>
     return
   }
 
@@ -68,12 +68,17 @@ view QuietScreen() at "/" in Shell {
   }
 }
 
-view EmptyBook() {
+view EmptyBook(may_import: Bool) {
   <div class="empty">
     <Icon name={icons.book_user}/>
     <h2>"The book is empty"</h2>
     <p>"Add your buyers and the days they ordered. Three orders are enough to learn a rhythm."</p>
-    <div class="row"><a class="button" href="/buyers">"Add buyers"</a></div>
+    <div class="row">
+      if may_import {
+        <a class="button primary" href="/import">"Import past orders"</a>
+      }
+      <a class="button" href="/buyers">"Add buyers"</a>
+    </div>
   </div>
 }
 

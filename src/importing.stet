@@ -1,0 +1,40 @@
+// Bringing in the orders from before the farm had this book, so that it knows rhythms from the
+// start.
+import server/backend { Staff, Tx }
+import ../share/buyer_details { Details, name_key }
+import ../share/order_sheet { SheetOrder, SheetOrders }
+import ./calendar
+import ./orders
+import ./state { Buyer, State }
+
+// `held_back` counts the past orders of buyers who are being followed up.
+pub data Imported { orders: Int = 0, already_there: Int = 0, held_back: Int = 0 }
+
+// It's safe to import the same lines twice.
+export mutation add_orders(_: Staff, edit db: State, edit tx: Tx, lines: SheetOrders) -> Imported {
+  var imported = Imported {}
+
+  // The newest go first, so that one which closes a follow-up lets the older ones in.
+  for line in lines.sorted_by(it => -it.day.day_number()) {
+    calendar.check_has_come(line.day, tx.now)
+    buyer_id = find_or_add_buyer(edit db, edit tx, line)
+    if db.orders.has((buyer_id, line.day)) {
+      imported.already_there += 1
+    } else if db.open_follow_ups.get(buyer_id) is some(open) and line.day <= open.last_order {
+      imported.held_back += 1
+    } else {
+      orders.save(edit db, tx, buyer_id, line.day, "")
+      imported.orders += 1
+    }
+  }
+
+  imported
+}
+
+fn find_or_add_buyer(edit db: State, edit tx: Tx, line: SheetOrder) -> Text {
+  if db.buyers.find(it => it.name, name_key(line.buyer)) is some((id, _)) { return id }
+  id = tx.new_id()
+  details = Details { name: line.buyer, kind: line.kind, town: line.town }
+  db.buyers.insert(id, Buyer { details })
+  id
+}

@@ -1,0 +1,62 @@
+import test_tabs { css }
+import server/scenarios { stored_rows }
+import ./farm { at_the_farm, days_ago }
+
+test "the owner pastes orders, checks who is new, and imports them" with scenarios, test_tabs {
+  at_the_farm(farm => {
+    _ = farm.buyer("Bistro", ordered: [1])
+    tab = farm.owner.open_tab("/buyers")
+    tab.click("Import")
+    tab.type("Orders", "Sklep;1.02.2027\nBistro;31.02.2027")
+    expect tab.is_visible("Line 2: “31.02.2027” isn't a date such as 31.01.2027.")
+    expect tab.is_disabled("Import orders")
+
+    tab.type("Orders", "Sklep;1.02.2027\nsklep;8.02.2027\nSKLEP;15.02.2027\nbistro;28.02.2027")
+    expect tab.texts(css(".preview strong")) == ["4 orders", "1 new buyer"]
+    expect tab.texts(css(".preview .badge")) == ["Sklep"]
+    tab.click("Import orders")
+    expect tab.is_visible("Imported 3 orders. Left out 1 that the book already had.")
+    tab.visit("/")
+    expect tab.texts(css(".silence")) == ["14 days silent, usually 7 days"]
+  })
+}
+
+test "an imported order closes a follow-up, and an old one alone is held back" with scenarios {
+  at_the_farm(farm => {
+    ((back, _), (silent, _)) = (farm.followed_up("Back"), farm.followed_up("Silent"))
+    lines = [
+      SheetOrder { buyer: "Back", day: days_ago(50) },
+      SheetOrder { buyer: "Back", day: days_ago(2) },
+      SheetOrder { buyer: "Silent", day: days_ago(50) },
+    ]
+
+    expect farm.owner.send(Server.importing.add_orders(lines))
+      == Imported { orders: 2, held_back: 1 }
+    expect farm.seller_of(back) is none and farm.seller_of(silent) == "Ania"
+  })
+}
+
+test "nothing is imported by a seller, or if any order is in the future" with scenarios, test_tabs {
+  at_the_farm(farm => {
+    good = SheetOrder { buyer: "Bistro", day: days_ago(0) }
+    expect not farm.ania.open_tab("/buyers").is_visible("Import")
+    expect farm.ania.send(Server.importing.add_orders([good])) fails e and e.kind is :forbidden
+    expect farm.owner.send(Server.importing.add_orders([
+      good,
+      SheetOrder { ..good, day: days_ago(-1) },
+    ])) fails e and e.message == "That day hasn't come yet."
+    expect stored_rows("buyers").is_empty()
+  })
+}
+
+test "the example fills an empty book with buyers at each pace" with scenarios, test_tabs {
+  at_the_farm(farm => {
+    tab = farm.owner.open_tab("/")
+    tab.click("Import past orders")
+    tab.click("Fill in an example")
+    tab.click("Import orders")
+    expect not tab.is_visible("Fill in an example")
+    tab.visit("/")
+    expect tab.texts(css(".stats dt + dd")) == ["3", "3", "1", "2"]
+  })
+}
