@@ -1,5 +1,6 @@
 // Bringing in the orders from before the farm had this book, so that it knows rhythms from the
 // start.
+import time { Date }
 import server/backend { Staff, Tx }
 import ../share/buyer_details { Details, name_key }
 import ../share/order_sheet { SheetOrder, SheetOrders }
@@ -16,6 +17,8 @@ export mutation add_orders(_: Staff, edit db: State, edit tx: Tx, lines: SheetOr
 
   // The newest go first, so that one which closes a follow-up lets the older ones in.
   for line in lines.sorted_by(it => -it.day.day_number()) {
+    invariant every id: Text { is_untouched_or_closed(old db, db, id) }
+
     calendar.check_has_come(line.day, tx.now)
     buyer_id = find_or_add_buyer(edit db, edit tx, line)
     if db.orders.has((buyer_id, line.day)) {
@@ -37,4 +40,17 @@ fn find_or_add_buyer(edit db: State, edit tx: Tx, line: SheetOrder) -> Text {
   details = Details { name: line.buyer, kind: line.kind, town: line.town }
   db.buyers.insert(id, Buyer { details })
   id
+}
+
+// What an import has done so far to one buyer's follow-up. The proofs of the rules need this.
+spec fn is_untouched_or_closed(before: State, now: State, buyer_id: Text) -> Bool {
+  if now.open_follow_ups.row(buyer_id) is some(open) {
+    before.open_follow_ups.row(buyer_id) == open and every day: Date {
+      now.orders.row((buyer_id, day)) == before.orders.row((buyer_id, day))
+    }
+  } else if before.open_follow_ups.row(buyer_id) is some(was_open) {
+    now.closed_follow_ups.row((buyer_id, was_open.id))?.ending == :ordered
+  } else {
+    true
+  }
 }

@@ -19,6 +19,7 @@ fn save(buyer: Named, day: Date, note: Note) {
 
 pub view OrderDialog(buyer: Named, today: Date, on.close) {
   <FormDialog title="Record an order" subtitle={buyer.name} on.close={on.close()}>
+    // allow(unchecked-edit): This only adds, and suggests a date.
     <form
       key={buyer.id}
       on.submit={
@@ -54,6 +55,7 @@ pub view OrdersDialog(today: Date, on.close) {
   }
 
   <FormDialog title="Record orders" subtitle="Enter as many as you have." on.close={on.close()}>
+    // allow(unchecked-edit): This only adds, and suggests a date.
     <form
       on.submit={
         await save_next(form)
