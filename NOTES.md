@@ -18,6 +18,7 @@ The spec leaves these open. Each says what the app does until the farm's owner d
 - Only the seller who has the follow-up, or the owner, can mark a buyer lost.
 - Only the owner sees the results, imports orders, deletes a buyer and manages the team.
 - Nobody records anything in someone else's name.
+- A buyer who is deleted takes their orders, closures, calls and results with them.
 
 ### The rhythm
 - A buyer's usual gap is the median of their recent gaps between orders.

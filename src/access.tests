@@ -46,6 +46,7 @@ test "other sellers can't tell why a buyer was lost" with scenarios {
 const only_for_owners: List<Text> = [
   "/_calls/people/*",
   "/_calls/follow_ups/*",
+  "/_calls/deleting/*",
   "/_calls/importing/*",
   "/_calls/losses/reopen",
   "/_calls/results/*",

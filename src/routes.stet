@@ -18,6 +18,7 @@ import ./check_ins
 import ./losses
 import ./results
 import ./importing
+import ./deleting
 
 pub fn config() -> http.Config {
   http.Config {
@@ -40,6 +41,7 @@ pub fn add(edit router: backend.Router) {
   losses.add_routes(edit router)
   results.add_routes(edit router)
   importing.add_routes(edit router)
+  deleting.add_routes(edit router)
   people.add_routes(edit router)
   reset.add_routes(edit router)
   backend.add_sign_out(edit router, database)

@@ -29,6 +29,13 @@ pub State is saved_state.Stored {
     kept_buyers = tx.keeps_rule("only the owner deletes a buyer", none_deleted or is_owner)
     proved require kept_buyers
 
+    is_all_gone = buyers.all_changes(
+      before.buyers,
+      (id, _, buyer) => buyer is not none or after.has_nothing_on(id),
+    )
+    kept_tidy = tx.keeps_rule("a deleted buyer leaves nothing behind", is_all_gone)
+    proved require kept_tidy
+
     in_own_name = is_entered_in_own_name(before, after, tx)
     kept_names = tx.keeps_rule("nobody records anything in someone else's name", in_own_name)
     proved require kept_names
@@ -68,6 +75,15 @@ pub State is saved_state.Stored {
     kept_reasons = checks.keeps_rule("every lost buyer has a reason", are_explained)
     proved require kept_reasons
   }
+}
+
+fn State.has_nothing_on(self, buyer_id: Str) -> Bool {
+  @orders.count_under(buyer_id) == 0
+    and @closures.count_under(buyer_id) == 0
+    and @check_ins.count_under(buyer_id) == 0
+    and not @open_follow_ups.has(buyer_id)
+    and @closed_follow_ups.count_under(buyer_id) == 0
+    and @explanations.count_under(buyer_id) == 0
 }
 
 fn is_entered_in_own_name(before: State, after: State, tx: Tx) -> Bool {

@@ -33,10 +33,14 @@ test "only the owner can set someone else's name" {
     == "only the owner can set someone else's name"
 }
 
-test "only the owner deletes a buyer" {
-  expect broken_by("owner", book(), db => db.buyers.remove("bistro")) is none
-  expect broken_by("ania", book(), db => db.buyers.remove("bistro"))
+test "only the owner deletes a buyer, and then leaves nothing behind" {
+  var no_orders = book()
+  _ = no_orders.orders.remove_range(:all)
+  expect broken_by("owner", no_orders, db => db.buyers.remove("bistro")) is none
+  expect broken_by("ania", no_orders, db => db.buyers.remove("bistro"))
     == "only the owner deletes a buyer"
+  expect broken_by("owner", book(), db => db.buyers.remove("bistro"))
+    == "a deleted buyer leaves nothing behind"
 }
 
 test "nobody enters an order in someone else's name" {

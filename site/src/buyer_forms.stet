@@ -1,10 +1,13 @@
-// The dialogs for a buyer's details.
+// Adding a buyer, correcting their details, and deleting them.
+import calls { Seen }
 import editing { Draft }
 import router
+import widgets/dialog
 import ../../share/buyer_details { Details, Kind }
 import ../../src/buyers
 import ./form_parts { FormButtons, FormDialog }
 import ./layout { Field }
+import ../../src/deleting
 
 pub view NewBuyerDialog(on.close) {
   var draft = Draft<Details>.blank()
@@ -59,4 +62,25 @@ view DetailsFields(edit details: Draft<Details>) {
     "Good to know"
     <textarea value={edit @details.note} placeholder="What they buy, and when to call"></textarea>
   </label>
+}
+
+pub view DeleteBuyerButton(id: Text) {
+  fn delete() {
+    at_stake = await Server.deleting.at_stake(id)
+    orders = at_stake.order_count.with_noun("order", "orders")
+    is_sure = await dialog.confirm(
+      "Delete {at_stake.name}?",
+      detail: "Their {orders} will go too, with their calls and follow-ups. This can't be undone.",
+      accept: "Delete for good",
+      is_destructive: true,
+    )
+
+    if not is_sure { return }
+
+    // allow(unchecked-edit): This is the very value that the question showed.
+    await Server.deleting.delete_buyer(Seen.of(at_stake))
+    router.replace("/buyers")
+  }
+
+  <div><button class="link danger small" on.click={await delete()}>"Delete buyer"</button></div>
 }

@@ -2,7 +2,7 @@
 import icons { Icon }
 import ../../share/buyer_details { Details }
 import ../../src/buyers
-import ./buyer_forms { EditBuyerDialog }
+import ./buyer_forms { DeleteBuyerButton, EditBuyerDialog }
 import ./buyer_parts { kind_and_town, named, PhoneLink, StatusBadges }
 import ./layout { Shell }
 import ../../src/history
@@ -66,6 +66,7 @@ view BuyerScreen(id: Text, edit entries: Size = 12) at "/buyers/{id}" in Shell {
     <div class="stack sections">
       <Contact id={id} details={@details}/>
       <ClosureList buyer={named(@profile)} listed={@announced}/>
+      if @me.is_owner { <DeleteBuyerButton id={id}/> }
     </div>
   </div>
 }
