@@ -19,10 +19,12 @@ test "a seller can't use the owner's routes, and someone who has left can't use 
 test "only the owner can tell what a seller's email address is" with scenarios {
   set_time_limit(5m)
   two_worlds.run(play, worlds => {
-    (owner, (bo, _)) = (signed_in("owner"), invited("bo"))
+    farm = new_farm()
+    _ = farm.followed_up("Bistro")  // so that every route has ids to try
+    owner = copy farm.owner
     _ = worlds.secretly_either(
       owner: owner,
-      outsiders: [bo, anonymous()],
+      outsiders: [copy farm.marek, anonymous()],
       () => owner.post_call(Server.people.invite("Ann", "ann@example.com", :seller)),
       () => owner.post_call(Server.people.invite("Ann", "amy@example.com", :seller)),
     )

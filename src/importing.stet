@@ -18,7 +18,9 @@ export mutation add_orders(_: Staff, edit db: State, edit tx: Tx, lines: SheetOr
   // The newest go first, so that one which closes a follow-up lets the older ones in.
   for line in lines.sorted_by(it => -it.day.day_number()) {
     invariant every id: Text { is_untouched_or_closed(old db, db, id) }
-    invariant every id: Text { if (old db).buyers.has(id) { db.buyers.has(id) } }
+    invariant every id: Text {
+      if (old db).buyers.has(id) { db.buyers.has(id) }
+    }
 
     calendar.check_has_come(line.day, tx.now)
     buyer_id = find_or_add_buyer(edit db, edit tx, line)

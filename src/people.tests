@@ -5,6 +5,7 @@ import ./main { play }
 import ./people
 import ./reset
 import ./roles { Role }
+import ./team
 
 // Returns someone whom the owner has invited, and their account's id.
 pub fn invited(name: Str, role: Role = :seller) -> (TestClient, Text) {
@@ -32,9 +33,11 @@ test "an owner invites another, demotes them, and disables them" with scenarios,
 
     ann = signed_in("ann")
     expect ann.send(Server.people.list()).size == 2
-    office.click("Make ann@example.com seller")
+    office.click("Change ann@example.com")
+    office.click("Make seller")
     expect ann.send(Server.people.list()) fails e and e.kind is :forbidden
-    office.click("Disable ann@example.com")
+    office.click("Change ann@example.com")
+    office.click("Disable")
     expect ann.send(Server.people.list()) fails e and e.kind is :signed_out
   })
 }
@@ -55,5 +58,15 @@ test "an owner can disable another, even the first, but not themselves" with sce
     ann.send(Server.people.set_disabled(id_of(ann, "owner"), true))
     expect first.send(Server.people.list()) fails e and e.kind is :signed_out
     expect ann.send(Server.people.set_disabled(ann_id, true)) fails e and e.kind is :forbidden
+  })
+}
+
+test "nobody is offered follow-ups until they've accepted, or once they're disabled"
+    with scenarios {
+  play(() => {
+    (owner, (ann, _), (_, bo_id)) = (signed_in("owner"), invited("Ann"), invited("Bo"))
+    owner.send(Server.people.set_disabled(bo_id, true))
+    owner.send(Server.people.invite("Cy", "cy@example.com", :seller))
+    expect ann.send(Server.team.active()).map(it => it.name) == ["Ann", "Owner"]
   })
 }

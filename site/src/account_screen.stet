@@ -1,19 +1,42 @@
-// A user's own account.
-import ../../src/account
+// A person's own account.
+import editing { Draft }
+import widgets/toasts
+import ../../src/account { Me }
 import ./layout { Field, Shell }
 
 view AccountScreen() at "/account" in Shell {
-  var is_changed = false
+  live me = await Server.account.me()
 
   <title>"Your account"</title>
-  <h1>"Your account"</h1>
+  <header><h1>"Your account"</h1></header>
+  <div class="columns">
+    <section><h2>"Name"</h2><NameForm me={@me}/></section>
+    <section><h2>"Password"</h2><PasswordForm/></section>
+  </div>
+}
+
+view NameForm(me: Me) {
+  var draft = Draft.of(me.name)
+
   <form
-    class="card"
+    edits={edit @draft}
+    key={me.id}
     on.submit={
-      @is_changed = false
+      await Server.account.rename(form)
+      toasts.show("Your name has been changed.", kind: :success)
+    }
+  >
+    <Field label="What your colleagues see" value={edit @draft} required autocomplete="name"/>
+    <button>"Change name"</button>
+  </form>
+}
+
+view PasswordForm() {
+  <form
+    on.submit={
       await Server.account.change_password(form)
       form.reset()
-      @is_changed = true
+      toasts.show("Your password has been changed.", kind: :success)
     }
   >
     <Field
@@ -30,9 +53,6 @@ view AccountScreen() at "/account" in Shell {
       required
       autocomplete="new-password"
     />
-    <button class="primary">"Change password"</button>
-    <p role="status">
-      if @is_changed { "Your password has been changed." }
-    </p>
+    <button>"Change password"</button>
   </form>
 }

@@ -1,4 +1,8 @@
 // The owner's list of accounts. For anyone else the query is refused, and they get the error page.
+import avatar { Avatar }
+import icons { Icon }
+import widgets/menus
+import widgets/toasts
 import ../../src/people { Person }
 import ../../src/roles { Role }
 import ./layout { Field, Shell }
@@ -7,16 +11,37 @@ view PeopleScreen() at "/team" in Shell {
   live everyone = await Server.people.list()
 
   <title>"Team"</title>
-  <h1>"Team"</h1>
-  <ul class="list">
-    for person in @everyone { <PersonRow person={person}/> }
-  </ul>
-  <h2>"Invite someone"</h2>
+  <header>
+    <hgroup>
+      <h1>"Team"</h1>
+      <p>"Only the people you invite can open the book."</p>
+    </hgroup>
+  </header>
+  <div class="columns">
+    <section class="wide">
+      <h2>"People"</h2>
+      <ul class="list">
+        for person in @everyone { <PersonRow person={person}/> }
+      </ul>
+    </section>
+    <section>
+      <h2>"Invite someone"</h2>
+      <InvitationForm/>
+    </section>
+  </div>
+}
+
+table title_of(role: Role) -> Str {
+  :seller => "Seller"
+  :owner  => "Owner"
+}
+
+view InvitationForm() {
   <form
-    class="card"
     on.submit={
       await Server.people.invite(form)
       form.reset()
+      toasts.show("Their invitation is on its way.", kind: :success)
     }
   >
     <Field label="Their name" name="name" required autocomplete="off"/>
@@ -24,49 +49,42 @@ view PeopleScreen() at "/team" in Shell {
     <label>
       "Their role"
       <select name="role">
-        for role in Role.all key role {
-          <option value={role}>{role.name}</option>
-        }
+        for role in Role.all { <option value={role}>{title_of(role)}</option> }
       </select>
     </label>
-    <p class="muted">"An owner can demote or disable any other owner, including you."</p>
+    <small class="muted">"An owner can demote or disable any other owner, including you."</small>
     <button class="primary">"Invite"</button>
   </form>
 }
 
 view PersonRow(person: Person) {
   <li tabindex="-1">
+    <Avatar name={person.name}/>
     <div>
-      "{person.name} ({person.email})"
-      <small>
-        {person.role.name}
-        if person.is_invited { ", invited" }
-      </small>
+      {person.name}
+      <small>"{title_of(person.role)} · {person.email}"</small>
     </div>
-    if person.may_change {
-      for role in Role.all.filter(it => it != person.role) key role {
-        <button
-          aria-label="Make {person.email} {role.name}"
-          on.click={await Server.people.set_role(person.id, role)}
-        >
-          "Make {role.name}"
-        </button>
-      }
-      verb = if person.is_disabled { "Enable" } else { "Disable" }
-      <button
-        aria-label="{verb} {person.email}"
-        on.click={await Server.people.set_disabled(person.id, not person.is_disabled)}
-      >
-        {verb}
-      </button>
-      if person.is_invited {
-        <button
-          aria-label="Delete {person.email}"
-          on.click={await Server.people.withdraw(person.id)}
-        >
-          "Delete"
-        </button>
-      }
-    }
+    if person.is_invited { <span class="badge warning">"Invited"</span> }
+    if person.is_disabled { <span class="badge">"Disabled"</span> }
+    if person.may_change { <PersonMenu person={person}/> }
   </li>
+}
+
+view PersonMenu(person: Person) {
+  <menus.Menu class="ghost icon" aria-label="Change {person.email}">
+    view label() { <Icon name={icons.ellipsis}/> }
+    for role in Role.all if role != person.role {
+      <menus.MenuItem on.click={await Server.people.set_role(person.id, role)}>
+        "Make {role.name}"
+      </menus.MenuItem>
+    }
+    <menus.MenuItem on.click={await Server.people.set_disabled(person.id, not person.is_disabled)}>
+      if person.is_disabled { "Enable" } else { "Disable" }
+    </menus.MenuItem>
+    if person.is_invited {
+      <menus.MenuItem on.click={await Server.people.withdraw(person.id)}>
+        "Withdraw the invitation"
+      </menus.MenuItem>
+    }
+  </menus.Menu>
 }
