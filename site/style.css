@@ -15,7 +15,8 @@
 .account > a { display: flex; align-items: center; gap: .5rem; min-width: 0; color: inherit; text-decoration: none }
 
 /* Signing in */
-.doorway { padding-top: 12vh }
+.doorway, .refusal { padding: 4rem 1rem }
+.refusal { text-align: center }
 .sign-in { width: 100%; max-width: 24rem; margin-inline: auto }
 .sign-in h1 { display: flex; align-items: center; gap: .5rem }
 .signed-out { visibility: hidden }
@@ -26,6 +27,7 @@
 
 /* Forms */
 .form-dialog { width: 30rem }
+.form-dialog :is([role=combobox], :has(> [role=combobox])) { width: 100% }
 .choices { display: flex; flex-flow: row wrap; gap: .5rem 1.25rem; margin: 0; padding: 0; border: 0 }
 .choices.two-columns { display: grid; grid-template-columns: repeat(auto-fit, minmax(12rem, 1fr)) }
 .field-pair { display: grid; grid-template-columns: 1fr 1fr; gap: 1rem; align-items: start }
@@ -42,7 +44,12 @@
 .phone { display: inline-flex; align-items: center; gap: .35rem; white-space: nowrap }
 .note { white-space: pre-wrap; overflow-wrap: anywhere }
 .contact { --gap: .5rem; justify-items: start; align-items: start }
-.record { --gap: 2.5rem 3rem; margin-top: 2.5rem }
+.record { display: grid; gap: 2.25rem 3rem; margin-top: 2.5rem }
+.record > .details { order: -1 }
+@media (min-width: 64rem) {
+  .record { grid-template-columns: minmax(0, 1fr) 17rem; align-items: start }
+  .record > .details { order: 0 }
+}
 .sections { --gap: 2.25rem }
 .history { list-style: none; margin: 0 0 1rem; padding: 0 }
 .history li { display: grid; grid-template-columns: 6.5rem 1fr 2rem; gap: .5rem; align-items: baseline; min-height: 2.5rem; margin: 0; padding-block: .5rem; border-bottom: 1px solid var(--border) }

@@ -6,6 +6,7 @@ import ./main { play }
 import ./people { invited }
 import ./farm { new_farm }
 import ./losses
+import ./follow_ups
 
 // Everyone at the farm shares one book, so this tests the roles. It finds each export by itself.
 test "a seller can't use the owner's routes, and someone who has left can't use any"
@@ -20,7 +21,7 @@ test "only the owner can tell what a seller's email address is" with scenarios {
   set_time_limit(5m)
   two_worlds.run(play, worlds => {
     farm = new_farm()
-    _ = farm.followed_up("Bistro")  // so that every route has ids to try
+    (buyer, id) = farm.followed_up("Bistro")
     owner = copy farm.owner
     _ = worlds.secretly_either(
       owner: owner,
@@ -28,6 +29,13 @@ test "only the owner can tell what a seller's email address is" with scenarios {
       () => owner.post_call(Server.people.invite("Ann", "ann@example.com", :seller)),
       () => owner.post_call(Server.people.invite("Ann", "amy@example.com", :seller)),
     )
+
+    // The test can't make up a pair of ids for these by itself.
+    for outsider in [copy farm.marek, anonymous()] {
+      _ = outsider.post_call(Server.follow_ups.hand_over(buyer, id, farm.marek_id))
+      _ = outsider.post_call(Server.follow_ups.call_off(buyer, id))
+      _ = outsider.post_call(Server.losses.reopen(buyer, id))
+    }
   })
 }
 

@@ -82,7 +82,7 @@ test "a long history is shown a part at a time" with scenarios, test_tabs {
 
 test "a day's orders are entered one after another" with scenarios, test_tabs {
   at_the_farm(farm => {
-    ids = [farm.buyer("Żółta Kurka"), farm.buyer("Sklep"), farm.buyer("Hotel")]
+    ids = [farm.buyer("Żółta Kurka"), farm.buyer("Bar Photo"), farm.buyer("Hotel")]
     tab = farm.marek.open_tab("/")
     tab.click("Record orders")
     tab.type("Ordered on", "2027-02-26")

@@ -4,7 +4,7 @@ import site
 import ./account_screen
 import ./buyer_screen
 import ./buyers_screen
-import ./layout { Doorway }
+import ./layout { Layout }
 import ./people_screen
 import ./reset_screens
 import ./sign_in { SignInForm }
@@ -17,12 +17,14 @@ const config = site.Config {}
 
 // This takes a screen's place if there's no such address, or if a query that the screen awaits is
 // refused.
-view ErrorPage(error: CallError) at else in Doorway {
+view ErrorPage(error: CallError) at else in Layout {
   // If a session has just ended, the layout is already offering a sign-in.
   if error.kind is :signed_out and not Server.session_ended {
-    <SignInForm/>
+    <main class="flow narrow doorway"><SignInForm/></main>
   } else {
-    <h1>{error.message}</h1>
-    <a href="/">"Back to the book"</a>
+    <div class="stack refusal">
+      <h1>{error.message}</h1>
+      <a href="/">"Back to the book"</a>
+    </div>
   }
 }

@@ -58,12 +58,12 @@ view BuyerScreen(id: Text, edit entries: Size = 12) at "/buyers/{id}" in Shell {
     <LossPanel buyer_id={id} loss={loss} may_reopen={@me.is_owner} today={@today}/>
   }
   <RhythmFigures standing={@standing} today={@today}/>
-  <div class="columns record">
-    <div class="wide stack sections">
+  <div class="record">
+    <div class="stack sections">
       if @standing.rhythm is some(rhythm) { <GapChart standing={@standing} rhythm={rhythm}/> }
       <HistoryList buyer_id={id} history={@newest} on.more={@entries += 50}/>
     </div>
-    <div class="stack sections">
+    <div class="details stack sections">
       <Contact id={id} details={@details}/>
       <ClosureList buyer={named(@profile)} listed={@announced}/>
       if @me.is_owner { <DeleteBuyerButton id={id}/> }

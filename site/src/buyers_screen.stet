@@ -17,9 +17,9 @@ fn columns() -> List<data_table.Column> {
   kinds = Kind.all.map(it => FilterOption { value: it.name, label: it.label })
   [
     data_table.column("name", "Buyer", also_shows: ["contact"]),
-    data_table.column("status", "Status", options: statuses),
-    data_table.column("kind", "Kind", options: kinds),
-    data_table.column("town", "Town"),
+    data_table.column("status", "Status", options: statuses, cell_class: "card-top"),
+    data_table.column("kind", "Kind", options: kinds, cell_class: "wide-only"),
+    data_table.column("town", "Town", cell_class: "wide-only"),
     data_table.column("usual_half_days", "Usual gap", searchable: false),
     data_table.column("last_order", "Last order"),
   ]

@@ -88,9 +88,11 @@ pub view OrdersDialog(today: Date, on.close) {
   </FormDialog>
 }
 
+// Names that begin with what was typed come first, since Enter picks the top one.
 fn matching(all: [Named], typed: Str) -> List<combobox.Option> {
   var found = all.filter(buyer => text_search.contains(buyer.name, typed))
   locale.sort_by(edit found, buyer => buyer.name)
+  found.sort_by(buyer => not text_search.fold(buyer.name).starts_with(text_search.fold(typed)))
   found.truncate(50)
   found.map(buyer => combobox.Option { value: buyer.id, label: buyer.name })
 }

@@ -18,7 +18,7 @@ view PeopleScreen() at "/team" in Shell {
     </hgroup>
   </header>
   <div class="columns">
-    <section class="wide">
+    <section>
       <h2>"People"</h2>
       <ul class="list">
         for person in @everyone { <PersonRow person={person}/> }
@@ -48,11 +48,11 @@ view InvitationForm() {
     <Field label="Their email" name="email" type="email" required autocomplete="off"/>
     <label>
       "Their role"
-      <select name="role">
+      <select name="role" aria-label="Their role">
         for role in Role.all { <option value={role}>{title_of(role)}</option> }
       </select>
+      <small>"An owner can demote or disable any other owner, including you."</small>
     </label>
-    <small class="muted">"An owner can demote or disable any other owner, including you."</small>
     <button class="primary">"Invite"</button>
   </form>
 }

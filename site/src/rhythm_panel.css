@@ -9,3 +9,8 @@
 .plot { position: absolute; z-index: 1; inset-inline: 0; height: var(--plot-height) }
 .usual { position: absolute; inset-inline: 0; border-top: 1.5px dashed var(--primary-text) }
 .usual-key::before { content: ""; display: inline-block; width: 1.5rem; margin-inline-end: .4rem; border-top: 1.5px dashed var(--primary-text); vertical-align: middle }
+
+/* On a phone, each date goes on two lines. */
+@media (max-width: 40rem) {
+  .gap-chart small { font-size: .68rem; word-spacing: 3rem }
+}
