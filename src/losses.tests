@@ -1,11 +1,12 @@
 import tasks
 import test_tabs { css, wait }
-import server/scenarios { stored_rows }
+import server/scenarios { TestClient, kill, start, stored_rows }
 import ./buyers
 import ./farm { Farm, at_the_farm, days_ago }
 import ./follow_ups
 import ./orders
 import ./quiet
+import ./results
 
 fn status_of(farm: Farm, buyer: Str) -> Text {
   farm.owner.send(Server.buyers.profile(buyer)).standing.status.name
@@ -139,5 +140,82 @@ test "a seller who is marking a buyer lost is told that an order has just come"
     tab.click("Mark as lost")
     expect tab.is_visible("Marek has entered an order from them, which closed this follow-up.")
     expect status_of(farm, buyer) == "steady"
+  })
+}
+
+// ## Any steps in any order, against a plain model
+
+type Who = ania | marek | owner
+type Step = order(Who) | assign | hand_over | call_off | lose(Who) | reopen | restart
+type Steps = List<Step> where it.size <= 12
+
+// The buyer's last order is so old that they're still quiet after a few more.
+data Model { seller: Who? = :ania, is_lost: Bool = false, new_orders: Int = 0, results: Int = 0 }
+
+// Returns whether the step is allowed.
+fn Model.apply(edit self, step: Step) -> Bool {
+  is_open = @seller is not none and not @is_lost
+  match step {
+    :order(_) => {
+      if is_open { @results += 1 }
+      (@seller, @is_lost, @new_orders) = (none, false, @new_orders + 1)
+    }
+    :assign if @seller is none => @seller = :ania
+    :hand_over if is_open => @seller = :marek
+    :call_off if is_open => @seller = none
+    :lose(who) if is_open and (who == @seller or who is :owner) =>
+      (@is_lost, @results) = (true, @results + 1)
+    :reopen if @is_lost => (@is_lost, @results) = (false, @results - 1)
+    :restart => {}
+    else => return false
+  }
+
+  true
+}
+
+fn client(farm: Farm, who: Who) -> TestClient {
+  match who {
+    :ania => farm.ania
+    :marek => farm.marek
+    :owner => farm.owner
+  }
+}
+
+// `id` is the last follow-up that anyone saw, which may be long closed.
+fn take_step(farm: Farm, step: Step, buyer: Str, id: Str, day: Date) {
+  match step {
+    :order(who) => client(farm, who).send(Server.orders.record(buyer, day, ""))
+    :assign => farm.owner.send(Server.follow_ups.assign(buyer, farm.ania_id))
+    :hand_over => farm.owner.send(Server.follow_ups.hand_over(buyer, id, farm.marek_id))
+    :call_off => farm.owner.send(Server.follow_ups.call_off(buyer, id))
+    :lose(who) => client(farm, who).send(Server.losses.mark_lost(buyer, id, :price, ""))
+    :reopen => farm.owner.send(Server.losses.reopen(buyer, id))
+    :restart => {
+      kill()
+      start([])
+    }
+  }
+}
+
+test "the server allows just what the model does" (steps: Steps) with scenarios {
+  set_time_limit(5m)
+  at_the_farm(farm => {
+    buyer = farm.buyer("Bistro", ordered: [100, 101, 102])
+    take_step(farm, :assign, buyer, "", days_ago(0))
+    var model = Model {}, id = ""
+    for step in steps {
+      if farm.owner.send(Server.buyers.profile(buyer)).follow_up is some(open) { id = open.id }
+      day = days_ago(99 - model.new_orders)
+      if model.apply(step) {
+        take_step(farm, step, buyer, id, day)
+      } else {
+        expect take_step(farm, step, buyer, id, day) fails e and e.kind is :invalid | :forbidden
+      }
+
+      seller = if model.is_lost { none } else { model.seller.map(who => Text(who.name)) }
+      expect farm.seller_of(buyer).map(name => name.lower_ascii()) == seller
+      expect status_of(farm, buyer) == if model.is_lost { "lost" } else { "quiet" }
+      expect farm.owner.send(Server.results.within(:all_time)).size == model.results
+    }
   })
 }
