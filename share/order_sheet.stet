@@ -8,7 +8,7 @@ import ./buyer_details { BuyerName, Kind, ShortText }
 // The kind and the town are only used for a buyer who is new.
 pub data SheetOrder { buyer: BuyerName, day: Date, kind: Kind = :other, town: ShortText = "" }
 
-// So many still fit in one request.
+// This keeps an import to one quick request.
 pub const max_orders = 5_000
 
 pub type SheetOrders = List<SheetOrder>
