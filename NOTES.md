@@ -44,5 +44,7 @@ The spec leaves these open. Each says what the app does until the farm's owner d
 - Removing the order that closed a follow-up opens it again, unless another order has come since.
 - A lost buyer isn't flagged. Their next order puts them back in the book, and the results then say that they came back.
 - An order came "after a call" if someone spoke to the buyer or left a message, after their previous order and no later than the day of the new one. A call that nobody answered doesn't count.
+- The results credit a follow-up to the seller who had it when it closed.
+- A follow-up stays with a seller who is disabled, and is marked so, until the owner hands it over.
 - A follow-up that's called off leaves nothing in the results.
 - An import matches buyers by name, and adds those who are new. It takes up to 5,000 lines, and leaves out orders that the book already has, and past orders of a buyer whose follow-up stays open.

@@ -1,5 +1,5 @@
 import test_tabs { css }
-import server/scenarios
+import server/scenarios { move_clock }
 import ./farm { at_the_farm, days_ago }
 import ./history
 
@@ -7,7 +7,9 @@ test "a logged call shows on the card, and puts the buyer behind those who are w
     with scenarios, test_tabs {
   at_the_farm(farm => {
     ((bistro, _), (sklep, _)) = (farm.followed_up("Bistro"), farm.followed_up("Sklep"))
-    farm.ania.send(Server.check_ins.record(sklep, days_ago(25), :spoke, "Before their last order"))
+    farm.ania.send(
+      Server.check_ins.record(sklep, days_ago(20), :spoke, "The day they last ordered")
+    )
     tab = farm.ania.open_tab("/follow-ups")
     expect tab.texts(css(".cards h2")) == ["Bistro", "Sklep"]
     tab.click("Log a call to Bistro")
@@ -23,6 +25,22 @@ test "a logged call shows on the card, and puts the buyer behind those who are w
     expect tab.texts(css(".progress .note")) == ["The chef is back on Friday"]
     tab.visit("/")
     expect tab.texts(css(".last-call")) == ["Left a message today", "Not called yet"]
+  })
+}
+
+test "of those who've been called, the one who has waited longest comes first"
+    with scenarios, test_tabs {
+  at_the_farm(farm => {
+    for (name, days) in [("Bistro", 0), ("Sklep", 4)] {
+      farm.ania.send(Server.check_ins.record(farm.followed_up(name).0, days_ago(days), :spoke, ""))
+    }
+
+    move_clock(24h)
+    tab = farm.ania.open_tab("/follow-ups")
+    expect tab.texts(css(".cards h2")) == ["Sklep", "Bistro"]
+    expect tab.texts(css(".progress strong"))
+      == ["Spoke to them 5 days ago", "Spoke to them yesterday"]
+    expect tab.texts(css(".progress small"))[0] == "Called by Ania. Assigned yesterday."
   })
 }
 

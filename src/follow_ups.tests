@@ -37,12 +37,16 @@ test "a seller can't assign, hand over or call off" with scenarios {
 test "only a flagged buyer is assigned, once, to someone who can sign in" with scenarios {
   at_the_farm(farm => {
     farm.owner.send(Server.people.set_disabled(farm.marek_id, true))
+    farm.owner.send(Server.people.invite("Ola", "ola@example.com", :seller))
+    invitee = farm.owner.send(Server.people.list()).first_where(it => it.is_invited)?.id
+      else panic("Ola is listed")
     (quiet, ania) = (farm.quiet_buyer("Quiet"), farm.ania_id)
     for (buyer, seller, reason) in [
       (farm.buyer("New", ordered: [90, 91]), copy ania, "fewer than three orders"),
       (farm.buyer("Steady", ordered: [7, 14, 21]), copy ania, "isn't beyond their usual gap"),
       (farm.followed_up("Taken").0, copy ania, "already been assigned to Ania"),
       (copy quiet, copy farm.marek_id, "can't sign in"),
+      (copy quiet, copy invitee, "can't sign in"),
       (copy quiet, "nobody", "can't sign in"),
     ] {
       expect farm.owner.send(Server.follow_ups.assign(buyer, seller)) fails e
@@ -61,6 +65,18 @@ test "an order entered by anyone closes the follow-up" with scenarios {
       expect farm.owner.send(Server.follow_ups.hand_over(buyer, id, farm.marek_id)) fails e
         and e.message == "{name} has entered an order from them, which closed this follow-up."
     }
+  })
+}
+
+test "whatever fails, an order is never saved with its follow-up left open" with scenarios {
+  set_time_limit(2m)
+  at_the_farm(farm => {
+    (buyer, _) = farm.followed_up("Bistro")
+    reply = simulate(() => farm.marek.post_call(Server.orders.record(buyer, days_ago(0), "")))
+    is_saved = stored_rows("orders").size == 4
+    expect is_saved == stored_rows("open_follow_ups").is_empty()
+    expect is_saved == (stored_rows("closed_follow_ups").size == 1)
+    if reply.end is :status(200) { expect is_saved }
   })
 }
 

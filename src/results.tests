@@ -1,5 +1,5 @@
 import test_tabs { css }
-import server/scenarios
+import server/scenarios { move_clock }
 import ./check_ins
 import ./farm { Farm, at_the_farm, days_ago }
 import ./follow_ups
@@ -32,6 +32,18 @@ test "an order counts as after a call only if one got through during the silence
       finished = farm.owner.send(Server.results.within(:month)).last() else panic("it's listed")
       expect finished.outcome == outcome and finished.day == days_ago(5)
     }
+  })
+}
+
+test "a loss is dated when it's marked, and counts the calls until then" with scenarios {
+  at_the_farm(farm => {
+    (buyer, id) = farm.followed_up("Bistro")
+    move_clock(24h)
+    farm.ania.send(Server.check_ins.record(buyer, days_ago(-1), :spoke, ""))
+    farm.ania.send(Server.losses.mark_lost(buyer, id, :price, ""))
+    expect farm.owner.send(Server.results.within(:month)) is [lost]
+      and lost.day == days_ago(-1)
+      and lost.calls == 1
   })
 }
 
