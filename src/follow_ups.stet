@@ -93,7 +93,7 @@ fn has_enough_orders(db: State, buyer_id: Str) -> Bool {
   db.orders.count_under(buyer_id) >= min_orders
 }
 
-pub fn check_can_sign_in(tx: Tx, seller_id: Str) {
+fn check_can_sign_in(tx: Tx, seller_id: Str) {
   if tx.members.get(seller_id) is not some(member) or member.disabled or member.invited {
     fail calls.invalid("That person can't sign in, so choose someone else.")
   }

@@ -11,6 +11,9 @@ pub table Role.rank(self) -> Int {
 
 pub fn is_owner(rank: Int) -> Bool { rank >= Role.owner.rank() }
 
+// The rules and the mutations both ask `is_owner`, so only this would notice a mistake in it.
+claim every role: Role { is_owner(role.rank()) == (role is :owner) }
+
 pub fn with_rank(rank: Int) -> Role {
   if is_owner(rank) { :owner } else { :seller }
 }
