@@ -32,6 +32,7 @@
 .choices.two-columns { display: grid; grid-template-columns: repeat(auto-fit, minmax(12rem, 1fr)) }
 .field-pair { display: grid; grid-template-columns: 1fr 1fr; gap: 1rem; align-items: start }
 
+.empty > .row { margin-top: .75rem }
 .badges { display: inline-flex; flex-wrap: wrap; gap: .35rem }
 .cards { display: grid; grid-template-columns: repeat(auto-fill, minmax(min(100%, 24rem), 1fr)); gap: 1rem; margin: 0; padding: 0; list-style: none }
 
