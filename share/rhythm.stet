@@ -59,6 +59,11 @@ pub fn recent_gaps(orders: [Day], closures: [Span]) -> List<Int> {
   List.filled_by(max(0, recent.size - 1), i => gap(recent[i], recent[i + 1], closures))
 }
 
+// Whether `days` would be at `place`, counting from 0, if the gaps were put in order.
+spec fn is_at_place(days: Int, place: Int, gaps: [Int]) -> Bool {
+  gaps.count(other => other < days) <= place < gaps.count(other => other <= days)
+}
+
 // Adds the two middle gaps, which are the same one if there's an odd number of them.
 fn median_in_half_days(gaps: [Int]) -> Int {
   require gaps.size > 0
@@ -67,7 +72,15 @@ fn median_in_half_days(gaps: [Int]) -> Int {
   claim 2 * gaps.count(days => 2 * days <= result) >= gaps.size
   claim 2 * gaps.count(days => 2 * days >= result) >= gaps.size
 
+  // It's exactly halfway between the two in the middle.
+  claim any lower in gaps {
+    is_at_place(lower, (gaps.size - 1) / 2, gaps)
+      and is_at_place(result - lower, gaps.size / 2, gaps)
+  }
+
   sorted = gaps.sorted()
+  prove is_at_place(sorted[(sorted.size - 1) / 2], (gaps.size - 1) / 2, gaps)
+  prove is_at_place(sorted[sorted.size / 2], gaps.size / 2, gaps)
   sorted[(sorted.size - 1) / 2] + sorted[sorted.size / 2]
 }
 
@@ -91,6 +104,13 @@ pub fn Rhythm.half_days_beyond(self) -> Int { 2 * @silence - @usual_gap }
 
 // Asking for three days as well keeps a weekend from making a daily buyer look quiet.
 pub fn pace_of(rhythm: Rhythm?) -> Pace {
+  claim (result is :learning) == (rhythm is none)
+  claim if rhythm is some(it) {
+    (result is :late | :quiet) == (2 * it.silence > it.usual_gap)
+      and (result is :quiet)
+        == (4 * it.silence >= 3 * it.usual_gap and 2 * (it.silence - 3) >= it.usual_gap)
+  }
+
   known = rhythm else return :learning
   beyond = known.half_days_beyond()
   if beyond <= 0 { return :steady }
@@ -101,8 +121,27 @@ pub fn pace_of(rhythm: Rhythm?) -> Pace {
 // gaps, and then for the most days.
 pub fn Rhythm.ranks_above(self, other: Rhythm) -> Bool {
   (is_quiet, other_is_quiet) = (pace_of(self) is :quiet, pace_of(other) is :quiet)
-  (is_quiet, @silence * other.usual_gap, @silence)
-    > (other_is_quiet, other.silence * @usual_gap, other.silence)
+  (is_quiet, i128(@silence) * other.usual_gap, @silence)
+    > (other_is_quiet, i128(other.silence) * @usual_gap, other.silence)
+}
+
+// Sorting needs these two facts, or it may leave the buyers in any order.
+pub proof fn ranks_are_ordered(a: Rhythm, b: Rhythm, c: Rhythm) {
+  claim not (a.ranks_above(b) and b.ranks_above(a))
+  claim if a.ranks_above(c) { a.ranks_above(b) or b.ranks_above(c) }
+}
+
+pub proof fn ranks_are_fair(a: Rhythm, b: Rhythm) {
+  spec (a_is_quiet, b_is_quiet) = (pace_of(a) is :quiet, pace_of(b) is :quiet)
+  claim if a_is_quiet and not b_is_quiet { a.ranks_above(b) }
+
+  // Otherwise it's whoever has the greater silence / usual_gap.
+  claim if a_is_quiet == b_is_quiet and a.silence * b.usual_gap > b.silence * a.usual_gap {
+    a.ranks_above(b)
+  }
+
+  // Another day of silence never moves a buyer down the list, and nor does a shorter usual gap.
+  claim if a.silence >= b.silence and a.usual_gap <= b.usual_gap { not b.ranks_above(a) }
 }
 
 // What must never happen to a seller who relies on the flags, whatever the dates are.
@@ -119,9 +158,16 @@ pub proof fn flags_are_fair(orders: [Day], closures: [Span], today: Day) {
     not is_flagged
   }
 
-  // Nobody is missed who has been silent for longer than each of their recent gaps.
+  // Nor is one who has waited this long, or longer, in most of their recent gaps.
+  spec gaps = recent_gaps(orders, closures)
   claim if rhythm_of(orders, closures, today) is some(rhythm)
-      and recent_gaps(orders, closures).all(days => days < rhythm.silence) {
+      and 2 * gaps.count(days => days >= rhythm.silence) > gaps.size {
+    not is_flagged
+  }
+
+  // Nobody is missed who has been silent for longer than most of their recent gaps.
+  claim if rhythm_of(orders, closures, today) is some(rhythm)
+      and 2 * gaps.count(days => days < rhythm.silence) > gaps.size {
     is_flagged
   }
 }
