@@ -28,11 +28,13 @@ export mutation assign(staff: Staff, edit db: State, edit tx: Tx, buyer_id: Text
     fail calls.invalid("{name} isn't beyond their usual gap any more.")
   }
 
+  id = tx.new_id()
+  if db.closed_follow_ups.has((buyer_id, id)) { panic("a new id has never been used") }
   follow_up = FollowUp {
-    id: tx.new_id(),
+    id,
     seller_id,
     opened_on: today,
-    last_order: found.last_order else panic("a flagged buyer has ordered"),
+    last_order: last_order(db, buyer_id) else panic("a flagged buyer has ordered"),
   }
 
   db.open_follow_ups.insert(buyer_id, follow_up)
@@ -72,7 +74,7 @@ pub fn close(edit db: State, tx: Tx, buyer_id: Str, follow_up: FollowUp, ending:
   closed_on = calendar.farm_date(tx.now)
   closed = ClosedFollowUp { follow_up, ending, closed_on, closed_by: tx.user_id }
   db.open_follow_ups.remove(buyer_id)
-  db.closed_follow_ups.put((buyer_id, follow_up.id), closed)
+  db.closed_follow_ups.insert((buyer_id, follow_up.id), closed)
 }
 
 // Opens the buyer's latest follow-up again, if it has that ending and they haven't ordered since it

@@ -18,6 +18,7 @@ export mutation add_orders(_: Staff, edit db: State, edit tx: Tx, lines: SheetOr
   // The newest go first, so that one which closes a follow-up lets the older ones in.
   for line in lines.sorted_by(it => -it.day.day_number()) {
     invariant every id: Text { is_untouched_or_closed(old db, db, id) }
+    invariant every key: (Text, Text) { is_untouched_or_just_ended(old db, db, tx, key) }
     invariant every id: Text {
       if (old db).buyers.has(id) { db.buyers.has(id) }
     }
@@ -52,8 +53,22 @@ spec fn is_untouched_or_closed(before: State, now: State, buyer_id: Text) -> Boo
       now.orders.row((buyer_id, day)) == before.orders.row((buyer_id, day))
     }
   } else if before.open_follow_ups.row(buyer_id) is some(was_open) {
-    now.closed_follow_ups.row((buyer_id, was_open.id))?.ending == :ordered
+    now.closed_follow_ups.row((buyer_id, was_open.id))?.ending == :ordered and any day: Date {
+      day > was_open.last_order and now.orders.has((buyer_id, day))
+    }
   } else {
     true
   }
+}
+
+// The same for one follow-up that has ended.
+spec fn is_untouched_or_just_ended(before: State, now: State, tx: Tx, key: (Text, Text)) -> Bool {
+  now.closed_follow_ups.row(key) == before.closed_follow_ups.row(key)
+    or (before.open_follow_ups.row(key.0) is some(follow_up)
+      and follow_up.id == key.1
+      and not now.open_follow_ups.has(key.0)
+      and not before.closed_follow_ups.has(key)
+      and now.closed_follow_ups.row(key) is some(closed)
+      and closed.follow_up == follow_up
+      and closed.closed_on == calendar.farm_date(tx.now))
 }

@@ -52,6 +52,14 @@ pub State is saved_state.Stored {
     kept_closing = tx.keeps_rule("an order closes the open follow-up", is_closed)
     proved require kept_closing
 
+    have_ordered = closes_as_ordered_only_by_order(before, after)
+    kept_ordered = tx.keeps_rule("only an order closes a follow-up as ordered", have_ordered)
+    proved require kept_ordered
+
+    are_silent = reopens_only_without_order(before, after)
+    kept_reopening = tx.keeps_rule("a follow-up isn't reopened after an order", are_silent)
+    proved require kept_reopening
+
     may_assign = is_owner or assigns_nobody(before, after)
     kept_assigning = tx.keeps_rule("only the owner assigns a buyer or calls that off", may_assign)
     proved require kept_assigning
@@ -70,6 +78,14 @@ pub State is saved_state.Stored {
     have_rhythms = follows_up_only_with_three_orders(before, after)
     kept_three = checks.keeps_rule("a buyer who is followed up has three orders", have_rhythms)
     proved require kept_three
+
+    are_waiting = follows_up_only_on_last_order(before, after)
+    kept_waiting = checks.keeps_rule("a buyer who is followed up hasn't ordered since", are_waiting)
+    proved require kept_waiting
+
+    are_apart = keeps_open_and_ended_apart(before, after)
+    kept_apart = checks.keeps_rule("no follow-up is both open and ended", are_apart)
+    proved require kept_apart
 
     are_explained = explains_each_loss(before, after)
     kept_reasons = checks.keeps_rule("every lost buyer has a reason", are_explained)
@@ -116,62 +132,4 @@ fn is_dated_by(before: State, after: State, today: Date) -> Bool {
       before.check_ins,
       (key, _, call) => call is none or key.1 <= today,
     )
-}
-
-fn orders_close_follow_ups(before: State, after: State) -> Bool {
-  after.orders.all_changes(before.orders, ((buyer_id, _), _, order) => {
-    if order is none { return true }
-    if after.open_follow_ups.has(buyer_id) { return false }
-    was_open = before.open_follow_ups.get(buyer_id) else return true
-    after.closed_follow_ups.get((buyer_id, was_open.id))?.ending == :ordered
-  })
-}
-
-// A follow-up may still be closed, or go back to its seller if the order that closed it is removed.
-fn assigns_nobody(before: State, after: State) -> Bool {
-  after.open_follow_ups.all_changes(
-    before.open_follow_ups,
-    (buyer_id, was, now) => match (was, now) {
-      (some(ended), none) => after.closed_follow_ups.has((buyer_id, ended.id))
-      (none, some(reopened)) => {
-        closed = before.closed_follow_ups.get((buyer_id, reopened.id)) else return false
-        closed.ending is :ordered and closed.follow_up.seller_id == reopened.seller_id
-      }
-      else => false
-    },
-  )
-}
-
-// This can be broken by opening a follow-up, or by removing an order.
-fn follows_up_only_with_three_orders(before: State, after: State) -> Bool {
-  after.open_follow_ups.all_changes(before.open_follow_ups, (buyer_id, was, now) => {
-    was is not none or now is none or after.orders.count_under(buyer_id) >= 3
-  })
-    and after.orders.all_changes(before.orders, ((buyer_id, _), _, _) => {
-      not after.open_follow_ups.has(buyer_id) or after.orders.count_under(buyer_id) >= 3
-    })
-}
-
-fn loses_only_open_follow_ups(before: State, after: State) -> Bool {
-  after.closed_follow_ups.all_changes(before.closed_follow_ups, ((buyer_id, id), _, closed) => {
-    closed?.ending != :lost
-      or (before.open_follow_ups.get(buyer_id)?.id == id
-        and not after.open_follow_ups.has(buyer_id))
-  })
-}
-
-fn loses_only_own_follow_ups(before: State, after: State, tx: Tx) -> Bool {
-  after.closed_follow_ups.all_changes(before.closed_follow_ups, ((buyer_id, _), _, closed) => {
-    closed?.ending != :lost or before.open_follow_ups.get(buyer_id)?.seller_id == tx.user_id
-  })
-}
-
-// This can be broken by marking a follow-up lost, or by removing its explanation.
-fn explains_each_loss(before: State, after: State) -> Bool {
-  after.closed_follow_ups.all_changes(before.closed_follow_ups, (key, _, closed) => {
-    closed?.ending != :lost or after.explanations.has(key)
-  })
-    and after.explanations.all_changes(before.explanations, (key, _, explanation) => {
-      explanation is not none or after.closed_follow_ups.get(key)?.ending != :lost
-    })
 }

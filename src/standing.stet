@@ -29,7 +29,18 @@ pub fn standing_of(db: State, buyer_id: Str, today: Date) -> Standing {
 }
 
 pub fn last_order(db: State, buyer_id: Str) -> Date? {
+  claim if result is some(last) { db.orders.has((buyer_id, last)) }
+  claim every day: Date {
+    if db.orders.has((buyer_id, day)) { result is some(last) and day <= last }
+  }
+
   db.orders.all().under(buyer_id).reversed().limit(1).keys().first().map(key => key.1)
+}
+
+pub fn has_ordered_since(db: State, buyer_id: Str, day: Date) -> Bool {
+  claim result == any later: Date { later > day and db.orders.has((buyer_id, later)) }
+
+  last_order(db, buyer_id) is some(last) and last > day
 }
 
 pub fn latest_closed(db: State, buyer_id: Str) -> ClosedFollowUp? {
@@ -39,7 +50,7 @@ pub fn latest_closed(db: State, buyer_id: Str) -> ClosedFollowUp? {
 // A buyer is lost from when they're marked so until they order again.
 pub fn current_loss(db: State, buyer_id: Str) -> ClosedFollowUp? {
   closed = try latest_closed(db, buyer_id)
-  has_ordered = last_order(db, buyer_id) is some(day) and day > closed.follow_up.last_order
+  has_ordered = has_ordered_since(db, buyer_id, closed.follow_up.last_order)
   if closed.ending is :lost and not has_ordered { closed } else { none }
 }
 

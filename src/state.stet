@@ -1,6 +1,7 @@
 // What the server saves. Rows are held in memory, and each change is synced to a log on disk before
 // the reply is sent.
 part rules
+part follow_up_rules
 
 import time { Date }
 import server/members
@@ -11,6 +12,7 @@ import ../share/buyer_details { name_key, Details, Note, ShortText }
 import ./calendar
 import ./roles
 import ./roles { Role }
+import ./standing { has_ordered_since, last_order }
 import ../share/terms { CallResult, LossReason }
 
 pub type UserName = Text

@@ -108,6 +108,57 @@ test "an order closes the open follow-up, and doesn't just drop it" {
   expect broken == if is_closed { none } else { some("an order closes the open follow-up") }
 }
 
+test "a follow-up isn't closed as ordered with no order, or with an older one" {
+  (who, has_old_order) = (each("ania", "owner"), each(false, true))
+  broken = broken_by(who, followed_up(), db => {
+    if has_old_order {
+      db.orders.put(("bistro", Date { ..today, month: 1 }), order_by(who))
+    }
+
+    close(edit db, :ordered, who)
+  })
+
+  expect broken == "only an order closes a follow-up as ordered"
+}
+
+// Marek has entered today's order, which closed Ania's follow-up.
+fn ordered_again() -> State {
+  var db = followed_up()
+  db.orders.put(("bistro", today), order_by("marek"))
+  close(edit db, :ordered, "marek")
+  db
+}
+
+fn reopen(edit db: State, follow_up: FollowUp) {
+  db.closed_follow_ups.remove(("bistro", "1"))
+  db.open_follow_ups.put("bistro", follow_up)
+}
+
+test "a follow-up isn't reopened while the order that closed it is in the book" {
+  (who, last_order) = (each("marek", "owner"), each(february(3), today))
+  expect broken_by(who, ordered_again(), db => reopen(edit db, FollowUp {
+    ..anias_follow_up(),
+    last_order,
+  })) == "a follow-up isn't reopened after an order"
+}
+
+test "a follow-up is reopened when that order is removed, and is then no longer ended" {
+  is_left_ended = each(false, true)
+  broken = broken_by("marek", ordered_again(), db => {
+    db.orders.remove(("bistro", today))
+    db.open_follow_ups.put("bistro", anias_follow_up())
+    if not is_left_ended { db.closed_follow_ups.remove(("bistro", "1")) }
+  })
+
+  expect broken == if is_left_ended { some("no follow-up is both open and ended") } else { none }
+}
+
+test "a follow-up is about the buyer's last order" {
+  too_early = FollowUp { ..anias_follow_up(), last_order: february(2) }
+  expect broken_by("owner", book(), db => db.open_follow_ups.put("bistro", too_early))
+    == "a buyer who is followed up hasn't ordered since"
+}
+
 test "only the owner assigns a buyer, hands them over or calls that off" {
   who = each("ania", "owner")
   rule: Text? = if who == "ania" {
@@ -120,7 +171,7 @@ test "only the owner assigns a buyer, hands them over or calls that off" {
   var ordered = followed_up()
   close(edit ordered, :ordered, "marek")
   for before in [book(), followed_up(), ordered] {
-    expect broken_by(who, before, db => db.open_follow_ups.put("bistro", to_marek)) == rule
+    expect broken_by(who, before, db => reopen(edit db, to_marek)) == rule
   }
 
   expect broken_by(who, followed_up(), db => db.open_follow_ups.remove("bistro")) == rule

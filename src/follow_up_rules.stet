@@ -1,0 +1,104 @@
+// What the rules in rules.stet ask of a follow-up, from when it's opened until after it has ended.
+part of state
+
+fn orders_close_follow_ups(before: State, after: State) -> Bool {
+  after.orders.all_changes(before.orders, ((buyer_id, _), _, order) => {
+    if order is none { return true }
+    if after.open_follow_ups.has(buyer_id) { return false }
+    was_open = before.open_follow_ups.get(buyer_id) else return true
+    after.closed_follow_ups.get((buyer_id, was_open.id))?.ending == :ordered
+  })
+}
+
+// An open follow-up's buyer hasn't ordered since, so this change has to save the order.
+fn closes_as_ordered_only_by_order(before: State, after: State) -> Bool {
+  after.closed_follow_ups.all_changes(before.closed_follow_ups, ((buyer_id, _), _, closed) => {
+    closed?.ending != :ordered
+      or (before.open_follow_ups.get(buyer_id) is some(was_open)
+        and has_ordered_since(after, buyer_id, was_open.last_order))
+  })
+}
+
+// This goes by the last order that the ended follow-up knew of, since the reopened one could name
+// the very order that closed it.
+fn reopens_only_without_order(before: State, after: State) -> Bool {
+  after.open_follow_ups.all_changes(before.open_follow_ups, (buyer_id, was, now) => {
+    open = now else return true
+    closed = before.closed_follow_ups.get((buyer_id, open.id)) else return true
+    was?.id == open.id or not has_ordered_since(after, buyer_id, closed.follow_up.last_order)
+  })
+}
+
+// A follow-up may still be closed, or go back to its seller if the order that closed it is removed.
+fn assigns_nobody(before: State, after: State) -> Bool {
+  after.open_follow_ups.all_changes(
+    before.open_follow_ups,
+    (buyer_id, was, now) => match (was, now) {
+      (some(ended), none) => after.closed_follow_ups.has((buyer_id, ended.id))
+      (none, some(reopened)) => {
+        closed = before.closed_follow_ups.get((buyer_id, reopened.id)) else return false
+        closed.ending is :ordered and closed.follow_up.seller_id == reopened.seller_id
+      }
+      else => false
+    },
+  )
+}
+
+// This can be broken by opening a follow-up, or by removing an order.
+fn follows_up_only_with_three_orders(before: State, after: State) -> Bool {
+  after.open_follow_ups.all_changes(before.open_follow_ups, (buyer_id, was, now) => {
+    was is not none or now is none or after.orders.count_under(buyer_id) >= 3
+  })
+    and after.orders.all_changes(before.orders, ((buyer_id, _), _, _) => {
+      not after.open_follow_ups.has(buyer_id) or after.orders.count_under(buyer_id) >= 3
+    })
+}
+
+// This can be broken by opening a follow-up, or by adding or removing an order.
+fn follows_up_only_on_last_order(before: State, after: State) -> Bool {
+  after.open_follow_ups.all_changes(before.open_follow_ups, (buyer_id, was, now) => {
+    was?.last_order == now?.last_order or after.waits_on_last_order(buyer_id)
+  }) and after.orders.all_changes(before.orders, (key, _, _) => after.waits_on_last_order(key.0))
+}
+
+fn State.waits_on_last_order(self, buyer_id: Str) -> Bool {
+  open = @open_follow_ups.get(buyer_id) else return true
+  last_order(self, buyer_id) == open.last_order
+}
+
+fn keeps_open_and_ended_apart(before: State, after: State) -> Bool {
+  after.open_follow_ups.all_changes(before.open_follow_ups, (buyer_id, was, now) => {
+    open = now else return true
+    was?.id == open.id or not after.closed_follow_ups.has((buyer_id, open.id))
+  })
+    and after.closed_follow_ups.all_changes(
+      before.closed_follow_ups,
+      ((buyer_id, id), _, closed) => {
+        closed is none or after.open_follow_ups.get(buyer_id)?.id != id
+      },
+    )
+}
+
+fn loses_only_open_follow_ups(before: State, after: State) -> Bool {
+  after.closed_follow_ups.all_changes(before.closed_follow_ups, ((buyer_id, id), _, closed) => {
+    closed?.ending != :lost
+      or (before.open_follow_ups.get(buyer_id)?.id == id
+        and not after.open_follow_ups.has(buyer_id))
+  })
+}
+
+fn loses_only_own_follow_ups(before: State, after: State, tx: Tx) -> Bool {
+  after.closed_follow_ups.all_changes(before.closed_follow_ups, ((buyer_id, _), _, closed) => {
+    closed?.ending != :lost or before.open_follow_ups.get(buyer_id)?.seller_id == tx.user_id
+  })
+}
+
+// This can be broken by marking a follow-up lost, or by removing its explanation.
+fn explains_each_loss(before: State, after: State) -> Bool {
+  after.closed_follow_ups.all_changes(before.closed_follow_ups, (key, _, closed) => {
+    closed?.ending != :lost or after.explanations.has(key)
+  })
+    and after.explanations.all_changes(before.explanations, (key, _, explanation) => {
+      explanation is not none or after.closed_follow_ups.get(key)?.ending != :lost
+    })
+}
