@@ -12,8 +12,9 @@ fn orders_close_follow_ups(before: State, after: State) -> Bool {
 
 // An open follow-up's buyer hasn't ordered since, so this change has to save the order.
 fn closes_as_ordered_only_by_order(before: State, after: State) -> Bool {
-  after.closed_follow_ups.all_changes(before.closed_follow_ups, ((buyer_id, _), _, closed) => {
+  after.closed_follow_ups.all_changes(before.closed_follow_ups, ((buyer_id, _), was, closed) => {
     closed?.ending != :ordered
+      or was?.ending == :ordered
       or (before.open_follow_ups.get(buyer_id) is some(was_open)
         and has_ordered_since(after, buyer_id, was_open.last_order))
   })
@@ -93,12 +94,44 @@ fn loses_only_own_follow_ups(before: State, after: State, tx: Tx) -> Bool {
   })
 }
 
-// This can be broken by marking a follow-up lost, or by removing its explanation.
-fn explains_each_loss(before: State, after: State) -> Bool {
-  after.closed_follow_ups.all_changes(before.closed_follow_ups, (key, _, closed) => {
-    closed?.ending != :lost or after.explanations.has(key)
+fn hands_over_only_the_seller(before: State, after: State) -> Bool {
+  after.open_follow_ups.all_changes(before.open_follow_ups, (_, was, now) => match (was, now) {
+    (some(given), some(taken)) => taken == FollowUp { ..given, seller_id: taken.seller_id }
+    else => true
   })
-    and after.explanations.all_changes(before.explanations, (key, _, explanation) => {
-      explanation is not none or after.closed_follow_ups.get(key)?.ending != :lost
-    })
+}
+
+fn ends_follow_ups_as_they_were(before: State, after: State, today: Date) -> Bool {
+  after.closed_follow_ups.all_changes(before.closed_follow_ups, ((buyer_id, id), was, now) => {
+    (none, some(closed)) = (was, now) else return true
+    before.open_follow_ups.get(buyer_id) == closed.follow_up
+      and closed.follow_up.id == id
+      and closed.closed_on == today
+  })
+}
+
+// One leaves the results only with its buyer, or by going back to the seller who had it.
+fn keeps_ended_follow_ups(before: State, after: State) -> Bool {
+  after.closed_follow_ups.all_changes(before.closed_follow_ups, ((buyer_id, id), was, now) => {
+    closed = was else return true
+    if now is not none { return false }
+    reopened = after.open_follow_ups.get(buyer_id) else return not after.buyers.has(buyer_id)
+    not before.open_follow_ups.has(buyer_id)
+      and reopened == FollowUp { ..closed.follow_up, id, last_order: reopened.last_order }
+  })
+}
+
+// This can be broken by a change to either table.
+fn explains_each_loss(before: State, after: State) -> Bool {
+  after.closed_follow_ups.all_changes(before.closed_follow_ups, (key, was, now) => {
+    (was?.ending != :lost and now?.ending != :lost) or after.is_explained_if_lost(key)
+  })
+    and after.explanations.all_changes(
+      before.explanations,
+      (key, _, _) => after.is_explained_if_lost(key),
+    )
+}
+
+fn State.is_explained_if_lost(self, key: (Text, Text)) -> Bool {
+  @explanations.has(key) == (@closed_follow_ups.get(key)?.ending == :lost)
 }

@@ -50,7 +50,7 @@ export mutation mark_lost(
   }
 
   follow_ups.close(edit db, tx, buyer_id, follow_up, :lost)
-  db.explanations.put((buyer_id, id), Private(tx.user_id, Explanation { reason, note }))
+  db.explanations.insert((buyer_id, id), Private(tx.user_id, Explanation { reason, note }))
 }
 
 // This is for a mistake, or for another try. The follow-up goes back to the seller who had it.

@@ -71,6 +71,26 @@ pub State is saved_state.Stored {
     may_lose = is_owner or loses_only_own_follow_ups(before, after, tx)
     kept_losers = tx.keeps_rule("only its seller or the owner marks a follow-up lost", may_lose)
     proved require kept_losers
+
+    is_same_job = hands_over_only_the_seller(before, after)
+    kept_handing = tx.keeps_rule("handing over changes only the seller", is_same_job)
+    proved require kept_handing
+
+    are_as_they_were = ends_follow_ups_as_they_were(before, after, calendar.farm_date(tx.now))
+    kept_ending =
+      tx.keeps_rule("a follow-up ends today, with the seller who has it", are_as_they_were)
+    proved require kept_ending
+
+    are_fixed = keeps_ended_follow_ups(before, after)
+    kept_results = tx.keeps_rule("an ended follow-up is never changed or dropped", are_fixed)
+    proved require kept_results
+
+    are_as_written = after.explanations.all_changes(
+      before.explanations,
+      (_, was, now) => was is none or now is none,
+    )
+    kept_wording = tx.keeps_rule("the reason for a loss is never rewritten", are_as_written)
+    proved require kept_wording
   }
 
   // A new release also tests this on the rows that it starts with.
@@ -88,7 +108,7 @@ pub State is saved_state.Stored {
     proved require kept_apart
 
     are_explained = explains_each_loss(before, after)
-    kept_reasons = checks.keeps_rule("every lost buyer has a reason", are_explained)
+    kept_reasons = checks.keeps_rule("every loss has a reason, and nothing else has", are_explained)
     proved require kept_reasons
   }
 }

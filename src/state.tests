@@ -168,13 +168,35 @@ test "only the owner assigns a buyer, hands them over or calls that off" {
   }
 
   to_marek = FollowUp { ..anias_follow_up(), seller_id: "marek" }
-  var ordered = followed_up()
-  close(edit ordered, :ordered, "marek")
-  for before in [book(), followed_up(), ordered] {
-    expect broken_by(who, before, db => reopen(edit db, to_marek)) == rule
+  for before in [book(), followed_up()] {
+    expect broken_by(who, before, db => db.open_follow_ups.put("bistro", to_marek)) == rule
   }
 
   expect broken_by(who, followed_up(), db => db.open_follow_ups.remove("bistro")) == rule
+}
+
+test "a follow-up that's reopened goes back to the seller who had it" {
+  (who, rule) = each(
+    ("marek", "only the owner assigns a buyer or calls that off"),
+    ("owner", "an ended follow-up is never changed or dropped"),
+  )
+
+  broken = broken_by(who, ordered_again(), db => {
+    db.orders.remove(("bistro", today))
+    reopen(edit db, FollowUp { ..anias_follow_up(), seller_id: "marek" })
+  })
+
+  expect broken == rule
+}
+
+test "handing over changes only the seller" {
+  changed = each(
+    FollowUp { ..anias_follow_up(), id: "2" },
+    FollowUp { ..anias_follow_up(), opened_on: february(20) },
+  )
+
+  expect broken_by("owner", followed_up(), db => db.open_follow_ups.put("bistro", changed))
+    == "handing over changes only the seller"
 }
 
 test "a buyer who is followed up has three orders" {
@@ -184,9 +206,13 @@ test "a buyer who is followed up has three orders" {
   expect broken_by("owner", followed_up(), db => db.orders.remove(("bistro", february(1)))) == rule
 }
 
+fn explain(edit db: State, who: Str, reason: LossReason) {
+  db.explanations.put(("bistro", "1"), Private(who, Explanation { reason, note: "" }))
+}
+
 fn lose(edit db: State, who: Str) {
   close(edit db, :lost, who)
-  db.explanations.put(("bistro", "1"), Private(who, Explanation { reason: :price, note: "" }))
+  explain(edit db, who, :price)
 }
 
 test "a follow-up that an order has closed can't be marked lost" {
@@ -205,10 +231,66 @@ test "only its seller or the owner marks a follow-up lost, in their own name" {
     == "nobody records anything in someone else's name"
 }
 
-test "every lost buyer has a reason" {
-  rule = "every lost buyer has a reason"
+fn lost() -> State {
+  var db = followed_up()
+  lose(edit db, "ania")
+  db
+}
+
+test "every loss has a reason, and nothing else has" {
+  rule = "every loss has a reason, and nothing else has"
   expect broken_by("ania", followed_up(), db => close(edit db, :lost, "ania")) == rule
-  var lost = followed_up()
-  lose(edit lost, "ania")
-  expect broken_by("owner", lost, db => db.explanations.remove(("bistro", "1"))) == rule
+  expect broken_by("owner", lost(), db => db.explanations.remove(("bistro", "1"))) == rule
+  expect broken_by("owner", lost(), db => reopen(edit db, anias_follow_up())) == rule
+  expect broken_by("ania", ordered_again(), db => explain(edit db, "ania", :price)) == rule
+}
+
+test "nobody rewrites the reason for a loss" {
+  who = each("ania", "marek", "owner")
+  expect broken_by(who, lost(), db => explain(edit db, who, :quality))
+    == "the reason for a loss is never rewritten"
+}
+
+test "only the owner reopens a loss" {
+  who = each("ania", "owner")
+  broken = broken_by(who, lost(), db => {
+    reopen(edit db, anias_follow_up())
+    db.explanations.remove(("bistro", "1"))
+  })
+
+  expect broken
+    == if who == "owner" { none } else { some("only the owner assigns a buyer or calls that off") }
+}
+
+test "nobody drops an ended follow-up, even with its reason" {
+  broken = broken_by(each("ania", "owner"), each(lost(), ordered_again()), db => {
+    db.closed_follow_ups.remove(("bistro", "1"))
+    db.explanations.remove(("bistro", "1"))
+  })
+
+  expect broken == "an ended follow-up is never changed or dropped"
+}
+
+test "an ended follow-up isn't given to another seller, as it ends or afterward" {
+  give_to_marek = each(false, true)
+  broken = broken_by("marek", followed_up(), db => {
+    db.orders.put(("bistro", today), order_by("marek"))
+    close(edit db, :ordered, "marek")
+    _ = db.closed_follow_ups.update(("bistro", "1"), closed => {
+      if give_to_marek {
+        closed.follow_up.seller_id = "marek"
+      } else {
+        closed.closed_on = february(9)
+      }
+    })
+  })
+
+  expect broken == "a follow-up ends today, with the seller who has it"
+  later = broken_by(each("marek", "owner"), ordered_again(), db => {
+    _ = db.closed_follow_ups.update(("bistro", "1"), closed => {
+      closed.follow_up.seller_id = "marek"
+    })
+  })
+
+  expect later == "an ended follow-up is never changed or dropped"
 }
