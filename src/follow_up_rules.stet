@@ -10,6 +10,12 @@ fn orders_close_follow_ups(before: State, after: State) -> Bool {
   })
 }
 
+fn keeps_orders_while_followed_up(before: State, after: State) -> Bool {
+  after.orders.all_changes(before.orders, ((buyer_id, _), _, order) => {
+    order is not none or not before.open_follow_ups.has(buyer_id) or not after.buyers.has(buyer_id)
+  })
+}
+
 // An open follow-up's buyer hasn't ordered since, so this change has to save the order.
 fn closes_as_ordered_only_by_order(before: State, after: State) -> Bool {
   after.closed_follow_ups.all_changes(before.closed_follow_ups, ((buyer_id, _), was, closed) => {

@@ -19,6 +19,10 @@ export mutation add_orders(_: Staff, edit db: State, edit tx: Tx, lines: SheetOr
   for line in lines.sorted_by(it => -it.day.day_number()) {
     invariant every id: Text { is_untouched_or_closed(old db, db, id) }
     invariant every key: (Text, Text) { is_untouched_or_just_ended(old db, db, tx, key) }
+    invariant every key: (Text, Date) {
+      if (old db).orders.has(key) { db.orders.has(key) }
+    }
+
     invariant every id: Text {
       if (old db).buyers.has(id) { db.buyers.has(id) }
     }

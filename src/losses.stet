@@ -54,7 +54,8 @@ export mutation mark_lost(
 }
 
 // This is for a mistake, or for another try. The follow-up goes back to the seller who had it.
-export mutation reopen(_: Staff, edit db: State, buyer_id: Text, id: Text) {
+export mutation reopen(staff: Staff, edit db: State, buyer_id: Text, id: Text) {
+  _ = access.buyer_for_owner(db, staff, buyer_id)
   if standing.current_loss(db, buyer_id)?.follow_up.id != id {
     fail calls.invalid("They aren't marked lost any more.")
   }

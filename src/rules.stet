@@ -23,7 +23,9 @@ pub State is saved_state.Stored {
     is_owner = roles.is_owner(tx.role)
 
     only_own_name = names.all_changes(before.names, (id, _, _) => id == tx.user_id)
-    tx.guard_rule("only the owner can set someone else's name", only_own_name or is_owner)
+    kept_own_name =
+      tx.keeps_rule("only the owner can set someone else's name", only_own_name or is_owner)
+    proved require kept_own_name
 
     none_deleted = buyers.all_changes(before.buyers, (_, _, buyer) => buyer is not none)
     kept_buyers = tx.keeps_rule("only the owner deletes a buyer", none_deleted or is_owner)
@@ -48,9 +50,17 @@ pub State is saved_state.Stored {
     kept_dates = tx.keeps_rule("no order or call is dated in the future", has_come)
     proved require kept_dates
 
+    are_likely = has_no_slip_in_the_year(before, after)
+    kept_years = tx.keeps_rule("no order is before 2000, and no closure is over a year", are_likely)
+    proved require kept_years
+
     is_closed = orders_close_follow_ups(before, after)
     kept_closing = tx.keeps_rule("an order closes the open follow-up", is_closed)
     proved require kept_closing
+
+    are_all_there = keeps_orders_while_followed_up(before, after)
+    kept_past = tx.keeps_rule("no order is removed during a follow-up", are_all_there)
+    proved require kept_past
 
     have_ordered = closes_as_ordered_only_by_order(before, after)
     kept_ordered = tx.keeps_rule("only an order closes a follow-up as ordered", have_ordered)
@@ -95,6 +105,10 @@ pub State is saved_state.Stored {
 
   // A new release also tests this on the rows that it starts with.
   fn invariants(before: State, after: State, edit checks: saved_state.Checks) {
+    have_buyers = adds_only_to_buyers_in_the_book(before, after)
+    kept_in_book = checks.keeps_rule("every entry is for a buyer in the book", have_buyers)
+    proved require kept_in_book
+
     have_rhythms = follows_up_only_with_three_orders(before, after)
     kept_three = checks.keeps_rule("a buyer who is followed up has three orders", have_rhythms)
     proved require kept_three
@@ -122,23 +136,41 @@ fn State.has_nothing_on(self, buyer_id: Str) -> Bool {
     and @explanations.count_under(buyer_id) == 0
 }
 
-fn is_entered_in_own_name(before: State, after: State, tx: Tx) -> Bool {
-  after.orders.all_new_values(before.orders, order => order.entered_by, id => id == tx.user_id)
-    and after.check_ins.all_new_values(
+fn adds_only_to_buyers_in_the_book(before: State, after: State) -> Bool {
+  buyers = after.buyers
+  after.orders.all_changes(before.orders, (key, _, now) => now is none or buyers.has(key.0))
+    and after.closures.all_changes(
+      before.closures,
+      (key, _, now) => now is none or buyers.has(key.0),
+    )
+    and after.check_ins.all_changes(
       before.check_ins,
-      call => call.entered_by,
-      id => id == tx.user_id,
+      (key, _, now) => now is none or buyers.has(key.0),
+    )
+    and after.open_follow_ups.all_changes(
+      before.open_follow_ups,
+      (id, was, _) => was is not none or buyers.has(id),
+    )
+    and after.closed_follow_ups.all_changes(
+      before.closed_follow_ups,
+      (key, _, now) => now is none or buyers.has(key.0),
+    )
+}
+
+// Editing a colleague's entry would put words in their mouth too.
+fn is_entered_in_own_name(before: State, after: State, tx: Tx) -> Bool {
+  me = tx.user_id
+  after.orders.all_changes(before.orders, (_, _, order) => order is none or order?.entered_by == me)
+    and after.check_ins.all_changes(
+      before.check_ins,
+      (_, _, call) => call is none or call?.entered_by == me,
     )
     and after.closed_follow_ups.all_new_values(
       before.closed_follow_ups,
       closed => closed.closed_by,
-      id => id == tx.user_id,
+      id => id == me,
     )
-    and after.explanations.all_new_values(
-      before.explanations,
-      row => row.owner,
-      id => id == tx.user_id,
-    )
+    and after.explanations.all_new_values(before.explanations, row => row.owner, id => id == me)
 }
 
 fn removes_only_own_entries(before: State, after: State, tx: Tx) -> Bool {
@@ -152,4 +184,11 @@ fn is_dated_by(before: State, after: State, today: Date) -> Bool {
       before.check_ins,
       (key, _, call) => call is none or key.1 <= today,
     )
+}
+
+fn has_no_slip_in_the_year(before: State, after: State) -> Bool {
+  after.orders.all_changes(before.orders, (key, _, order) => order is none or key.1.year >= 2000)
+    and after.closures.all_changes(before.closures, (_, _, now) => {
+      now is not some(closure) or time.days_between(closure.first, closure.last) < 366
+    })
 }

@@ -50,6 +50,12 @@ test "nobody enters an order in someone else's name" {
     == "nobody records anything in someone else's name"
 }
 
+test "not even the owner rewords an order that a seller entered" {
+  reworded = Order { note: "10 kg", entered_by: "ania" }
+  expect broken_by("owner", book(), db => db.orders.put(("bistro", february(1)), reworded))
+    == "nobody records anything in someone else's name"
+}
+
 test "a seller removes only the orders that they entered" {
   key = ("bistro", february(1))
   expect broken_by(each("ania", "owner"), book(), db => db.orders.remove(key)) is none
@@ -61,6 +67,36 @@ test "no order is dated in the future" {
   tomorrow = Date { ..today, day: 2 }
   expect broken_by("ania", book(), db => db.orders.put(("bistro", tomorrow), order_by("ania")))
     == "no order or call is dated in the future"
+}
+
+fn closure_until(last: Date) -> Closure { Closure { first: today, last, reason: "" } }
+
+test "no order is before 2000, and no closure is over a year" {
+  rule = "no order is before 2000, and no closure is over a year"
+  (day, is_allowed) = each(
+    (Date { year: 2000, month: 1, day: 1 }, true),
+    (Date { year: 1999, month: 12, day: 31 }, false),
+  )
+  expected: Text? = if is_allowed { none } else { rule }
+  expect broken_by("ania", book(), db => db.orders.put(("bistro", day), order_by("ania")))
+    == expected
+  last = if is_allowed {
+    Date { year: 2028, month: 2, day: 29 }
+  } else {
+    Date { ..today, year: 2028 }
+  }
+
+  expect broken_by("ania", book(), db => db.closures.put(("bistro", "1"), closure_until(last)))
+    == expected
+}
+
+test "nothing is entered for a buyer who isn't in the book" {
+  rule = "every entry is for a buyer in the book"
+  call = CheckIn { outcome: :spoke, note: "", entered_by: "ania" }
+  expect broken_by("ania", book(), db => db.orders.put(("sklep", today), order_by("ania"))) == rule
+  expect broken_by("ania", book(), db => db.closures.put(("sklep", "1"), closure_until(today)))
+    == rule
+  expect broken_by("ania", book(), db => db.check_ins.put(("sklep", today, "1"), call)) == rule
 }
 
 test "the same three rules hold for calls" {
@@ -201,9 +237,20 @@ test "handing over changes only the seller" {
 
 test "a buyer who is followed up has three orders" {
   rule = "a buyer who is followed up has three orders"
-  expect broken_by("owner", book(), db => db.open_follow_ups.put("sklep", anias_follow_up()))
-    == rule
-  expect broken_by("owner", followed_up(), db => db.orders.remove(("bistro", february(1)))) == rule
+  broken = broken_by("owner", ordered_again(), db => {
+    for day in [february(1), today] { db.orders.remove(("bistro", day)) }
+    reopen(edit db, anias_follow_up())
+  })
+
+  expect broken == rule
+}
+
+test "no order is removed during a follow-up" {
+  expect broken_by(
+    each("ania", "owner"),
+    followed_up(),
+    db => db.orders.remove(("bistro", february(1))),
+  ) == "no order is removed during a follow-up"
 }
 
 fn explain(edit db: State, who: Str, reason: LossReason) {
