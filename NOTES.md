@@ -42,7 +42,7 @@ The spec leaves these open. Each says what the app does until the farm's owner d
 - Only a flagged buyer can be given a new follow-up, and only to someone who can sign in.
 - A buyer's past orders can't be removed while their follow-up is open.
 - Removing the order that closed a follow-up opens it again, unless another order has come since.
-- A lost buyer isn't flagged. Their next order puts them back in the book, and the results then say that they came back.
+- A lost buyer isn't flagged. Their next order puts them back in the book, and the results then say that they came back. A buyer who has an open follow-up isn't lost, even if the order that brought them back has been removed.
 - An order came "after a call" if someone spoke to the buyer or left a message, after their previous order and no later than the day of the new one. A call that nobody answered doesn't count.
 - The results credit a follow-up to the seller who had it when it closed.
 - A follow-up stays with a seller who is disabled, and is marked so, until the owner hands it over.

@@ -6,7 +6,7 @@ import ../share/rhythm { min_orders }
 import ./access
 import ./account
 import ./calendar
-import ./standing { last_order, latest_closed, standing_of }
+import ./standing { last_order, latest_closed_id, standing_of }
 import ./state { ClosedFollowUp, Ending, FollowUp, State }
 
 // The owner's screen may be out of date, so this works out afresh whether the buyer is flagged.
@@ -80,7 +80,7 @@ pub fn close(edit db: State, tx: Tx, buyer_id: Str, follow_up: FollowUp, ending:
 // Opens the buyer's latest follow-up again, if it has that ending and they haven't ordered since it
 // began. Returns whether it did.
 pub fn reopen_latest(edit db: State, buyer_id: Str, ending: Ending) -> Bool {
-  id = latest_closed(db, buyer_id)?.follow_up.id else return false
+  id = latest_closed_id(db, buyer_id) else return false
   closed = db.closed_follow_ups.get((buyer_id, id)) else return false
   last = last_order(db, buyer_id) else return false
   if closed.ending != ending or last > closed.follow_up.last_order { return false }

@@ -56,7 +56,7 @@ export mutation mark_lost(
 // This is for a mistake, or for another try. The follow-up goes back to the seller who had it.
 export mutation reopen(staff: Staff, edit db: State, buyer_id: Text, id: Text) {
   _ = access.buyer_for_owner(db, staff, buyer_id)
-  if standing.current_loss(db, buyer_id)?.follow_up.id != id {
+  if standing.current_loss(db, buyer_id) is none or standing.latest_closed_id(db, buyer_id) != id {
     fail calls.invalid("They aren't marked lost any more.")
   }
 

@@ -102,6 +102,20 @@ test "only the owner reopens a lost follow-up, and not after an order" with scen
   })
 }
 
+test "a buyer whose follow-up is opened again isn't lost from an earlier one" with scenarios {
+  at_the_farm(farm => {
+    (buyer, id) = farm.followed_up("Bistro")
+    farm.ania.send(Server.losses.mark_lost(buyer, id, :price, ""))
+    farm.marek.send(Server.orders.record(buyer, days_ago(19), ""))
+    farm.owner.send(Server.follow_ups.assign(buyer, farm.marek_id))
+    farm.marek.send(Server.orders.record(buyer, days_ago(18), ""))
+    for days in [19, 18] { farm.marek.send(Server.orders.remove(buyer, days_ago(days))) }
+
+    expect farm.seller_of(buyer) == "Marek" and status_of(farm, buyer) == "quiet"
+    expect farm.owner.send(Server.losses.current(buyer)) is none
+  })
+}
+
 // ## Through the page
 
 test "a seller marks a buyer lost, and the owner reopens it" with scenarios, test_tabs {

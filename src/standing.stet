@@ -2,7 +2,7 @@
 import time { Date }
 import ../share/rhythm { Rhythm, Span }
 import ../share/terms { Status }
-import ./state { ClosedFollowUp, State }
+import ./state { ClosedFollowUp, Closure, State }
 
 // `days` leaves out the `closed_days`.
 pub data Gap { key ended_on: Date, days: Int, closed_days: Int }
@@ -16,16 +16,59 @@ pub data Standing {
 }
 
 pub fn standing_of(db: State, buyer_id: Str, today: Date) -> Standing {
+  claim result.rhythm
+    == rhythm.rhythm_of(recent_orders(db, buyer_id), closures_of(db, buyer_id), today.day_number())
+  claim (result.rhythm is none) == (db.orders.count_under(buyer_id) < 3)
+  claim (result.status is :lost) == is_lost(db, buyer_id)
+  claim if result.status is not :lost {
+    pace = rhythm.pace_of(result.rhythm)
+    (result.status is :quiet) == (pace is :quiet)
+      and (result.status is :late) == (pace is :late)
+      and (result.status is :steady) == (pace is :steady)
+  }
+
   (orders, closures) = (recent_orders(db, buyer_id), closures_of(db, buyer_id))
   found = rhythm.rhythm_of(orders, closures, today.day_number())
-  is_lost = current_loss(db, buyer_id) is not none
   Standing {
-    status: if is_lost { :lost } else { status_at(rhythm.pace_of(found)) },
+    status: if current_loss(db, buyer_id) is not none {
+      :lost
+    } else {
+      status_at(rhythm.pace_of(found))
+    },
     rhythm: found,
     gaps: describe_gaps(orders, closures),
     last_order: orders.last().map(day => Date.from_day_number(day)),
     closed_until: closed_until(closures, today),
   }
+}
+
+// The claims say what must never happen to a seller who relies on the flags.
+pub fn is_flagged(db: State, buyer_id: Str, today: Date) -> Bool {
+  claim if db.orders.count_under(buyer_id) < 3 or is_lost(db, buyer_id) { not result }
+
+  // Nobody is chased who ordered today or yesterday, or has been closed ever since an order.
+  claim every day: Date {
+    if db.orders.has((buyer_id, day)) and time.days_between(day, today) <= 1 { not result }
+  }
+
+  claim every day: Date {
+    every id: Text {
+      if db.orders.has((buyer_id, day))
+          and db.closures.row((buyer_id, id)) is some(closure)
+          and time.days_between(day, closure.first) <= 1
+          and time.days_between(today, closure.last) >= 0 {
+        not result
+      }
+    }
+  }
+
+  status = standing_of(db, buyer_id, today).status
+  proof rhythm.flags_are_fair(
+    recent_orders(db, buyer_id),
+    closures_of(db, buyer_id),
+    today.day_number(),
+  )
+  status is :quiet | :late
 }
 
 pub fn last_order(db: State, buyer_id: Str) -> Date? {
@@ -43,13 +86,31 @@ pub fn has_ordered_since(db: State, buyer_id: Str, day: Date) -> Bool {
   last_order(db, buyer_id) is some(last) and last > day
 }
 
-pub fn latest_closed(db: State, buyer_id: Str) -> ClosedFollowUp? {
-  db.closed_follow_ups.all().under(buyer_id).reversed().limit(1).values().first()
+// Returns the id of the buyer's latest follow-up that has ended. Later ones have greater ids.
+pub fn latest_closed_id(db: State, buyer_id: Str) -> Text? {
+  claim if result is some(latest) { db.closed_follow_ups.has((buyer_id, latest)) }
+  claim every id: Text {
+    if db.closed_follow_ups.has((buyer_id, id)) { result is some(latest) and id <= latest }
+  }
+
+  db.closed_follow_ups.all().under(buyer_id).reversed().limit(1).keys().first().map(key => key.1)
 }
 
-// A buyer is lost from when they're marked so until they order again.
+// A buyer is lost from when their latest follow-up is marked so until they order again.
+pub spec fn is_lost(db: State, buyer_id: Str) -> Bool {
+  id = latest_closed_id(db, buyer_id) else return false
+  closed = db.closed_follow_ups.row((buyer_id, id)) else return false
+  closed.ending is :lost
+    and not db.open_follow_ups.has(buyer_id)
+    and not has_ordered_since(db, buyer_id, closed.follow_up.last_order)
+}
+
 pub fn current_loss(db: State, buyer_id: Str) -> ClosedFollowUp? {
-  closed = try latest_closed(db, buyer_id)
+  claim (result is not none) == is_lost(db, buyer_id)
+
+  // Removing orders can reopen a follow-up, and leave none since an earlier loss.
+  if db.open_follow_ups.has(buyer_id) { return none }
+  closed = try db.closed_follow_ups.get((buyer_id, try latest_closed_id(db, buyer_id)))
   has_ordered = has_ordered_since(db, buyer_id, closed.follow_up.last_order)
   if closed.ending is :lost and not has_ordered { closed } else { none }
 }
@@ -62,14 +123,57 @@ table status_at(pace: rhythm.Pace) -> Status {
 }
 
 // Reads just the orders that bound the recent gaps, however long the buyer's history is.
-fn recent_orders(db: State, buyer_id: Str) -> List<rhythm.Day> {
+fn newest_orders(db: State, buyer_id: Str) -> List<Date> {
+  claim result.size == min(db.orders.count_under(buyer_id), 9)
+  claim every day in result { db.orders.has((buyer_id, day)) }
+  claim every i in 1..result.size { result[i - 1] > result[i] }
+  claim every day: Date {
+    if db.orders.has((buyer_id, day)) { result.has(day) or (result.size == 9 and day < result[8]) }
+  }
+
   newest = db.orders.all().under(buyer_id).reversed().limit(rhythm.recent_gap_count + 1).keys()
-  newest.map(key => key.1.day_number()).reversed()
+  prove every i in 0..newest.size { newest[i].0 == buyer_id }
+  prove every i in 1..newest.size { newest[i - 1] > newest[i] }
+  newest.map(key => key.1)
+}
+
+fn recent_orders(db: State, buyer_id: Str) -> List<rhythm.Day> {
+  spec newest = newest_orders(db, buyer_id)
+  claim result.size == newest.size
+  claim every i in 0..result.size { result[i] == newest[newest.size - 1 - i].day_number() }
+  claim every day: Date {
+    if db.orders.has((buyer_id, day)) { result.last() is some(last) and day.day_number() <= last }
+  }
+
+  days = newest_orders(db, buyer_id)
+  prove every i in 0..days.size { days[i] <= days[0] }
+  prove every a: Date {
+    every b: Date { (a < b) == (a.day_number() < b.day_number()) }
+  } by {
+    time.epoch_day_is_monotonic(a, b)
+  }
+
+  days.map(day => day.day_number()).reversed()
 }
 
 fn closures_of(db: State, buyer_id: Str) -> List<Span> {
-  saved = db.closures.all().under(buyer_id).values()
-  saved.map(closure => Span { first: closure.first.day_number(), last: closure.last.day_number() })
+  claim every id: Text {
+    if db.closures.row((buyer_id, id)) is some(closure) { result.has(span_of(closure)) }
+  }
+
+  claim every span in result {
+    any key: (Text, Text) {
+      key.0 == buyer_id and db.closures.row(key) is some(closure) and span == span_of(closure)
+    }
+  }
+
+  saved = db.closures.all().under(buyer_id).to_list()
+  prove every (key, closure) in saved { key.0 == buyer_id and db.closures.row(key) == closure }
+  saved.map(((_, it)) => Span { first: it.first.day_number(), last: it.last.day_number() })
+}
+
+spec fn span_of(closure: Closure) -> Span {
+  Span { first: closure.first.day_number(), last: closure.last.day_number() }
 }
 
 fn describe_gaps(orders: [rhythm.Day], closures: [Span]) -> List<Gap> {
