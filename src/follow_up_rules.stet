@@ -51,6 +51,14 @@ fn assigns_nobody(before: State, after: State) -> Bool {
   )
 }
 
+// One that's reopened isn't a new follow-up, so its buyer needn't be flagged any more.
+fn assigns_only_flagged_buyers(before: State, after: State, today: Date) -> Bool {
+  after.open_follow_ups.all_changes(before.open_follow_ups, (buyer_id, was, now) => {
+    (none, some(open)) = (was, now) else return true
+    before.closed_follow_ups.has((buyer_id, open.id)) or is_flagged(before, buyer_id, today)
+  })
+}
+
 // This can be broken by opening a follow-up, or by removing an order.
 fn follows_up_only_with_three_orders(before: State, after: State) -> Bool {
   after.open_follow_ups.all_changes(before.open_follow_ups, (buyer_id, was, now) => {

@@ -6,7 +6,7 @@ import ../share/rhythm { min_orders }
 import ./access
 import ./account
 import ./calendar
-import ./standing { last_order, latest_closed_id, standing_of }
+import ./standing { current_loss, is_flagged, last_order, latest_closed_id }
 import ./state { ClosedFollowUp, Ending, FollowUp, State }
 
 // The owner's screen may be out of date, so this works out afresh whether the buyer is flagged.
@@ -22,9 +22,8 @@ export mutation assign(staff: Staff, edit db: State, edit tx: Tx, buyer_id: Text
   }
 
   today = calendar.farm_date(tx.now)
-  found = standing_of(db, buyer_id, today)
-  if found.status is :lost { fail calls.invalid("{name} has been marked lost.") }
-  if found.status is not :quiet | :late {
+  if current_loss(db, buyer_id) is not none { fail calls.invalid("{name} has been marked lost.") }
+  if not is_flagged(db, buyer_id, today) {
     fail calls.invalid("{name} isn't beyond their usual gap any more.")
   }
 

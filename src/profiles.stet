@@ -28,6 +28,9 @@ pub data Profile {
 }
 
 pub fn profile_of(db: State, user: User, id: Str, buyer: Buyer, today: Date) -> Profile {
+  claim result.id == id and result.details == buyer.details
+  claim result.standing == standing_of(db, id, today)
+
   follow_up = db.open_follow_ups.get(id).map(open => OpenFollowUp {
     id: open.id,
     seller_id: open.seller_id,

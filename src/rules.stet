@@ -21,6 +21,7 @@ pub State is saved_state.Stored {
     } = after
 
     is_owner = roles.is_owner(tx.role)
+    today = calendar.farm_date(tx.now)
 
     only_own_name = names.all_changes(before.names, (id, _, _) => id == tx.user_id)
     kept_own_name =
@@ -46,7 +47,7 @@ pub State is saved_state.Stored {
     kept_entries = tx.keeps_rule("a seller removes only what they entered", only_own)
     proved require kept_entries
 
-    has_come = is_dated_by(before, after, calendar.farm_date(tx.now))
+    has_come = is_dated_by(before, after, today)
     kept_dates = tx.keeps_rule("no order or call is dated in the future", has_come)
     proved require kept_dates
 
@@ -74,6 +75,10 @@ pub State is saved_state.Stored {
     kept_assigning = tx.keeps_rule("only the owner assigns a buyer or calls that off", may_assign)
     proved require kept_assigning
 
+    are_flagged = assigns_only_flagged_buyers(before, after, today)
+    kept_flags = tx.keeps_rule("only a flagged buyer is assigned", are_flagged)
+    proved require kept_flags
+
     were_open = loses_only_open_follow_ups(before, after)
     kept_losing = tx.keeps_rule("only an open follow-up can be marked lost", were_open)
     proved require kept_losing
@@ -86,7 +91,7 @@ pub State is saved_state.Stored {
     kept_handing = tx.keeps_rule("handing over changes only the seller", is_same_job)
     proved require kept_handing
 
-    are_as_they_were = ends_follow_ups_as_they_were(before, after, calendar.farm_date(tx.now))
+    are_as_they_were = ends_follow_ups_as_they_were(before, after, today)
     kept_ending =
       tx.keeps_rule("a follow-up ends today, with the seller who has it", are_as_they_were)
     proved require kept_ending

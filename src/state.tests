@@ -309,6 +309,18 @@ test "only the owner reopens a loss" {
     == if who == "owner" { none } else { some("only the owner assigns a buyer or calls that off") }
 }
 
+test "a buyer who is new, closed or lost isn't assigned" {
+  var new = book(), closed = book()
+  new.orders.remove(("bistro", february(1)))
+  closed.closures.put(("bistro", "1"), Closure { first: february(5), last: today, reason: "" })
+  second = FollowUp { ..anias_follow_up(), id: "2" }
+  expect broken_by(
+    "owner",
+    each(new, closed, lost()),
+    db => db.open_follow_ups.put("bistro", second),
+  ) == "only a flagged buyer is assigned"
+}
+
 test "nobody drops an ended follow-up, even with its reason" {
   broken = broken_by(each("ania", "owner"), each(lost(), ordered_again()), db => {
     db.closed_follow_ups.remove(("bistro", "1"))
