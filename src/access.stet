@@ -53,6 +53,8 @@ pub fn explanation(db: State, user: User, buyer_id: Str, id: Str) -> Explanation
 
 // Only an owner's request has a `Staff`.
 pub fn explanation_for_owner(db: State, _staff: Staff, buyer_id: Str, id: Str) -> Explanation? {
+  claim (result is not none) == db.explanations.has((buyer_id, id))
+
   stored = try db.explanations.get((buyer_id, id))
   stored.read(private_rows.read_as(stored.owner))
 }

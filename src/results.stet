@@ -6,6 +6,7 @@ import ../share/terms { LossReason, Outcome, Period }
 import ./access
 import ./account
 import ./calendar
+import ./standing { has_ordered_since }
 import ./state { ClosedFollowUp, Ending, State }
 
 // `day` is that of the order, or else of the loss. `calls` counts those that got through.
@@ -26,10 +27,33 @@ pub Finished is fields.Fields
 
 // A period ends with today.
 export query within(staff: Staff, db: State, now: Now, period: Period) -> List<Finished> {
+  spec date = calendar.farm_date(now)
+  claim if succeeds {
+    every it in result { is_true_to_the_book(db, it) and is_in(period, it.day, date) }
+  }
+
+  // Each follow-up that ended in the period shows once.
+  claim if succeeds { result.all_distinct(it => (it.buyer_id, it.id)) }
+  claim if succeeds {
+    every key: (Text, Text) {
+      if is_due(db, key, period, date) { result.any(it => (it.buyer_id, it.id) == key) }
+    }
+  }
+
   today = calendar.farm_date(now)
   var found = List<Finished>()
   for row in db.closed_follow_ups.all() {
-    finished = describe(db, staff, row.key().0, row.value()) else continue
+    invariant every it in found { is_true_to_the_book(db, it) and is_in(period, it.day, today) }
+    invariant every it in found { _rest.rows_left().get((it.buyer_id, it.id)) is none }
+    invariant found.all_distinct(it => (it.buyer_id, it.id))
+    invariant every key: (Text, Text) {
+      if is_due(db, key, period, today) and _rest.rows_left().get(key) is none {
+        found.any(it => (it.buyer_id, it.id) == key)
+      }
+    }
+
+    (buyer_id, id) = row.key()
+    finished = describe(db, staff, buyer_id, id, row.value()) else continue
     if period.days is some(days) and time.days_between(finished.day, today) >= days { continue }
     found.push(finished)
   }
@@ -39,23 +63,33 @@ export query within(staff: Staff, db: State, now: Now, period: Period) -> List<F
 
 // The outcome is worked out from the orders and calls as they are now, so it follows any that are
 // entered late or corrected.
-fn describe(db: State, staff: Staff, buyer_id: Str, closed: ClosedFollowUp) -> Finished? {
+fn describe(db: State, staff: Staff, buyer_id: Str, id: Str, closed: ClosedFollowUp) -> Finished? {
+  proved require db.closed_follow_ups.row((buyer_id, id)) == closed
+  claim if succeeds {
+    if result is some(it) {
+      it.buyer_id == buyer_id and it.id == id and is_true_to_the_book(db, it)
+    } else {
+      closed.ending is :ordered and not has_ordered_again(db, buyer_id, closed)
+    }
+  }
+
   follow_up = closed.follow_up
-  ordered_on = first_order_after(db, buyer_id, follow_up.last_order)
-  day = ordered_on else closed.closed_on
-  calls = calls_between(db, buyer_id, follow_up.last_order, day)
-  why = access.explanation_for_owner(db, staff, buyer_id, follow_up.id)
+  has_ordered = has_ordered_since(db, buyer_id, follow_up.last_order)
+  day = if has_ordered {
+    first_order_after(db, buyer_id, follow_up.last_order) else panic("they have ordered")
+  } else {
+    closed.closed_on
+  }
+
+  calls = calls_between(db, buyer_id, last_order_before(db, buyer_id, day), day)
+  why = access.explanation_for_owner(db, staff, buyer_id, id)
   Finished {
-    id: follow_up.id,
+    id,
     buyer_id,
     buyer: access.buyer_for_owner(db, staff, buyer_id).details.name,
     seller_id: follow_up.seller_id,
     seller: account.name_of(db, follow_up.seller_id),
-    outcome: try outcome_of(
-      closed.ending,
-      has_ordered: ordered_on is not none,
-      was_called: calls > 0,
-    ),
+    outcome: try outcome_of(closed.ending, has_ordered: has_ordered, was_called: calls > 0),
     day,
     calls,
     reason: why?.reason,
@@ -71,13 +105,94 @@ table outcome_of(ending: Ending, has_ordered: Bool, was_called: Bool) -> Outcome
   :lost    | false | _     => :lost
 }
 
+// The prover doesn't know where a date cuts a walk, so these two are only tested.
 fn first_order_after(db: State, buyer_id: Str, day: Date) -> Date? {
   later = db.orders.all().under(buyer_id).after((buyer_id, day))
   later.limit(1).keys().first().map(key => key.1)
 }
 
-// Counts the calls that got through after the day `start`, up to and including `end`.
-fn calls_between(db: State, buyer_id: Str, start: Date, end: Date) -> Int {
+fn last_order_before(db: State, buyer_id: Str, day: Date) -> Date? {
+  earlier = db.orders.all().under(buyer_id).before((buyer_id, day))
+  earlier.reversed().limit(1).keys().first().map(key => key.1)
+}
+
+// Counts the calls that got through after the day `start`, if any, up to and including `end`.
+fn calls_between(db: State, buyer_id: Str, start: Date?, end: Date) -> Int {
+  claim (result > 0) == any key: (Text, Date, Text) {
+    key.0 == buyer_id
+      and got_through(db, key)
+      and key.1 <= end
+      and (start is not some(day) or day < key.1)
+  }
+
   calls = db.check_ins.all().under(buyer_id).to_list()
-  calls.count(((key, call)) => start < key.1 <= end and call.outcome.got_through)
+  prove every (key, call) in calls { key.0 == buyer_id and db.check_ins.row(key) == call }
+  calls.count(((key, call)) => {
+    (start is not some(day) or day < key.1) and key.1 <= end and call.outcome.got_through
+  })
+}
+
+// ## What the results have to say, in terms of the saved rows
+
+spec fn is_true_to_the_book(db: State, it: Finished) -> Bool {
+  closed = db.closed_follow_ups.row((it.buyer_id, it.id)) else return false
+  is_back = has_ordered_again(db, it.buyer_id, closed)
+  it.seller_id == closed.follow_up.seller_id
+    and day_of(db, it.buyer_id, closed) == it.day
+    and (it.reason is not none) == db.explanations.has((it.buyer_id, it.id))
+    and match it.outcome {
+      :after_call => closed.ending is :ordered and is_back and was_called(db, it.buyer_id, it.day)
+      :without_call =>
+        closed.ending is :ordered and is_back and not was_called(db, it.buyer_id, it.day)
+      :came_back => closed.ending is :lost and is_back
+      :lost => closed.ending is :lost and not is_back
+    }
+}
+
+spec fn has_ordered_again(db: State, buyer_id: Str, closed: ClosedFollowUp) -> Bool {
+  any day: Date {
+    day > closed.follow_up.last_order and db.orders.has((buyer_id, day))
+  }
+}
+
+// A result is dated by the buyer's next order, or by the loss if there has been none.
+spec fn day_of(db: State, buyer_id: Str, closed: ClosedFollowUp) -> Date? {
+  if has_ordered_again(db, buyer_id, closed) {
+    first_order_after(db, buyer_id, closed.follow_up.last_order)
+  } else if closed.ending is :lost {
+    closed.closed_on
+  } else {
+    none
+  }
+}
+
+// Someone got through to them after their previous order, and no later than that day.
+spec fn was_called(db: State, buyer_id: Str, day: Date) -> Bool {
+  previous = last_order_before(db, buyer_id, day)
+  any key: (Text, Date, Text) {
+    key.0 == buyer_id
+      and got_through(db, key)
+      and key.1 <= day
+      and (previous is not some(ordered_on) or ordered_on < key.1)
+  }
+}
+
+spec fn got_through(db: State, key: (Text, Date, Text)) -> Bool {
+  db.check_ins.row(key)?.outcome is some(:spoke | :left_message)
+}
+
+spec fn is_due(db: State, key: (Text, Text), period: Period, today: Date) -> Bool {
+  db.closed_follow_ups.row(key) is some(closed)
+    and day_of(db, key.0, closed) is some(day)
+    and is_in(period, day, today)
+}
+
+spec fn is_in(period: Period, day: Date, today: Date) -> Bool {
+  days_ago = today.day_number() - day.day_number()
+  match period {
+    :month => days_ago < 30
+    :quarter => days_ago < 90
+    :year => days_ago < 365
+    :all_time => true
+  }
 }

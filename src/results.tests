@@ -5,12 +5,30 @@ import ./farm { Farm, at_the_farm, days_ago }
 import ./follow_ups
 import ./losses
 import ./orders
+import ./state { Order }
 import ../share/terms { CallResult }
 
 fn lose(farm: Farm, name: Str, reason: LossReason, note: Str = "") -> Text {
   (buyer, id) = farm.followed_up(name)
   farm.ania.send(Server.losses.mark_lost(buyer, id, reason, note))
   buyer
+}
+
+type Near = Int where 0 <= it < 6
+
+// Other buyers, some with ids that begin the same way, order on the same days.
+test "the next and previous orders are the buyer's own" (ordered: List<(Near, Near)>, asked: Near) {
+  names = ["a", "b", "b1", "ba", "c", "d"]
+  var db = State {}
+  for (buyer, days) in ordered {
+    db.orders.put((names[buyer], days_ago(days)), Order { note: "", entered_by: "ania" })
+  }
+
+  theirs = ordered.filter(it => it.0 == 1).map(it => it.1)
+  expect first_order_after(db, "b", days_ago(asked))
+    == theirs.filter(it => it < asked).max().map(it => days_ago(it))
+  expect last_order_before(db, "b", days_ago(asked))
+    == theirs.filter(it => it > asked).min().map(it => days_ago(it))
 }
 
 test "an order counts as after a call only if one got through during the silence" with scenarios {
@@ -32,6 +50,21 @@ test "an order counts as after a call only if one got through during the silence
       finished = farm.owner.send(Server.results.within(:month)).last() else panic("it's listed")
       expect finished.outcome == outcome and finished.day == days_ago(5)
     }
+  })
+}
+
+test "the silence begins at the previous order, even if its date has been corrected"
+    with scenarios {
+  at_the_farm(farm => {
+    (buyer, _) = farm.followed_up("Bistro")
+    farm.ania.send(Server.check_ins.record(buyer, days_ago(21), :spoke, ""))
+    for days in [5, 22] {
+      farm.ania.send(Server.orders.record(buyer, days_ago(days), ""))
+    }
+
+    farm.ania.send(Server.orders.remove(buyer, days_ago(20)))
+    expect farm.owner.send(Server.results.within(:month)) is [finished]
+      and finished.outcome is :after_call
   })
 }
 
