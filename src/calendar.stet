@@ -18,6 +18,8 @@ pub fn check_year(day: Date, field: Str) {
 }
 
 pub fn check_has_come(day: Date, now: Moment) {
+  claim succeeds == (day.year >= 2000 and day <= farm_date(now))
+
   check_year(day, "day")
   if day > farm_date(now) {
     fail calls.invalid("That day hasn't come yet.", field: "day")

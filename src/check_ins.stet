@@ -16,6 +16,19 @@ export mutation record(
   outcome: CallResult,
   note: Note,
 ) {
+  claim succeeds
+    == ((old db).buyers.has(buyer_id)
+      and day.year >= 2000
+      and day <= calendar.farm_date(old tx.now))
+  claim if succeeds {
+    any key: (Text, Date, Text) {
+      key.0 == buyer_id
+        and key.1 == day
+        and not (old db).check_ins.has(key)
+        and db.check_ins.row(key) == CheckIn { outcome, note, entered_by: tx.user_id }
+    }
+  }
+
   _ = access.buyer(db, user, buyer_id)
   calendar.check_has_come(day, tx.now)
   db.check_ins.insert((buyer_id, day, tx.new_id()), CheckIn {

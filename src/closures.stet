@@ -30,6 +30,19 @@ export mutation add(
   last: Date,
   reason: ShortText,
 ) {
+  claim succeeds
+    == ((old db).buyers.has(buyer_id)
+      and first.year >= 2000
+      and first <= last
+      and time.days_between(first, last) < 366)
+  claim if succeeds {
+    any key: (Text, Text) {
+      key.0 == buyer_id
+        and not (old db).closures.has(key)
+        and db.closures.row(key) == Closure { first, last, reason }
+    }
+  }
+
   _ = access.buyer(db, user, buyer_id)
   calendar.check_year(first, "first")
   if last < first {

@@ -11,20 +11,22 @@ import ./state { ClosedFollowUp, Ending, FollowUp, State }
 
 // The owner's screen may be out of date, so this works out afresh whether the buyer is flagged.
 export mutation assign(staff: Staff, edit db: State, edit tx: Tx, buyer_id: Text, seller_id: Text) {
+  claim succeeds
+    == ((old db).buyers.has(buyer_id)
+      and can_sign_in(old tx, seller_id)
+      and not (old db).open_follow_ups.has(buyer_id)
+      and is_flagged(old db, buyer_id, calendar.farm_date(old tx.now)))
+  claim if succeeds { db.open_follow_ups.row(buyer_id)?.seller_id == seller_id }
+
   name = access.buyer_for_owner(db, staff, buyer_id).details.name
   check_can_sign_in(tx, seller_id)
   if db.open_follow_ups.get(buyer_id) is some(open) {
     fail calls.invalid("{name} has already been assigned to {account.name_of(db, open.seller_id)}.")
   }
 
-  if not has_enough_orders(db, buyer_id) {
-    fail calls.invalid("{name} has fewer than three orders, so they have no rhythm to fall behind.")
-  }
-
   today = calendar.farm_date(tx.now)
-  if current_loss(db, buyer_id) is not none { fail calls.invalid("{name} has been marked lost.") }
   if not is_flagged(db, buyer_id, today) {
-    fail calls.invalid("{name} isn't beyond their usual gap any more.")
+    fail calls.invalid("{name} {why_not_flagged(db, buyer_id)}")
   }
 
   id = tx.new_id()
@@ -39,6 +41,16 @@ export mutation assign(staff: Staff, edit db: State, edit tx: Tx, buyer_id: Text
   db.open_follow_ups.insert(buyer_id, follow_up)
 }
 
+fn why_not_flagged(db: State, buyer_id: Str) -> Literal {
+  if not has_enough_orders(db, buyer_id) {
+    "has fewer than three orders, so they have no rhythm to fall behind."
+  } else if current_loss(db, buyer_id) is not none {
+    "has been marked lost."
+  } else {
+    "isn't beyond their usual gap any more."
+  }
+}
+
 export mutation hand_over(
   _: Staff,
   edit db: State,
@@ -47,6 +59,10 @@ export mutation hand_over(
   id: Text,
   seller_id: Text,
 ) {
+  claim succeeds
+    == ((old db).open_follow_ups.row(buyer_id)?.id == id and can_sign_in(old tx, seller_id))
+  claim if succeeds { db.open_follow_ups.row(buyer_id)?.seller_id == seller_id }
+
   follow_up = still_open(db, buyer_id, id)
   check_can_sign_in(tx, seller_id)
   db.open_follow_ups.put(buyer_id, FollowUp { ..follow_up, seller_id })
@@ -98,4 +114,8 @@ fn check_can_sign_in(tx: Tx, seller_id: Str) {
   if tx.members.get(seller_id) is not some(member) or member.disabled or member.invited {
     fail calls.invalid("That person can't sign in, so choose someone else.")
   }
+}
+
+spec fn can_sign_in(tx: Tx, user_id: Str) -> Bool {
+  tx.members.get(user_id) is some(member) and not member.disabled and not member.invited
 }

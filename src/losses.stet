@@ -8,6 +8,7 @@ import ../share/terms { LossReason }
 import ./access
 import ./account
 import ./follow_ups
+import ./roles
 import ./standing
 import ./state { Explanation, State }
 
@@ -42,6 +43,17 @@ export mutation mark_lost(
   reason: LossReason,
   note: Note,
 ) {
+  claim succeeds
+    == ((old db).buyers.has(buyer_id)
+      and (old db).open_follow_ups.row(buyer_id) is some(open)
+      and open.id == id
+      and (open.seller_id == old tx.user_id or roles.is_owner(old tx.role))
+      and (reason is not :other or not note.is_blank()))
+  claim if succeeds {
+    db.closed_follow_ups.row((buyer_id, id))?.ending == :lost
+      and db.explanations.row((buyer_id, id)) == Private(tx.user_id, Explanation { reason, note })
+  }
+
   _ = access.buyer(db, user, buyer_id)
   follow_up = follow_ups.still_open(db, buyer_id, id)
   access.check_may_mark_lost(db, tx, follow_up)

@@ -8,6 +8,7 @@ import ./account
 import ./calendar
 import ./state { Order, State }
 import ./follow_ups
+import ./standing { has_ordered_since, latest_closed_id }
 
 export mutation record(
   user: User,
@@ -17,6 +18,19 @@ export mutation record(
   day: Date,
   note: Note,
 ) {
+  // Anyone's order is taken, unless its day is wrong or is already in the book.
+  spec open = (old db).open_follow_ups.row(buyer_id)
+  claim succeeds
+    == ((old db).buyers.has(buyer_id)
+      and day.year >= 2000
+      and day <= calendar.farm_date(old tx.now)
+      and not (old db).orders.has((buyer_id, day))
+      and (open is not some(follow_up) or day > follow_up.last_order))
+  claim if succeeds {
+    db.orders.row((buyer_id, day)) == Order { note, entered_by: tx.user_id }
+      and db.orders.differs_only_at((old db).orders, (buyer_id, day))
+  }
+
   _ = access.buyer(db, user, buyer_id)
   calendar.check_has_come(day, tx.now)
   if db.orders.get((buyer_id, day)) is some(order) {
@@ -46,6 +60,22 @@ pub fn save(edit db: State, tx: Tx, buyer_id: Str, day: Date, note: Note) {
 }
 
 export mutation remove(user: User, edit db: State, edit tx: Tx, buyer_id: Text, day: Date) {
+  claim if succeeds {
+    not db.orders.has((buyer_id, day))
+      and db.orders.differs_only_at((old db).orders, (buyer_id, day))
+  }
+
+  // If that was the only order since their latest follow-up, it goes back to its seller.
+  claim if succeeds
+      and (old db).orders.has((buyer_id, day))
+      and latest_closed_id(old db, buyer_id) is some(id)
+      and (old db).closed_follow_ups.row((buyer_id, id)) is some(closed)
+      and closed.ending is :ordered
+      and not has_ordered_since(db, buyer_id, closed.follow_up.last_order)
+      and db.orders.count_under(buyer_id) >= 3 {
+    db.open_follow_ups.row(buyer_id)?.seller_id == closed.follow_up.seller_id
+  }
+
   _ = access.buyer(db, user, buyer_id)
   order = db.orders.get((buyer_id, day)) else return
   access.check_may_remove(tx, order.entered_by)

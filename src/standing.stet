@@ -42,8 +42,9 @@ pub fn standing_of(db: State, buyer_id: Str, today: Date) -> Standing {
   }
 }
 
-// The claims say what must never happen to a seller who relies on the flags.
+// The later claims say what must never happen to a seller who relies on the flags.
 pub fn is_flagged(db: State, buyer_id: Str, today: Date) -> Bool {
+  claim result == (standing_of(db, buyer_id, today).status is :quiet | :late)
   claim if db.orders.count_under(buyer_id) < 3 or is_lost(db, buyer_id) { not result }
 
   // Nobody is chased who ordered today or yesterday, or has been closed ever since an order.
