@@ -16,9 +16,21 @@ import ./people
 import ./routes
 import ./state { database }
 import ./access
+import ./history
+import ./losses
+import ./privacy
+import ./results
 
 // Only these two functions can read why a buyer was lost.
 claim never uses private_rows.read_as except [access.explanation, access.explanation_for_owner]
+
+// Only these routes call them. The first two are in privacy.stet's proof, and the last is an
+// owner's.
+claim never uses access.explanation except [losses.current, history.newest]
+claim never uses access.explanation_for_owner except [results.within]
+
+// Nor can a route make up a reason, to see whether it's equal to the saved one.
+claim never uses private_rows.Private.new except [losses.mark_lost]
 
 fn main() {
   system.private_file_modes()  // so that this machine's other users can't read what it saves
