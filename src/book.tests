@@ -1,0 +1,199 @@
+// One buyer's whole record, through the real server, against a plain model of NOTES.md. Orders are
+// entered out of turn and removed again, which is where the rules meet. Days are counted from
+// today, so they're 0 or less.
+import random
+import server/scenarios
+import ../share/order_sheet { SheetOrder }
+import ../share/terms { CallResult, Outcome, Status }
+import ./buyers
+import ./check_ins
+import ./closures
+import ./farm { Farm, at_the_farm, days_ago }
+import ./follow_ups
+import ./importing
+import ./losses
+import ./orders
+import ./quiet
+import ./results
+
+type Step =
+  | order(Int)
+  | import_orders(List<Int>)
+  | remove_order(Int)
+  | call(Int, CallResult)
+  | close_for(Int)
+  | assign
+  | call_off
+  | lose
+  | reopen
+
+// A follow-up, which is about the silence after the day `since`.
+data Job { since: Int, is_lost: Bool = false }
+
+data Model {
+  orders: List<Int> = [],  // oldest first
+  closed_days: List<Int> = [],
+  calls: List<Int> = [],  // those that got through
+  open: Job? = none,
+  ended: List<Job> = [],
+}
+
+fn Model.next_order(self, job: Job) -> Int? { @orders.first_where(day => day > job.since) }
+
+// The latest follow-up, if it has ended and no order has come since it began.
+fn Model.unanswered(self) -> Job? {
+  job = try @ended.last()
+  if @open is none and @next_order(job) is none { job } else { none }
+}
+
+fn Model.status(self) -> Status {
+  if @unanswered()?.is_lost == true { return :lost }
+  if @orders.size < 3 { return :learning }
+  var gaps = List<Int>(), silence = 0
+  for day in @orders[0] + 1..=0 {
+    if @orders.has(day) {
+      gaps.push(silence + 1)
+      silence = 0
+    } else if not @closed_days.has(day) {
+      silence += 1
+    }
+  }
+
+  recent = gaps[max(0, gaps.size - 8)..].sorted()
+  usual = F64(recent[(recent.size - 1) / 2] + recent[recent.size / 2]) / 2.0
+  if F64(silence) >= max(1.5 * usual, usual + 3.0) { return :quiet }
+  if F64(silence) > usual { :late } else { :steady }
+}
+
+// Gives each result's outcome and day, and how many calls it counts.
+fn Model.results(self) -> List<(Outcome, Int, Int)> {
+  var found = List<(Outcome, Int, Int)>()
+  for job in @ended {
+    next = @next_order(job)
+    if next is none and not job.is_lost { continue }
+    day = next else 0
+    calls = @calls.count(called => called <= day and not @orders.any(it => called <= it < day))
+    outcome: Outcome = match (job.is_lost, next) {
+      (true, none) => :lost
+      (true, some(_)) => :came_back
+      (false, _) => if calls > 0 { :after_call } else { :without_call }
+    }
+
+    found.push((outcome, day, calls))
+  }
+
+  found
+}
+
+fn Model.add_order(edit self, day: Int) -> Bool {
+  if @orders.has(day) or (@open is some(job) and day < job.since) { return false }
+  if @open.take() is some(job) { @ended.push(job) }
+  @orders.push(day)
+  @orders.sort()
+  true
+}
+
+fn Model.reopen(edit self, is_lost: Bool) -> Bool {
+  if @unanswered()?.is_lost != is_lost or @orders.size < 3 { return false }
+  _ = @ended.pop()
+  @open = Job { since: @orders[@orders.size - 1] }
+  true
+}
+
+// Returns whether the step is allowed.
+fn Model.apply(edit self, step: Step) -> Bool {
+  match step {
+    :order(day) => return @add_order(day)
+    :import_orders(days) => for day in reverse days.sorted() { _ = @add_order(day) }
+    :remove_order(day) if not @orders.has(day) => {}
+    :remove_order(day) if @open is none => {
+      @orders.retain(it => it != day)
+      _ = @reopen(false)
+    }
+    :call(day, outcome) => if outcome is not :no_answer { @calls.push(day) }
+    :close_for(day) => @closed_days.extend([day, day + 1, day + 2])
+    :assign if @open is none and @status() is :quiet | :late => @open = Job {
+      since: @orders[@orders.size - 1],
+    }
+    :call_off => return @open.take() is not none
+    :lose => {
+      job = @open.take() else return false
+      @ended.push(Job { ..job, is_lost: true })
+    }
+    :reopen => return @reopen(true)
+    else => return false
+  }
+
+  true
+}
+
+// Most steps are near the newest order, so that follow-ups keep ending and being reopened.
+fn draw_step(edit dice: random.Rng, orders: [Int]) -> Step {
+  newest = orders.last() else -30
+  near = min(0, newest - 3 + dice.below(8))
+  match dice.below(20) {
+    0..=3 => :order(near)
+    4 => :import_orders([near, newest - dice.below(12), near])
+    5..=9 => :remove_order(orders.get(orders.size - 1 - dice.below(2)) else near)
+    10 => :call(near, CallResult.all[dice.below(3)])
+    11 => :close_for(-dice.below(60))
+    12..=15 => :assign
+    16 => :call_off
+    17 | 18 => :lose
+    else => :reopen
+  }
+}
+
+fn take_step(farm: Farm, buyer: Str, step: Step) {
+  open = farm.owner.send(Server.buyers.profile(buyer)).follow_up?.id else ""
+  match step {
+    :order(day) => farm.marek.send(Server.orders.record(buyer, days_ago(-day), ""))
+    :import_orders(days) => {
+      lines = days.map(day => SheetOrder { buyer: "Bistro", day: days_ago(-day) })
+      _ = farm.owner.send(Server.importing.add_orders(lines))
+    }
+    :remove_order(day) => farm.owner.send(Server.orders.remove(buyer, days_ago(-day)))
+    :call(day, outcome) =>
+      farm.ania.send(Server.check_ins.record(buyer, days_ago(-day), outcome, ""))
+    :close_for(day) =>
+      farm.ania.send(Server.closures.add(buyer, days_ago(-day), days_ago(-day - 2), ""))
+    :assign => farm.owner.send(Server.follow_ups.assign(buyer, farm.ania_id))
+    :call_off => farm.owner.send(Server.follow_ups.call_off(buyer, open))
+    :lose => farm.ania.send(Server.losses.mark_lost(buyer, open, :price, ""))
+    :reopen => {
+      lost = farm.owner.send(Server.losses.current(buyer))?.id else ""
+      farm.owner.send(Server.losses.reopen(buyer, lost))
+    }
+  }
+}
+
+fn expect_agreement(farm: Farm, buyer: Str, model: Model) {
+  profile = farm.marek.send(Server.buyers.profile(buyer))
+  expect profile.standing.status == model.status()
+  expect (profile.follow_up is none) == (model.open is none)
+  listed = farm.marek.send(Server.quiet.ranking()).flagged
+  expect listed.any(it => it.id == buyer) == (model.status() is :quiet | :late)
+  shown = farm.owner.send(Server.results.within(:all_time))
+  expect shown.map(it => (it.outcome, it.day, it.calls))
+    == model.results().map(((outcome, day, calls)) => (outcome, days_ago(-day), calls))
+}
+
+test "a buyer's status and results are the model's, whatever is entered or removed" (seed: u32)
+    with scenarios {
+  set_time_limit(5m)
+  at_the_farm(farm => {
+    buyer = farm.buyer("Bistro", ordered: [30, 33, 37, 39])
+    _ = farm.followed_up("Bystander")
+    var model = Model { orders: [-39, -37, -33, -30] }, dice = random.new(seed)
+    for _ in 0..80 {
+      step = draw_step(edit dice, model.orders)
+      if model.apply(step) {
+        take_step(farm, buyer, step)
+      } else {
+        expect take_step(farm, buyer, step) fails e and e.kind is :invalid
+      }
+
+      expect_agreement(farm, buyer, model)
+    }
+  })
+}
