@@ -71,14 +71,18 @@ fn follows_up_only_with_three_orders(before: State, after: State) -> Bool {
 
 // This can be broken by opening a follow-up, or by adding or removing an order.
 fn follows_up_only_on_last_order(before: State, after: State) -> Bool {
-  after.open_follow_ups.all_changes(before.open_follow_ups, (buyer_id, was, now) => {
-    was?.last_order == now?.last_order or after.waits_on_last_order(buyer_id)
-  }) and after.orders.all_changes(before.orders, (key, _, _) => after.waits_on_last_order(key.0))
-}
+  were_opened_on_it = after.open_follow_ups.all_changes(
+    before.open_follow_ups,
+    (buyer_id, was, now) => {
+      open = now else return true
+      was?.last_order == open.last_order or last_order(after, buyer_id) == open.last_order
+    },
+  )
 
-fn State.waits_on_last_order(self, buyer_id: Str) -> Bool {
-  open = @open_follow_ups.get(buyer_id) else return true
-  last_order(self, buyer_id) == open.last_order
+  were_opened_on_it and after.orders.all_changes(before.orders, ((buyer_id, day), _, order) => {
+    open = after.open_follow_ups.get(buyer_id) else return true
+    if order is none { day != open.last_order } else { day <= open.last_order }
+  })
 }
 
 fn keeps_open_and_ended_apart(before: State, after: State) -> Bool {

@@ -129,8 +129,22 @@ pub State is saved_state.Stored {
     are_explained = explains_each_loss(before, after)
     kept_reasons = checks.keeps_rule("every loss has a reason, and nothing else has", are_explained)
     proved require kept_reasons
+
+    // Those look only at the rows that changed, and this shows that that's enough.
+    proved require if before.is_valid() and checks.have_passed() { after.is_valid() }
   }
 }
+
+// Nobody is chased, and so nobody can be marked lost, once they have ordered again.
+spec fn State.is_valid(self) -> Bool {
+  every key: (Text, Date) {
+    if @orders.row(key) is not none and @open_follow_ups.row(key.0) is some(open) {
+      key.1 <= open.last_order
+    }
+  }
+}
+
+pub proof fn new_state_is_valid() { claim State {}.is_valid() }
 
 fn State.has_nothing_on(self, buyer_id: Str) -> Bool {
   @orders.count_under(buyer_id) == 0
