@@ -128,13 +128,15 @@ fn ends_follow_ups_as_they_were(before: State, after: State, today: Date) -> Boo
   })
 }
 
-// One leaves the results only with its buyer, or by going back to the seller who had it.
+// One leaves the results only with its buyer, or by going back to the seller who had it. That has
+// to be the latest, or a seller could get around a loss by reopening the follow-up before it.
 fn keeps_ended_follow_ups(before: State, after: State) -> Bool {
   after.closed_follow_ups.all_changes(before.closed_follow_ups, ((buyer_id, id), was, now) => {
     closed = was else return true
     if now is not none { return false }
     reopened = after.open_follow_ups.get(buyer_id) else return not after.buyers.has(buyer_id)
     not before.open_follow_ups.has(buyer_id)
+      and latest_closed_id(before, buyer_id) == id
       and reopened == FollowUp { ..closed.follow_up, id, last_order: reopened.last_order }
   })
 }

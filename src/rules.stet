@@ -130,7 +130,8 @@ pub State is saved_state.Stored {
     kept_reasons = checks.keeps_rule("every loss has a reason, and nothing else has", are_explained)
     proved require kept_reasons
 
-    // Those look only at the rows that changed, and this shows that that's enough.
+    // Those look only at the rows that changed, and this shows that they keep `is_valid` true of
+    // all.
     proved require if before.is_valid() and checks.have_passed() { after.is_valid() }
   }
 }

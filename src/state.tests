@@ -321,6 +321,46 @@ test "a buyer who is new, closed or lost isn't assigned" {
   ) == "only a flagged buyer is assigned"
 }
 
+test "only the latest follow-up is reopened" {
+  var lost_since = ordered_again()
+  second = FollowUp { ..anias_follow_up(), id: "2", last_order: today }
+  lost_since.closed_follow_ups.put(("bistro", "2"), ClosedFollowUp {
+    follow_up: second,
+    ending: :lost,
+    closed_on: today,
+    closed_by: "ania",
+  })
+
+  broken = broken_by("marek", lost_since, db => {
+    db.orders.remove(("bistro", today))
+    reopen(edit db, anias_follow_up())
+  })
+
+  expect broken == "an ended follow-up is never changed or dropped"
+}
+
+test "a deleted buyer leaves nothing in any table" {
+  left = each("", "closures", "calls", "open", "ended", "reasons")
+  var full = if left == "open" { followed_up() } else { lost() }
+  full.closures.put(("bistro", "1"), closure_until(today))
+  full.check_ins.put(("bistro", today, "1"), CheckIn {
+    outcome: :spoke,
+    note: "",
+    entered_by: "ania",
+  })
+
+  broken = broken_by("owner", full, db => {
+    db.buyers.remove("bistro")
+    _ = db.orders.remove_range(:all)
+    if left != "closures" { _ = db.closures.remove_range(:all) }
+    if left != "calls" { _ = db.check_ins.remove_range(:all) }
+    if left != "ended" { _ = db.closed_follow_ups.remove_range(:all) }
+    if left != "reasons" { _ = db.explanations.remove_range(:all) }
+  })
+
+  expect broken == if left == "" { none } else { some("a deleted buyer leaves nothing behind") }
+}
+
 test "nobody drops an ended follow-up, even with its reason" {
   broken = broken_by(each("ania", "owner"), each(lost(), ordered_again()), db => {
     db.closed_follow_ups.remove(("bistro", "1"))
