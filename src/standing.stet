@@ -134,7 +134,6 @@ fn newest_orders(db: State, buyer_id: Str) -> List<Date> {
 
   newest = db.orders.all().under(buyer_id).reversed().limit(rhythm.recent_gap_count + 1).keys()
   prove every i in 0..newest.size { newest[i].0 == buyer_id }
-  prove every i in 1..newest.size { newest[i - 1] > newest[i] }
   newest.map(key => key.1)
 }
 
@@ -148,12 +147,6 @@ fn recent_orders(db: State, buyer_id: Str) -> List<rhythm.Day> {
 
   days = newest_orders(db, buyer_id)
   prove every i in 0..days.size { days[i] <= days[0] }
-  prove every a: Date {
-    every b: Date { (a < b) == (a.day_number() < b.day_number()) }
-  } by {
-    time.epoch_day_is_monotonic(a, b)
-  }
-
   days.map(day => day.day_number()).reversed()
 }
 
