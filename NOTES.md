@@ -7,6 +7,7 @@ The spec leaves these open. Each says what the app does until the farm's owner d
 2. **How many gaps are "recent"?** The last eight.
 3. **Should an old order, copied in from the paper book, close a follow-up?** Every order that's entered closes it, as the spec says. But one that's older than the buyer's last order doesn't show that they're back, and is often a mistyped date. So it's refused while a follow-up is open.
 4. **Who may read why a buyer was lost?** The owner, and whoever wrote it, so that sellers can be frank. Other sellers only see that the buyer was lost.
+5. **Can one order count for two follow-ups?** Yes, in one case. If the order that closed a follow-up is removed after a second follow-up has begun, the first isn't reopened, and the results show the buyer's next order for both.
 
 ## Rules that always hold
 
@@ -30,18 +31,21 @@ The spec leaves these open. Each says what the app does until the farm's owner d
 - A buyer has at most one open follow-up.
 - An order entered by anyone closes the open follow-up.
 - Only an open follow-up can be marked lost, so nobody can do that once an order has closed it.
-- Every lost buyer has a reason.
+- Nothing but an order closes a follow-up as ordered, and it isn't opened again while that order is in the book.
+- Every lost buyer has a reason, which nobody can rewrite.
+- A follow-up that has ended isn't changed. It's only removed with its buyer, or by being reopened for the seller who had it, and only a buyer's latest is reopened.
 
 ## Other rules that a user would notice
 - "Today" is the date in Poland, wherever the server or the reader is.
-- A buyer has one order a day at most, and none before the year 2000.
+- A buyer has one order a day at most. No order, call or closure is dated before the year 2000.
 - No two buyers have the same name, ignoring capitals and spacing.
 - A closure includes its first and last days, and lasts a year at most. A day that's in two closures is left out once. The day of an order always counts as open.
 - A buyer is flagged as soon as their silence is longer than their usual gap. They're *quiet* once it's one and a half times that gap and at least three days beyond it, and *running late* until then. Quiet buyers rank first.
 - A closure stops the clock, but doesn't clear a flag that the buyer already had, or end a follow-up.
-- Only a flagged buyer can be given a new follow-up, and only to someone who can sign in.
+- Only a flagged buyer can be given a new follow-up, and a follow-up is only assigned or handed to someone who can sign in.
 - A buyer's past orders can't be removed while their follow-up is open.
-- Removing the order that closed a follow-up opens it again, unless another order has come since.
+- Removing the order that closed a follow-up opens it again, unless another order or follow-up has come since, or fewer than three orders are left.
+- A loss whose reason is "Something else" needs a note.
 - A lost buyer isn't flagged. Their next order puts them back in the book, and the results then say that they came back. A buyer who has an open follow-up isn't lost, even if the order that brought them back has been removed.
 - An order came "after a call" if someone spoke to the buyer or left a message, after their previous order and no later than the day of the new one. A call that nobody answered doesn't count.
 - The results credit a follow-up to the seller who had it when it closed.
