@@ -28,6 +28,21 @@ test "a lost buyer leaves the quiet list, until they order again" with scenarios
   })
 }
 
+test "an order from before the loss, entered late, doesn't bring a buyer back" with scenarios {
+  at_the_farm(farm => {
+    (buyer, id) = farm.followed_up("Bistro")
+    farm.ania.send(Server.losses.mark_lost(buyer, id, :shut_down, ""))
+    farm.marek.send(Server.orders.record(buyer, days_ago(17), ""))
+    expect status_of(farm, buyer) == "lost"
+    expect farm.owner.send(Server.results.within(:month)).map(it => (it.outcome.name, it.day))
+      == [("lost", days_ago(0))]
+
+    // The owner can still have another try.
+    farm.owner.send(Server.losses.reopen(buyer, id))
+    expect farm.seller_of(buyer) == "Ania"
+  })
+}
+
 test "only the follow-up's seller or the owner marks a buyer lost, with a reason" with scenarios {
   at_the_farm(farm => {
     (buyer, id) = farm.followed_up("Bistro")
