@@ -151,7 +151,12 @@ spec fn is_true_to_the_book(db: State, it: Finished) -> Bool {
 
 spec fn has_ordered_again(db: State, buyer_id: Str, closed: ClosedFollowUp) -> Bool {
   any day: Date {
-    day > closed.follow_up.last_order and db.orders.has((buyer_id, day))
+    db.orders.has((buyer_id, day))
+      and if closed.ending is :lost {
+        day >= closed.closed_on
+      } else {
+        day > closed.follow_up.last_order
+      }
   }
 }
 

@@ -97,13 +97,14 @@ pub fn latest_closed_id(db: State, buyer_id: Str) -> Text? {
   db.closed_follow_ups.all().under(buyer_id).reversed().limit(1).keys().first().map(key => key.1)
 }
 
-// A buyer is lost from when their latest follow-up is marked so until they order again.
+// A buyer is lost from when their latest follow-up is marked so until they order again, which is on
+// that day or later.
 pub spec fn is_lost(db: State, buyer_id: Str) -> Bool {
   id = latest_closed_id(db, buyer_id) else return false
   closed = db.closed_follow_ups.row((buyer_id, id)) else return false
   closed.ending is :lost
     and not db.open_follow_ups.has(buyer_id)
-    and not has_ordered_since(db, buyer_id, closed.follow_up.last_order)
+    and not any day: Date { day >= closed.closed_on and db.orders.has((buyer_id, day)) }
 }
 
 pub fn current_loss(db: State, buyer_id: Str) -> ClosedFollowUp? {
