@@ -1,8 +1,8 @@
 // One buyer's whole record, through the real server, against a plain model of NOTES.md. Orders are
 // entered out of turn and removed again, which is where the rules meet. Days are counted from
-// today, so they're 0 or less.
+// the one on which the scene starts.
 import random
-import server/scenarios
+import server/scenarios { move_clock }
 import ../share/order_sheet { SheetOrder }
 import ../share/terms { CallResult, Outcome, Status }
 import ./buyers
@@ -26,11 +26,13 @@ type Step =
   | call_off
   | lose
   | reopen
+  | next_day
 
 // A follow-up, which is about the silence after the day `since`.
-data Job { since: Int, is_lost: Bool = false }
+data Job { since: Int, is_lost: Bool = false, ended_on: Int = 0 }
 
 data Model {
+  today: Int = 0,
   orders: List<Int> = [],  // oldest first
   closed_days: List<Int> = [],
   calls: List<Int> = [],  // those that got through
@@ -38,9 +40,11 @@ data Model {
   ended: List<Job> = [],
 }
 
-fn Model.next_order(self, job: Job) -> Int? { @orders.first_where(day => day > job.since) }
+fn Model.next_order(self, job: Job) -> Int? {
+  @orders.first_where(day => if job.is_lost { day >= job.ended_on } else { day > job.since })
+}
 
-// The latest follow-up, if it has ended and no order has come since it began.
+// The latest follow-up, if it has ended and the buyer hasn't ordered again.
 fn Model.unanswered(self) -> Job? {
   job = try @ended.last()
   if @open is none and @next_order(job) is none { job } else { none }
@@ -50,7 +54,7 @@ fn Model.status(self) -> Status {
   if @unanswered()?.is_lost == true { return :lost }
   if @orders.size < 3 { return :learning }
   var gaps = List<Int>(), silence = 0
-  for day in @orders[0] + 1..=0 {
+  for day in @orders[0] + 1..=@today {
     if @orders.has(day) {
       gaps.push(silence + 1)
       silence = 0
@@ -71,7 +75,7 @@ fn Model.results(self) -> List<(Outcome, Int, Int)> {
   for job in @ended {
     next = @next_order(job)
     if next is none and not job.is_lost { continue }
-    day = next else 0
+    day = next else job.ended_on
     calls = @calls.count(called => called <= day and not @orders.any(it => called <= it < day))
     outcome: Outcome = match (job.is_lost, next) {
       (true, none) => :lost
@@ -87,7 +91,7 @@ fn Model.results(self) -> List<(Outcome, Int, Int)> {
 
 fn Model.add_order(edit self, day: Int) -> Bool {
   if @orders.has(day) or (@open is some(job) and day < job.since) { return false }
-  if @open.take() is some(job) { @ended.push(job) }
+  if @open.take() is some(job) { @ended.push(Job { ..job, ended_on: @today }) }
   @orders.push(day)
   @orders.sort()
   true
@@ -118,9 +122,10 @@ fn Model.apply(edit self, step: Step) -> Bool {
     :call_off => return @open.take() is not none
     :lose => {
       job = @open.take() else return false
-      @ended.push(Job { ..job, is_lost: true })
+      @ended.push(Job { ..job, is_lost: true, ended_on: @today })
     }
     :reopen => return @reopen(true)
+    :next_day => @today += 1
     else => return false
   }
 
@@ -128,10 +133,10 @@ fn Model.apply(edit self, step: Step) -> Bool {
 }
 
 // Most steps are near the newest order, so that follow-ups keep ending and being reopened.
-fn draw_step(edit dice: random.Rng, orders: [Int]) -> Step {
+fn draw_step(edit dice: random.Rng, orders: [Int], today: Int) -> Step {
   newest = orders.last() else -30
-  near = min(0, newest - 3 + dice.below(8))
-  match dice.below(20) {
+  near = min(today, newest - 3 + dice.below(8))
+  match dice.below(25) {
     0..=3 => :order(near)
     4 => :import_orders([near, newest - dice.below(12), near])
     5..=9 => :remove_order(orders.get(orders.size - 1 - dice.below(2)) else near)
@@ -140,6 +145,8 @@ fn draw_step(edit dice: random.Rng, orders: [Int]) -> Step {
     12..=15 => :assign
     16 => :call_off
     17 | 18 => :lose
+    19 => :order(today - dice.below(3))
+    20..=23 if today < 25 => :next_day  // A session lasts 30 days.
     else => :reopen
   }
 }
@@ -164,6 +171,7 @@ fn take_step(farm: Farm, buyer: Str, step: Step) {
       lost = farm.owner.send(Server.losses.current(buyer))?.id else ""
       farm.owner.send(Server.losses.reopen(buyer, lost))
     }
+    :next_day => move_clock(24h)
   }
 }
 
@@ -185,8 +193,8 @@ test "a buyer's status and results are the model's, whatever is entered or remov
     buyer = farm.buyer("Bistro", ordered: [30, 33, 37, 39])
     _ = farm.followed_up("Bystander")
     var model = Model { orders: [-39, -37, -33, -30] }, dice = random.new(seed)
-    for _ in 0..80 {
-      step = draw_step(edit dice, model.orders)
+    for _ in 0..100 {
+      step = draw_step(edit dice, model.orders, model.today)
       if model.apply(step) {
         take_step(farm, buyer, step)
       } else {

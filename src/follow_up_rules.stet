@@ -26,13 +26,13 @@ fn closes_as_ordered_only_by_order(before: State, after: State) -> Bool {
   })
 }
 
-// This goes by the last order that the ended follow-up knew of, since the reopened one could name
-// the very order that closed it.
+// This goes by the ended follow-up, since the reopened one could name the very order that closed it
+// as its last.
 fn reopens_only_without_order(before: State, after: State) -> Bool {
   after.open_follow_ups.all_changes(before.open_follow_ups, (buyer_id, was, now) => {
     open = now else return true
     closed = before.closed_follow_ups.get((buyer_id, open.id)) else return true
-    was?.id == open.id or not has_ordered_since(after, buyer_id, closed.follow_up.last_order)
+    was?.id == open.id or not is_back(after, buyer_id, closed)
   })
 }
 

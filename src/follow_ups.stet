@@ -6,7 +6,7 @@ import ../share/rhythm { min_orders }
 import ./access
 import ./account
 import ./calendar
-import ./standing { current_loss, is_flagged, last_order, latest_closed_id }
+import ./standing { current_loss, is_back, is_flagged, last_order, latest_closed_id }
 import ./state { ClosedFollowUp, Ending, FollowUp, State }
 
 // The owner's screen may be out of date, so this works out afresh whether the buyer is flagged.
@@ -92,13 +92,13 @@ pub fn close(edit db: State, tx: Tx, buyer_id: Str, follow_up: FollowUp, ending:
   db.closed_follow_ups.insert((buyer_id, follow_up.id), closed)
 }
 
-// Opens the buyer's latest follow-up again, if it has that ending and they haven't ordered since it
-// began. Returns whether it did.
+// Opens the buyer's latest follow-up again, if it has that ending and they haven't ordered again.
+// Returns whether it did.
 pub fn reopen_latest(edit db: State, buyer_id: Str, ending: Ending) -> Bool {
   id = latest_closed_id(db, buyer_id) else return false
   closed = db.closed_follow_ups.get((buyer_id, id)) else return false
   last = last_order(db, buyer_id) else return false
-  if closed.ending != ending or last > closed.follow_up.last_order { return false }
+  if closed.ending != ending or is_back(db, buyer_id, closed) { return false }
   if db.open_follow_ups.has(buyer_id) or not has_enough_orders(db, buyer_id) { return false }
 
   db.closed_follow_ups.remove((buyer_id, id))

@@ -1,6 +1,6 @@
 import tasks
 import test_tabs { css, wait }
-import server/scenarios { TestClient, kill, start, stored_rows }
+import server/scenarios { TestClient, kill, move_clock, start, stored_rows }
 import ./buyers
 import ./farm { Farm, at_the_farm, days_ago }
 import ./follow_ups
@@ -121,10 +121,11 @@ test "a buyer whose follow-up is opened again isn't lost from an earlier one" wi
   at_the_farm(farm => {
     (buyer, id) = farm.followed_up("Bistro")
     farm.ania.send(Server.losses.mark_lost(buyer, id, :price, ""))
-    farm.marek.send(Server.orders.record(buyer, days_ago(19), ""))
+    farm.marek.send(Server.orders.record(buyer, days_ago(0), ""))
+    move_clock(24h * 10)
     farm.owner.send(Server.follow_ups.assign(buyer, farm.marek_id))
-    farm.marek.send(Server.orders.record(buyer, days_ago(18), ""))
-    for days in [19, 18] { farm.marek.send(Server.orders.remove(buyer, days_ago(days))) }
+    farm.marek.send(Server.orders.record(buyer, days_ago(-10), ""))
+    for days in [0, -10] { farm.marek.send(Server.orders.remove(buyer, days_ago(days))) }
 
     expect farm.seller_of(buyer) == "Marek" and status_of(farm, buyer) == "quiet"
     expect farm.owner.send(Server.losses.current(buyer)) is none
@@ -178,7 +179,7 @@ type Who = ania | marek | owner
 type Step = order(Who) | assign | hand_over | call_off | lose(Who) | reopen | restart
 type Steps = List<Step> where it.size <= 12
 
-// The buyer's last order is so old that they're still quiet after a few more.
+// The buyer's last order is so old that they're still quiet, or still lost, after a few more.
 data Model { seller: Who? = :ania, is_lost: Bool = false, new_orders: Int = 0, results: Int = 0 }
 
 // Returns whether the step is allowed.
@@ -186,8 +187,8 @@ fn Model.apply(edit self, step: Step) -> Bool {
   is_open = @seller is not none and not @is_lost
   match step {
     :order(_) => {
-      if is_open { @results += 1 }
-      (@seller, @is_lost, @new_orders) = (none, false, @new_orders + 1)
+      if is_open { (@seller, @results) = (none, @results + 1) }
+      @new_orders += 1
     }
     :assign if @seller is none => @seller = :ania
     :hand_over if is_open => @seller = :marek

@@ -6,7 +6,7 @@ import ../share/terms { LossReason, Outcome, Period }
 import ./access
 import ./account
 import ./calendar
-import ./standing { has_ordered_since }
+import ./standing
 import ./state { ClosedFollowUp, Ending, State }
 
 // `day` is that of the order, or else of the loss. `calls` counts those that got through.
@@ -74,9 +74,9 @@ fn describe(db: State, staff: Staff, buyer_id: Str, id: Str, closed: ClosedFollo
   }
 
   follow_up = closed.follow_up
-  has_ordered = has_ordered_since(db, buyer_id, follow_up.last_order)
+  has_ordered = standing.is_back(db, buyer_id, closed)
   day = if has_ordered {
-    first_order_after(db, buyer_id, follow_up.last_order) else panic("they have ordered")
+    next_order(db, buyer_id, closed) else panic("they have ordered")
   } else {
     closed.closed_on
   }
@@ -105,7 +105,18 @@ table outcome_of(ending: Ending, has_ordered: Bool, was_called: Bool) -> Outcome
   :lost    | false | _     => :lost
 }
 
-// The prover doesn't know where a date cuts a walk, so these two are only tested.
+// The order that the result is about.
+fn next_order(db: State, buyer_id: Str, closed: ClosedFollowUp) -> Date? {
+  if closed.ending is :lost { return first_order_from(db, buyer_id, closed.closed_on) }
+  first_order_after(db, buyer_id, closed.follow_up.last_order)
+}
+
+// The prover doesn't know where a date cuts a walk, so these three are only tested.
+fn first_order_from(db: State, buyer_id: Str, day: Date) -> Date? {
+  later = db.orders.all().under(buyer_id).from((buyer_id, day))
+  later.limit(1).keys().first().map(key => key.1)
+}
+
 fn first_order_after(db: State, buyer_id: Str, day: Date) -> Date? {
   later = db.orders.all().under(buyer_id).after((buyer_id, day))
   later.limit(1).keys().first().map(key => key.1)
@@ -163,7 +174,7 @@ spec fn has_ordered_again(db: State, buyer_id: Str, closed: ClosedFollowUp) -> B
 // A result is dated by the buyer's next order, or by the loss if there has been none.
 spec fn day_of(db: State, buyer_id: Str, closed: ClosedFollowUp) -> Date? {
   if has_ordered_again(db, buyer_id, closed) {
-    first_order_after(db, buyer_id, closed.follow_up.last_order)
+    next_order(db, buyer_id, closed)
   } else if closed.ending is :lost {
     closed.closed_on
   } else {

@@ -25,6 +25,8 @@ test "the next and previous orders are the buyer's own" (ordered: List<(Near, Ne
   }
 
   theirs = ordered.filter(it => it.0 == 1).map(it => it.1)
+  expect first_order_from(db, "b", days_ago(asked))
+    == theirs.filter(it => it <= asked).max().map(it => days_ago(it))
   expect first_order_after(db, "b", days_ago(asked))
     == theirs.filter(it => it < asked).max().map(it => days_ago(it))
   expect last_order_before(db, "b", days_ago(asked))
@@ -98,7 +100,7 @@ test "the owner sees who ordered again and who was lost, and why" with scenarios
 
     farm.ania.send(Server.orders.record(won, days_ago(2), ""))
     farm.ania.send(Server.orders.record(farm.followed_up("Unprompted").0, days_ago(3), ""))
-    farm.ania.send(Server.orders.record(lose(farm, "Back", :menu), days_ago(1), ""))
+    farm.ania.send(Server.orders.record(lose(farm, "Back", :menu), days_ago(0), ""))
     _ = (lose(farm, "Lost A", :quality, "Bruised"), lose(farm, "Lost B", :quality))
     _ = (lose(farm, "Lost C", :price), farm.followed_up("Still open"))
 
@@ -109,10 +111,10 @@ test "the owner sees who ordered again and who was lost, and why" with scenarios
     expect tab.texts(css(".sellers li")) == ["Ania 2 of 5 came back", "Marek 1 of 1 came back"]
     expect tab.attribute(css(".sellers li:first-child .lost"), "style")?.contains("60%") == true
     expect tab.texts(css("tbody td")) == [
+      "Back", "Lost, then came back", "1 Mar 2027", "Ania", "0", "Dropped mushrooms",
       "Lost A", "Lost", "1 Mar 2027", "Ania", "0", "Quality Bruised",
       "Lost B", "Lost", "1 Mar 2027", "Ania", "0", "Quality",
       "Lost C", "Lost", "1 Mar 2027", "Ania", "0", "Price",
-      "Back", "Lost, then came back", "28 Feb 2027", "Ania", "0", "Dropped mushrooms",
       "Won", "Ordered after a call", "27 Feb 2027", "Marek", "2", "",
       "Unprompted", "Ordered without a call", "26 Feb 2027", "Ania", "0", "",
     ]

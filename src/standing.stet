@@ -87,6 +87,16 @@ pub fn has_ordered_since(db: State, buyer_id: Str, day: Date) -> Bool {
   last_order(db, buyer_id) is some(last) and last > day
 }
 
+// Whether the buyer has ordered again. An order that's entered late doesn't undo a loss that was
+// marked after its day.
+pub fn is_back(db: State, buyer_id: Str, closed: ClosedFollowUp) -> Bool {
+  last = last_order(db, buyer_id) else return false
+  match closed.ending {
+    :ordered => last > closed.follow_up.last_order
+    :lost => last >= closed.closed_on
+  }
+}
+
 // Returns the id of the buyer's latest follow-up that has ended. Later ones have greater ids.
 pub fn latest_closed_id(db: State, buyer_id: Str) -> Text? {
   claim if result is some(latest) { db.closed_follow_ups.has((buyer_id, latest)) }
@@ -113,8 +123,7 @@ pub fn current_loss(db: State, buyer_id: Str) -> ClosedFollowUp? {
   // Removing orders can reopen a follow-up, and leave none since an earlier loss.
   if db.open_follow_ups.has(buyer_id) { return none }
   closed = try db.closed_follow_ups.get((buyer_id, try latest_closed_id(db, buyer_id)))
-  has_ordered = has_ordered_since(db, buyer_id, closed.follow_up.last_order)
-  if closed.ending is :lost and not has_ordered { closed } else { none }
+  if closed.ending is :lost and not is_back(db, buyer_id, closed) { closed } else { none }
 }
 
 table status_at(pace: rhythm.Pace) -> Status {

@@ -12,7 +12,7 @@ import ../share/buyer_details { name_key, Details, Note, ShortText }
 import ./calendar
 import ./roles
 import ./roles { Role }
-import ./standing { has_ordered_since, is_flagged, last_order, latest_closed_id }
+import ./standing { has_ordered_since, is_back, is_flagged, last_order, latest_closed_id }
 import ../share/terms { CallResult, LossReason }
 
 pub type UserName = Text
