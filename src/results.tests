@@ -70,6 +70,18 @@ test "the silence begins at the previous order, even if its date has been correc
   })
 }
 
+test "correcting the order before a follow-up doesn't take away its result" with scenarios {
+  at_the_farm(farm => {
+    (buyer, _) = farm.followed_up("Bistro")
+    farm.ania.send(Server.check_ins.record(buyer, days_ago(0), :spoke, ""))
+    farm.ania.send(Server.orders.record(buyer, days_ago(0), ""))
+    farm.ania.send(Server.orders.remove(buyer, days_ago(20)))
+    farm.ania.send(Server.orders.record(buyer, days_ago(19), ""))
+    expect farm.owner.send(Server.results.within(:month)).map(it => (it.outcome, it.day))
+      == [(Outcome.after_call, days_ago(0))]
+  })
+}
+
 test "a loss is dated when it's marked, and counts the calls until then" with scenarios {
   at_the_farm(farm => {
     (buyer, id) = farm.followed_up("Bistro")
