@@ -3,9 +3,11 @@ import server/scenarios { move_clock }
 import ./check_ins
 import ./farm { Farm, at_the_farm, days_ago }
 import ./follow_ups
+import ./importing
 import ./losses
 import ./orders
 import ./state { Order }
+import ../share/order_sheet { SheetOrder }
 import ../share/terms { CallResult }
 
 fn lose(farm: Farm, name: Str, reason: LossReason, note: Str = "") -> Text {
@@ -79,6 +81,50 @@ test "correcting the order before a follow-up doesn't take away its result" with
     farm.ania.send(Server.orders.record(buyer, days_ago(19), ""))
     expect farm.owner.send(Server.results.within(:month)).map(it => (it.outcome, it.day))
       == [(Outcome.after_call, days_ago(0))]
+  })
+}
+
+type Earlier = Int where 1 <= it <= 35
+type Correction = enter(Earlier) | import_line(Earlier) | remove(Earlier)
+type Corrections = List<Correction> where 1 <= it.size <= 8
+
+fn correct(farm: Farm, buyer: Str, correction: Correction) {
+  match correction {
+    :enter(days) => {
+      farm.owner.send(Server.orders.remove(buyer, days_ago(days)))
+      farm.marek.send(Server.orders.record(buyer, days_ago(days), ""))
+    }
+    :import_line(days) => {
+      line = SheetOrder { buyer: "Bistro", day: days_ago(days) }
+      _ = farm.owner.send(Server.importing.add_orders([line]))
+    }
+    :remove(days) => farm.owner.send(Server.orders.remove(buyer, days_ago(days)))
+  }
+}
+
+test "no change to the orders from before a follow-up changes how it turned out" (
+  outcome: Outcome,
+  days_taken: Near,
+  corrections: Corrections,
+) with scenarios {
+  set_time_limit(5m)
+  at_the_farm(farm => {
+    ((buyer, id), today) = (farm.followed_up("Bistro"), days_ago(-days_taken))
+    move_clock(24h * days_taken)
+    if outcome is :after_call {
+      farm.ania.send(Server.check_ins.record(buyer, today, :spoke, ""))
+    }
+
+    if outcome is :lost | :came_back {
+      farm.ania.send(Server.losses.mark_lost(buyer, id, :price, ""))
+    }
+
+    if outcome is not :lost { farm.ania.send(Server.orders.record(buyer, today, "")) }
+    for correction in corrections {
+      correct(farm, buyer, correction)
+      expect farm.owner.send(Server.results.within(:month)).map(it => (it.outcome, it.day))
+        == [(outcome, today)]
+    }
   })
 }
 
