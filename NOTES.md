@@ -48,6 +48,7 @@ The spec leaves these open. Each says what the app does until the farm's owner d
 - Removing the order that closed a follow-up opens it again, unless another order or follow-up has come since, or fewer than three orders are left.
 - A loss whose reason is "Something else" needs a note.
 - A lost buyer isn't flagged. An order from the day of the loss or later puts them back in the book, and the results then say that they came back. A buyer who has an open follow-up isn't lost, even if the order that brought them back has been removed.
+- The result of a follow-up that an order closed is the buyer's first order while it was open. If none is dated then, it's their last one before that, or else their next. A period of the results goes by that order's date, and not by when it was entered.
 - An order came "after a call" if someone spoke to the buyer or left a message, after their previous order and no later than the day of the new one. A call that nobody answered doesn't count.
 - The results credit a follow-up to the seller who had it when it closed.
 - A follow-up stays with a seller who is disabled, and is marked so, until the owner hands it over.

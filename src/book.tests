@@ -29,7 +29,7 @@ type Step =
   | next_day
 
 // A follow-up, which is about the silence after the day `since`.
-data Job { since: Int, is_lost: Bool = false, ended_on: Int = 0 }
+data Job { since: Int, began_on: Int, is_lost: Bool = false, ended_on: Int = 0 }
 
 data Model {
   today: Int = 0,
@@ -41,7 +41,9 @@ data Model {
 }
 
 fn Model.next_order(self, job: Job) -> Int? {
-  @orders.first_where(day => if job.is_lost { day >= job.ended_on } else { day > job.since })
+  if job.is_lost { return @orders.first_where(day => day >= job.ended_on) }
+  later = @orders.filter(day => day > job.since)
+  later.min_by(day => (day > job.ended_on, day < job.began_on, (day - job.began_on).abs()))
 }
 
 // The latest follow-up, if it has ended and the buyer hasn't ordered again.
@@ -99,8 +101,8 @@ fn Model.add_order(edit self, day: Int) -> Bool {
 
 fn Model.reopen(edit self, is_lost: Bool) -> Bool {
   if @unanswered()?.is_lost != is_lost or @orders.size < 3 { return false }
-  _ = @ended.pop()
-  @open = Job { since: @orders[@orders.size - 1] }
+  job = @ended.pop() else panic("one has ended")
+  @open = Job { since: @orders[@orders.size - 1], began_on: job.began_on }
   true
 }
 
@@ -118,6 +120,7 @@ fn Model.apply(edit self, step: Step) -> Bool {
     :close_for(day) => @closed_days.extend([day, day + 1, day + 2])
     :assign if @open is none and @status() is :quiet | :late => @open = Job {
       since: @orders[@orders.size - 1],
+      began_on: @today,
     }
     :call_off => return @open.take() is not none
     :lose => {

@@ -7,7 +7,7 @@ import ./access
 import ./account
 import ./calendar
 import ./standing
-import ./state { ClosedFollowUp, Ending, State }
+import ./state { ClosedFollowUp, Ending, FollowUp, State }
 
 // `day` is that of the order, or else of the loss. `calls` counts those that got through.
 pub data Finished {
@@ -105,13 +105,18 @@ table outcome_of(ending: Ending, has_ordered: Bool, was_called: Bool) -> Outcome
   :lost    | false | _     => :lost
 }
 
-// The order that the result is about.
+// The order that the result is about. That's the first one while the follow-up was open, or else
+// the nearest, so that copying in older orders doesn't take a result from its seller.
 fn next_order(db: State, buyer_id: Str, closed: ClosedFollowUp) -> Date? {
   if closed.ending is :lost { return first_order_from(db, buyer_id, closed.closed_on) }
-  first_order_after(db, buyer_id, closed.follow_up.last_order)
+  FollowUp { opened_on, last_order, .. } = closed.follow_up
+  by_then = orders_between(db, buyer_id, last_order, closed.closed_on)
+  by_then.first_where(day => day >= opened_on)
+    else by_then.last()
+    else first_order_after(db, buyer_id, last_order)
 }
 
-// The prover doesn't know where a date cuts a walk, so these three are only tested.
+// The prover doesn't know where a date cuts a walk, so these four are only tested.
 fn first_order_from(db: State, buyer_id: Str, day: Date) -> Date? {
   later = db.orders.all().under(buyer_id).from((buyer_id, day))
   later.limit(1).keys().first().map(key => key.1)
@@ -125,6 +130,12 @@ fn first_order_after(db: State, buyer_id: Str, day: Date) -> Date? {
 fn last_order_before(db: State, buyer_id: Str, day: Date) -> Date? {
   earlier = db.orders.all().under(buyer_id).before((buyer_id, day))
   earlier.reversed().limit(1).keys().first().map(key => key.1)
+}
+
+// Gives those after the day `start`, up to and including `end`.
+fn orders_between(db: State, buyer_id: Str, start: Date, end: Date) -> List<Date> {
+  later = db.orders.all().under(buyer_id).after((buyer_id, start))
+  later.through((buyer_id, end)).keys().map(key => key.1)
 }
 
 // Counts the calls that got through after the day `start`, if any, up to and including `end`.

@@ -33,27 +33,30 @@ test "the next and previous orders are the buyer's own" (ordered: List<(Near, Ne
     == theirs.filter(it => it < asked).max().map(it => days_ago(it))
   expect last_order_before(db, "b", days_ago(asked))
     == theirs.filter(it => it > asked).min().map(it => days_ago(it))
+  expect orders_between(db, "b", days_ago(asked), days_ago(2))
+    == [4, 3, 2].filter(it => it < asked and theirs.has(it)).map(it => days_ago(it))
 }
 
 test "an order counts as after a call only if one got through during the silence" with scenarios {
   at_the_farm(farm => {
-    // The last order was 20 days ago, and the new one is 5 days ago.
-    for (called, result, outcome) in [
+    // The last order was 20 days before they were assigned, and the new one is 5 days after.
+    (called, result, outcome) = each(
       (20, CallResult.spoke, Outcome.without_call),
       (19, :left_message, :after_call),
       (10, :no_answer, :without_call),
-      (5, :spoke, :after_call),
-      (4, :spoke, :without_call),
-    ] {
-      (buyer, _) = farm.followed_up("Called {called} days ago")
-      for days in [0, 5] {
-        farm.marek.send(Server.orders.record(buyer, days_ago(days), ""))
-      }
+      (-5, :spoke, :after_call),
+      (-6, :spoke, :without_call),
+    )
 
-      farm.ania.send(Server.check_ins.record(buyer, days_ago(called), result, ""))
-      finished = farm.owner.send(Server.results.within(:month)).last() else panic("it's listed")
-      expect finished.outcome == outcome and finished.day == days_ago(5)
+    (buyer, _) = farm.followed_up("Bistro")
+    move_clock(24h * 10)
+    for days in [-10, -5] {
+      farm.marek.send(Server.orders.record(buyer, days_ago(days), ""))
     }
+
+    farm.ania.send(Server.check_ins.record(buyer, days_ago(called), result, ""))
+    finished = farm.owner.send(Server.results.within(:month)).last() else panic("it's listed")
+    expect finished.outcome == outcome and finished.day == days_ago(-5)
   })
 }
 
