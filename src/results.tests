@@ -131,6 +131,18 @@ test "no change to the orders from before a follow-up changes how it turned out"
   })
 }
 
+test "an order counts for one follow-up, even if an earlier one's is removed" with scenarios {
+  at_the_farm(farm => {
+    (buyer, _) = farm.followed_up("Bistro")
+    farm.ania.send(Server.orders.record(buyer, days_ago(15), ""))
+    farm.owner.send(Server.follow_ups.assign(buyer, farm.marek_id))
+    farm.marek.send(Server.check_ins.record(buyer, days_ago(0), :spoke, ""))
+    farm.marek.send(Server.orders.record(buyer, days_ago(0), ""))
+    farm.ania.send(Server.orders.remove(buyer, days_ago(15)))
+    expect farm.owner.send(Server.results.within(:month)).map(it => it.seller) == ["Marek"]
+  })
+}
+
 test "a loss is dated when it's marked, and counts the calls until then" with scenarios {
   at_the_farm(farm => {
     (buyer, id) = farm.followed_up("Bistro")
