@@ -40,6 +40,13 @@ export query within(staff: Staff, db: State, now: Now, period: Period) -> List<F
     }
   }
 
+  // No order is credited with closing two follow-ups.
+  claim if succeeds {
+    every it in result {
+      every other in result { it.id == other.id or not share_an_order(it, other) }
+    }
+  }
+
   today = calendar.farm_date(now)
   var found = List<Finished>()
   for row in db.closed_follow_ups.all() {
@@ -169,6 +176,13 @@ spec fn is_true_to_the_book(db: State, it: Finished) -> Bool {
       :came_back => closed.ending is :lost and is_back
       :lost => closed.ending is :lost and not is_back
     }
+}
+
+spec fn share_an_order(a: Finished, b: Finished) -> Bool {
+  a.outcome is :after_call | :without_call
+    and b.outcome is :after_call | :without_call
+    and a.buyer_id == b.buyer_id
+    and a.day == b.day
 }
 
 spec fn has_ordered_again(db: State, buyer_id: Str, closed: ClosedFollowUp) -> Bool {
