@@ -7,8 +7,7 @@ The spec leaves these open. Each says what the app does until the farm's owner d
 2. **How many gaps are "recent"?** The last eight.
 3. **Should an old order, copied in from the paper book, close a follow-up?** Every order that's entered closes it, as the spec says. But one that's older than the buyer's last order doesn't show that they're back, and is often a mistyped date. So it's refused while a follow-up is open.
 4. **Who may read why a buyer was lost?** The owner, and whoever wrote it, so that sellers can be frank. Other sellers only see that the buyer was lost.
-5. **Can one order count for two follow-ups?** Yes, in one case. If the order that closed a follow-up is removed after a second follow-up has begun, the first isn't reopened, and the results show the buyer's next order for both.
-6. **Should an order from before a loss, entered late, undo the loss?** No, since whoever marked it may know that they have gone since. So a buyer who ordered the day before stays lost until their next order, or until the owner reopens the follow-up.
+5. **Should an order from before a loss, entered late, undo the loss?** No, since whoever marked it may know that they have gone since. So a buyer who ordered the day before stays lost until their next order, or until the owner reopens the follow-up.
 
 ## Rules that always hold
 
@@ -49,6 +48,7 @@ The spec leaves these open. Each says what the app does until the farm's owner d
 - A loss whose reason is "Something else" needs a note.
 - A lost buyer isn't flagged. An order from the day of the loss or later puts them back in the book, and the results then say that they came back. A buyer who has an open follow-up isn't lost, even if the order that brought them back has been removed.
 - The result of a follow-up that an order closed is the buyer's first order while it was open. If none is dated then, it's their last one before that, or else their next. A period of the results goes by that order's date, and not by when it was entered.
+- An order closes only one follow-up. If a follow-up's order is removed and it can't be reopened, it only shows in the results if the buyer orders before another begins.
 - An order came "after a call" if someone spoke to the buyer or left a message, after their previous order and no later than the day of the new one. A call that nobody answered doesn't count.
 - The results credit a follow-up to the seller who had it when it closed.
 - A follow-up stays with a seller who is disabled, and is marked so, until the owner hands it over.

@@ -40,16 +40,16 @@ data Model {
   ended: List<Job> = [],
 }
 
-fn Model.next_order(self, job: Job) -> Int? {
+fn Model.next_order(self, job: Job, newer_jobs: [Job]) -> Int? {
   if job.is_lost { return @orders.first_where(day => day >= job.ended_on) }
-  later = @orders.filter(day => day > job.since)
+  later = @orders.filter(day => day > job.since and newer_jobs.all(it => day <= it.since))
   later.min_by(day => (day > job.ended_on, day < job.began_on, (day - job.began_on).abs()))
 }
 
 // The latest follow-up, if it has ended and the buyer hasn't ordered again.
 fn Model.unanswered(self) -> Job? {
   job = try @ended.last()
-  if @open is none and @next_order(job) is none { job } else { none }
+  if @open is none and @next_order(job, []) is none { job } else { none }
 }
 
 fn Model.status(self) -> Status {
@@ -74,8 +74,10 @@ fn Model.status(self) -> Status {
 // Gives each result's outcome and day, and how many calls it counts.
 fn Model.results(self) -> List<(Outcome, Int, Int)> {
   var found = List<(Outcome, Int, Int)>()
-  for job in @ended {
-    next = @next_order(job)
+  var jobs = copy @ended
+  if @open is some(job) { jobs.push(job) }
+  for i, job in @ended {
+    next = @next_order(job, jobs[i + 1..])
     if next is none and not job.is_lost { continue }
     day = next else job.ended_on
     calls = @calls.count(called => called <= day and not @orders.any(it => called <= it < day))

@@ -76,18 +76,14 @@ fn describe(db: State, staff: Staff, buyer_id: Str, id: Str, closed: ClosedFollo
     if result is some(it) {
       it.buyer_id == buyer_id and it.id == id and is_true_to_the_book(db, it)
     } else {
-      closed.ending is :ordered and not has_ordered_again(db, buyer_id, closed)
+      closed.ending is :ordered
+        and not (has_ordered_again(db, buyer_id, closed) and is_latest(db, buyer_id, id))
     }
   }
 
   follow_up = closed.follow_up
-  has_ordered = standing.is_back(db, buyer_id, closed)
-  day = if has_ordered {
-    next_order(db, buyer_id, closed) else panic("they have ordered")
-  } else {
-    closed.closed_on
-  }
-
+  order = next_order(db, buyer_id, id, closed)
+  day = order else closed.closed_on
   calls = calls_between(db, buyer_id, last_order_before(db, buyer_id, day), day)
   why = access.explanation_for_owner(db, staff, buyer_id, id)
   Finished {
@@ -96,7 +92,7 @@ fn describe(db: State, staff: Staff, buyer_id: Str, id: Str, closed: ClosedFollo
     buyer: access.buyer_for_owner(db, staff, buyer_id).details.name,
     seller_id: follow_up.seller_id,
     seller: account.name_of(db, follow_up.seller_id),
-    outcome: try outcome_of(closed.ending, has_ordered: has_ordered, was_called: calls > 0),
+    outcome: try outcome_of(closed.ending, has_ordered: order is not none, was_called: calls > 0),
     day,
     calls,
     reason: why?.reason,
@@ -114,13 +110,40 @@ table outcome_of(ending: Ending, has_ordered: Bool, was_called: Bool) -> Outcome
 
 // The order that the result is about. That's the first one while the follow-up was open, or else
 // the nearest, so that copying in older orders doesn't take a result from its seller.
-fn next_order(db: State, buyer_id: Str, closed: ClosedFollowUp) -> Date? {
-  if closed.ending is :lost { return first_order_from(db, buyer_id, closed.closed_on) }
+fn next_order(db: State, buyer_id: Str, id: Str, closed: ClosedFollowUp) -> Date? {
+  claim if closed.ending is :ordered and result is some(day) { is_own_order(db, buyer_id, id, day) }
+
+  if not standing.is_back(db, buyer_id, closed) { return none }
+  if closed.ending is :lost {
+    return first_order_from(db, buyer_id, closed.closed_on) else panic("they're back")
+  }
+
   FollowUp { opened_on, last_order, .. } = closed.follow_up
+  first = first_order_after(db, buyer_id, last_order) else panic("they're back")
+  if first <= last_order { panic("the walk begins after that day") }
+  if not is_own_order(db, buyer_id, id, first) { return none }
   by_then = orders_between(db, buyer_id, last_order, closed.closed_on)
-  by_then.first_where(day => day >= opened_on)
-    else by_then.last()
-    else first_order_after(db, buyer_id, last_order)
+    .filter(day => is_own_order(db, buyer_id, id, day))
+  by_then.first_where(day => day >= opened_on) else by_then.last() else first
+}
+
+// An order belongs to the latest follow-up that was waiting for it.
+fn is_own_order(db: State, buyer_id: Str, id: Str, day: Date) -> Bool {
+  claim result
+    == (was_waiting(db, (buyer_id, id), day)
+      and not (db.open_follow_ups.row(buyer_id) is some(open) and open.last_order < day)
+      and every key: (Text, Text) {
+        if key.0 == buyer_id and key.1 > id { not was_waiting(db, key, day) }
+      })
+
+  if db.open_follow_ups.get(buyer_id) is some(open) and open.last_order < day { return false }
+  ended = db.closed_follow_ups.all().under(buyer_id).to_list()
+  prove every (key, closed) in ended {
+    key.0 == buyer_id and db.closed_follow_ups.row(key) == closed
+  }
+
+  ended.last_where(((_, closed)) => closed.follow_up.last_order < day) is some((key, _))
+    and key.1 == id
 }
 
 // The prover doesn't know where a date cuts a walk, so these four are only tested.
@@ -167,7 +190,8 @@ spec fn is_true_to_the_book(db: State, it: Finished) -> Bool {
   closed = db.closed_follow_ups.row((it.buyer_id, it.id)) else return false
   is_back = has_ordered_again(db, it.buyer_id, closed)
   it.seller_id == closed.follow_up.seller_id
-    and day_of(db, it.buyer_id, closed) == it.day
+    and day_of(db, it.buyer_id, it.id, closed) == it.day
+    and (closed.ending is :lost or is_own_order(db, it.buyer_id, it.id, it.day))
     and (it.reason is not none) == db.explanations.has((it.buyer_id, it.id))
     and match it.outcome {
       :after_call => closed.ending is :ordered and is_back and was_called(db, it.buyer_id, it.day)
@@ -197,14 +221,22 @@ spec fn has_ordered_again(db: State, buyer_id: Str, closed: ClosedFollowUp) -> B
 }
 
 // A result is dated by the buyer's next order, or by the loss if there has been none.
-spec fn day_of(db: State, buyer_id: Str, closed: ClosedFollowUp) -> Date? {
+spec fn day_of(db: State, buyer_id: Str, id: Str, closed: ClosedFollowUp) -> Date? {
   if has_ordered_again(db, buyer_id, closed) {
-    next_order(db, buyer_id, closed)
+    next_order(db, buyer_id, id, closed)
   } else if closed.ending is :lost {
     closed.closed_on
   } else {
     none
   }
+}
+
+spec fn was_waiting(db: State, key: (Text, Text), day: Date) -> Bool {
+  db.closed_follow_ups.row(key) is some(closed) and closed.follow_up.last_order < day
+}
+
+spec fn is_latest(db: State, buyer_id: Str, id: Str) -> Bool {
+  standing.latest_closed_id(db, buyer_id) == id and not db.open_follow_ups.has(buyer_id)
 }
 
 // Someone got through to them after their previous order, and no later than that day.
@@ -224,7 +256,7 @@ spec fn got_through(db: State, key: (Text, Date, Text)) -> Bool {
 
 spec fn is_due(db: State, key: (Text, Text), period: Period, today: Date) -> Bool {
   db.closed_follow_ups.row(key) is some(closed)
-    and day_of(db, key.0, closed) is some(day)
+    and day_of(db, key.0, key.1, closed) is some(day)
     and is_in(period, day, today)
 }
 
