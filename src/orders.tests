@@ -29,6 +29,21 @@ test "a page that's left open overnight offers the new day" with scenarios, test
   })
 }
 
+test "Record orders, left open overnight, dates the morning's order today"
+    with scenarios, test_tabs {
+  at_the_farm(farm => {
+    id = farm.buyer("Bistro")
+    tab = farm.ania.open_tab("/")
+    tab.click("Record orders")
+    move_clock(21h)
+    wait(5s)
+    tab.type("Who ordered?", "bis")
+    tab.press_in("Who ordered?", "enter")
+    tab.click("Save order")
+    expect farm.ania.send(Server.buyers.profile(id)).standing.last_order == days_ago(-1)
+  })
+}
+
 test "a wrong date is refused, with the reason" with scenarios {
   at_the_farm(farm => {
     id = farm.buyer("Bistro", ordered: [2])
