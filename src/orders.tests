@@ -44,6 +44,32 @@ test "Record orders, left open overnight, dates the morning's order today"
   })
 }
 
+test "every dialog that's open at midnight moves on to the new day" with scenarios, test_tabs {
+  at_the_farm(farm => {
+    id = farm.buyer("Bistro")
+    (button, field) = each(
+      ("Record order", "Ordered on"),
+      ("Log call", "Called on"),
+      ("Add closure", "First day closed"),
+      ("Record orders", "Ordered on"),
+    )
+
+    tab = farm.ania.open_tab(if button == "Record orders" { "/" } else { "/buyers/{id}" })
+    tab.click(button)
+
+    // This one keeps the date of the order before.
+    if button == "Record orders" and each(false, true) {
+      tab.type(field, each("2027-03-01", "2027-02-26"))
+      tab.type("Who ordered?", "Bistro")
+      tab.click("Save order")
+    }
+
+    move_clock(14h)
+    wait(5s)
+    expect tab.value(field) == "2027-03-02"
+  })
+}
+
 test "a wrong date is refused, with the reason" with scenarios {
   at_the_farm(farm => {
     id = farm.buyer("Bistro", ordered: [2])
