@@ -37,6 +37,7 @@ The spec leaves these open. Each says what the app does until the farm's owner d
 
 ## Other rules that a user would notice
 - "Today" is the date in Poland, wherever the server or the reader is.
+- "Record orders" keeps the date from one order to the next, until midnight.
 - A buyer has one order a day at most. No order, call or closure is dated before the year 2000.
 - No two buyers have the same name, ignoring capitals and spacing.
 - A closure includes its first and last days, and lasts a year at most. A day that's in two closures is left out once. The day of an order always counts as open.

@@ -48,6 +48,12 @@ pub view OrdersDialog(today: Date, on.close) {
   live everyone = Server.buyers.names()
   live options = @everyone.map(all => matching(all, @typed))
 
+  task start_each_day_afresh {
+    restart on today
+
+    @usual_day = today
+  }
+
   fn save_next(buyer_id: Text, day: Date, note: Note) {
     name = (@everyone else []).first_where(it => it.id == buyer_id)?.name else "them"
     await save(Named { id: buyer_id, name }, day, note)
