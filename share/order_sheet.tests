@@ -28,6 +28,11 @@ test "says what's wrong with each line that it can't use" {
   ]
 }
 
+test "a first order whose date is missing isn't taken for a heading" {
+  expect read_sheet("Bistro;wczoraj\nSklep;1.02.2027", today).problems
+    == ["Line 1: “wczoraj” isn't a date such as 31.01.2027."]
+}
+
 test "any text can be pasted" (text: Text) {
   expect read_sheet(text, today).orders.all(order => order.day <= today)
 }
