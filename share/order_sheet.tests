@@ -33,6 +33,25 @@ test "a first order whose date is missing isn't taken for a heading" {
     == ["Line 1: “wczoraj” isn't a date such as 31.01.2027."]
 }
 
+table Cell        | text: Str {
+  blank           | ""
+  plain_name      | "Bistro"
+  name_with_comma | "Kowalski, Nowak"
+  date            | "1.02.2027"
+  bad_date        | "30.02.2027"
+  words           | "brak daty"
+}
+
+type Row = (Cell, Cell, Cell)
+
+test "without a heading, every line gives an order or a problem" (rows: List<Row>) {
+  between = each("\t", ";", ",")
+  filled = rows.filter(row => row != (:blank, :blank, :blank))
+  lines = filled.map(row => [row.0.text, row.1.text, row.2.text].join(between))
+  sheet = read_sheet(lines.join("\n"), today)
+  expect sheet.orders.size + sheet.problems.size == lines.size
+}
+
 test "any text can be pasted" (text: Text) {
   expect read_sheet(text, today).orders.all(order => order.day <= today)
 }
