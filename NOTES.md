@@ -55,3 +55,4 @@ The spec leaves these open. Each says what the app does until the farm's owner d
 - A follow-up stays with a seller who is disabled, and is marked so, until the owner hands it over.
 - A follow-up that's called off leaves nothing in the results.
 - An import matches buyers by name, and adds those who are new. It takes up to 5,000 lines, and leaves out orders that the book already has, and past orders of a buyer whose follow-up stays open.
+- An import skips a first line whose second cell is a usual heading, such as "Date" or "Data zamówienia". Any other line that it can't read is reported, and has to be mended or removed.

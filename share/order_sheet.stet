@@ -18,7 +18,12 @@ pub data Sheet { orders: List<SheetOrder> = [], problems: List<Text> = [] }
 
 data BadLine { why: Text }
 
-// A first line with no digit in its second cell is taken for a heading.
+// The first line is a heading if its second cell is one of these. A looser test would also skip an
+// order whose date is missing.
+const date_headings: List<Text> = [
+  "date", "day", "order date", "ordered on", "data", "dzień", "data zamówienia",
+]
+
 pub fn read_sheet(text: Str, today: Date) -> Sheet {
   var sheet = Sheet {}, reader = csv.reader(text, csv.guess_separator(text)), is_first = true
   loop {
@@ -30,7 +35,7 @@ pub fn read_sheet(text: Str, today: Date) -> Sheet {
     if not has_row { break }
     cells = reader.row.map(cell => Text(unicode.trim(cell)))
     if cells.all(cell => cell.is_empty()) { continue }
-    is_heading = is_first and cells.get(1) is some(cell) and not cell.bytes.any(c => c.is_digit())
+    is_heading = is_first and cells.get(1) is some(cell) and date_headings.has(unicode.lower(cell))
     is_first = false
     if is_heading { continue }
     order = read_order(cells, today) catch bad {
