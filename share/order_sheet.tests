@@ -33,6 +33,11 @@ test "a first order whose date is missing isn't taken for a heading" {
     == ["Line 1: “wczoraj” isn't a date such as 31.01.2027."]
 }
 
+test "a name may have quotation marks, as a spreadsheet copies it" {
+  expect read_sheet("Restauracja \"Pod Lipami\"\t1.03.2027", today)
+    == Sheet { orders: [SheetOrder { buyer: `Restauracja "Pod Lipami"`, day: today }] }
+}
+
 table Cell        | text: Str {
   blank           | ""
   plain_name      | "Bistro"
