@@ -38,6 +38,31 @@ test "a name may have quotation marks, as a spreadsheet copies it" {
     == Sheet { orders: [SheetOrder { buyer: `Restauracja "Pod Lipami"`, day: today }] }
 }
 
+table Word      | text: Str {
+  plain         | "Bar"
+  quoted        | `"Pod Lipami"`
+  polish_quotes | "„Kurka”"
+  with_comma    | "Chleb,"
+  inches        | `12"`
+}
+
+type Words = List<Word> where it.size <= 5
+
+test "names are read as they were written, whatever their punctuation" (drawn: List<Words>) {
+  names = drawn.map(words => (words.map(word => word.text) + ["s.c."]).join(" "))
+
+  // A spreadsheet copies a cell as it is, and quotes it in a file.
+  (between, is_quoted) = each(("\t", false), (";", false), ("; ", false), (";", true), (",", true))
+  var text = ""
+  for name in names {
+    text.add(if is_quoted { "\"" + name.replace(`"`, `""`) + "\"" } else { name })
+    text.add("{between}1.03.2027\n")
+  }
+
+  sheet = read_sheet(text, today)
+  expect sheet.problems.is_empty() and sheet.orders.map(order => Text(order.buyer)) == names
+}
+
 table Cell        | text: Str {
   blank           | ""
   plain_name      | "Bistro"
