@@ -25,7 +25,23 @@ const date_headings: List<Text> = [
 ]
 
 pub fn read_sheet(text: Str, today: Date) -> Sheet {
-  var sheet = Sheet {}, reader = csv.reader(text, csv.guess_separator(text)), is_first = true
+  var sheet = read_lines(text, csv.guess_separator(text), today)
+
+  // Commas or quotation marks in the names can mislead that guess.
+  others: List<csv.Separator> = ['\t', ';']
+  for separator in others {
+    if sheet.problems.is_empty() { break }
+    other = read_lines(text, separator, today)
+    if other.orders.size > sheet.orders.size { sheet = other }
+  }
+
+  sheet
+}
+
+fn read_lines(text: Str, separator: csv.Separator, today: Date) -> Sheet {
+  // A spreadsheet copies a name such as Bar "Kurka" just as it is.
+  repaired = csv.repair(text, separator, csv.Leniency { quotes: :allow_stray })
+  var sheet = Sheet {}, reader = csv.reader(repaired, separator), is_first = true
   loop {
     has_row = reader.next() catch error {
       sheet.problems.push("Line {error.line}: a quotation mark is out of place.")
