@@ -1,7 +1,10 @@
 const today = Date { year: 2027, month: 3, day: 1 }
 
 test "reads tabs, semicolons or commas, with a heading or without" {
-  (between, heading) = (each("\t", ";", ","), each("", "Klient|Data|Rodzaj|Miasto\r\n"))
+  (between, heading) = (
+    each("\t", ";", ","),
+    each("", "Klient|Data|Rodzaj|Miasto\r\n", "Klient|DATA ZAMÓWIENIA\n", "Buyer|Date\n"),
+  )
   text = "{heading}Żółta Kurka |1.03.2027|Restauracja|Tarnów\r\n\r\n|||\r\nSklep|2027-02-28||\r\n"
   expect read_sheet(text.replace("|", between), today) == Sheet {
     orders: [

@@ -60,7 +60,8 @@ test "every dialog that's open at midnight moves on to the new day" with scenari
     // This one keeps the date of the order before.
     if button == "Record orders" and each(false, true) {
       tab.type(field, each("2027-03-01", "2027-02-26"))
-      tab.type("Who ordered?", "Bistro")
+      tab.type("Who ordered?", "bis")
+      tab.press_in("Who ordered?", "enter")
       tab.click("Save order")
     }
 

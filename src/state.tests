@@ -309,6 +309,19 @@ test "only the owner reopens a loss" {
     == if who == "owner" { none } else { some("only the owner assigns a buyer or calls that off") }
 }
 
+test "a loss isn't reopened once the buyer has ordered, on its day or later" {
+  day = each(february(28), today)
+  var ordered = lost()
+  ordered.orders.put(("bistro", day), order_by("marek"))
+  broken = broken_by("owner", ordered, db => {
+    reopen(edit db, FollowUp { ..anias_follow_up(), last_order: day })
+    db.explanations.remove(("bistro", "1"))
+  })
+
+  expect broken
+    == if day == today { some("a follow-up isn't reopened after an order") } else { none }
+}
+
 test "a buyer who is new, closed or lost isn't assigned" {
   var new = book(), closed = book()
   new.orders.remove(("bistro", february(1)))
