@@ -8,6 +8,9 @@ The spec leaves these open. Each says what the app does until the farm's owner d
 3. **Should an old order, copied in from the paper book, close a follow-up?** Every order that's entered closes it, as the spec says. But one that's older than the buyer's last order doesn't show that they're back, and is often a mistyped date. So it's refused while a follow-up is open.
 4. **Who may read why a buyer was lost?** The owner, and whoever wrote it, so that sellers can be frank. Other sellers only see that the buyer was lost.
 5. **Should an order from before a loss, entered late, undo the loss?** No, since whoever marked it may know that they have gone since. So a buyer who ordered the day before stays lost until their next order, or until the owner reopens the follow-up.
+6. **May two people have the same name?** Yes. So a seller can rename themselves after a colleague, and all their entries then show under that name.
+7. **Should reopening a loss keep its reason?** It doesn't. One press erases the loss and what the seller wrote, from the history and the results.
+8. **Does a call on the day of an order count as before it?** Yes, since neither has a time. So does one that's logged after the order, or made before the assignment or by a colleague.
 
 ## Rules that always hold
 
@@ -18,7 +21,7 @@ The spec leaves these open. Each says what the app does until the farm's owner d
 - Only the owner assigns a buyer, hands a follow-up to someone else, calls one off, or reopens one that was lost.
 - Only the seller who has the follow-up, or the owner, can mark a buyer lost.
 - Only the owner sees the results, imports orders, deletes a buyer and manages the team.
-- Nobody records anything in someone else's name.
+- Nobody records anything under someone else's account.
 - A buyer who is deleted takes their orders, closures, calls and results with them.
 
 ### The rhythm
