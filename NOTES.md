@@ -11,6 +11,8 @@ The spec leaves these open. Each says what the app does until the farm's owner d
 6. **May two people have the same name?** Yes. So a seller can rename themselves after a colleague, and all their entries then show under that name.
 7. **Should reopening a loss keep its reason?** It doesn't. One press erases the loss and what the seller wrote, from the history and the results.
 8. **Does a call on the day of an order count as before it?** Yes, since neither has a time. So does one that's logged after the order, or made before the assignment or by a colleague.
+9. **Should Enter save an order in "Record orders"?** It does once a buyer's whole name is typed, before the date has been looked at. After part of a name it only picks the buyer. It could always just pick, which costs one more press for each order.
+10. **May an imported name run over several lines?** Yes, in quotation marks, as a spreadsheet writes it. So a stray mark before one name and another after a later one join those lines into one new buyer, if that comes to 100 characters or fewer. Only the preview shows it. Such a name could be refused instead.
 
 ## Rules that always hold
 
