@@ -3,14 +3,8 @@
 ## Open questions
 The spec leaves these open. Each says what the app does until the farm's owner decides otherwise.
 
-1. **Is "furthest beyond" counted in days or in usual gaps?** In usual gaps. A bistro that orders every 3 days and has been silent for 12 ranks above a shop that orders every 30 and has been silent for 45.
-2. **How many gaps are "recent"?** The last eight.
-3. **Should an old order, copied in from the paper book, close a follow-up?** Every order that's entered closes it, as the spec says. But one that's older than the buyer's last order doesn't show that they're back, and is often a mistyped date. So it's refused while a follow-up is open.
-4. **Who may read why a buyer was lost?** The owner, and whoever wrote it, so that sellers can be frank. Other sellers only see that the buyer was lost.
-5. **Should an order from before a loss, entered late, undo the loss?** No, since whoever marked it may know that they have gone since. So a buyer who ordered the day before stays lost until their next order, or until the owner reopens the follow-up.
 6. **May two people have the same name?** Yes. So a seller can rename themselves after a colleague, and all their entries then show under that name.
 7. **Should reopening a loss keep its reason?** It doesn't. One press erases the loss and what the seller wrote, from the history and the results.
-8. **Does a call on the day of an order count as before it?** Yes, since neither has a time. So does one that's logged after the order, or made before the assignment or by a colleague.
 9. **Should Enter save an order in "Record orders"?** It does once a buyer's whole name is typed, before the date has been looked at. After part of a name it only picks the buyer. It could always just pick, which costs one more press for each order.
 10. **May an imported name run over several lines?** Yes, in quotation marks, as a spreadsheet writes it. So a stray mark before one name and another after a later one join those lines into one new buyer, if that comes to 100 characters or fewer. Only the preview shows it. Such a name could be refused instead.
 
@@ -23,18 +17,19 @@ The spec leaves these open. Each says what the app does until the farm's owner d
 - Only the owner assigns a buyer, hands a follow-up to someone else, calls one off, or reopens one that was lost.
 - Only the seller who has the follow-up, or the owner, can mark a buyer lost.
 - Only the owner sees the results, imports orders, deletes a buyer and manages the team.
+- Only the owner, and whoever wrote it, can read why a buyer was lost, so that sellers can be frank. Other sellers only see that the buyer was lost.
 - Nobody records anything under someone else's account.
 - A buyer who is deleted takes their orders, closures, calls and results with them.
 
 ### The rhythm
-- A buyer's usual gap is the median of their recent gaps between orders.
+- A buyer's usual gap is the median of their last eight gaps between orders.
 - The days of an announced closure don't count, in a gap or in the silence since the last order.
 - A buyer with fewer than three orders is never flagged, and never has an open follow-up.
 - No order or call is dated in the future.
 
 ### Follow-ups
 - A buyer has at most one open follow-up.
-- An order entered by anyone closes the open follow-up.
+- An order entered by anyone closes the open follow-up. One that's older than the buyer's last order is refused while the follow-up is open, since it doesn't show that they're back.
 - Only an open follow-up can be marked lost, so nobody can do that once an order has closed it.
 - Nothing but an order closes a follow-up as ordered, and it isn't opened again while that order is in the book.
 - Every lost buyer has a reason, which nobody can rewrite.
@@ -47,15 +42,17 @@ The spec leaves these open. Each says what the app does until the farm's owner d
 - No two buyers have the same name, ignoring capitals and spacing.
 - A closure includes its first and last days, and lasts a year at most. A day that's in two closures is left out once. The day of an order always counts as open.
 - A buyer is flagged as soon as their silence is longer than their usual gap. They're *quiet* once it's one and a half times that gap and at least three days beyond it, and *running late* until then. Quiet buyers rank first.
+- "Furthest beyond" is counted in usual gaps, and not in days. A bistro that orders every 3 days and has been silent for 12 ranks above a shop that orders every 30 and has been silent for 45.
 - A closure stops the clock, but doesn't clear a flag that the buyer already had, or end a follow-up.
 - Only a flagged buyer can be given a new follow-up, and a follow-up is only assigned or handed to someone who can sign in.
 - A buyer's past orders can't be removed while their follow-up is open.
 - Removing the order that closed a follow-up opens it again, unless another order or follow-up has come since, or fewer than three orders are left.
 - A loss whose reason is "Something else" needs a note.
-- A lost buyer isn't flagged. An order from the day of the loss or later puts them back in the book, and the results then say that they came back. A buyer who has an open follow-up isn't lost, even if the order that brought them back has been removed.
+- A lost buyer isn't flagged. An order from the day of the loss or later puts them back in the book, and the results then say that they came back. An order from before the loss, entered late, doesn't undo it.
+- A buyer who has an open follow-up isn't lost, even if the order that brought them back has been removed.
 - The result of a follow-up that an order closed is the buyer's first order while it was open. If none is dated then, it's their last one before that, or else their next. A period of the results goes by that order's date, and not by when it was entered.
 - An order closes only one follow-up. If a follow-up's order is removed and it can't be reopened, it only shows in the results if the buyer orders before another begins.
-- An order came "after a call" if someone spoke to the buyer or left a message, after their previous order and no later than the day of the new one. A call that nobody answered doesn't count.
+- An order came "after a call" if someone spoke to the buyer or left a message, after their previous order and no later than the day of the new one. It doesn't matter who called, whether that was before the assignment, or whether it was logged after the order. A call that nobody answered doesn't count.
 - The results credit a follow-up to the seller who had it when it closed.
 - A follow-up stays with a seller who is disabled, and is marked so, until the owner hands it over.
 - A follow-up that's called off leaves nothing in the results.
