@@ -1,5 +1,6 @@
 import test_tabs { css }
 import server/scenarios { stored_rows }
+import ./buyers
 import ./farm { at_the_farm, days_ago }
 
 test "the owner pastes orders, checks who is new, and imports them" with scenarios, test_tabs {
@@ -58,5 +59,51 @@ test "the example fills an empty book with buyers at each pace" with scenarios, 
     expect not tab.is_visible("Fill in an example")
     tab.visit("/")
     expect tab.texts(css(".stats dt + dd")) == ["3", "3", "1", "2"]
+  })
+}
+
+const stray_in_names = """
+  "Bar Kurka;01.02.2027
+  Sklep u Zosi;02.02.2027
+  Bistro Rydz";03.02.2027
+  Hotel;04.02.2027
+  """
+
+const stray_in_towns = """
+  Hotel;04.02.2027
+  Bar Kurka;01.02.2027;sklep;"Tarnów
+  Sklep u Zosi;02.02.2027
+  Bistro Rydz;03.02.2027;sklep;Bochnia"
+  """
+
+test "a quotation mark that isn't closed on its line stops the import" with scenarios, test_tabs {
+  at_the_farm(farm => {
+    (pasted, line) = each((stray_in_names, 1), (stray_in_towns, 2))
+    tab = farm.owner.open_tab("/import")
+    tab.type("Orders", pasted)
+    expect tab.texts(css(".preview li")) == ["Line {line}: a quotation mark is out of place."]
+    expect tab.is_disabled("Import orders")
+
+    tab.type("Orders", pasted.replace(`"`, ""))
+    expect tab.texts(css(".preview strong")) == ["4 orders", "4 new buyers"]
+    tab.click("Import orders")
+    expect stored_rows("orders").size == 4 and stored_rows("buyers").size == 4
+  })
+}
+
+test "quotation marks within one line are part of a name, or enclose it" with scenarios, test_tabs {
+  at_the_farm(farm => {
+    pasted = """
+      "Kurka" Sp. z o.o.;01.02.2027
+      Bistro "Rydz";03.02.2027
+      "Bar; Grill";04.02.2027
+      """
+
+    tab = farm.owner.open_tab("/import")
+    tab.type("Orders", pasted)
+    tab.click("Import orders")
+    expect tab.is_visible("Imported 3 orders.")
+    expect farm.owner.send(Server.buyers.names()).map(buyer => buyer.name).sorted()
+      == [`"Kurka" Sp. z o.o.`, "Bar; Grill", `Bistro "Rydz"`]
   })
 }
