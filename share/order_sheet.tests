@@ -85,6 +85,44 @@ test "without a heading, every line gives an order or a problem" (rows: List<Row
   expect sheet.orders.size + sheet.problems.size == lines.size
 }
 
+table Marks | before: Str | after: Str {
+  unmarked  | ""          | ""
+  opening   | `"`         | ""
+  closing   | ""          | `"`
+  both      | `"`         | `"`
+}
+
+// A line has marks around its four cells and one that isn't read, or else it's blank.
+type MarkedLine = [Marks; 5]?
+type MarkedLines = List<MarkedLine> where it.size <= 28
+
+test "wherever the marks are, each line is its own order or is reported" (drawn: MarkedLines) {
+  (between, line_end) = (each("\t", ";", ","), each("\n", "\r\n", "\r"))
+  var text = ""
+  for i, line in drawn {
+    if line is some(marks) {
+      cells: List<Text> = ["Bar", "{i + 1}.02.2027", "sklep", "Tarnów", "5 kg"]
+      text.add(List.filled_by(5, k => "{marks[k].before}{cells[k]}{marks[k].after}").join(between))
+    }
+
+    text.add(line_end)
+  }
+
+  // An order's day is the number of the line that it came from.
+  sheet = read_sheet(text, today)
+  for i, line in drawn {
+    orders = sheet.orders.count(order => order.day.day == i + 1)
+    problems = sheet.problems.count(problem => problem.starts_with("Line {i + 1}:"))
+    expect orders + problems == if line is none { 0 } else { 1 }
+    marks = line else continue
+    if marks.all(it => it is :unmarked | :both) { expect orders == 1 }
+    if marks.last_where(it => it is not :unmarked) == :opening
+        and marks.count(it => it is :opening) == 1 {
+      expect problems == 1
+    }
+  }
+}
+
 test "any text can be pasted" (text: Text) {
   expect read_sheet(text, today).orders.all(order => order.day <= today)
 }
