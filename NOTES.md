@@ -6,7 +6,6 @@ The spec leaves these open. Each says what the app does until the farm's owner d
 6. **May two people have the same name?** Yes. So a seller can rename themselves after a colleague, and all their entries then show under that name.
 7. **Should reopening a loss keep its reason?** It doesn't. One press erases the loss and what the seller wrote, from the history and the results.
 9. **Should Enter save an order in "Record orders"?** It does once a buyer's whole name is typed, before the date has been looked at. After part of a name it only picks the buyer. It could always just pick, which costs one more press for each order.
-10. **May an imported name run over several lines?** Yes, in quotation marks, as a spreadsheet writes it. So a stray mark before one name and another after a later one join those lines into one new buyer, if that comes to 100 characters or fewer. Only the preview shows it. Such a name could be refused instead.
 
 ## Rules that always hold
 
@@ -35,6 +34,10 @@ The spec leaves these open. Each says what the app does until the farm's owner d
 - Every lost buyer has a reason, which nobody can rewrite.
 - A follow-up that has ended isn't changed. It's only removed with its buyer, or by being reopened for the seller who had it, and only a buyer's latest is reopened.
 
+### Importing
+- Each line of an import, apart from a heading or a blank one, is read as one order or is reported with its number. Nothing is imported while any line is reported.
+- No cell runs over a line break, in any column, so a quoted cell has to be closed on its own line.
+
 ## Other rules that a user would notice
 - "Today" is the date in Poland, wherever the server or the reader is.
 - "Record orders" keeps the date from one order to the next, until midnight.
@@ -57,4 +60,4 @@ The spec leaves these open. Each says what the app does until the farm's owner d
 - A follow-up stays with a seller who is disabled, and is marked so, until the owner hands it over.
 - A follow-up that's called off leaves nothing in the results.
 - An import matches buyers by name, and adds those who are new. It takes up to 5,000 lines, and leaves out orders that the book already has, and past orders of a buyer whose follow-up stays open.
-- An import skips a first line whose second cell is a usual heading, such as "Date" or "Data zamówienia". Any other line that it can't read is reported, and has to be mended or removed.
+- An import skips a first line whose second cell is a usual heading, such as "Date" or "Data zamówienia".

@@ -25,44 +25,50 @@ const date_headings: List<Text> = [
 ]
 
 pub fn read_sheet(text: Str, today: Date) -> Sheet {
-  var sheet = read_lines(text, csv.guess_separator(text), today)
+  // A line may end in LF, CR LF, CR CR LF or a lone CR.
+  plain = text.replace("\r\r\n", "\n").replace("\r\n", "\n").replace("\r", "\n")
+  lines = plain.lines()
+  var sheet = read_lines(lines, csv.guess_separator(plain), today)
 
   // Commas or quotation marks in the names can mislead that guess.
   others: List<csv.Separator> = ['\t', ';']
   for separator in others {
     if sheet.problems.is_empty() { break }
-    other = read_lines(text, separator, today)
+    other = read_lines(lines, separator, today)
     if other.orders.size > sheet.orders.size { sheet = other }
   }
 
   sheet
 }
 
-fn read_lines(text: Str, separator: csv.Separator, today: Date) -> Sheet {
-  // A spreadsheet copies a name such as Bar "Kurka" just as it is.
-  repaired = csv.repair(text, separator, csv.Leniency { quotes: :allow_stray })
-  var sheet = Sheet {}, reader = csv.reader(repaired, separator), is_first = true
-  loop {
-    has_row = reader.next() catch error {
-      sheet.problems.push("Line {error.line}: a quotation mark is out of place.")
-      break
+fn read_lines(lines: [Str], separator: csv.Separator, today: Date) -> Sheet {
+  var sheet = Sheet {}, is_first = true
+  for index, line in lines {
+    {
+      cells = read_cells(line, separator)
+      if cells.all(cell => cell.is_empty()) { continue }
+      if not (is_first and is_heading(cells)) { sheet.orders.push(read_order(cells, today)) }
+    } catch bad {
+      sheet.problems.push("Line {index + 1}: {bad.why}")
     }
 
-    if not has_row { break }
-    cells = reader.row.map(cell => Text(unicode.trim(cell)))
-    if cells.all(cell => cell.is_empty()) { continue }
-    is_heading = is_first and cells.get(1) is some(cell) and date_headings.has(unicode.lower(cell))
     is_first = false
-    if is_heading { continue }
-    order = read_order(cells, today) catch bad {
-      sheet.problems.push("Line {reader.line}: {bad.why}")
-      continue
-    }
-
-    sheet.orders.push(order)
   }
 
   sheet
+}
+
+// This is given one line at a time, so that a stray quotation mark can't swallow the next ones.
+fn read_cells(line: Str, separator: csv.Separator) -> List<Text> {
+  // A spreadsheet copies a name such as Bar "Kurka" just as it is.
+  repaired = csv.repair(line, separator, csv.Leniency { quotes: :allow_stray })
+  var reader = csv.reader(repaired, separator)
+  has_row = reader.next() catch _ { fail BadLine { why: "a quotation mark is out of place." } }
+  if has_row { reader.row.map(cell => Text(unicode.trim(cell))) } else { [] }
+}
+
+fn is_heading(cells: [Text]) -> Bool {
+  cells.get(1) is some(cell) and date_headings.has(unicode.lower(cell))
 }
 
 fn read_order(cells: [Text], today: Date) -> SheetOrder {
