@@ -145,6 +145,31 @@ test "a day's orders are entered one after another" with scenarios, test_tabs {
   })
 }
 
+test "the first Enter only picks the buyer, so the date can still be changed"
+    with scenarios, test_tabs {
+  at_the_farm(farm => {
+    (id, _) = farm.followed_up("Hotel")
+    tab = farm.marek.open_tab("/")
+    tab.click("Record orders")
+    tab.type("Who ordered?", each("Hotel", "hotel", "Hote"))
+    tab.press_in("Who ordered?", "enter")
+    expect tab.value("Who ordered?") == "Hotel"
+    expect stored_rows("orders").size == 3 and farm.seller_of(id) == "Ania"
+
+    changes_date = each(true, false)
+    if changes_date {
+      tab.type("Ordered on", "2027-02-26")
+      tab.click("Save order")
+    } else {
+      tab.press_in("Who ordered?", "enter")
+    }
+
+    expect stored_rows("orders").size == 4 and farm.seller_of(id) is none
+    expect farm.ania.send(Server.buyers.profile(id)).standing.last_order
+      == days_ago(if changes_date { 3 } else { 0 })
+  })
+}
+
 test "two sellers enter the same order at once, and it's saved once" with scenarios {
   at_the_farm(farm => {
     (id, _) = farm.followed_up("Bistro")
