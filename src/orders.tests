@@ -170,6 +170,73 @@ test "the first Enter only picks the buyer, so the date can still be changed"
   })
 }
 
+type NameSize = Int where 1 <= it <= 5
+type Capitals = as_written | lower | upper
+type Keystroke = type_name(NameSize, Capitals) | enter | shift_enter | held_enter | click_option
+type Keystrokes = List<Keystroke> where it.size <= 8
+
+fn spelled(name: Str, capitals: Capitals) -> Text {
+  match capitals {
+    :as_written => name
+    :lower => name.lower_ascii()
+    :upper => name.upper_ascii()
+  }
+}
+
+test "Enter saves an order just when its buyer was already picked" (keystrokes: Keystrokes)
+    with scenarios, test_tabs {
+  set_time_limit(5m)
+  at_the_farm(farm => {
+    _ = (farm.buyer("Hotel"), farm.buyer("Hotel Polski"))
+    tab = farm.marek.open_tab("/")
+    tab.click("Record orders")
+    tab.type("Who ordered?", "Hotel")
+    var is_picked = false, saved = 0
+    for keystroke in keystrokes {
+      match keystroke {
+        :type_name(size, capitals) => {
+          tab.type("Who ordered?", "")
+          tab.type("Who ordered?", spelled("Hotel".first_bytes(size), capitals))
+        }
+        :enter => tab.press("enter")
+        :shift_enter => tab.press("shift+enter")
+        :held_enter => {
+          tab.key_down("enter")
+          tab.key_repeat("enter")
+          tab.key_up("enter")
+        }
+        :click_option if is_picked => continue
+        :click_option => tab.click(css("[role=option]", text: "Hotel"))
+      }
+
+      if is_picked and keystroke is not :type_name(_, _) {
+        (is_picked, saved) = (false, saved + 1)
+        expect tab.value("Who ordered?") == "" and tab.is_focused("Who ordered?")
+        tab.type("Ordered on", "{days_ago(saved)}")
+        tab.type("Who ordered?", "hotel")
+      } else {
+        is_picked = keystroke is not :type_name(_, _)
+      }
+
+      expect stored_rows("orders").size == saved
+      if is_picked { expect tab.value("Who ordered?") == "Hotel" }
+    }
+  })
+}
+
+test "an Enter that comes before the list of buyers saves nothing" with scenarios, test_tabs {
+  at_the_farm(farm => {
+    _ = farm.buyer("Hotel")
+    tab = farm.marek.open_tab("/")
+    tab.set_network(:late_request(5s), only: "/_calls/buyers/names")
+    tab.click("Record orders")
+    tab.type("Who ordered?", each("Hotel", "Hote"))
+    tab.press("enter")
+    wait(10s)
+    expect stored_rows("orders").is_empty()
+  })
+}
+
 test "two sellers enter the same order at once, and it's saved once" with scenarios {
   at_the_farm(farm => {
     (id, _) = farm.followed_up("Bistro")
