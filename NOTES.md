@@ -5,7 +5,6 @@ The spec leaves these open. Each says what the app does until the farm's owner d
 
 6. **May two people have the same name?** Yes. So a seller can rename themselves after a colleague, and all their entries then show under that name.
 7. **Should reopening a loss keep its reason?** It doesn't. One press erases the loss and what the seller wrote, from the history and the results.
-9. **Should Enter save an order in "Record orders"?** It does once a buyer's whole name is typed, before the date has been looked at. After part of a name it only picks the buyer. It could always just pick, which costs one more press for each order.
 
 ## Rules that always hold
 
@@ -41,6 +40,7 @@ The spec leaves these open. Each says what the app does until the farm's owner d
 ## Other rules that a user would notice
 - "Today" is the date in Poland, wherever the server or the reader is.
 - "Record orders" keeps the date from one order to the next, until midnight.
+- In "Record orders", the first Enter only picks the buyer, however much of the name was typed and in whatever capitals. A second Enter saves, but holding the first one down doesn't.
 - A buyer has one order a day at most. No order, call or closure is dated before the year 2000.
 - No two buyers have the same name, ignoring capitals and spacing.
 - A closure includes its first and last days, and lasts a year at most. A day that's in two closures is left out once. The day of an order always counts as open.

@@ -5,7 +5,7 @@ import text_search
 import time { Date }
 import widgets/combobox
 import widgets/toasts
-import ../../share/buyer_details { Note }
+import ../../share/buyer_details { name_key, Note }
 import ../../src/buyers { Named }
 import ../../src/orders
 import ./dialogs
@@ -43,7 +43,9 @@ pub view RecordOrdersButton(...button) {
 
 // This stays open and keeps its date, so that a day's orders can be entered one after another.
 pub view OrdersDialog(today: Date, on.close) {
-  var typed = ""
+  var typed = ""  // A pick clears this.
+  var whole_name: combobox.Option? = none
+  var whole_names_picked = 0
   var usual_day = today
   live everyone = Server.buyers.names()
   live options = @everyone.map(all => matching(all, @typed))
@@ -57,7 +59,19 @@ pub view OrdersDialog(today: Date, on.close) {
   fn save_next(buyer_id: Text, day: Date, note: Note) {
     name = (@everyone else []).first_where(it => it.id == buyer_id)?.name else "them"
     await save(Named { id: buyer_id, name }, day, note)
-    (@usual_day, @typed) = (day, "")
+    (@usual_day, @typed, @whole_name) = (day, "", none)
+  }
+
+  // The field picks on Enter after part of a name, but after a whole one it would send the form
+  // before the date has been seen. So that's picked here, by starting the field over with it.
+  fn pick_before_saving(press: KeyEvent) {
+    if press.key != "Enter" { return }
+    if press.repeat { press.prevent_default() }
+    buyer = (@everyone else []).first_where(it => name_key(it.name) == name_key(@typed)) else return
+    press.prevent_default()
+    @whole_name = combobox.Option { value: buyer.id, label: buyer.name }
+    @whole_names_picked += 1
+    @typed = ""
   }
 
   <FormDialog title="Record orders" subtitle="Enter as many as you have." on.close={on.close()}>
@@ -75,10 +89,13 @@ pub view OrdersDialog(today: Date, on.close) {
           <combobox.SearchableSelect
             id="order-buyer"
             name="buyer_id"
+            key={@whole_names_picked}
+            initial={@whole_name}
             options={@options}
             mode={:auto_highlight}
             no_options="No buyer has that name."
             on.search={@typed = value}
+            on.keydown={pick_before_saving(event)}
             placeholder="Start typing a name"
             required
             autofocus
