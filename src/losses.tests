@@ -158,6 +158,33 @@ test "a seller marks a buyer lost, and the owner reopens it" with scenarios, tes
   })
 }
 
+test "the owner is asked before a loss's reason is erased" with scenarios, test_tabs {
+  at_the_farm(farm => {
+    (buyer, id) = farm.followed_up("Karczma")
+    farm.ania.send(Server.losses.mark_lost(buyer, id, :price, "Cheaper at the market"))
+    tab = farm.owner.open_tab("/buyers/{buyer}")
+    tab.click("Reopen the follow-up")
+    expect status_of(farm, buyer) == "lost"
+    for words in ["Price", "Cheaper at the market", "erased from the history and the results"] {
+      expect tab.texts(css("dialog")) is [question] and question.contains(words)
+    }
+
+    if each(true, false) { tab.click("Keep them lost") } else { tab.press("escape") }
+    expect status_of(farm, buyer) == "lost"
+    expect tab.texts(css(".event"))[0] == "Lost: Price"
+    expect tab.texts(css(".history .note")) == ["Cheaper at the market"]
+    expect farm.owner.send(Server.results.within(:all_time)) is [lost]
+      and lost.reason == :price
+      and lost.note == "Cheaper at the market"
+
+    tab.click("Reopen the follow-up")
+    tab.click("Erase and reopen")
+    expect farm.seller_of(buyer) == "Ania"
+    expect tab.texts(css(".event")) == ["Assigned to Ania", "Ordered", "Ordered", "Ordered"]
+    expect farm.owner.send(Server.results.within(:all_time)).is_empty()
+  })
+}
+
 test "a seller who is marking a buyer lost is told that an order has just come"
     with scenarios, test_tabs {
   at_the_farm(farm => {
