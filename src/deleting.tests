@@ -1,5 +1,5 @@
 import test_tabs { css }
-import server/scenarios { stored_rows }
+import server/scenarios { StoredRow, stored_rows }
 import ./check_ins
 import ./closures
 import ./farm { at_the_farm, days_ago }
@@ -39,5 +39,41 @@ test "a seller can't delete a buyer, nor the owner one who has just ordered"
     expect farm.ania.send(deleting) fails e and e.kind is :forbidden
     farm.ania.send(Server.orders.record(buyer, days_ago(0), ""))
     expect farm.owner.send(deleting) fails e and e.message.contains("changed since you saw it")
+  })
+}
+
+fn entries() -> List<StoredRow> {
+  tables = ["buyers", "orders", "closures", "check_ins", "closed_follow_ups", "explanations"]
+  tables.flat_map(table => stored_rows(table))
+}
+
+// This finds the buttons by itself, so it also tries one that's added later.
+test "no single press on a buyer's page erases what someone entered" with scenarios, test_tabs {
+  at_the_farm(farm => {
+    (buyer, id) = farm.followed_up("Bistro")
+    farm.ania.send(Server.check_ins.record(buyer, days_ago(0), :spoke, "They'll think about it"))
+    farm.ania.send(Server.closures.add(buyer, days_ago(-5), days_ago(-6), "Holiday"))
+    if each(false, true) {
+      farm.ania.send(Server.losses.mark_lost(buyer, id, :price, "Too dear"))
+    }
+
+    (before, tab) = (entries(), farm.owner.open_tab("/buyers/{buyer}"))
+    labeled = tab.texts(css("main button")).filter(text => not text.is_empty())
+    var buttons = labeled.map(text => css("main button", text: text))
+    for list in [".history", ".closures"] {
+      for row in 1..=tab.count(css("{list} li")) {
+        icon = css("{list} li:nth-child({row}) button")
+        if tab.count(icon) > 0 { buttons.push(icon) }
+      }
+    }
+
+    expect buttons.size == tab.count(css("main button"))
+    for button in buttons {
+      tab.click(button)
+      expect entries() == before
+      tab.press("escape")
+    }
+
+    expect entries() == before
   })
 }
