@@ -4,7 +4,6 @@
 The spec leaves these open. Each says what the app does until the farm's owner decides otherwise.
 
 6. **May two people have the same name?** Yes. So a seller can rename themselves after a colleague, and all their entries then show under that name.
-7. **Should reopening a loss keep its reason?** It doesn't. One press erases the loss and what the seller wrote, from the history and the results.
 
 ## Rules that always hold
 
@@ -51,6 +50,7 @@ The spec leaves these open. Each says what the app does until the farm's owner d
 - A buyer's past orders can't be removed while their follow-up is open.
 - Removing the order that closed a follow-up opens it again, unless another order or follow-up has come since, or fewer than three orders are left.
 - A loss whose reason is "Something else" needs a note.
+- Reopening a loss erases its reason and note from the history and the results. The owner is first shown both and asked, and is asked again if the loss has changed meanwhile.
 - A lost buyer isn't flagged. An order from the day of the loss or later puts them back in the book, and the results then say that they came back. An order from before the loss, entered late, doesn't undo it.
 - A buyer who has an open follow-up isn't lost, even if the order that brought them back has been removed.
 - The result of a follow-up that an order closed is the buyer's first order while it was open. If none is dated then, it's their last one before that, or else their next. A period of the results goes by that order's date, and not by when it was entered.

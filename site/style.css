@@ -27,6 +27,7 @@
 
 /* Forms */
 .form-dialog { width: 30rem }
+[role=alertdialog] p { white-space: pre-line; overflow-wrap: anywhere }
 .form-dialog :is([role=combobox], :has(> [role=combobox])) { width: 100% }
 .choices { display: flex; flex-flow: row wrap; gap: .5rem 1.25rem; margin: 0; padding: 0; border: 0 }
 .choices.two-columns { display: grid; grid-template-columns: repeat(auto-fit, minmax(12rem, 1fr)) }

@@ -154,6 +154,7 @@ test "a seller marks a buyer lost, and the owner reopens it" with scenarios, tes
     office = farm.owner.open_tab("/buyers/{buyer}")
     expect office.texts(css(".event"))[0] == "Lost: Quality" and office.is_visible("Bruised caps")
     office.click("Reopen the follow-up")
+    office.click("Erase and reopen")
     expect office.texts(css("header .badges")) == ["Quiet"] and farm.seller_of(buyer) == "Ania"
   })
 }
@@ -182,6 +183,29 @@ test "the owner is asked before a loss's reason is erased" with scenarios, test_
     expect farm.seller_of(buyer) == "Ania"
     expect tab.texts(css(".event")) == ["Assigned to Ania", "Ordered", "Ordered", "Ordered"]
     expect farm.owner.send(Server.results.within(:all_time)).is_empty()
+  })
+}
+
+test "a reason that's given while the owner is being asked isn't erased unseen"
+    with scenarios, test_tabs {
+  at_the_farm(farm => {
+    (buyer, id) = farm.followed_up("Karczma")
+    farm.ania.send(Server.losses.mark_lost(buyer, id, :price, ""))
+    tab = farm.owner.open_tab("/buyers/{buyer}")
+    tab.click("Reopen the follow-up")
+    expect tab.texts(css("dialog p"))
+      == ["Ania's reason: Price. The reason will be erased from the history and the results."]
+
+    tab.set_network(:offline)
+    farm.owner.send(Server.losses.reopen(buyer, id))
+    farm.ania.send(Server.losses.mark_lost(buyer, id, :quality, "Bruised caps"))
+    tab.set_network(:ok)
+    tab.click("Erase and reopen")
+    expect status_of(farm, buyer) == "lost"
+    expect tab.texts(css("dialog p")) is [question]
+      and question.starts_with("Ania's reason: Quality. Their note: “Bruised caps”")
+    tab.click("Erase and reopen")
+    expect farm.seller_of(buyer) == "Ania"
   })
 }
 
