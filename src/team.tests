@@ -1,0 +1,67 @@
+import calls { CallError, Edit }
+import test_tabs { css, wait }
+import server/scenarios { TestClient, checkpoint, start }
+import ./account { signed_in }
+import ./farm { at_the_farm }
+import ./people
+
+const taken = "That name is taken."
+
+fn name_of(person: TestClient) -> Text { person.send(Server.account.me()).name }
+
+fn rename(person: TestClient, name: Str) {
+  _ = person.send(Server.account.rename(Edit.of(name_of(person), name)))
+}
+
+test "a seller can't take a colleague's name, but can respell their own" with scenarios, test_tabs {
+  at_the_farm(farm => {
+    tab = farm.marek.open_tab("/account")
+    tab.type("What your colleagues see", each("Ania", " ANIA "))
+    tab.click("Change name")
+    expect name_of(farm.marek) == "Marek" and tab.is_visible(taken)
+    tab.type("What your colleagues see", "MAREK")
+    tab.click("Change name")
+    expect name_of(farm.marek) == "MAREK" and not tab.is_visible(taken)
+  })
+}
+
+test "nobody is invited under a colleague's name" with scenarios, test_tabs {
+  at_the_farm(farm => {
+    (tab, since) = (farm.owner.open_tab("/team"), checkpoint())
+    tab.type("Their name", "ania")
+    tab.type("Their email", "new@example.com")
+    tab.click("Invite")
+    wait(1m)
+    expect tab.count(css(".list li")) == 3 and tab.is_visible(taken)
+    expect since.outgoing_calls("MAIL").is_empty()
+  })
+}
+
+test "someone who is invited or disabled keeps their name, until an invitation is withdrawn"
+    with scenarios {
+  at_the_farm(farm => {
+    for _ in 0..2 {
+      farm.owner.send(Server.people.invite("Ania K.", "ania.k@example.com", :seller))
+    }
+
+    expect rename(farm.marek, "Ania K.") fails e and e.message == taken
+    invitee = farm.owner.send(Server.people.list()).first_where(it => it.is_invited)
+    farm.owner.send(Server.people.withdraw(invitee?.id else panic("she's listed")))
+    rename(farm.marek, "Ania K.")
+
+    farm.owner.send(Server.people.set_disabled(farm.ania_id, true))
+    expect rename(farm.marek, "Ania") fails e and e.message == taken
+    expect name_of(farm.marek) == "Ania K."
+  })
+}
+
+test "an owner who is added at start-up gets in, under a name that's free" with scenarios {
+  at_the_farm(farm => {
+    rename(farm.marek, "owner  2")
+    for (who, name) in [("second", "Owner 3"), ("third", "Owner 4")] {
+      start(["ADMIN_EMAIL={who}@example.com"])
+      me = signed_in(who).send(Server.account.me())
+      expect me.name == name and me.is_owner
+    }
+  })
+}
