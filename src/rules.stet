@@ -28,6 +28,11 @@ pub State is saved_state.Stored {
       tx.keeps_rule("only the owner can set someone else's name", only_own_name or is_owner)
     proved require kept_own_name
 
+    // This isn't an invariant, since an earlier release may have saved two people under one name.
+    were_free = gives_only_free_names(before, after)
+    kept_distinct = tx.keeps_rule("nobody gets a name that someone else has", were_free)
+    proved require kept_distinct
+
     none_deleted = buyers.all_changes(before.buyers, (_, _, buyer) => buyer is not none)
     kept_buyers = tx.keeps_rule("only the owner deletes a buyer", none_deleted or is_owner)
     proved require kept_buyers
@@ -175,6 +180,15 @@ fn adds_only_to_buyers_in_the_book(before: State, after: State) -> Bool {
       before.closed_follow_ups,
       (key, _, now) => now is none or buyers.has(key.0),
     )
+}
+
+// Someone who respells their name doesn't get a new one.
+fn gives_only_free_names(before: State, after: State) -> Bool {
+  after.names.all_changes(before.names, (id, was, now) => {
+    key = name_key(now else return true)
+    (was is some(old_name) and name_key(old_name) == key)
+      or after.names.all().to_list().all(((other, name)) => other == id or name_key(name) != key)
+  })
 }
 
 // Editing a colleague's entry would put words in their mouth too.

@@ -33,6 +33,26 @@ test "only the owner can set someone else's name" {
     == "only the owner can set someone else's name"
 }
 
+test "nobody gets a name that someone else has" {
+  rule = "nobody gets a name that someone else has"
+  var team = book()
+  team.names.put("ania", "Ania Żak")
+  team.names.put("marek", "Marek")
+  name: UserName = each("Ania Żak", " ANIA  żak ")
+  expect broken_by("ania", team, db => db.names.put("ania", name)) is none
+  expect broken_by("marek", team, db => db.names.put("marek", name)) == rule
+  expect broken_by("owner", team, db => db.names.put("new", name)) == rule
+  expect broken_by("owner", book(), db => for id in ["one", "two"] { db.names.put(id, name) })
+    == rule
+}
+
+test "two people who already share a name can work, and respell it or leave it" {
+  var team = book()
+  for id in ["ania", "marek"] { team.names.put(id, "Ania") }
+  expect broken_by("marek", team, db => db.orders.put(("bistro", today), order_by("marek"))) is none
+  expect broken_by("marek", team, db => db.names.put("marek", each("ANIA", "Marek"))) is none
+}
+
 test "only the owner deletes a buyer, and then leaves nothing behind" {
   var no_orders = book()
   _ = no_orders.orders.remove_range(:all)
