@@ -46,9 +46,7 @@ pub view LossPanel(buyer_id: Text, loss: Loss, may_reopen: Bool, today: Date) {
       " Their next order puts them back in the book."
     </p>
     if may_reopen {
-      <button class="small" on.click={await reopen()}>
-        "Reopen the follow-up"
-      </button>
+      <button class="small" on.click={await reopen()}>"Reopen the follow-up"</button>
     }
   </div>
 }
