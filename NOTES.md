@@ -1,9 +1,7 @@
 # Notes
 
 ## Open questions
-The spec leaves these open. Each says what the app does until the farm's owner decides otherwise.
-
-6. **May two people have the same name?** Yes. So a seller can rename themselves after a colleague, and all their entries then show under that name.
+There are none.
 
 ## Rules that always hold
 
@@ -16,6 +14,7 @@ The spec leaves these open. Each says what the app does until the farm's owner d
 - Only the owner sees the results, imports orders, deletes a buyer and manages the team.
 - Only the owner, and whoever wrote it, can read why a buyer was lost, so that sellers can be frank. Other sellers only see that the buyer was lost.
 - Nobody records anything under someone else's account.
+- Nobody gets a name that someone else on the team has, even if two ask for it at once. Capitals and spacing are ignored, and people who are invited or disabled count.
 - A buyer who is deleted takes their orders, closures, calls and results with them.
 
 ### The rhythm
@@ -42,6 +41,9 @@ The spec leaves these open. Each says what the app does until the farm's owner d
 - In "Record orders", the first Enter only picks the buyer, however much of the name was typed and in whatever capitals. A second Enter saves, but holding the first one down doesn't.
 - A buyer has one order a day at most. No order, call or closure is dated before the year 2000.
 - No two buyers have the same name, ignoring capitals and spacing.
+- A change of name or an invitation is refused, and no mail goes out, if the name is taken. People can respell their own name, and be invited again under it. Withdrawing an invitation frees its name.
+- Two people who were saved under one name by an earlier release both keep it, and can respell it. One who changes to another name can't take it back.
+- An owner who's added at start-up is called "Owner", or else the first of "Owner 2", "Owner 3" and so on that's free.
 - A closure includes its first and last days, and lasts a year at most. A day that's in two closures is left out once. The day of an order always counts as open.
 - A buyer is flagged as soon as their silence is longer than their usual gap. They're *quiet* once it's one and a half times that gap and at least three days beyond it, and *running late* until then. Quiet buyers rank first.
 - "Furthest beyond" is counted in usual gaps, and not in days. A bistro that orders every 3 days and has been silent for 12 ranks above a shop that orders every 30 and has been silent for 45.

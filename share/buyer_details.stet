@@ -23,5 +23,5 @@ pub data Details {
   note: Note = "",
 }
 
-// Two names are the same buyer's if they differ only in capitals or spacing.
+// Two names are the same buyer's, or the same person's, if they differ only in capitals or spacing.
 pub fn name_key(name: Str) -> Text { unicode.name_key(unicode.words(name).join(" ")) }

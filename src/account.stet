@@ -3,6 +3,7 @@ import calls { Edit }
 import server/backend { Password, Session, User }
 import ./roles
 import ./state { database, State }
+import ./team
 
 pub type UserName = state.UserName
 
@@ -26,7 +27,7 @@ export query me(user: User, db: State) -> Me {
 
 export mutation rename(user: User, edit db: State, change: Edit<UserName>) -> UserName {
   name = change.over(own_name(db, user))
-  db.names.put(user.id, name)
+  team.set_name(edit db, user.id, name)
   name
 }
 

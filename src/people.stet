@@ -12,6 +12,7 @@ import ./account_mail
 import ./roles
 import ./roles { Role }
 import ./state { database, State }
+import ./team
 
 // If the role went to whoever joined first, a stranger could take over a new server. If no owner
 // can sign in, a new ADMIN_EMAIL adds another, who can then disable the old ones.
@@ -21,7 +22,9 @@ pub fn add_first_owner() {
     "ADMIN_PASSWORD",
     database,
     Role.owner.rank(),
-    (draft, owner) => { draft.state.names.insert(owner.id, "Owner") },
+    (draft, owner) => {
+      draft.state.names.insert(owner.id, team.free_name_for_owner(draft.state))
+    },
   )
 }
 
@@ -61,7 +64,7 @@ Invitation is backend.Change {
   fn save(self, staff: Staff, edit db: State, edit tx: Tx) {
     member = password_reset.invite(edit tx, @email, members.as_staff(staff), database)
     members.set_role(edit tx, member.id, @role.rank(), members.as_staff(staff), database)
-    db.names.put(member.id, @name)
+    team.set_name(edit db, member.id, @name)
   }
 }
 

@@ -186,8 +186,10 @@ fn adds_only_to_buyers_in_the_book(before: State, after: State) -> Bool {
 fn gives_only_free_names(before: State, after: State) -> Bool {
   after.names.all_changes(before.names, (id, was, now) => {
     key = name_key(now else return true)
-    (was is some(old_name) and name_key(old_name) == key)
-      or after.names.all().to_list().all(((other, name)) => other == id or name_key(name) != key)
+    if was is some(old_name) and name_key(old_name) == key { return true }
+    everyone = after.names.all().to_list()
+    prove every (other, name) in everyone { after.names.row(other) == name }
+    everyone.all(((other, name)) => other == id or name_key(name) != key)
   })
 }
 

@@ -1,4 +1,5 @@
-import calls { CallError, Edit }
+import calls { Edit }
+import tasks
 import test_tabs { css, wait }
 import server/scenarios { TestClient, checkpoint, start }
 import ./account { signed_in }
@@ -64,4 +65,31 @@ test "an owner who is added at start-up gets in, under a name that's free" with 
       expect me.name == name and me.is_owner
     }
   })
+}
+
+test "when several ask for one name at once, just one gets it" with scenarios {
+  at_the_farm(farm => {
+    simulate(only: [], () => {
+      (anias, mareks, owners) = tasks.all(
+        () => farm.ania.post_call(Server.account.rename(Edit.of("Ania", "Zosia"))),
+        () => farm.marek.post_call(Server.account.rename(Edit.of("Marek", "ZOSIA"))),
+        () => farm.owner.post_call(Server.people.invite("zosia", "zosia@example.com", :seller)),
+      )
+
+      replies = [anias, mareks, owners]
+      expect replies.count(reply => reply.status() == 200) == 1
+      expect replies.count(reply => reply.contains(taken)) == 2
+    })
+
+    everyone = farm.owner.send(Server.people.list())
+    expect everyone.count(person => person.name.lower_ascii() == "zosia") == 1
+  })
+}
+
+test "someone who shares a name can respell it, but can't take it back once they've left it" {
+  var db = State {}
+  for id in ["ania", "marek"] { db.names.put(id, "Ania Żak") }
+  set_name(edit db, "marek", "ANIA ŻAK")
+  set_name(edit db, "marek", "Marek")
+  expect set_name(edit db, "marek", "ania  żak") fails e and e.message == taken
 }
