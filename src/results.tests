@@ -143,6 +143,26 @@ test "an order counts for one follow-up, even if an earlier one's is removed" wi
   })
 }
 
+test "a follow-up keeps its result when the buyer's next one begins and ends"
+    with scenarios, test_tabs {
+  at_the_farm(farm => {
+    (buyer, _) = farm.followed_up("Bistro")
+    farm.ania.send(Server.check_ins.record(buyer, days_ago(0), :spoke, ""))
+    farm.ania.send(Server.orders.record(buyer, days_ago(0), ""))
+    move_clock(24h * 14)
+    farm.owner.send(Server.follow_ups.assign(buyer, farm.marek_id))
+    tab = farm.owner.open_tab("/results")
+    tab.click("All time")
+    anias: List<Text> = ["Bistro", "Ordered after a call", "1 Mar 2027", "Ania", "1", ""]
+    expect tab.texts(css("tbody td")) == anias
+
+    farm.marek.send(Server.orders.record(buyer, days_ago(-14), ""))
+    tab.reload()
+    mareks: List<Text> = ["Bistro", "Ordered without a call", "15 Mar 2027", "Marek", "0", ""]
+    expect tab.texts(css("tbody td")) == mareks + anias
+  })
+}
+
 test "a loss is dated when it's marked, and counts the calls until then" with scenarios {
   at_the_farm(farm => {
     (buyer, id) = farm.followed_up("Bistro")
