@@ -30,6 +30,7 @@ There are none.
 - Nothing but an order closes a follow-up as ordered, and it isn't opened again while that order is in the book.
 - Every lost buyer has a reason, which nobody can rewrite.
 - A follow-up that has ended isn't changed. It's only removed with its buyer, or by being reopened for the seller who had it, and only a buyer's latest is reopened.
+- A follow-up keeps its result for as long as its order is in the book. An order belongs to the buyer's latest follow-up that was waiting for it, which is one that's about the silence after an earlier order.
 
 ### Importing
 - Each line of an import, apart from a heading or a blank one, is read as one order or is reported with its number. Nothing is imported while any line is reported.

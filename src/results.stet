@@ -40,6 +40,13 @@ export query within(staff: Staff, db: State, now: Now, period: Period) -> List<F
     }
   }
 
+  // A follow-up keeps its result for as long as an order that belongs to it is in the book.
+  claim if succeeds and period is :all_time {
+    every key: (Text, Text) {
+      if has_its_order(db, key) { result.any(it => (it.buyer_id, it.id) == key) }
+    }
+  }
+
   // No order is credited with closing two follow-ups.
   claim if succeeds {
     every it in result {
@@ -53,6 +60,12 @@ export query within(staff: Staff, db: State, now: Now, period: Period) -> List<F
     invariant every it in found { is_true_to_the_book(db, it) and is_in(period, it.day, today) }
     invariant every it in found { _rest.rows_left().get((it.buyer_id, it.id)) is none }
     invariant found.all_distinct(it => (it.buyer_id, it.id))
+    invariant every key: (Text, Text) {
+      if period is :all_time and has_its_order(db, key) and _rest.rows_left().get(key) is none {
+        found.any(it => (it.buyer_id, it.id) == key)
+      }
+    }
+
     invariant every key: (Text, Text) {
       if is_due(db, key, period, today) and _rest.rows_left().get(key) is none {
         found.any(it => (it.buyer_id, it.id) == key)
@@ -78,6 +91,7 @@ fn describe(db: State, staff: Staff, buyer_id: Str, id: Str, closed: ClosedFollo
     } else {
       closed.ending is :ordered
         and not (has_ordered_again(db, buyer_id, closed) and is_latest(db, buyer_id, id))
+        and not has_its_order(db, (buyer_id, id))
     }
   }
 
@@ -120,7 +134,6 @@ fn next_order(db: State, buyer_id: Str, id: Str, closed: ClosedFollowUp) -> Date
 
   FollowUp { opened_on, last_order, .. } = closed.follow_up
   first = first_order_after(db, buyer_id, last_order) else panic("they're back")
-  if first <= last_order { panic("the walk begins after that day") }
   if not is_own_order(db, buyer_id, id, first) { return none }
   by_then = orders_between(db, buyer_id, last_order, closed.closed_on)
     .filter(day => is_own_order(db, buyer_id, id, day))
@@ -129,12 +142,7 @@ fn next_order(db: State, buyer_id: Str, id: Str, closed: ClosedFollowUp) -> Date
 
 // An order belongs to the latest follow-up that was waiting for it.
 fn is_own_order(db: State, buyer_id: Str, id: Str, day: Date) -> Bool {
-  claim result
-    == (was_waiting(db, (buyer_id, id), day)
-      and not (db.open_follow_ups.row(buyer_id) is some(open) and open.last_order < day)
-      and every key: (Text, Text) {
-        if key.0 == buyer_id and key.1 > id { not was_waiting(db, key, day) }
-      })
+  claim result == belongs_to(db, (buyer_id, id), day)
 
   if db.open_follow_ups.get(buyer_id) is some(open) and open.last_order < day { return false }
   ended = db.closed_follow_ups.all().under(buyer_id).to_list()
@@ -142,18 +150,40 @@ fn is_own_order(db: State, buyer_id: Str, id: Str, day: Date) -> Bool {
     key.0 == buyer_id and db.closed_follow_ups.row(key) == closed
   }
 
+  prove every i in 0..ended.size {
+    every j in 0..i { ended[j].0.1 < ended[i].0.1 }
+  }
+
+  prove every key: (Text, Text) {
+    if key.0 == buyer_id and db.closed_follow_ups.row(key) is some(closed) {
+      ended.has((key, closed))
+    }
+  }
+
   ended.last_where(((_, closed)) => closed.follow_up.last_order < day) is some((key, _))
     and key.1 == id
 }
 
-// The prover doesn't know where a date cuts a walk, so these four are only tested.
-fn first_order_from(db: State, buyer_id: Str, day: Date) -> Date? {
-  later = db.orders.all().under(buyer_id).from((buyer_id, day))
-  later.limit(1).keys().first().map(key => key.1)
+fn first_order_after(db: State, buyer_id: Str, day: Date) -> Date? {
+  claim if result is some(first) { db.orders.has((buyer_id, first)) and first > day }
+  claim every other: Date {
+    if other > day and db.orders.has((buyer_id, other)) { result is some(first) and first <= other }
+  }
+
+  // The prover knows that these two walks meet, but not where a date cuts them. Testing the order
+  // on each side tells it, and is much quicker than reading all of the buyer's.
+  previous = db.orders.all().under(buyer_id).through((buyer_id, day)).reversed().limit(1).keys()
+  next = db.orders.all().under(buyer_id).after((buyer_id, day)).limit(1).keys()
+  if previous.any(key => key.1 > day) or next.any(key => key.1 <= day) {
+    panic("the walks meet at that day")
+  }
+
+  next.first().map(key => key.1)
 }
 
-fn first_order_after(db: State, buyer_id: Str, day: Date) -> Date? {
-  later = db.orders.all().under(buyer_id).after((buyer_id, day))
+// The prover doesn't know where a date cuts a walk, so these three are only tested.
+fn first_order_from(db: State, buyer_id: Str, day: Date) -> Date? {
+  later = db.orders.all().under(buyer_id).from((buyer_id, day))
   later.limit(1).keys().first().map(key => key.1)
 }
 
@@ -229,6 +259,19 @@ spec fn day_of(db: State, buyer_id: Str, id: Str, closed: ClosedFollowUp) -> Dat
   } else {
     none
   }
+}
+
+spec fn has_its_order(db: State, key: (Text, Text)) -> Bool {
+  any day: Date { db.orders.has((key.0, day)) and belongs_to(db, key, day) }
+}
+
+// That follow-up was waiting for an order on that day, and none of the buyer's later ones was.
+spec fn belongs_to(db: State, key: (Text, Text), day: Date) -> Bool {
+  was_waiting(db, key, day)
+    and not (db.open_follow_ups.row(key.0) is some(open) and open.last_order < day)
+    and every later: (Text, Text) {
+      if later.0 == key.0 and later.1 > key.1 { not was_waiting(db, later, day) }
+    }
 }
 
 spec fn was_waiting(db: State, key: (Text, Text), day: Date) -> Bool {
