@@ -152,7 +152,7 @@ test "the first Enter only picks the buyer, so the date can still be changed"
     tab = farm.marek.open_tab("/")
     tab.click("Record orders")
     tab.type("Who ordered?", each("Hotel", "hotel", "Hote"))
-    tab.press_in("Who ordered?", "enter")
+    tab.press_in("Who ordered?", each("enter", "shift+enter"))
     expect tab.value("Who ordered?") == "Hotel"
     expect stored_rows("orders").size == 3 and farm.seller_of(id) == "Ania"
 

@@ -44,8 +44,8 @@ pub view RecordOrdersButton(...button) {
 // This stays open and keeps its date, so that a day's orders can be entered one after another.
 pub view OrdersDialog(today: Date, on.close) {
   var typed = ""  // A pick clears this.
-  var whole_name: combobox.Option? = none
-  var whole_names_picked = 0
+  var picked: combobox.Option? = none
+  var pick_count = 0
   var usual_day = today
   live everyone = Server.buyers.names()
   live options = @everyone.map(all => matching(all, @typed))
@@ -59,18 +59,20 @@ pub view OrdersDialog(today: Date, on.close) {
   fn save_next(buyer_id: Text, day: Date, note: Note) {
     name = (@everyone else []).first_where(it => it.id == buyer_id)?.name else "them"
     await save(Named { id: buyer_id, name }, day, note)
-    (@usual_day, @typed, @whole_name) = (day, "", none)
+    (@usual_day, @typed, @picked) = (day, "", none)
   }
 
-  // The field picks on Enter after part of a name, but after a whole one it would send the form
-  // before the date has been seen. So that's picked here, by starting the field over with it.
+  // After a whole name, or with Shift held, the field leaves Enter to the form, which would save
+  // before the date has been seen. So the buyer is picked here, by starting the field over.
   fn pick_before_saving(press: KeyEvent) {
     if press.key != "Enter" { return }
     if press.repeat { press.prevent_default() }
-    buyer = (@everyone else []).first_where(it => name_key(it.name) == name_key(@typed)) else return
+    if @typed.is_empty() { return }
+    named = (@everyone else []).first_where(it => name_key(it.name) == name_key(@typed))
+    option = named.map(option_for) else @options?.first() else return
     press.prevent_default()
-    @whole_name = combobox.Option { value: buyer.id, label: buyer.name }
-    @whole_names_picked += 1
+    @picked = option
+    @pick_count += 1
     @typed = ""
   }
 
@@ -89,8 +91,8 @@ pub view OrdersDialog(today: Date, on.close) {
           <combobox.SearchableSelect
             id="order-buyer"
             name="buyer_id"
-            key={@whole_names_picked}
-            initial={@whole_name}
+            key={@pick_count}
+            initial={@picked}
             options={@options}
             mode={:auto_highlight}
             no_options="No buyer has that name."
@@ -117,5 +119,9 @@ fn matching(all: [Named], typed: Str) -> List<combobox.Option> {
   locale.sort_by(edit found, buyer => buyer.name)
   found.sort_by(buyer => not text_search.fold(buyer.name).starts_with(text_search.fold(typed)))
   found.truncate(50)
-  found.map(buyer => combobox.Option { value: buyer.id, label: buyer.name })
+  found.map(option_for)
+}
+
+fn option_for(buyer: Named) -> combobox.Option {
+  combobox.Option { value: buyer.id, label: buyer.name }
 }
