@@ -7,7 +7,8 @@ There are none.
 
 ### Who may see and do what
 - A visitor sees nothing but the sign-in form. Nobody joins without the owner's invitation, and someone who is disabled is a visitor again.
-- A seller sees every buyer, and records orders, closures and calls for any of them. They can add buyers and correct their details.
+- A seller sees every buyer, and records orders, closures and calls for any of them. They can add buyers, correct their details and choose their days off.
+- Everyone on the team can read the farm's calendar, which is its weekly days off and its closures. Only the owner changes it.
 - A seller can remove only the orders and calls that they entered. The owner can remove anyone's. Anyone can remove a closure, since a buyer may tell anyone that their plans have changed.
 - Only the owner assigns a buyer, hands a follow-up to someone else, calls one off, or reopens one that was lost.
 - Only the seller who has the follow-up, or the owner, can mark a buyer lost.
@@ -15,13 +16,19 @@ There are none.
 - Only the owner, and whoever wrote it, can read why a buyer was lost, so that sellers can be frank. Other sellers only see that the buyer was lost.
 - Nobody records anything under someone else's account.
 - Nobody gets a name that someone else on the team has, even if two ask for it at once. Capitals and spacing are ignored, and people who are invited or disabled count.
-- A buyer who is deleted takes their orders, closures, calls and results with them.
+- A buyer who is deleted takes their orders, days off, closures, calls and results with them.
 
 ### The rhythm
 - A buyer's usual gap is the median of their last eight gaps between orders.
-- The days of an announced closure don't count, in a gap or in the silence since the last order.
+- A day is left out of a buyer's gaps, and of the silence since their last order, if it's their day off or the farm's, or is in their closure or the farm's. It's left out once, however many of those cover it. The day of an order always counts.
+- Days off and closures, the buyer's or the farm's, never add to a silence.
 - A buyer with fewer than three orders is never flagged, and never has an open follow-up.
 - No order or call is dated in the future.
+
+### Days off and the farm's calendar
+- Every buyer, even a lost one, has at least two days a week that are neither their day off nor the farm's, even if two people make changes at once. The farm keeps two days too, even in an empty book. Closures play no part in this limit.
+- Someone who saves days off from an out-of-date screen doesn't silently undo a colleague's change.
+- Changing days off or closures never opens, ends or moves a follow-up, undoes a loss, or changes the results.
 
 ### Follow-ups
 - A buyer has at most one open follow-up.
@@ -45,10 +52,18 @@ There are none.
 - A change of name or an invitation is refused, and no mail goes out, if the name is taken. People can respell their own name, and be invited again under it. Withdrawing an invitation frees its name.
 - Two people who were saved under one name by an earlier release both keep it, and can respell it. One who changes to another name can't take it back.
 - An owner who's added at start-up is called "Owner", or else the first of "Owner 2", "Owner 3" and so on that's free.
-- A closure includes its first and last days, and lasts a year at most. A day that's in two closures is left out once. The day of an order always counts as open.
+- A closure, a buyer's or the farm's, includes its first and last days, and lasts a year at most. Removing one asks first.
+- Days off have no start date, so they apply to past gaps too. Every change to days off or closures takes effect at once, and undoing it brings the old figures back.
+- The farm's calendar applies to every buyer, including those added or imported later. It lists the closure that starts latest first.
+- A buyer's page shows how many of their orders fell on each day of the week, today and in the 83 days before, and marks the farm's days off. One of those can be the buyer's day off as well, and stays so if the farm gives it up.
+- When the farm's days off are refused, the buyers in the way are named in alphabetical order, or the first five and how many more. Six or seven days off are refused for the farm's own sake, and name nobody.
+- The page of a buyer who has a rhythm says how many days were left out of each recent gap and of the present silence, wherever any were.
+- While the farm is in a closure, the first screen says so, with the reason and the last day. If closures overlap or follow without a break, it gives the last day of them all, and the reason for each that isn't over yet.
+- "Closed until" on a buyer is for their own closures alone.
+- Orders and calls can be recorded or imported for any day, and an order on a day off closes a follow-up like any other.
 - A buyer is flagged as soon as their silence is longer than their usual gap. They're *quiet* once it's one and a half times that gap and at least three days beyond it, and *running late* until then. Quiet buyers rank first.
 - "Furthest beyond" is counted in usual gaps, and not in days. A bistro that orders every 3 days and has been silent for 12 ranks above a shop that orders every 30 and has been silent for 45.
-- A closure stops the clock, but doesn't clear a flag that the buyer already had, or end a follow-up.
+- A closure or a day off stops the clock, but doesn't take back the silence that came before it. A buyer who is no longer flagged because of one keeps their follow-up.
 - Only a flagged buyer can be given a new follow-up, and a follow-up is only assigned or handed to someone who can sign in.
 - A buyer's past orders can't be removed while their follow-up is open.
 - Removing the order that closed a follow-up opens it again, unless another order or follow-up has come since, or fewer than three orders are left.
