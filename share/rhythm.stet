@@ -1,11 +1,15 @@
 // A buyer's ordering rhythm, and how far beyond it they are. Days are numbered, so that this is all
 // plain arithmetic.
 import time
+import ./week { DaysOff, weekday_of }
 
 pub type Day = time.DayNumber
 
 // A closure, which includes its first and last days.
 pub data Span { first: Day, last: Day }
+
+// The days that are left out of a buyer's gaps and silence. Closures may overlap, in any order.
+pub data TimeOff { weekly: DaysOff = DaysOff {}, closures: List<Span> = [] }
 
 pub const min_orders = 3
 pub const recent_gap_count = 8
@@ -13,7 +17,7 @@ pub const recent_gap_count = 8
 // The median of an even number of gaps can end in a half, so a usual gap is counted in half days.
 pub type HalfDays = Int where 2 <= it
 
-// `silence` is how many days the buyer has been open since their last order.
+// `silence` is how many days have counted since the buyer's last order.
 pub data Rhythm { usual_gap: HalfDays, silence: Size }
 
 // A buyer is `learning` until they have enough orders to have a rhythm.
@@ -21,42 +25,46 @@ pub type Pace = learning | steady | late | quiet
 
 pub fn Pace.is_flagged(self) -> Bool { self is :late | :quiet }
 
-spec fn is_open(day: Int, closures: [Span]) -> Bool {
-  every closure in closures { day < closure.first or closure.last < day }
+pub spec fn is_open(day: Int, time_off: TimeOff) -> Bool {
+  not time_off.weekly.has(weekday_of(day))
+    and every closure in time_off.closures { day < closure.first or closure.last < day }
 }
 
-// Counts the days from `start` up to `end`, leaving out `end` and every closure's days.
-fn open_days(start: Int, end: Int, closures: [Span]) -> Size {
-  claim result == range_list(start, end).count(day => is_open(day, closures))
+// Counts the days from `start` up to `end`, leaving out `end` and the time off.
+fn open_days(start: Int, end: Int, time_off: TimeOff) -> Size {
+  claim result == range_list(start, end).count(day => is_open(day, time_off))
 
-  var count = 0
-  for day in start..end {
-    if not closures.any(closure => closure.first <= day <= closure.last) { count += 1 }
+  // Years of silence may meet years of closures, so this doesn't search them for each day.
+  var open =
+    List.filled_by(max(0, end - start), i => not time_off.weekly.has(weekday_of(start + i)))
+  for closure in time_off.closures {
+    (from, to) = (max(start, closure.first), min(end, closure.last + 1))
+    if from < to { open[from - start..to - start].fill(false) }
   }
 
-  count
+  open.count(is_counted => is_counted)
 }
 
-// The day of an order counts even during a closure, so a gap is never 0.
-pub fn gap(earlier: Day, later: Day, closures: [Span]) -> Int {
-  claim result == 1 + range_list(earlier + 1, later).count(day => is_open(day, closures))
+// The day of an order counts even on a day off or during a closure, so a gap is never 0.
+pub fn gap(earlier: Day, later: Day, time_off: TimeOff) -> Int {
+  claim result == 1 + range_list(earlier + 1, later).count(day => is_open(day, time_off))
 
-  1 + open_days(earlier + 1, later, closures)
+  1 + open_days(earlier + 1, later, time_off)
 }
 
 // `orders` has the oldest first, and so does the result.
-pub fn recent_gaps(orders: [Day], closures: [Span]) -> List<Int> {
+pub fn recent_gaps(orders: [Day], time_off: TimeOff) -> List<Int> {
   claim result.size == max(0, min(orders.size - 1, 8))
   claim every i in 0..result.size {
     result[i] == gap(
       orders[orders.size - result.size + i - 1],
       orders[orders.size - result.size + i],
-      closures,
+      time_off,
     )
   }
 
   recent = orders[max(0, orders.size - recent_gap_count - 1)..]
-  List.filled_by(max(0, recent.size - 1), i => gap(recent[i], recent[i + 1], closures))
+  List.filled_by(max(0, recent.size - 1), i => gap(recent[i], recent[i + 1], time_off))
 }
 
 // Whether `days` would be at `place`, counting from 0, if the gaps were put in order.
@@ -85,18 +93,18 @@ fn median_in_half_days(gaps: [Int]) -> Int {
 }
 
 // `orders` has the oldest first.
-pub fn rhythm_of(orders: [Day], closures: [Span], today: Day) -> Rhythm? {
+pub fn rhythm_of(orders: [Day], time_off: TimeOff, today: Day) -> Rhythm? {
   claim (result is none) == (orders.size < 3)
   claim if result is some(rhythm) {
-    rhythm.usual_gap == median_in_half_days(recent_gaps(orders, closures))
+    rhythm.usual_gap == median_in_half_days(recent_gaps(orders, time_off))
       and rhythm.silence
-        == range_list(orders[orders.size - 1] + 1, today + 1).count(day => is_open(day, closures))
+        == range_list(orders[orders.size - 1] + 1, today + 1).count(day => is_open(day, time_off))
   }
 
   if orders.size < min_orders { return none }
   Rhythm {
-    usual_gap: median_in_half_days(recent_gaps(orders, closures)),
-    silence: open_days(orders[orders.size - 1] + 1, today + 1, closures),
+    usual_gap: median_in_half_days(recent_gaps(orders, time_off)),
+    silence: open_days(orders[orders.size - 1] + 1, today + 1, time_off),
   }
 }
 
@@ -145,8 +153,8 @@ pub proof fn ranks_are_fair(a: Rhythm, b: Rhythm) {
 }
 
 // What must never happen to a seller who relies on the flags, whatever the dates are.
-pub proof fn flags_are_fair(orders: [Day], closures: [Span], today: Day) {
-  spec is_flagged = pace_of(rhythm_of(orders, closures, today)).is_flagged()
+pub proof fn flags_are_fair(orders: [Day], time_off: TimeOff, today: Day) {
+  spec is_flagged = pace_of(rhythm_of(orders, time_off, today)).is_flagged()
 
   // A new buyer isn't chased.
   claim if orders.size < 3 { not is_flagged }
@@ -154,19 +162,19 @@ pub proof fn flags_are_fair(orders: [Day], closures: [Span], today: Day) {
   // Nor is one who ordered today or yesterday, or has been closed ever since their last order.
   claim if orders.last() is some(last) and today <= last + 1 { not is_flagged }
   claim if orders.last() is some(last)
-      and closures.any(it => it.first <= last + 1 and today <= it.last) {
+      and time_off.closures.any(it => it.first <= last + 1 and today <= it.last) {
     not is_flagged
   }
 
   // Nor is one who has waited this long, or longer, in most of their recent gaps.
-  spec gaps = recent_gaps(orders, closures)
-  claim if rhythm_of(orders, closures, today) is some(rhythm)
+  spec gaps = recent_gaps(orders, time_off)
+  claim if rhythm_of(orders, time_off, today) is some(rhythm)
       and 2 * gaps.count(days => days >= rhythm.silence) > gaps.size {
     not is_flagged
   }
 
   // Nobody is missed who has been silent for longer than most of their recent gaps.
-  claim if rhythm_of(orders, closures, today) is some(rhythm)
+  claim if rhythm_of(orders, time_off, today) is some(rhythm)
       and 2 * gaps.count(days => days < rhythm.silence) > gaps.size {
     is_flagged
   }

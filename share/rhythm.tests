@@ -1,5 +1,7 @@
+import ./week { days_off }
+
 fn usual_gap_in_days(orders: [Day], closures: [Span] = []) -> F64? {
-  rhythm_of(orders, closures, 1_000).map(rhythm => F64(rhythm.usual_gap) / 2.0)
+  rhythm_of(orders, TimeOff { closures }, 1_000).map(rhythm => F64(rhythm.usual_gap) / 2.0)
 }
 
 fn pace_after(silence: Size, usual_gap: Int) -> Pace {
@@ -28,8 +30,20 @@ test "closed days are left out of the gaps and of the silence, once each" {
     Span { first: 8, last: 15 },
     Span { first: 30, last: 99 },
   ]
-  expect rhythm_of([0, 21, 28], closures, 60) == Rhythm { usual_gap: 14, silence: 1 }
-  expect rhythm_of([0, 21, 28], closures, 100) == Rhythm { usual_gap: 14, silence: 2 }
+  expect rhythm_of([0, 21, 28], TimeOff { closures }, 60) == Rhythm { usual_gap: 14, silence: 1 }
+  expect rhythm_of([0, 21, 28], TimeOff { closures }, 100) == Rhythm { usual_gap: 14, silence: 2 }
+}
+
+// Day 4 is a Monday.
+test "a day off is left out every week, and only once if it's in a closure too" {
+  weekends = TimeOff { weekly: days_off("Sat Sun") }
+  expect rhythm_of([4, 11, 18], weekends, 24) == Rhythm { usual_gap: 10, silence: 4 }
+  with_closure = TimeOff { ..weekends, closures: [Span { first: 22, last: 25 }] }
+  expect rhythm_of([4, 11, 18], with_closure, 26) == Rhythm { usual_gap: 10, silence: 4 }
+}
+
+test "the day of an order counts even if it's a day off" {
+  expect recent_gaps([8, 9, 10, 11], TimeOff { weekly: days_off("Sat Sun") }) == [1, 1, 1]
 }
 
 test "orders that come during a closure are still a day apart" {
@@ -56,18 +70,21 @@ test "buyers rank by their own pace, and quiet ones first" {
 
 type SmallDay = Int where 0 <= it < 40
 
-// The model crosses the closed days off a calendar, and walks through what's left.
+// The model crosses the days off and the closed days off a calendar, and walks through what's left.
 test "matches a walk through the calendar" (
   ordered: List<SmallDay>,
   closed: List<(SmallDay, SmallDay)>,
+  weekly: DaysOff,
 ) {
+  DaysOff { monday, tuesday, wednesday, thursday, friday, saturday, sunday } = weekly
+  is_off = [thursday, friday, saturday, sunday, monday, tuesday, wednesday]
   var orders = List<Day>(), gaps = List<Int>(), silence = 0
   for day in 0..=45 {
     if ordered.any(it => it == day) {
       if not orders.is_empty() { gaps.push(silence + 1) }
       orders.push(day)
       silence = 0
-    } else if closed.all(((first, last)) => day < first or day > last) {
+    } else if not is_off[day % 7] and closed.all(((first, last)) => day < first or day > last) {
       silence += 1
     }
   }
@@ -75,7 +92,8 @@ test "matches a walk through the calendar" (
   while gaps.size > 8 { _ = gaps.remove(0) }
   gaps.sort()
   while gaps.size > 2 { gaps = copy gaps[1..gaps.size - 1] }
-  found = rhythm_of(orders, closed.map(((first, last)) => Span { first, last }), 45)
+  closures = closed.map(((first, last)) => Span { first, last })
+  found = rhythm_of(orders, TimeOff { weekly, closures }, 45)
   if orders.size < 3 {
     expect found is none
   } else {

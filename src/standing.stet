@@ -1,6 +1,6 @@
 // Where a buyer stands today. This feeds their saved orders and closures to share/rhythm.stet.
 import time { Date }
-import ../share/rhythm { Rhythm, Span }
+import ../share/rhythm { Rhythm, Span, TimeOff }
 import ../share/terms { Status }
 import ./state { ClosedFollowUp, Closure, State }
 
@@ -17,7 +17,7 @@ pub data Standing {
 
 pub fn standing_of(db: State, buyer_id: Str, today: Date) -> Standing {
   claim result.rhythm
-    == rhythm.rhythm_of(recent_orders(db, buyer_id), closures_of(db, buyer_id), today.day_number())
+    == rhythm.rhythm_of(recent_orders(db, buyer_id), time_off_of(db, buyer_id), today.day_number())
   claim (result.rhythm is none) == (db.orders.count_under(buyer_id) < 3)
   claim (result.status is :lost) == is_lost(db, buyer_id)
   claim if result.status is not :lost {
@@ -27,8 +27,8 @@ pub fn standing_of(db: State, buyer_id: Str, today: Date) -> Standing {
       and (result.status is :steady) == (pace is :steady)
   }
 
-  (orders, closures) = (recent_orders(db, buyer_id), closures_of(db, buyer_id))
-  found = rhythm.rhythm_of(orders, closures, today.day_number())
+  (orders, time_off) = (recent_orders(db, buyer_id), time_off_of(db, buyer_id))
+  found = rhythm.rhythm_of(orders, time_off, today.day_number())
   Standing {
     status: if current_loss(db, buyer_id) is not none {
       :lost
@@ -36,9 +36,9 @@ pub fn standing_of(db: State, buyer_id: Str, today: Date) -> Standing {
       status_at(rhythm.pace_of(found))
     },
     rhythm: found,
-    gaps: describe_gaps(orders, closures),
+    gaps: describe_gaps(orders, time_off),
     last_order: orders.last().map(day => Date.from_day_number(day)),
-    closed_until: closed_until(closures, today),
+    closed_until: closed_until(closures_of(db, buyer_id), today),
   }
 }
 
@@ -66,7 +66,7 @@ pub fn is_flagged(db: State, buyer_id: Str, today: Date) -> Bool {
   status = standing_of(db, buyer_id, today).status
   proof rhythm.flags_are_fair(
     recent_orders(db, buyer_id),
-    closures_of(db, buyer_id),
+    time_off_of(db, buyer_id),
     today.day_number(),
   )
   status is :quiet | :late
@@ -160,6 +160,10 @@ fn recent_orders(db: State, buyer_id: Str) -> List<rhythm.Day> {
   days.map(day => day.day_number()).reversed()
 }
 
+fn time_off_of(db: State, buyer_id: Str) -> TimeOff {
+  TimeOff { closures: closures_of(db, buyer_id) }
+}
+
 fn closures_of(db: State, buyer_id: Str) -> List<Span> {
   claim every id: Text {
     if db.closures.row((buyer_id, id)) is some(closure) { result.has(span_of(closure)) }
@@ -180,10 +184,10 @@ spec fn span_of(closure: Closure) -> Span {
   Span { first: closure.first.day_number(), last: closure.last.day_number() }
 }
 
-fn describe_gaps(orders: [rhythm.Day], closures: [Span]) -> List<Gap> {
+fn describe_gaps(orders: [rhythm.Day], time_off: TimeOff) -> List<Gap> {
   List.filled_by(max(0, orders.size - 1), i => {
     (earlier, later) = (orders[i], orders[i + 1])
-    days = rhythm.gap(earlier, later, closures)
+    days = rhythm.gap(earlier, later, time_off)
     Gap { ended_on: Date.from_day_number(later), days, closed_days: later - earlier - days }
   })
 }

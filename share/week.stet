@@ -1,0 +1,51 @@
+// The days of the week, and which of them a buyer or the farm has off.
+
+pub table Weekday | label: Str  | short: Str {
+  monday          | "Monday"    | "Mon"
+  tuesday         | "Tuesday"   | "Tue"
+  wednesday       | "Wednesday" | "Wed"
+  thursday        | "Thursday"  | "Thu"
+  friday          | "Friday"    | "Fri"
+  saturday        | "Saturday"  | "Sat"
+  sunday          | "Sunday"    | "Sun"
+}
+
+// Day 0 is 1 January 1970, which was a Thursday.
+pub fn weekday_of(day: Int) -> Weekday { Weekday.all[(day.floor_mod(7) + 3) % 7] }
+
+// Each day is a field, so that a form can merge two people's changes to different days.
+pub data DaysOff {
+  monday: Bool = false,
+  tuesday: Bool = false,
+  wednesday: Bool = false,
+  thursday: Bool = false,
+  friday: Bool = false,
+  saturday: Bool = false,
+  sunday: Bool = false,
+}
+
+pub fn DaysOff.has(self, day: Weekday) -> Bool {
+  match day {
+    :monday => @monday
+    :tuesday => @tuesday
+    :wednesday => @wednesday
+    :thursday => @thursday
+    :friday => @friday
+    :saturday => @saturday
+    :sunday => @sunday
+  }
+}
+
+pub fn DaysOff.union(self, other: DaysOff) -> DaysOff {
+  claim every day: Weekday { result.has(day) == (@has(day) or other.has(day)) }
+
+  DaysOff {
+    monday: @monday or other.monday,
+    tuesday: @tuesday or other.tuesday,
+    wednesday: @wednesday or other.wednesday,
+    thursday: @thursday or other.thursday,
+    friday: @friday or other.friday,
+    saturday: @saturday or other.saturday,
+    sunday: @sunday or other.sunday,
+  }
+}
