@@ -49,3 +49,6 @@ pub fn DaysOff.union(self, other: DaysOff) -> DaysOff {
     sunday: @sunday or other.sunday,
   }
 }
+
+// With one day a week, a buyer who had stopped would take four weeks to turn quiet.
+pub fn DaysOff.leaves_two_days(self) -> Bool { Weekday.all.count(day => not @has(day)) >= 2 }

@@ -21,6 +21,7 @@ export mutation delete_buyer(staff: Staff, edit db: State, seen: Seen<AtStake>) 
   seen.check_unchanged(describe(db, id, access.buyer_for_owner(db, staff, id).details.name))
   db.buyers.remove(id)
   db.open_follow_ups.remove(id)
+  db.weeks.remove(id)
   _ = db.orders.remove_range(:under(id))
   _ = db.closures.remove_range(:under(id))
   _ = db.check_ins.remove_range(:under(id))

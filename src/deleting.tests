@@ -2,6 +2,7 @@ import test_tabs { css }
 import server/scenarios { StoredRow, stored_rows }
 import ./check_ins
 import ./closures
+import ./days_off { set_days_off }
 import ./farm { at_the_farm, days_ago }
 import ./losses
 import ./orders
@@ -11,6 +12,7 @@ test "deleting a buyer removes all that's theirs, and nothing else" with scenari
     (_, (buyer, id)) = (farm.buyer("Sklep", ordered: [1]), farm.followed_up("Bistro"))
     farm.ania.send(Server.closures.add(buyer, days_ago(1), days_ago(0), ""))
     farm.ania.send(Server.check_ins.record(buyer, days_ago(1), :spoke, ""))
+    set_days_off(farm, buyer, "Sun")
     if each(false, true) {
       farm.ania.send(Server.losses.mark_lost(buyer, id, :price, ""))
     }
@@ -20,7 +22,9 @@ test "deleting a buyer removes all that's theirs, and nothing else" with scenari
     expect tab.has_text(css("dialog"), "Their 3 orders")
     tab.click("Delete for good")
     expect tab.texts(css(".row-link")) == ["Sklep"] and stored_rows("orders").size == 1
-    for table in ["closures", "check_ins", "open_follow_ups", "closed_follow_ups", "explanations"] {
+    for table in [
+      "closures", "weeks", "check_ins", "open_follow_ups", "closed_follow_ups", "explanations",
+    ] {
       expect stored_rows(table).is_empty()
     }
 

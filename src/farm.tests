@@ -2,6 +2,7 @@
 import time { Date }
 import server/scenarios { TestClient }
 import ../share/buyer_details { Details }
+import ../share/terms { Status }
 import ./account { signed_in }
 import ./buyers
 import ./main { play }
@@ -50,4 +51,11 @@ pub fn Farm.followed_up(self, name: Str) -> (Text, Text) {
 // Returns the name of whoever has the buyer's open follow-up.
 pub fn Farm.seller_of(self, buyer_id: Str) -> Text? {
   @owner.send(Server.buyers.profile(buyer_id)).follow_up?.seller
+}
+
+// Gives the buyer's status, and their usual gap and silence in days.
+pub fn Farm.rhythm_of(self, buyer_id: Str) -> (Status, F64, Int) {
+  standing = @owner.send(Server.buyers.profile(buyer_id)).standing
+  rhythm = standing.rhythm else panic("they have three orders")
+  (standing.status, F64(rhythm.usual_gap) / 2.0, rhythm.silence)
 }

@@ -11,6 +11,7 @@ import ./calendar
 import ./history
 import ./orders
 import ./closures
+import ./days_off
 import ./quiet
 import ./follow_ups
 import ./team
@@ -34,6 +35,7 @@ pub fn add(edit router: backend.Router) {
   history.add_routes(edit router)
   orders.add_routes(edit router)
   closures.add_routes(edit router)
+  days_off.add_routes(edit router)
   quiet.add_routes(edit router)
   follow_ups.add_routes(edit router)
   team.add_routes(edit router)

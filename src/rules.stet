@@ -18,6 +18,7 @@ pub State is saved_state.Stored {
       open_follow_ups: _,
       closed_follow_ups: _,
       explanations: _,
+      weeks: _,
     } = after
 
     is_owner = roles.is_owner(tx.role)
@@ -135,6 +136,10 @@ pub State is saved_state.Stored {
     kept_reasons = checks.keeps_rule("every loss has a reason, and nothing else has", are_explained)
     proved require kept_reasons
 
+    have_two = leaves_everyone_two_days(before, after)
+    kept_two = checks.keeps_rule("every buyer has two days a week that aren't days off", have_two)
+    proved require kept_two
+
     // Those look only at the rows that changed, and this shows that they keep `is_valid` true of
     // all.
     proved require if before.is_valid() and checks.have_passed() { after.is_valid() }
@@ -159,6 +164,7 @@ fn State.has_nothing_on(self, buyer_id: Str) -> Bool {
     and not @open_follow_ups.has(buyer_id)
     and @closed_follow_ups.count_under(buyer_id) == 0
     and @explanations.count_under(buyer_id) == 0
+    and not @weeks.has(buyer_id)
 }
 
 fn adds_only_to_buyers_in_the_book(before: State, after: State) -> Bool {
@@ -180,6 +186,13 @@ fn adds_only_to_buyers_in_the_book(before: State, after: State) -> Bool {
       before.closed_follow_ups,
       (key, _, now) => now is none or buyers.has(key.0),
     )
+    and after.weeks.all_changes(before.weeks, (id, _, now) => now is none or buyers.has(id))
+}
+
+fn leaves_everyone_two_days(before: State, after: State) -> Bool {
+  after.weeks.all_changes(before.weeks, (_, _, now) => {
+    now is not some(week) or week.days_off.leaves_two_days()
+  })
 }
 
 // Someone who respells their name doesn't get a new one.

@@ -1,11 +1,11 @@
-// Where a buyer stands today. This feeds their saved orders and closures to share/rhythm.stet.
+// Where a buyer stands today. This feeds their saved orders and time off to share/rhythm.stet.
 import time { Date }
 import ../share/rhythm { Rhythm, Span, TimeOff }
 import ../share/terms { Status }
 import ./state { ClosedFollowUp, Closure, State }
 
-// `days` leaves out the `closed_days`.
-pub data Gap { key ended_on: Date, days: Int, closed_days: Int }
+// `days` and `left_out` add up to the days since the order before.
+pub data Gap { key ended_on: Date, days: Int, left_out: Int }
 
 pub data Standing {
   status: Status,
@@ -161,7 +161,7 @@ fn recent_orders(db: State, buyer_id: Str) -> List<rhythm.Day> {
 }
 
 fn time_off_of(db: State, buyer_id: Str) -> TimeOff {
-  TimeOff { closures: closures_of(db, buyer_id) }
+  TimeOff { weekly: db.days_off_of(buyer_id), closures: closures_of(db, buyer_id) }
 }
 
 fn closures_of(db: State, buyer_id: Str) -> List<Span> {
@@ -188,7 +188,7 @@ fn describe_gaps(orders: [rhythm.Day], time_off: TimeOff) -> List<Gap> {
   List.filled_by(max(0, orders.size - 1), i => {
     (earlier, later) = (orders[i], orders[i + 1])
     days = rhythm.gap(earlier, later, time_off)
-    Gap { ended_on: Date.from_day_number(later), days, closed_days: later - earlier - days }
+    Gap { ended_on: Date.from_day_number(later), days, left_out: later - earlier - days }
   })
 }
 

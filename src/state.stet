@@ -14,6 +14,7 @@ import ./roles
 import ./roles { Role }
 import ./standing { has_ordered_since, is_back, is_flagged, last_order, latest_closed_id }
 import ../share/terms { CallResult, LossReason }
+import ../share/week { DaysOff }
 
 pub type UserName = Text
   where not it.is_blank() and it.char_count() <= 100, "Enter a name of up to 100 characters."
@@ -30,6 +31,8 @@ pub data Order { note: Note, entered_by: Text }
 
 // A closure includes its first and last days.
 pub data Closure { first: Date, last: Date, reason: ShortText } where first <= last
+
+pub data Week { days_off: DaysOff }
 
 pub data CheckIn { outcome: CallResult, note: Note, entered_by: Text }
 
@@ -57,9 +60,15 @@ pub type State {
   pub closed_follow_ups: store.Table<(Text, Text), ClosedFollowUp> = store.Table(),
   // By the same key. Each belongs to whoever wrote it, and is read through access.stet.
   pub explanations: store.Table<(Text, Text), Private<Explanation>> = store.Table(),
+  // By buyer. One who has no row has no days off.
+  pub weeks: store.Table<Text, Week> = store.Table(),
 }
 
 pub State is store.Tables
+
+pub fn State.days_off_of(self, buyer_id: Str) -> DaysOff {
+  @weeks.get(buyer_id)?.days_off else DaysOff {}
+}
 
 pub const database = saved_state.Database<State>.new()
 

@@ -1,11 +1,14 @@
 // These tests break each rule in `State.rules` on purpose. The mutations never do, so nothing else
 // would notice if a rule were weakened or removed.
+import ../share/week { days_off }
 
 const today = Date { year: 2027, month: 3, day: 1 }
 
 fn february(day: time.Day) -> Date { Date { year: 2027, month: 2, day } }
 
 fn order_by(who: Str) -> Order { Order { note: "", entered_by: who } }
+
+fn week_without(names: Str) -> Week { Week { days_off: days_off(names) } }
 
 // Ania has entered three orders from a bistro.
 fn book() -> State {
@@ -117,6 +120,22 @@ test "nothing is entered for a buyer who isn't in the book" {
   expect broken_by("ania", book(), db => db.closures.put(("sklep", "1"), closure_until(today)))
     == rule
   expect broken_by("ania", book(), db => db.check_ins.put(("sklep", today, "1"), call)) == rule
+  expect broken_by("ania", book(), db => db.weeks.put("sklep", week_without("Sun"))) == rule
+}
+
+const two_days = "every buyer has two days a week that aren't days off"
+
+test "a buyer's days off leave them two days" {
+  expect broken_by(
+    "ania",
+    book(),
+    db => db.weeks.put("bistro", week_without("Mon Tue Wed Thu Fri")),
+  ) is none
+  expect broken_by(
+    "owner",
+    book(),
+    db => db.weeks.put("bistro", week_without("Mon Tue Wed Thu Fri Sun")),
+  ) == two_days
 }
 
 test "the same three rules hold for calls" {
@@ -373,9 +392,10 @@ test "only the latest follow-up is reopened" {
 }
 
 test "a deleted buyer leaves nothing in any table" {
-  left = each("", "closures", "calls", "open", "ended", "reasons")
+  left = each("", "closures", "calls", "open", "ended", "reasons", "days off")
   var full = if left == "open" { followed_up() } else { lost() }
   full.closures.put(("bistro", "1"), closure_until(today))
+  full.weeks.put("bistro", week_without("Sun"))
   full.check_ins.put(("bistro", today, "1"), CheckIn {
     outcome: :spoke,
     note: "",
@@ -386,6 +406,7 @@ test "a deleted buyer leaves nothing in any table" {
     db.buyers.remove("bistro")
     _ = db.orders.remove_range(:all)
     if left != "closures" { _ = db.closures.remove_range(:all) }
+    if left != "days off" { db.weeks.remove("bistro") }
     if left != "calls" { _ = db.check_ins.remove_range(:all) }
     if left != "ended" { _ = db.closed_follow_ups.remove_range(:all) }
     if left != "reasons" { _ = db.explanations.remove_range(:all) }

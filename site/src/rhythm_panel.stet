@@ -53,7 +53,7 @@ pub view GapChart(standing: Standing, rhythm: Rhythm) {
         for gap in standing.gaps {
           <Bar days={gap.days} tallest={@tallest}>
             {wording.short_date(gap.ended_on)}
-            if gap.closed_days > 0 { <span class="closed">"+{gap.closed_days} closed"</span> }
+            if gap.left_out > 0 { <span class="closed">"+{gap.left_out} closed"</span> }
           </Bar>
         }
         <Bar days={rhythm.silence} tallest={@tallest} class="now is-{standing.status.name}">
