@@ -1,9 +1,24 @@
 // The days of the week on which a buyer doesn't order.
 import calls { Edit }
-import server/backend { User }
-import ../share/week { DaysOff }
+import server/backend { Now, User }
+import ../share/week { DaysOff, Weekday, weekday_of }
 import ./access
+import ./calendar
 import ./state { State, Week }
+
+// `order_counts` has Monday's first, and covers the last twelve weeks, which end with today.
+pub data BuyerWeek { days_off: DaysOff, order_counts: List<Int> }
+
+export query of_buyer(user: User, db: State, now: Now, buyer_id: Text) -> BuyerWeek {
+  _ = access.buyer(db, user, buyer_id)
+  since = calendar.farm_date(now).plus_days(1 - 12 * 7) else panic("today isn't in the year 0")
+  recent = db.orders.all().under(buyer_id).from((buyer_id, since)).keys()
+  weekdays = recent.map(key => weekday_of(key.1.day_number()))
+  BuyerWeek {
+    days_off: db.days_off_of(buyer_id),
+    order_counts: Weekday.all.map(day => weekdays.count(it => it == day)),
+  }
+}
 
 export mutation set(user: User, edit db: State, buyer_id: Text, change: Edit<DaysOff>) -> DaysOff {
   _ = access.buyer(db, user, buyer_id)

@@ -1,5 +1,6 @@
+import test_tabs { css, wait }
 import server/scenarios { move_clock, stored_rows }
-import ../share/week { days_off }
+import ../share/week { Weekday, days_off }
 import ./farm { Farm, at_the_farm, days_ago }
 import ./follow_ups
 import ./losses
@@ -88,5 +89,78 @@ test "days off don't undo a loss" with scenarios {
     set_days_off(farm, buyer, "Mon Tue Wed Thu Fri")
     expect farm.rhythm_of(buyer).0 is :lost
     expect farm.owner.send(Server.results.within(:all_time)) == before
+  })
+}
+
+test "a seller chooses days off by the orders on each day, and sees what's left out"
+    with scenarios, test_tabs {
+  at_the_farm(farm => {
+    tab = farm.marek.open_tab("/buyers/{canteen(farm)}")
+    expect tab.texts(css(".week strong")) == ["4", "4", "4", "0", "0", "0", "0"]
+    expect tab.count(css(".left-out")) == 0
+    tab.click("Choose days off")
+    expect tab.texts(css(".day-box small"))[2..4] == ["4 orders", "0 orders"]
+    for day in ["Thursday", "Friday", "Saturday", "Sunday"] { tab.click(day) }
+    tab.click("Save days off")
+    expect tab.texts(css(".week .is-off .sr-only")) == ["Thursday", "Friday", "Saturday", "Sunday"]
+    expect tab.texts(css("header .badge")) == ["On rhythm"]
+    expect tab.texts(css(".stats dd"))[..5]
+      == ["1 day", "Median of 8 gaps", "1 day", "Within their usual gap", "4 days left out"]
+    expect tab.texts(css(".gap-chart small")) == [
+      "9 Feb", "10 Feb", "15 Feb 4 left out", "16 Feb", "17 Feb", "22 Feb 4 left out", "23 Feb",
+      "24 Feb", "So far 4 left out",
+    ]
+  })
+}
+
+test "each box saves its own day" with scenarios, test_tabs {
+  at_the_farm(farm => {
+    tab = farm.marek.open_tab("/buyers/{farm.buyer("Bistro")}")
+    for day in Weekday.all {
+      for expected in [day.label, ""] {
+        tab.click("Choose days off")
+        tab.click(day.label)
+        tab.click("Save days off")
+        expect tab.texts(css(".week .is-off .sr-only")).join(" ") == expected
+      }
+    }
+  })
+}
+
+test "the orders that are counted are the buyer's, today and in the 83 days before" with scenarios {
+  at_the_farm(farm => {
+    ids = ["Bar", "Bistro", "Sklep"].map(name => farm.buyer(name, ordered: [0, 1, 8, 83, 84, 85]))
+    expect farm.ania.send(Server.days_off.of_buyer(ids[1])).order_counts == [1, 1, 0, 0, 0, 0, 2]
+  })
+}
+
+test "days off change the ranking, and an out-of-date screen doesn't undo them"
+    with scenarios, test_tabs {
+  at_the_farm(farm => {
+    weekdays = [28, 27, 26, 25, 24, 21, 20, 19, 18, 17, 14, 13, 12, 11, 10]
+    hotel = farm.buyer("Hotel", ordered: weekdays)
+    _ = farm.buyer("Bar", ordered: [20, 18, 16])
+    first = farm.owner.open_tab("/")
+    expect first.texts(css(".quiet h3, .times")) == ["10.0×", "Hotel", "8.0×", "Bar"]
+
+    tabs = [farm.ania.open_tab("/buyers/{hotel}"), farm.marek.open_tab("/buyers/{hotel}")]
+    for tab in tabs { tab.click("Choose days off") }
+    tabs[1].click("Monday")
+    is_cut_off = each(false, true)
+    if is_cut_off { tabs[1].set_network(:offline) }
+    for target in ["Saturday", "Sunday", "Save days off"] { tabs[0].click(target) }
+    wait(3s)
+    expect first.texts(css(".quiet h3, .times")) == ["8.0×", "Bar", "6.0×", "Hotel"]
+
+    // The first press stops to show Ania's change.
+    tabs[1].click("Save days off")
+    tabs[1].set_network(:ok)
+    wait(20s)
+    expect tabs[1].has_text(css("dialog"), "changed")
+    expect farm.ania.send(Server.days_off.of_buyer(hotel)).days_off == days_off("Sat Sun")
+    tabs[1].click("Save days off")
+    expect farm.ania.send(Server.days_off.of_buyer(hotel)).days_off == days_off("Mon Sat Sun")
+    expect set_days_off(farm, hotel, "Mon") fails e
+      and e.message.contains("changed since you saw it")
   })
 }

@@ -10,7 +10,8 @@ pub data Gap { key ended_on: Date, days: Int, left_out: Int }
 pub data Standing {
   status: Status,
   rhythm: Rhythm?,
-  gaps: List<Gap>,  // the recent ones, oldest first
+  gaps: List<Gap>,           // the recent ones, oldest first
+  left_out_of_silence: Int,  // 0 if they have no rhythm
   last_order: Date?,
   closed_until: Date?,
 }
@@ -37,6 +38,10 @@ pub fn standing_of(db: State, buyer_id: Str, today: Date) -> Standing {
     },
     rhythm: found,
     gaps: describe_gaps(orders, time_off),
+    left_out_of_silence: match (found, orders.last()) {
+      (some(known), some(last)) => today.day_number() - last - known.silence
+      else => 0
+    },
     last_order: orders.last().map(day => Date.from_day_number(day)),
     closed_until: closed_until(closures_of(db, buyer_id), today),
   }

@@ -14,11 +14,11 @@ test "a buyer's page shows their gaps, without the days they were closed"
     tab = farm.ania.open_tab("/buyers/{id}")
     expect figures(tab) == [
       "7.5 days", "Median of 4 gaps",
-      "15 days", "7.5 days beyond, 2.0× usual",
+      "15 days", "7.5 days beyond, 2.0× usual", "4 days left out",
       "10 Feb", "19 days ago",
     ]
     expect tab.texts(css(".gap-chart .days")) == ["6", "7", "8", "9", "15"]
-    expect tab.texts(css(".gap-chart .closed")) == ["+14 closed"]
+    expect tab.texts(css(".gap-chart .left-out")) == ["14 left out", "4 left out"]
     expect tab.attribute(css(".gap-chart .usual"), "style")?.contains("50%") == true
     expect tab.attribute(css(".gap-chart li:first-child .bar"), "style")?.contains("40%") == true
     expect tab.texts(css("header .badge")) == ["Quiet"]

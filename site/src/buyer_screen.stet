@@ -17,6 +17,8 @@ import ../../src/team
 import ./follow_up_panel { FollowUpPanel, LossPanel }
 import ./seller_menu { Crew }
 import ../../src/losses
+import ../../src/days_off
+import ./days_off_panel { DaysOffPanel }
 
 view BuyerScreen(id: Text, edit entries: Size = 12) at "/buyers/{id}" in Shell {
   live me = await Server.account.me()
@@ -25,6 +27,7 @@ view BuyerScreen(id: Text, edit entries: Size = 12) at "/buyers/{id}" in Shell {
   live profile = await Server.buyers.profile(id)
   live newest = await Server.history.newest(id, @entries)
   live announced = await Server.closures.list(id)
+  live week = await Server.days_off.of_buyer(id)
   live loss = await Server.losses.current(id)
   live details = @profile.details
   live standing = @profile.standing
@@ -65,6 +68,7 @@ view BuyerScreen(id: Text, edit entries: Size = 12) at "/buyers/{id}" in Shell {
     </div>
     <div class="details stack sections">
       <Contact id={id} details={@details}/>
+      <DaysOffPanel buyer={named(@profile)} week={@week}/>
       <ClosureList buyer={named(@profile)} listed={@announced}/>
       if @me.is_owner { <DeleteBuyerButton id={id}/> }
     </div>

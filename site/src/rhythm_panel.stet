@@ -16,6 +16,9 @@ pub view RhythmFigures(standing: Standing, today: Date) {
         <dt>"Silent for"</dt>
         <dd>{wording.days(rhythm.silence)}</dd>
         <dd class={standing.status.tone}>{verdict(rhythm)}</dd>
+        if standing.left_out_of_silence > 0 {
+          <dd>"{wording.days(standing.left_out_of_silence)} left out"</dd>
+        }
       </div>
     } else {
       <div><dt>"Usual gap"</dt><dd>"Not known yet"</dd><dd>"It takes three orders"</dd></div>
@@ -53,15 +56,20 @@ pub view GapChart(standing: Standing, rhythm: Rhythm) {
         for gap in standing.gaps {
           <Bar days={gap.days} tallest={@tallest}>
             {wording.short_date(gap.ended_on)}
-            if gap.left_out > 0 { <span class="closed">"+{gap.left_out} closed"</span> }
+            <LeftOut days={gap.left_out}/>
           </Bar>
         }
         <Bar days={rhythm.silence} tallest={@tallest} class="now is-{standing.status.name}">
           "So far"
+          <LeftOut days={standing.left_out_of_silence}/>
         </Bar>
       </ol>
     </div>
   </section>
+}
+
+view LeftOut(days: Int) {
+  if days > 0 { <span class="left-out">"{days} left out"</span> }
 }
 
 view Bar(days: Int, tallest: Int, children: view(), ...li) {

@@ -1,5 +1,5 @@
 // A buyer's rhythm at a glance: a dot for each recent order, and then a ring for each one that
-// would have come by now. Closed days take up no room.
+// would have come by now. Days that are left out take up no room.
 import ../../share/rhythm { Rhythm }
 import ../../src/standing { Gap }
 
