@@ -1,4 +1,4 @@
-import ./week { days_off }
+import ./week { off_on }
 
 fn usual_gap_in_days(orders: [Day], closures: [Span] = []) -> F64? {
   rhythm_of(orders, TimeOff { closures }, 1_000).map(rhythm => F64(rhythm.usual_gap) / 2.0)
@@ -36,14 +36,14 @@ test "closed days are left out of the gaps and of the silence, once each" {
 
 // Day 4 is a Monday.
 test "a day off is left out every week, and only once if it's in a closure too" {
-  weekends = TimeOff { weekly: days_off("Sat Sun") }
+  weekends = TimeOff { weekly: off_on("Sat Sun") }
   expect rhythm_of([4, 11, 18], weekends, 24) == Rhythm { usual_gap: 10, silence: 4 }
   with_closure = TimeOff { ..weekends, closures: [Span { first: 22, last: 25 }] }
   expect rhythm_of([4, 11, 18], with_closure, 26) == Rhythm { usual_gap: 10, silence: 4 }
 }
 
 test "the day of an order counts even if it's a day off" {
-  expect recent_gaps([8, 9, 10, 11], TimeOff { weekly: days_off("Sat Sun") }) == [1, 1, 1]
+  expect recent_gaps([8, 9, 10, 11], TimeOff { weekly: off_on("Sat Sun") }) == [1, 1, 1]
 }
 
 test "orders that come during a closure are still a day apart" {

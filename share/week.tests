@@ -1,7 +1,7 @@
 import time { Date }
 
 // The days are given by their short names, as in "Sat Sun".
-pub fn days_off(names: Str) -> DaysOff {
+pub fn off_on(names: Str) -> DaysOff {
   DaysOff {
     monday: names.contains("Mon"),
     tuesday: names.contains("Tue"),
@@ -19,5 +19,5 @@ test "a day's number gives the weekday that the calendar has" (day: time.DayNumb
 
 test "each day off is its own weekday's" {
   day = Weekday.all[each(0..7)]
-  expect Weekday.all.filter(it => days_off(day.short).has(it)) == [day]
+  expect Weekday.all.filter(it => off_on(day.short).has(it)) == [day]
 }

@@ -57,6 +57,7 @@ const only_for_owners: List<Text> = [
   "/_calls/people/*",
   "/_calls/follow_ups/*",
   "/_calls/deleting/*",
+  "/_calls/farm_calendar/set_weekly",
   "/_calls/importing/*",
   "/_calls/losses/reopen",
   "/_calls/results/*",

@@ -7,7 +7,7 @@ import ./calendar
 import ./state { State, Week }
 
 // `order_counts` has Monday's first, and covers the last twelve weeks, which end with today.
-pub data BuyerWeek { days_off: DaysOff, order_counts: List<Int> }
+pub data BuyerWeek { days_off: DaysOff, farm_days_off: DaysOff, order_counts: List<Int> }
 
 export query of_buyer(user: User, db: State, now: Now, buyer_id: Text) -> BuyerWeek {
   _ = access.buyer(db, user, buyer_id)
@@ -16,6 +16,7 @@ export query of_buyer(user: User, db: State, now: Now, buyer_id: Text) -> BuyerW
   weekdays = recent.map(key => weekday_of(key.1.day_number()))
   BuyerWeek {
     days_off: db.days_off_of(buyer_id),
+    farm_days_off: db.farm_week.days_off,
     order_counts: Weekday.all.map(day => weekdays.count(it => it == day)),
   }
 }
@@ -23,7 +24,11 @@ export query of_buyer(user: User, db: State, now: Now, buyer_id: Text) -> BuyerW
 export mutation set(user: User, edit db: State, buyer_id: Text, change: Edit<DaysOff>) -> DaysOff {
   _ = access.buyer(db, user, buyer_id)
   chosen = change.over(db.days_off_of(buyer_id))
-  if not chosen.leaves_two_days() { fail calls.invalid("Leave them at least two days a week.") }
+  if not chosen.union(db.farm_week.days_off).leaves_two_days() {
+    fail calls.invalid(
+      "Leave them at least two days a week that are neither their day off nor the farm's."
+    )
+  }
 
   db.weeks.put(buyer_id, Week { days_off: chosen })
   chosen

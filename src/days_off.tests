@@ -1,6 +1,6 @@
 import test_tabs { css, wait }
 import server/scenarios { move_clock, stored_rows }
-import ../share/week { Weekday, days_off }
+import ../share/week { Weekday, off_on }
 import ./farm { Farm, at_the_farm, days_ago }
 import ./follow_ups
 import ./losses
@@ -12,7 +12,7 @@ import ./buyers
 import ./standing { Gap }
 
 pub fn set_days_off(farm: Farm, buyer: Str, to: Str, from: Str = "") {
-  _ = farm.marek.send(Server.days_off.set(buyer, Edit.of(days_off(from), days_off(to))))
+  _ = farm.marek.send(Server.days_off.set(buyer, Edit.of(off_on(from), off_on(to))))
 }
 
 // They ordered every Monday, Tuesday and Wednesday from 1 to 24 February.
@@ -157,9 +157,9 @@ test "days off change the ranking, and an out-of-date screen doesn't undo them"
     tabs[1].set_network(:ok)
     wait(20s)
     expect tabs[1].has_text(css("dialog"), "changed")
-    expect farm.ania.send(Server.days_off.of_buyer(hotel)).days_off == days_off("Sat Sun")
+    expect farm.ania.send(Server.days_off.of_buyer(hotel)).days_off == off_on("Sat Sun")
     tabs[1].click("Save days off")
-    expect farm.ania.send(Server.days_off.of_buyer(hotel)).days_off == days_off("Mon Sat Sun")
+    expect farm.ania.send(Server.days_off.of_buyer(hotel)).days_off == off_on("Mon Sat Sun")
     expect set_days_off(farm, hotel, "Mon") fails e
       and e.message.contains("changed since you saw it")
   })

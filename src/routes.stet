@@ -12,6 +12,7 @@ import ./history
 import ./orders
 import ./closures
 import ./days_off
+import ./farm_calendar
 import ./quiet
 import ./follow_ups
 import ./team
@@ -36,6 +37,7 @@ pub fn add(edit router: backend.Router) {
   orders.add_routes(edit router)
   closures.add_routes(edit router)
   days_off.add_routes(edit router)
+  farm_calendar.add_routes(edit router)
   quiet.add_routes(edit router)
   follow_ups.add_routes(edit router)
   team.add_routes(edit router)

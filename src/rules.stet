@@ -19,6 +19,7 @@ pub State is saved_state.Stored {
       closed_follow_ups: _,
       explanations: _,
       weeks: _,
+      farm_week,
     } = after
 
     is_owner = roles.is_owner(tx.role)
@@ -44,6 +45,11 @@ pub State is saved_state.Stored {
     )
     kept_tidy = tx.keeps_rule("a deleted buyer leaves nothing behind", is_all_gone)
     proved require kept_tidy
+
+    is_same_calendar = farm_week == before.farm_week
+    kept_calendar =
+      tx.keeps_rule("only the owner changes the farm's calendar", is_same_calendar or is_owner)
+    proved require kept_calendar
 
     in_own_name = is_entered_in_own_name(before, after, tx)
     kept_names = tx.keeps_rule("nobody records anything in someone else's name", in_own_name)
@@ -189,9 +195,19 @@ fn adds_only_to_buyers_in_the_book(before: State, after: State) -> Bool {
     and after.weeks.all_changes(before.weeks, (id, _, now) => now is none or buyers.has(id))
 }
 
+// This can be broken by a change to a buyer's days off, or to the farm's. A buyer who has none of
+// their own is left what the farm is.
 fn leaves_everyone_two_days(before: State, after: State) -> Bool {
+  farm = after.farm_week.days_off
+  if farm != before.farm_week.days_off {
+    return farm.leaves_two_days()
+      and after.weeks.all()
+        .to_list()
+        .all(((_, week)) => week.days_off.union(farm).leaves_two_days())
+  }
+
   after.weeks.all_changes(before.weeks, (_, _, now) => {
-    now is not some(week) or week.days_off.leaves_two_days()
+    now is not some(week) or week.days_off.union(farm).leaves_two_days()
   })
 }
 

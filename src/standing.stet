@@ -166,7 +166,10 @@ fn recent_orders(db: State, buyer_id: Str) -> List<rhythm.Day> {
 }
 
 fn time_off_of(db: State, buyer_id: Str) -> TimeOff {
-  TimeOff { weekly: db.days_off_of(buyer_id), closures: closures_of(db, buyer_id) }
+  TimeOff {
+    weekly: db.days_off_of(buyer_id).union(db.farm_week.days_off),
+    closures: closures_of(db, buyer_id),
+  }
 }
 
 fn closures_of(db: State, buyer_id: Str) -> List<Span> {

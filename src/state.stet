@@ -62,6 +62,7 @@ pub type State {
   pub explanations: store.Table<(Text, Text), Private<Explanation>> = store.Table(),
   // By buyer. One who has no row has no days off.
   pub weeks: store.Table<Text, Week> = store.Table(),
+  pub farm_week: Week = Week { days_off: DaysOff {} },
 }
 
 pub State is store.Tables

@@ -1,6 +1,6 @@
 // These tests break each rule in `State.rules` on purpose. The mutations never do, so nothing else
 // would notice if a rule were weakened or removed.
-import ../share/week { days_off }
+import ../share/week { off_on }
 
 const today = Date { year: 2027, month: 3, day: 1 }
 
@@ -8,7 +8,7 @@ fn february(day: time.Day) -> Date { Date { year: 2027, month: 2, day } }
 
 fn order_by(who: Str) -> Order { Order { note: "", entered_by: who } }
 
-fn week_without(names: Str) -> Week { Week { days_off: days_off(names) } }
+fn week_without(names: Str) -> Week { Week { days_off: off_on(names) } }
 
 // Ania has entered three orders from a bistro.
 fn book() -> State {
@@ -136,6 +136,24 @@ test "a buyer's days off leave them two days" {
     book(),
     db => db.weeks.put("bistro", week_without("Mon Tue Wed Thu Fri Sun")),
   ) == two_days
+}
+
+test "the farm's days off leave two days to it and to each buyer, whichever changes last" {
+  (four, six) = ("Mon Tue Wed Thu", "Mon Tue Wed Thu Fri Sat")
+  expect broken_by("owner", State {}, db => db.farm_week.days_off = off_on(six)) == two_days
+  (farms, is_allowed) = each(("Thu Sun", true), ("Sat Sun", false))
+  expected: Text? = if is_allowed { none } else { two_days }
+  var buyer_first = book(), farm_first = book()
+  buyer_first.weeks.put("bistro", week_without(four))
+  farm_first.farm_week.days_off = off_on(farms)
+  expect broken_by("owner", buyer_first, db => db.farm_week.days_off = off_on(farms)) == expected
+  expect broken_by("ania", farm_first, db => db.weeks.put("bistro", week_without(four))) == expected
+}
+
+test "only the owner changes the farm's calendar" {
+  rule = "only the owner changes the farm's calendar"
+  (who, expected) = each(("owner", none), ("ania", some(rule)))
+  expect broken_by(who, book(), db => db.farm_week.days_off = off_on("Sun")) == expected
 }
 
 test "the same three rules hold for calls" {

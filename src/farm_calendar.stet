@@ -1,0 +1,43 @@
+// The farm's own time off, which is left out for every buyer.
+import calls { Edit }
+import server/backend { Staff, User }
+import ../share/buyer_details { name_key }
+import ../share/week { DaysOff }
+import ./access
+import ./state { State }
+
+const max_named = 5
+
+export query weekly(_user: User, db: State) -> DaysOff { db.farm_week.days_off }
+
+export mutation set_weekly(staff: Staff, edit db: State, change: Edit<DaysOff>) -> DaysOff {
+  chosen = change.over(db.farm_week.days_off)
+  if not chosen.leaves_two_days() {
+    fail calls.invalid("The farm has to keep at least two days a week.")
+  }
+
+  in_the_way = db.weeks.all()
+    .to_list()
+    .filter(((_, week)) => not week.days_off.union(chosen).leaves_two_days())
+  if not in_the_way.is_empty() {
+    names = in_the_way.map(((id, _)) => access.buyer_for_owner(db, staff, id).details.name)
+    fail calls.invalid(
+      "That would leave {list_in_words(names)} with fewer than two days a week. Change their days off first."
+    )
+  }
+
+  db.farm_week.days_off = chosen
+  chosen
+}
+
+// As in "Bar, Hotel and Kurka", or five names and "2 more".
+fn list_in_words(names: [Text]) -> Text {
+  var parts = names.sorted_by(name => name_key(name))
+  if names.size > max_named {
+    parts.truncate(max_named)
+    parts.push("{names.size - max_named} more")
+  }
+
+  last = parts.pop() else panic("someone is in the way")
+  if parts.is_empty() { last } else { "{parts.join(", ")} and {last}" }
+}

@@ -1,0 +1,133 @@
+import calls { Seen }
+import tasks
+import test_tabs { css }
+import server/scenarios { kill, move_clock, start }
+import ../share/week { Weekday, off_on }
+import ./buyers
+import ./days_off { set_days_off }
+import ./deleting
+import ./farm { Farm, at_the_farm }
+import ./losses
+
+pub fn set_farm_days_off(farm: Farm, to: Str, from: Str = "") {
+  _ = farm.owner.send(Server.farm_calendar.set_weekly(Edit.of(off_on(from), off_on(to))))
+}
+
+fn farm_days_off(farm: Farm) -> DaysOff { farm.ania.send(Server.farm_calendar.weekly()) }
+
+test "the farm's day off is left out of a buyer's gaps and silence" with scenarios {
+  at_the_farm(farm => {
+    id = farm.buyer("Sklep", ordered: [27, 24, 20, 17, 13, 10, 6, 3])
+    move_clock(24h)
+    expect farm.rhythm_of(id) == (:late, 3.0, 4)
+    set_farm_days_off(farm, "Sun")
+    expect farm.rhythm_of(id) == (:steady, 3.0, 3)
+    gaps = farm.ania.send(Server.buyers.profile(id)).standing.gaps
+    expect gaps.map(gap => gap.days) == [3, 3, 3, 3, 3, 3, 3]
+    move_clock(24h)
+    expect farm.rhythm_of(id) == (:late, 3.0, 4)
+  })
+}
+
+test "neither a seller nor an out-of-date screen changes the farm's days off" with scenarios {
+  at_the_farm(farm => {
+    set_farm_days_off(farm, "Sun")
+    clearing = Server.farm_calendar.set_weekly(Edit.of(off_on("Sun"), DaysOff {}))
+    expect farm.ania.send(clearing) fails e and e.kind is :forbidden
+    expect set_farm_days_off(farm, "Sat") fails e and e.message.contains("changed since you saw it")
+    expect farm_days_off(farm) == off_on("Sun")
+  })
+}
+
+test "two days are left to each buyer, and to the farm in an empty book" with scenarios {
+  at_the_farm(farm => {
+    set_farm_days_off(farm, "Sun")
+    (id, four) = (farm.buyer("Kurka"), "Mon Tue Wed Thu")
+    set_days_off(farm, id, four)
+    expect set_days_off(farm, id, "{four} Fri", from: four) fails e
+      and e.message
+        == "Leave them at least two days a week that are neither their day off nor the farm's."
+    set_days_off(farm, id, "{four} Sun", from: four)
+    expect set_farm_days_off(farm, "Sat Sun", from: "Sun") fails e
+      and e.message
+        == "That would leave Kurka with fewer than two days a week. Change their days off first."
+    expect farm.ania.send(Server.days_off.of_buyer(id)).days_off == off_on("{four} Sun")
+
+    at_stake = farm.owner.send(Server.deleting.at_stake(id))
+    farm.owner.send(Server.deleting.delete_buyer(Seen.of(at_stake)))
+    expect farm_days_off(farm) == off_on("Sun")
+    five = "Wed Thu Fri Sat Sun"
+    set_farm_days_off(farm, five, from: "Sun")
+    expect set_farm_days_off(farm, "Tue {five}", from: five) fails e
+      and e.message == "The farm has to keep at least two days a week."
+    expect farm_days_off(farm) == off_on(five)
+  })
+}
+
+test "a refusal names up to five of the buyers in the way, even lost ones" with scenarios {
+  at_the_farm(farm => {
+    (lost, id) = farm.followed_up("bistro")
+    farm.ania.send(Server.losses.mark_lost(lost, id, :price, ""))
+    set_days_off(farm, lost, "Mon Tue Wed Thu Fri")
+    set_days_off(farm, farm.buyer("Already off on Sundays"), "Wed Thu Fri Sat Sun")
+    for (name, named) in [
+      ("Sklep", "bistro and Sklep"),
+      ("Hotel", "bistro, Hotel and Sklep"),
+      ("Bar", "Bar, bistro, Hotel and Sklep"),
+      ("Kurka", "Bar, bistro, Hotel, Kurka and Sklep"),
+      ("Deli", "Bar, bistro, Deli, Hotel, Kurka and 1 more"),
+      ("Zajazd", "Bar, bistro, Deli, Hotel, Kurka and 2 more"),
+    ] {
+      set_days_off(farm, farm.buyer(name), "Mon Tue Wed Thu Fri")
+      expect set_farm_days_off(farm, "Sun") fails e and e.message.contains("leave {named} with")
+    }
+  })
+}
+
+test "when a seller and the owner each take the last spare day at once, just one gets it"
+    with scenarios {
+  at_the_farm(farm => {
+    set_farm_days_off(farm, "Sun")
+    id = farm.buyer("Kurka")
+    set_days_off(farm, id, "Mon Tue Wed")
+    adding_thursday = Edit.of(off_on("Mon Tue Wed"), off_on("Mon Tue Wed Thu"))
+    adding_saturday = Edit.of(off_on("Sun"), off_on("Sat Sun"))
+    simulate(only: [], () => {
+      (mareks, owners) = tasks.all(
+        () => farm.marek.post_call(Server.days_off.set(id, adding_thursday)),
+        () => farm.owner.post_call(Server.farm_calendar.set_weekly(adding_saturday)),
+      )
+
+      replies = [mareks, owners]
+      expect replies.count(reply => reply.status() == 200) == 1
+      expect replies.count(reply => reply.contains("two days a week")) == 1
+    })
+
+    before = farm.ania.send(Server.days_off.of_buyer(id))
+    left =
+      Weekday.all.filter(day => not before.days_off.has(day) and not before.farm_days_off.has(day))
+    expect left == [:friday, :saturday] or left == [:thursday, :friday]
+    kill()
+    start([])
+    expect farm.ania.send(Server.days_off.of_buyer(id)) == before
+  })
+}
+
+test "a buyer's page marks the farm's days off, which can be theirs too" with scenarios, test_tabs {
+  at_the_farm(farm => {
+    set_farm_days_off(farm, "Sat Sun")
+    tab = farm.marek.open_tab("/buyers/{farm.buyer("Kurka")}")
+    tab.click("Choose days off")
+    expect tab.texts(css(".day-box"))[4..]
+      == ["Friday 0 orders", "Saturday Farm's day off 0 orders", "Sunday Farm's day off 0 orders"]
+    for target in ["Monday", "Tuesday", "Wednesday", "Thursday", "Save days off"] {
+      tab.click(target)
+    }
+
+    expect tab.has_text(css("dialog"), "Leave them at least two days a week")
+    for target in ["Thursday", "Sunday", "Save days off"] { tab.click(target) }
+    expect tab.texts(css(".week li small")) == ["Off", "Off", "Off", "Farm", "Off", "Farm"]
+    expect tab.texts(css(".week .is-off .sr-only"))
+      == ["Monday", "Tuesday", "Wednesday", "Saturday", "Sunday"]
+  })
+}
