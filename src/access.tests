@@ -58,6 +58,8 @@ const only_for_owners: List<Text> = [
   "/_calls/follow_ups/*",
   "/_calls/deleting/*",
   "/_calls/farm_calendar/set_weekly",
+  "/_calls/farm_calendar/add_closure",
+  "/_calls/farm_calendar/remove_closure",
   "/_calls/importing/*",
   "/_calls/losses/reopen",
   "/_calls/results/*",

@@ -9,12 +9,16 @@ import ./state { Closure, State }
 
 pub data ListedClosure { key id: Text, first: Date, last: Date, reason: Text }
 
-// Gives the latest first.
 export query list(user: User, db: State, buyer_id: Text) -> List<ListedClosure> {
   _ = access.buyer(db, user, buyer_id)
-  var closures = db.closures.all().under(buyer_id).map(row => {
-    Closure { first, last, reason } = row.value()
-    ListedClosure { id: row.key().1, first, last, reason }
+  latest_first(db.closures.all().under(buyer_id).map(row => (row.key().1, row.value())))
+}
+
+// Each closure comes with its id.
+pub fn latest_first(saved: [(Text, Closure)]) -> List<ListedClosure> {
+  var closures = saved.map(((id, closure)) => {
+    Closure { first, last, reason } = closure
+    ListedClosure { id, first, last, reason }
   })
 
   closures.sort_by(closure => -closure.first.day_number())
@@ -44,6 +48,11 @@ export mutation add(
   }
 
   _ = access.buyer(db, user, buyer_id)
+  check_dates(first, last)
+  db.closures.insert((buyer_id, tx.new_id()), Closure { first, last, reason })
+}
+
+pub fn check_dates(first: Date, last: Date) {
   calendar.check_year(first, "first")
   if last < first {
     fail calls.invalid("The last day can't be before the first.", field: "last")
@@ -53,8 +62,6 @@ export mutation add(
   if time.days_between(first, last) >= 366 {
     fail calls.invalid("A closure can last a year at most. Check the dates.", field: "last")
   }
-
-  db.closures.insert((buyer_id, tx.new_id()), Closure { first, last, reason })
 }
 
 export mutation remove(user: User, edit db: State, buyer_id: Text, id: Text) {

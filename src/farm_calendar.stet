@@ -1,10 +1,12 @@
 // The farm's own time off, which is left out for every buyer.
 import calls { Edit }
-import server/backend { Staff, User }
-import ../share/buyer_details { name_key }
+import time { Date }
+import server/backend { Staff, Tx, User }
+import ../share/buyer_details { name_key, ShortText }
 import ../share/week { DaysOff }
 import ./access
-import ./state { State }
+import ./closures { check_dates, latest_first, ListedClosure }
+import ./state { Closure, State }
 
 const max_named = 5
 
@@ -41,3 +43,21 @@ fn list_in_words(names: [Text]) -> Text {
   last = parts.pop() else panic("someone is in the way")
   if parts.is_empty() { last } else { "{parts.join(", ")} and {last}" }
 }
+
+export query list_closures(_user: User, db: State) -> List<ListedClosure> {
+  latest_first(db.farm_closures.all().to_list())
+}
+
+export mutation add_closure(
+  _: Staff,
+  edit db: State,
+  edit tx: Tx,
+  first: Date,
+  last: Date,
+  reason: ShortText,
+) {
+  check_dates(first, last)
+  db.farm_closures.insert(tx.new_id(), Closure { first, last, reason })
+}
+
+export mutation remove_closure(_: Staff, edit db: State, id: Text) { db.farm_closures.remove(id) }

@@ -2,15 +2,22 @@ import calls { Seen }
 import tasks
 import test_tabs { css }
 import server/scenarios { kill, move_clock, start }
+import ../share/order_sheet { SheetOrder }
 import ../share/week { Weekday, off_on }
 import ./buyers
 import ./days_off { set_days_off }
 import ./deleting
-import ./farm { Farm, at_the_farm }
+import ./farm { Farm, at_the_farm, days_ago }
+import ./importing
 import ./losses
 
 pub fn set_farm_days_off(farm: Farm, to: Str, from: Str = "") {
   _ = farm.owner.send(Server.farm_calendar.set_weekly(Edit.of(off_on(from), off_on(to))))
+}
+
+// The first and last days are counted back from 1 March.
+fn close_farm(farm: Farm, first: Int, last: Int, reason: Str = "") {
+  farm.owner.send(Server.farm_calendar.add_closure(days_ago(first), days_ago(last), reason))
 }
 
 fn farm_days_off(farm: Farm) -> DaysOff { farm.ania.send(Server.farm_calendar.weekly()) }
@@ -129,5 +136,53 @@ test "a buyer's page marks the farm's days off, which can be theirs too" with sc
     expect tab.texts(css(".week li small")) == ["Off", "Off", "Off", "Farm", "Off", "Farm"]
     expect tab.texts(css(".week .is-off .sr-only"))
       == ["Monday", "Tuesday", "Wednesday", "Saturday", "Sunday"]
+  })
+}
+
+test "a day is left out once, whatever covers it, and for a buyer who comes later too"
+    with scenarios {
+  at_the_farm(farm => {
+    bistro = farm.quiet_buyer("Bistro")
+    expect farm.rhythm_of(bistro) == (:quiet, 7.0, 20)
+    close_farm(farm, 14, 8)
+    expect farm.rhythm_of(bistro) == (:quiet, 7.0, 13)
+    farm.ania.send(Server.closures.add(bistro, days_ago(10), days_ago(5), ""))
+    expect farm.rhythm_of(bistro) == (:late, 7.0, 10)
+    set_farm_days_off(farm, "Sun")
+    expect farm.rhythm_of(bistro) == (:late, 6.0, 8)
+
+    lines = [20, 27, 34].map(days => SheetOrder { buyer: "Nowy", day: days_ago(days) })
+    _ = farm.owner.send(Server.importing.add_orders(lines))
+    imported = farm.owner.send(Server.buyers.names()).first_where(it => it.name == "Nowy")
+    expect farm.rhythm_of(imported?.id else "") == (:quiet, 6.0, 11)
+
+    closure = farm.owner.send(Server.farm_calendar.list_closures())[0]
+    farm.owner.send(Server.farm_calendar.remove_closure(closure.id))
+    expect farm.rhythm_of(bistro) == (:quiet, 6.0, 12)
+  })
+}
+
+test "a seller reads the farm's closures, but can't add or remove one" with scenarios {
+  at_the_farm(farm => {
+    close_farm(farm, 14, 8)
+    listed = farm.ania.send(Server.farm_calendar.list_closures())
+    expect farm.ania.send(Server.farm_calendar.add_closure(days_ago(1), days_ago(0), "")) fails e
+      and e.kind is :forbidden
+    expect farm.ania.send(Server.farm_calendar.remove_closure(listed[0].id)) fails e
+      and e.kind is :forbidden
+    expect farm.owner.send(Server.farm_calendar.list_closures()) == listed
+  })
+}
+
+test "a farm closure can't run backward, last 367 days or start in 1999" with scenarios {
+  at_the_farm(farm => {
+    expect close_farm(farm, 0, 1) fails e and e.message == "The last day can't be before the first."
+    expect close_farm(farm, 0, -366) fails e
+      and e.message == "A closure can last a year at most. Check the dates."
+    expect close_farm(farm, 9922, 9920) fails e
+      and e.message == "Check the year. 1999-12-31 is too long ago."
+    close_farm(farm, 0, -365)
+    close_farm(farm, 9921, 9921)
+    expect farm.owner.send(Server.farm_calendar.list_closures()).size == 2
   })
 }

@@ -20,6 +20,7 @@ pub State is saved_state.Stored {
       explanations: _,
       weeks: _,
       farm_week,
+      farm_closures,
     } = after
 
     is_owner = roles.is_owner(tx.role)
@@ -47,6 +48,7 @@ pub State is saved_state.Stored {
     proved require kept_tidy
 
     is_same_calendar = farm_week == before.farm_week
+      and farm_closures.all_changes(before.farm_closures, (_, was, now) => was == now)
     kept_calendar =
       tx.keeps_rule("only the owner changes the farm's calendar", is_same_calendar or is_owner)
     proved require kept_calendar
@@ -253,7 +255,10 @@ fn is_dated_by(before: State, after: State, today: Date) -> Bool {
 
 fn has_no_slip_in_the_year(before: State, after: State) -> Bool {
   after.orders.all_changes(before.orders, (key, _, order) => order is none or key.1.year >= 2000)
-    and after.closures.all_changes(before.closures, (_, _, now) => {
-      now is not some(closure) or time.days_between(closure.first, closure.last) < 366
-    })
+    and after.closures.all_changes(before.closures, (_, _, now) => is_within_a_year(now))
+    and after.farm_closures.all_changes(before.farm_closures, (_, _, now) => is_within_a_year(now))
+}
+
+fn is_within_a_year(row: Closure?) -> Bool {
+  row is not some(closure) or time.days_between(closure.first, closure.last) < 366
 }

@@ -168,7 +168,7 @@ fn recent_orders(db: State, buyer_id: Str) -> List<rhythm.Day> {
 fn time_off_of(db: State, buyer_id: Str) -> TimeOff {
   TimeOff {
     weekly: db.days_off_of(buyer_id).union(db.farm_week.days_off),
-    closures: closures_of(db, buyer_id),
+    closures: closures_of(db, buyer_id) + farm_closures_of(db),
   }
 }
 
@@ -186,6 +186,12 @@ fn closures_of(db: State, buyer_id: Str) -> List<Span> {
   saved = db.closures.all().under(buyer_id).to_list()
   prove every (key, closure) in saved { key.0 == buyer_id and db.closures.row(key) == closure }
   saved.map(((_, it)) => Span { first: it.first.day_number(), last: it.last.day_number() })
+}
+
+fn farm_closures_of(db: State) -> List<Span> {
+  db.farm_closures.all()
+    .values()
+    .map(it => Span { first: it.first.day_number(), last: it.last.day_number() })
 }
 
 spec fn span_of(closure: Closure) -> Span {

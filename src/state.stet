@@ -63,6 +63,7 @@ pub type State {
   // By buyer. One who has no row has no days off.
   pub weeks: store.Table<Text, Week> = store.Table(),
   pub farm_week: Week = Week { days_off: DaysOff {} },
+  pub farm_closures: store.Table<Text, Closure> = store.Table(),  // by id
 }
 
 pub State is store.Tables

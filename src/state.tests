@@ -111,6 +111,8 @@ test "no order is before 2000, and no closure is over a year" {
 
   expect broken_by("ania", book(), db => db.closures.put(("bistro", "1"), closure_until(last)))
     == expected
+  expect broken_by("owner", book(), db => db.farm_closures.put("1", closure_until(last)))
+    == expected
 }
 
 test "nothing is entered for a buyer who isn't in the book" {
@@ -154,6 +156,14 @@ test "only the owner changes the farm's calendar" {
   rule = "only the owner changes the farm's calendar"
   (who, expected) = each(("owner", none), ("ania", some(rule)))
   expect broken_by(who, book(), db => db.farm_week.days_off = off_on("Sun")) == expected
+  var closed = book()
+  closed.farm_closures.put("1", closure_until(today))
+  expect broken_by(who, closed, db => db.farm_closures.put("2", closure_until(today))) == expected
+  expect broken_by(who, closed, db => db.farm_closures.remove("1")) == expected
+  expect broken_by(who, closed, db => db.farm_closures.put("1", closure_until(Date {
+    ..today,
+    day: 2,
+  }))) == expected
 }
 
 test "the same three rules hold for calls" {
