@@ -61,7 +61,7 @@
 .history .event svg { display: inline; margin-inline-end: .4rem; vertical-align: -.15em }
 
 /* The days of the week */
-.week { display: grid; grid-template-columns: repeat(7, minmax(0, 1fr)); gap: .2rem; max-width: 36rem; margin: 0 0 .5rem; padding: 0; list-style: none }
+.week { display: grid; grid-template-columns: repeat(7, minmax(0, 1fr)); gap: .2rem; margin: 0 0 .5rem; padding: 0; list-style: none }
 .week li { display: grid; align-content: start; margin: 0; padding-block: .4rem; border: 1px solid var(--border); border-radius: var(--radius); font-size: .8rem; text-align: center }
 .week li.is-off { border-style: dashed; background: var(--muted); color: var(--muted-foreground) }
 .week strong { font-size: 1rem }
@@ -69,6 +69,10 @@
 .day-boxes { display: grid; gap: 0; margin: 0; padding: 0; border: 0 }
 .day-box { display: flex; flex-wrap: wrap; align-items: center; gap: 0 .5rem; border-bottom: 1px solid var(--border) }
 .day-box > label { flex: 1; min-height: 2.75rem; align-items: center }
+
+/* The farm's calendar */
+.calendar-part { max-width: 40rem }
+.closures small { overflow-wrap: anywhere }
 
 /* The results */
 .outcome.after_call { background: var(--success-mark) }

@@ -1,6 +1,6 @@
 import calls { Seen }
 import tasks
-import test_tabs { css }
+import test_tabs { css, wait }
 import server/scenarios { kill, move_clock, start }
 import ../share/order_sheet { SheetOrder }
 import ../share/week { Weekday, off_on }
@@ -184,5 +184,51 @@ test "a farm closure can't run backward, last 367 days or start in 1999" with sc
     close_farm(farm, 0, -365)
     close_farm(farm, 9921, 9921)
     expect farm.owner.send(Server.farm_calendar.list_closures()).size == 2
+  })
+}
+
+test "the owner fills in the calendar, and a seller reads it" with scenarios, test_tabs {
+  at_the_farm(farm => {
+    (tab, anias) = (farm.owner.open_tab("/calendar"), farm.ania.open_tab("/"))
+    anias.click("Calendar")
+    expect anias.is_visible("The farm has no closures.") and anias.count(css(".is-off")) == 0
+    for target in ["Choose days off", "Sunday", "Save days off", "Add closure"] {
+      tab.click(target)
+    }
+
+    tab.type("First day closed", "2027-12-23")
+    tab.type("Last day closed", "2028-01-02")
+    tab.type("Reason", "Christmas")
+    tab.click("Save closure")
+    close_farm(farm, 3, 3)
+    close_farm(farm, -1, -2)
+    wait(3s)
+    expect anias.texts(css(".week .is-off .sr-only")) == ["Sunday"]
+    expect anias.texts(css(".closures strong"))
+      == ["23 Dec 2027 to 2 Jan 2028", "2 Mar to 3 Mar 2027", "26 Feb 2027"]
+    expect anias.texts(css(".closures small")) == ["11 days · Christmas", "2 days", "1 day"]
+    expect anias.count(css("main button")) == 0
+
+    for (answer, left) in [("Cancel", 3), ("Remove", 2)] {
+      tab.click("Remove the closure of 2 Mar to 3 Mar 2027")
+      tab.click(answer)
+      expect farm.ania.send(Server.farm_calendar.list_closures()).size == left
+    }
+
+    expect tab.texts(css(".closures strong")) == ["23 Dec 2027 to 2 Jan 2028", "26 Feb 2027"]
+  })
+}
+
+test "the calendar's forms say why they're refused" with scenarios, test_tabs {
+  at_the_farm(farm => {
+    set_days_off(farm, farm.buyer("Kurka"), "Mon Tue Wed Thu Fri")
+    tab = farm.owner.open_tab("/calendar")
+    for target in ["Choose days off", "Saturday", "Save days off"] { tab.click(target) }
+    expect tab.has_text(css("dialog"), "That would leave Kurka with fewer than two days a week.")
+    for target in ["Cancel", "Add closure"] { tab.click(target) }
+    tab.type("Last day closed", "2027-02-28")
+    tab.click("Save closure")
+    expect tab.is_visible("The last day can't be before the first.")
+    expect tab.count(css(".is-off, .closures li")) == 0
   })
 }

@@ -4,6 +4,7 @@ import site
 import ./account_screen
 import ./buyer_screen
 import ./buyers_screen
+import ./calendar_screen
 import ./layout { Layout }
 import ./people_screen
 import ./reset_screens

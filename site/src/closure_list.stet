@@ -1,4 +1,4 @@
-// A buyer's announced closures, and the form that adds one.
+// A buyer's announced closures, and the form that adds one. The farm's calendar shares their parts.
 import icons { Icon }
 import time { Date }
 import widgets/dialog
@@ -19,18 +19,23 @@ pub view ClosureList(buyer: Named, listed: [ListedClosure]) {
       <p class="muted">"None announced. Days when they're closed don't count against them."</p>
     }
     <ul class="list closures" tabindex="-1">
-      for closure in listed { <ClosureRow buyer_id={buyer.id} closure={closure}/> }
+      for closure in listed {
+        <ClosureRow
+          closure={closure}
+          on.remove={await Server.closures.remove(buyer.id, closure.id)}
+        />
+      }
     </ul>
   </section>
 }
 
-view ClosureRow(buyer_id: Text, closure: ListedClosure) {
+pub view ClosureRow(closure: ListedClosure, may_remove: Bool = true, on.remove) {
   live dates = wording.date_range(closure.first, closure.last)
   live name = "the closure of {@dates}"
 
   fn remove() {
     if await dialog.confirm("Remove {@name}?", accept: "Remove", is_destructive: true) {
-      await Server.closures.remove(buyer_id, closure.id)
+      await on.remove()
     }
   }
 
@@ -42,9 +47,11 @@ view ClosureRow(buyer_id: Text, closure: ListedClosure) {
         if not closure.reason.is_blank() { " · {closure.reason}" }
       </small>
     </div>
-    <button class="ghost icon small" aria-label="Remove {@name}" on.click={await remove()}>
-      <Icon name={icons.x}/>
-    </button>
+    if may_remove {
+      <button class="ghost icon small" aria-label="Remove {@name}" on.click={await remove()}>
+        <Icon name={icons.x}/>
+      </button>
+    }
   </li>
 }
 
@@ -58,12 +65,16 @@ pub view ClosureDialog(buyer: Named, today: Date, on.close) {
         on.close()
       }
     >
-      <div class="field-pair">
-        <Field label="First day closed" name="first" type="date" value={today} required/>
-        <Field label="Last day closed" name="last" type="date" required/>
-      </div>
-      <Field label="Reason" name="reason" placeholder="Holiday, renovation…" autocomplete="off"/>
+      <ClosureFields today={today}/>
       <FormButtons submit="Save closure" on.cancel={on.close()}/>
     </form>
   </FormDialog>
+}
+
+pub view ClosureFields(today: Date) {
+  <div class="field-pair">
+    <Field label="First day closed" name="first" type="date" value={today} required/>
+    <Field label="Last day closed" name="last" type="date" required/>
+  </div>
+  <Field label="Reason" name="reason" placeholder="Holiday, renovation…" autocomplete="off"/>
 }

@@ -49,6 +49,9 @@ pub view Shell(children: view()) in Layout {
           if @me.open_count > 0 { <span class="badge primary count">{@me.open_count}</span> }
         </NavLink>
         <NavLink section="buyers" href="/buyers"><Icon name={icons.book_user}/>"Buyers"</NavLink>
+        <NavLink section="calendar" href="/calendar">
+          <Icon name={icons.calendar_days}/>"Calendar"
+        </NavLink>
         if @me.is_owner {
           <NavLink section="results" href="/results">
             <Icon name={icons.chart_bar}/>"Results"

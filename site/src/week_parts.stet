@@ -16,7 +16,11 @@ pub view WeekRow(days_off: DaysOff, detail: view(Weekday)) {
 }
 
 // `detail` goes beside each day's box.
-pub view DaysOffFields(legend: Str, edit days_off: Draft<DaysOff>, detail: view(Weekday)) {
+pub view DaysOffFields(
+  legend: Str,
+  edit days_off: Draft<DaysOff>,
+  detail: view(Weekday) = view(_) {},
+) {
   <fieldset class="day-boxes">
     <legend>{legend}</legend>
     <DayBox day={:monday} is_off={edit @days_off.monday}>detail(:monday)</DayBox>
