@@ -72,7 +72,7 @@
 
 /* The farm's calendar */
 .calendar-part { max-width: 40rem }
-.closures small { overflow-wrap: anywhere }
+.closures small, .farm-closed { overflow-wrap: anywhere }
 
 /* The results */
 .outcome.after_call { background: var(--success-mark) }

@@ -1,11 +1,13 @@
 // The farm's own time off, which is left out for every buyer.
 import calls { Edit }
 import time { Date }
-import server/backend { Staff, Tx, User }
+import server/backend { Now, Staff, Tx, User }
 import ../share/buyer_details { name_key, ShortText }
 import ../share/week { DaysOff }
 import ./access
+import ./calendar
 import ./closures { check_dates, latest_first, ListedClosure }
+import ./standing { closed_until, farm_closures_of }
 import ./state { Closure, State }
 
 const max_named = 5
@@ -61,3 +63,21 @@ export mutation add_closure(
 }
 
 export mutation remove_closure(_: Staff, edit db: State, id: Text) { db.farm_closures.remove(id) }
+
+// One closure may run on into another, so there can be several reasons.
+pub data Closed { until: Date, reasons: List<Text> }
+
+// Gives none unless today is in one of the farm's closures.
+export query closed_now(_user: User, db: State, now: Now) -> Closed? {
+  today = calendar.farm_date(now)
+  until = try closed_until(farm_closures_of(db), today)
+  ahead = db.farm_closures.all().values().filter(it => today <= it.last and it.first <= until)
+  var reasons = List<Text>()
+  for closure in ahead.sorted_by(it => it.first.day_number()) {
+    if not closure.reason.is_blank() and not reasons.has(closure.reason) {
+      reasons.push(closure.reason)
+    }
+  }
+
+  Closed { until, reasons }
+}

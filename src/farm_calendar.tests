@@ -232,3 +232,42 @@ test "the calendar's forms say why they're refused" with scenarios, test_tabs {
     expect tab.count(css(".is-off, .closures li")) == 0
   })
 }
+
+test "the first screen says that the farm is closed, through the last day"
+    with scenarios, test_tabs {
+  at_the_farm(farm => {
+    id = farm.quiet_buyer("Bistro")
+    close_farm(farm, 3, -2, "Cold store repairs")
+    tab = farm.marek.open_tab("/")
+    for march in 1..=4 {
+      (notice, silence) = if march <= 3 {
+        ("The farm is closed until 3 Mar 2027. Cold store repairs", 16)
+      } else {
+        ("", 17)
+      }
+
+      expect tab.texts(css(".farm-closed")).join("") == notice
+      expect tab.texts(css(".quiet .silence")) == ["{silence} days silent, usually 7 days"]
+      expect not tab.screen().contains("Closed until")
+      expect farm.marek.send(Server.buyers.profile(id)).standing.closed_until is none
+      move_clock(24h)
+      wait(3s)
+    }
+  })
+}
+
+test "the notice covers closures that run on into each other, even in an empty book"
+    with scenarios, test_tabs {
+  at_the_farm(farm => {
+    tab = farm.ania.open_tab("/")
+    close_farm(farm, 5, 1, "Over")
+    close_farm(farm, -1, -3, "Stocktaking")
+    close_farm(farm, -5, -6, "After a break")
+    wait(3s)
+    expect tab.count(css(".farm-closed")) == 0
+    for reason in ["Repairs", "", "Repairs"] { close_farm(farm, 0, 0, reason) }
+    wait(3s)
+    expect tab.texts(css(".farm-closed"))
+      == ["The farm is closed until 4 Mar 2027. Repairs · Stocktaking"]
+  })
+}

@@ -188,7 +188,7 @@ fn closures_of(db: State, buyer_id: Str) -> List<Span> {
   saved.map(((_, it)) => Span { first: it.first.day_number(), last: it.last.day_number() })
 }
 
-fn farm_closures_of(db: State) -> List<Span> {
+pub fn farm_closures_of(db: State) -> List<Span> {
   db.farm_closures.all()
     .values()
     .map(it => Span { first: it.first.day_number(), last: it.last.day_number() })
@@ -207,7 +207,7 @@ fn describe_gaps(orders: [rhythm.Day], time_off: TimeOff) -> List<Gap> {
 }
 
 // Returns none if they're open today. One closure may run on into another.
-fn closed_until(closures: [Span], today: Date) -> Date? {
+pub fn closed_until(closures: [Span], today: Date) -> Date? {
   var first_open: Int = today.day_number()
   for closure in closures.sorted_by(it => it.first) {
     if closure.first <= first_open <= closure.last { first_open = closure.last + 1 }

@@ -1,5 +1,6 @@
 // The first screen: who is slipping away, with the furthest gone first.
 import icons { Icon }
+import locale
 import time { Date }
 import ../../src/quiet { Flagged, Ranking }
 import ./buyer_parts { ClosedBadge, kind_and_town, named }
@@ -11,6 +12,7 @@ import ../../src/account
 import ../../src/team
 import ./seller_menu { Crew, SellerMenu }
 import ../../src/calendar
+import ../../src/farm_calendar { Closed }
 import ./order_form { RecordOrdersButton }
 
 view QuietScreen() at "/" in Shell {
@@ -18,6 +20,7 @@ view QuietScreen() at "/" in Shell {
   live colleagues = await Server.team.active()
   live today = await Server.calendar.today()
   live ranking = await Server.quiet.ranking()
+  live closed = await Server.farm_calendar.closed_now()
   live crew = Crew { me: @me, colleagues: @colleagues }
   live quiet_ones = @ranking.flagged.filter(it => it.profile.standing.status is :quiet)
   live late_ones = @ranking.flagged.filter(it => it.profile.standing.status is :late)
@@ -30,6 +33,7 @@ view QuietScreen() at "/" in Shell {
     </hgroup>
     if @ranking.buyer_count > 0 { <RecordOrdersButton class="primary"/> }
   </header>
+  if @closed is some(closed) { <FarmClosedNotice closed={closed}/> }
   if @ranking.buyer_count == 0 {
     <EmptyBook may_import={@me.is_owner}/>
     return
@@ -66,6 +70,17 @@ view QuietScreen() at "/" in Shell {
       <RankedList flagged={@late_ones} crew={@crew} today={@today}/>
     </section>
   }
+}
+
+view FarmClosedNotice(closed: Closed) {
+  <div class="alert farm-closed">
+    <Icon name={icons.calendar_off}/>
+    <p>
+      <strong>"The farm is closed until {locale.date(closed.until)}."</strong>
+      <br/>
+      {closed.reasons.join(" · ")}
+    </p>
+  </div>
 }
 
 view EmptyBook(may_import: Bool) {
