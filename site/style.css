@@ -68,7 +68,8 @@
 .week small { font-size: .72rem }
 .day-boxes { display: grid; gap: 0; margin: 0; padding: 0; border: 0 }
 .day-box { display: flex; flex-wrap: wrap; align-items: center; gap: 0 .5rem; border-bottom: 1px solid var(--border) }
-.day-box > label { flex: 1; min-height: 2.75rem; align-items: center }
+.day-box > label { flex: 1; padding-block: .7rem }
+.day-box > .field-error { order: 1; flex-basis: 100%; margin: -.5rem 0 .4rem }
 
 /* The farm's calendar */
 .calendar-part { max-width: 40rem }

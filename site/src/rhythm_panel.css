@@ -13,4 +13,5 @@
 /* On a phone, each date goes on two lines. */
 @media (max-width: 40rem) {
   .gap-chart small { font-size: .68rem; word-spacing: 3rem }
+  .left-out { margin-top: .3rem; padding-top: .2rem; border-top: 1px solid var(--border); word-spacing: normal }
 }
