@@ -1,13 +1,17 @@
 // One buyer's whole record, through the real server, against a plain model of NOTES.md. Orders are
 // entered out of turn and removed again, which is where the rules meet. Days are counted from
 // the one on which the scene starts.
+import calls { Edit }
 import random
 import server/scenarios { move_clock }
 import ../share/order_sheet { SheetOrder }
 import ../share/terms { CallResult, Outcome, Status }
+import ../share/week { DaysOff, Weekday, off_on }
 import ./buyers
 import ./check_ins
 import ./closures
+import ./days_off
+import ./farm_calendar
 import ./farm { Farm, at_the_farm, days_ago }
 import ./follow_ups
 import ./importing
@@ -22,6 +26,10 @@ type Step =
   | remove_order(Int)
   | call(Int, CallResult)
   | close_for(Int)
+  | close_farm_for(Int)
+  | remove_farm_closure
+  | switch_day_off(Weekday)
+  | switch_farm_day_off(Weekday)
   | assign
   | call_off
   | lose
@@ -35,6 +43,9 @@ data Model {
   today: Int = 0,
   orders: List<Int> = [],  // oldest first
   closed_days: List<Int> = [],
+  farm_closures: List<Int> = [],  // Each lasts four days from the one that's listed.
+  days_off: List<Weekday> = [],
+  farm_days_off: List<Weekday> = [],
   calls: List<Int> = [],  // those that got through
   open: Job? = none,
   ended: List<Job> = [],
@@ -52,20 +63,34 @@ fn Model.unanswered(self) -> Job? {
   if @open is none and @next_order(job, []) is none { job } else { none }
 }
 
-fn Model.status(self) -> Status {
-  if @unanswered()?.is_lost == true { return :lost }
-  if @orders.size < 3 { return :learning }
+fn Model.is_left_out(self, day: Int) -> Bool {
+  weekday = Weekday.all[days_ago(-day).weekday() - 1]
+  @days_off.has(weekday)
+    or @farm_days_off.has(weekday)
+    or @closed_days.has(day)
+    or @farm_closures.any(first => first <= day < first + 4)
+}
+
+// Gives the recent gaps, oldest first, and the silence. They have to have ordered.
+fn Model.gaps_and_silence(self) -> (List<Int>, Int) {
   var gaps = List<Int>(), silence = 0
   for day in @orders[0] + 1..=@today {
     if @orders.has(day) {
       gaps.push(silence + 1)
       silence = 0
-    } else if not @closed_days.has(day) {
+    } else if not @is_left_out(day) {
       silence += 1
     }
   }
 
-  recent = gaps[max(0, gaps.size - 8)..].sorted()
+  (gaps[max(0, gaps.size - 8)..], silence)
+}
+
+fn Model.status(self) -> Status {
+  if @unanswered()?.is_lost == true { return :lost }
+  if @orders.size < 3 { return :learning }
+  (gaps, silence) = @gaps_and_silence()
+  recent = gaps.sorted()
   usual = F64(recent[(recent.size - 1) / 2] + recent[recent.size / 2]) / 2.0
   if F64(silence) >= max(1.5 * usual, usual + 3.0) { return :quiet }
   if F64(silence) > usual { :late } else { :steady }
@@ -108,6 +133,16 @@ fn Model.reopen(edit self, is_lost: Bool) -> Bool {
   true
 }
 
+fn switched(days: [Weekday], day: Weekday) -> List<Weekday> {
+  Weekday.all.filter(it => days.has(it) != (it == day))
+}
+
+fn Model.set_days_off(edit self, take theirs: List<Weekday>, take farms: List<Weekday>) -> Bool {
+  if Set.of(theirs + farms).size > 5 { return false }
+  (@days_off, @farm_days_off) = (theirs, farms)
+  true
+}
+
 // Returns whether the step is allowed.
 fn Model.apply(edit self, step: Step) -> Bool {
   match step {
@@ -120,6 +155,13 @@ fn Model.apply(edit self, step: Step) -> Bool {
     }
     :call(day, outcome) => if outcome is not :no_answer { @calls.push(day) }
     :close_for(day) => @closed_days.extend([day, day + 1, day + 2])
+    :close_farm_for(day) => @farm_closures.push(day)
+    :remove_farm_closure => {
+      @farm_closures.sort()
+      _ = @farm_closures.pop()
+    }
+    :switch_day_off(day) => return @set_days_off(switched(@days_off, day), @farm_days_off)
+    :switch_farm_day_off(day) => return @set_days_off(@days_off, switched(@farm_days_off, day))
     :assign if @open is none and @status() is :quiet | :late => @open = Job {
       since: @orders[@orders.size - 1],
       began_on: @today,
@@ -141,7 +183,7 @@ fn Model.apply(edit self, step: Step) -> Bool {
 fn draw_step(edit dice: random.Rng, orders: [Int], today: Int) -> Step {
   newest = orders.last() else -30
   near = min(today, newest - 3 + dice.below(8))
-  match dice.below(25) {
+  match dice.below(32) {
     0..=3 => :order(near)
     4 => :import_orders([near, newest - dice.below(12), near])
     5..=9 => :remove_order(orders.get(orders.size - 1 - dice.below(2)) else near)
@@ -152,8 +194,17 @@ fn draw_step(edit dice: random.Rng, orders: [Int], today: Int) -> Step {
     17 | 18 => :lose
     19 => :order(today - dice.below(3))
     20..=23 if today < 25 => :next_day  // A session lasts 30 days.
+    25 => :close_farm_for(today - dice.below(60))
+    26 => :remove_farm_closure
+    27..=29 => :switch_day_off(Weekday.all[dice.below(7)])
+    30 | 31 => :switch_farm_day_off(Weekday.all[dice.below(7)])
     else => :reopen
   }
+}
+
+fn switching(saved: DaysOff, day: Weekday) -> Edit<DaysOff> {
+  chosen = switched(Weekday.all.filter(it => saved.has(it)), day)
+  Edit.of(saved, off_on(chosen.map(it => Text(it.short)).join(" ")))
 }
 
 fn take_step(farm: Farm, buyer: Str, step: Step) {
@@ -169,6 +220,20 @@ fn take_step(farm: Farm, buyer: Str, step: Step) {
       farm.ania.send(Server.check_ins.record(buyer, days_ago(-day), outcome, ""))
     :close_for(day) =>
       farm.ania.send(Server.closures.add(buyer, days_ago(-day), days_ago(-day - 2), ""))
+    :close_farm_for(day) =>
+      farm.owner.send(Server.farm_calendar.add_closure(days_ago(-day), days_ago(-day - 3), ""))
+    :remove_farm_closure => {
+      latest = farm.owner.send(Server.farm_calendar.list_closures()).first()?.id else ""
+      farm.owner.send(Server.farm_calendar.remove_closure(latest))
+    }
+    :switch_day_off(day) => {
+      saved = farm.ania.send(Server.days_off.of_buyer(buyer)).days_off
+      _ = farm.ania.send(Server.days_off.set(buyer, switching(saved, day)))
+    }
+    :switch_farm_day_off(day) => {
+      saved = farm.owner.send(Server.farm_calendar.weekly())
+      _ = farm.owner.send(Server.farm_calendar.set_weekly(switching(saved, day)))
+    }
     :assign => farm.owner.send(Server.follow_ups.assign(buyer, farm.ania_id))
     :call_off => farm.owner.send(Server.follow_ups.call_off(buyer, open))
     :lose => farm.ania.send(Server.losses.mark_lost(buyer, open, :price, ""))
@@ -183,6 +248,16 @@ fn take_step(farm: Farm, buyer: Str, step: Step) {
 fn expect_agreement(farm: Farm, buyer: Str, model: Model) {
   profile = farm.marek.send(Server.buyers.profile(buyer))
   expect profile.standing.status == model.status()
+  if profile.standing.rhythm is some(rhythm) {
+    expect (profile.standing.gaps.map(gap => gap.days), Int(rhythm.silence))
+      == model.gaps_and_silence()
+    since = model.orders[model.orders.size - 1] + 1
+    expect profile.standing.left_out_of_silence
+      == List
+        .filled_by(model.today + 1 - since, i => since + i)
+        .count(day => model.is_left_out(day))
+  }
+
   expect (profile.follow_up is none) == (model.open is none)
   listed = farm.marek.send(Server.quiet.ranking()).flagged
   expect listed.any(it => it.id == buyer) == (model.status() is :quiet | :late)
@@ -198,7 +273,7 @@ test "a buyer's status and results are the model's, whatever is entered or remov
     buyer = farm.buyer("Bistro", ordered: [30, 33, 37, 39])
     _ = farm.followed_up("Bystander")
     var model = Model { orders: [-39, -37, -33, -30] }, dice = random.new(seed)
-    for _ in 0..100 {
+    for _ in 0..128 {
       step = draw_step(edit dice, model.orders, model.today)
       if model.apply(step) {
         take_step(farm, buyer, step)

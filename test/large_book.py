@@ -1,5 +1,5 @@
 #!/usr/bin/env python3
-"""Fills the built server with ten years of a large farm's orders, and checks the ranking."""
+"""Fills the built server with ten years of a large farm's orders and closures, and checks the ranking."""
 import datetime
 import http.client
 import json
@@ -54,12 +54,16 @@ def weekly_orders(today):
     ]
 
 
-def check(owner):
-    today = owner.call("calendar/today")
-    lines = weekly_orders(datetime.date.fromisoformat(today))
+def import_all(owner, lines):
     for start in range(0, len(lines), MAX_IMPORT):
         batch = lines[start : start + MAX_IMPORT]
         assert owner.call("importing/add_orders", lines=batch)["orders"] == len(batch)
+
+
+def check(owner):
+    today = owner.call("calendar/today")
+    lines = weekly_orders(datetime.date.fromisoformat(today))
+    import_all(owner, lines)
 
     began = time.monotonic()
     flagged = owner.call("quiet/ranking")["flagged"]
@@ -72,10 +76,43 @@ def check(owner):
     assert names == expected or (is_next_day and names == expected + ["Buyer 7"]), names
 
 
+def check_with_time_off(owner):
+    """Adds ten years of farm closures, and buyers whose gaps or silence run through them all."""
+    today = datetime.date.fromisoformat(owner.call("calendar/today"))
+    ago = lambda days: today - datetime.timedelta(days)
+    closed = set()
+    for first in range(5, 3650, 5):
+        days = {"first": str(ago(first)), "last": str(ago(first - 1))}
+        owner.call("farm_calendar/add_closure", **days, reason="Cleaning the growing rooms")
+        closed |= {ago(first), ago(first - 1)}
+
+    owner.call("farm_calendar/set_weekly", change={"was": {}, "now": {"sunday": True}})
+    gone = [(f"Gone {n}", 3650 - step * (n + 1)) for n in range(BUYERS) for step in range(3)]
+    import_all(owner, [{"buyer": name, "day": str(ago(days))} for name, days in gone])
+
+    began = time.monotonic()
+    flagged = owner.call("quiet/ranking")["flagged"]
+    print(f"Ranked {2 * BUYERS} buyers around {len(closed) // 2} closures in {time.monotonic() - began:.3f} s")
+
+    assert len(flagged) > BUYERS, len(flagged)
+    todays = {today, datetime.date.fromisoformat(owner.call("calendar/today"))}
+    for buyer in flagged:
+        last = datetime.date.fromisoformat(buyer["profile"]["standing"]["last_order"])
+        silences = [open_days(last, day, closed) for day in todays]
+        assert buyer["rhythm"]["silence"] in silences, (buyer, silences)
+
+
+def open_days(after, through, closed):
+    days = (after + datetime.timedelta(n + 1) for n in range((through - after).days))
+    return sum(day not in closed and day.isoweekday() != 7 for day in days)
+
+
 settings = {"ADMIN_EMAIL": OWNER["email"], "ADMIN_PASSWORD": OWNER["password"], "DATA": "data"}
 server = subprocess.Popen([os.environ["PROGRAM"]], env=os.environ | settings)
 try:
-    check(sign_in())
+    owner = sign_in()
+    check(owner)
+    check_with_time_off(owner)
 finally:
     server.terminate()
     server.wait()
