@@ -1,7 +1,7 @@
 // A buyer's ordering rhythm, and how far beyond it they are. Days are numbered, so that this is all
 // plain arithmetic.
 import time
-import ./week { DaysOff, weekday_of }
+import ./week { DaysOff, Weekday, weekday_of }
 
 pub type Day = time.DayNumber
 
@@ -37,7 +37,14 @@ fn open_days(start: Int, end: Int, time_off: TimeOff) -> Size {
   // Years of silence may meet years of closures, so this doesn't search them for each day.
   var open =
     List.filled_by(max(0, end - start), i => not time_off.weekly.has(weekday_of(start + i)))
-  for closure in time_off.closures {
+  for done, closure in time_off.closures {
+    invariant open.size == max(0, end - start)
+    invariant every i in 0..open.size {
+      open[i]
+        == (not time_off.weekly.has(weekday_of(start + i))
+          and every it in time_off.closures[..done] { start + i < it.first or it.last < start + i })
+    }
+
     (from, to) = (max(start, closure.first), min(end, closure.last + 1))
     if from < to { open[from - start..to - start].fill(false) }
   }
@@ -178,4 +185,39 @@ pub proof fn flags_are_fair(orders: [Day], time_off: TimeOff, today: Day) {
       and 2 * gaps.count(days => days < rhythm.silence) > gaps.size {
     is_flagged
   }
+}
+
+// What must never happen to a buyer when more time off is entered, whatever it overlaps.
+pub proof fn time_off_is_fair(orders: [Day], less: TimeOff, more: TimeOff, today: Day) {
+  require every day: Weekday {
+    if less.weekly.has(day) { more.weekly.has(day) }
+  }
+
+  require every closure in less.closures { more.closures.has(closure) }
+
+  claim if rhythm_of(orders, less, today) is some(before)
+      and rhythm_of(orders, more, today) is some(after) {
+    since = range_list(orders[orders.size - 1] + 1, today + 1)
+
+    // It never adds to their silence, and takes off just one for each day that wasn't left out yet.
+    after.silence <= before.silence <= since.size
+      and before.silence - after.silence
+        == since.count(day => is_open(day, less) and not is_open(day, more))
+  }
+
+  if orders.last() is some(last) { counts_differ(last + 1, today + 1, less, more) }
+}
+
+proof fn counts_differ(start: Int, end: Int, less: TimeOff, more: TimeOff) {
+  require every day: Int {
+    if is_open(day, more) { is_open(day, less) }
+  }
+
+  decreases end - start
+
+  spec days = range_list(start, end)
+  claim days.count(day => is_open(day, less)) - days.count(day => is_open(day, more))
+    == days.count(day => is_open(day, less) and not is_open(day, more))
+
+  if start < end { counts_differ(start, end - 1, less, more) }
 }

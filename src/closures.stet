@@ -34,6 +34,7 @@ export mutation add(
   last: Date,
   reason: ShortText,
 ) {
+  claim identical(db, State { ..old db, closures: db.closures })
   claim succeeds
     == ((old db).buyers.has(buyer_id)
       and first.year >= 2000
@@ -65,6 +66,8 @@ pub fn check_dates(first: Date, last: Date) {
 }
 
 export mutation remove(user: User, edit db: State, buyer_id: Text, id: Text) {
+  claim identical(db, State { ..old db, closures: db.closures })
+
   _ = access.buyer(db, user, buyer_id)
   db.closures.remove((buyer_id, id))
 }

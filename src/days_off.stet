@@ -22,6 +22,12 @@ export query of_buyer(user: User, db: State, now: Now, buyer_id: Text) -> BuyerW
 }
 
 export mutation set(user: User, edit db: State, buyer_id: Text, change: Edit<DaysOff>) -> DaysOff {
+  // It changes nothing else, such as a follow-up or another buyer's days off.
+  claim identical(db, State { ..old db, weeks: db.weeks })
+  claim if succeeds {
+    db.days_off_of(buyer_id) == result and db.weeks.differs_only_at((old db).weeks, buyer_id)
+  }
+
   _ = access.buyer(db, user, buyer_id)
   chosen = change.over(db.days_off_of(buyer_id))
   if not chosen.union(db.farm_week.days_off).leaves_two_days() {

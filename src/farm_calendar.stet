@@ -15,6 +15,9 @@ const max_named = 5
 export query weekly(_user: User, db: State) -> DaysOff { db.farm_week.days_off }
 
 export mutation set_weekly(staff: Staff, edit db: State, change: Edit<DaysOff>) -> DaysOff {
+  claim identical(db, State { ..old db, farm_week: db.farm_week })
+  claim if succeeds { db.farm_week.days_off == result }
+
   chosen = change.over(db.farm_week.days_off)
   if not chosen.leaves_two_days() {
     fail calls.invalid("The farm has to keep at least two days a week.")
@@ -58,11 +61,27 @@ export mutation add_closure(
   last: Date,
   reason: ShortText,
 ) {
+  claim identical(db, State { ..old db, farm_closures: db.farm_closures })
+  claim succeeds == (first.year >= 2000 and first <= last and time.days_between(first, last) < 366)
+  claim if succeeds {
+    any id: Text {
+      not (old db).farm_closures.has(id)
+        and db.farm_closures.row(id) == Closure { first, last, reason }
+        and db.farm_closures.differs_only_at((old db).farm_closures, id)
+    }
+  }
+
   check_dates(first, last)
   db.farm_closures.insert(tx.new_id(), Closure { first, last, reason })
 }
 
-export mutation remove_closure(_: Staff, edit db: State, id: Text) { db.farm_closures.remove(id) }
+export mutation remove_closure(_: Staff, edit db: State, id: Text) {
+  claim identical(db, State { ..old db, farm_closures: db.farm_closures })
+  claim not db.farm_closures.has(id)
+    and db.farm_closures.differs_only_at((old db).farm_closures, id)
+
+  db.farm_closures.remove(id)
+}
 
 // One closure may run on into another, so there can be several reasons.
 pub data Closed { until: Date, reasons: List<Text> }

@@ -149,13 +149,23 @@ pub State is saved_state.Stored {
     proved require kept_two
 
     // Those look only at the rows that changed, and this shows that they keep `is_valid` true of
-    // all.
+    // all. The first line tells the prover which two it rests on.
+    prove if checks.have_passed() { are_waiting and have_two }
     proved require if before.is_valid() and checks.have_passed() { after.is_valid() }
   }
 }
 
+spec fn State.is_valid(self) -> Bool { @chases_only_the_silent() and @gives_everyone_two_days() }
+
+// A buyer who has no row, as when they've just been added, has the farm's two days.
+spec fn State.gives_everyone_two_days(self) -> Bool {
+  @farm_week.days_off.leaves_two_days() and every id: Text {
+    if @weeks.row(id) is some(week) { week.days_off.union(@farm_week.days_off).leaves_two_days() }
+  }
+}
+
 // Nobody is chased, and so nobody can be marked lost, once they have ordered again.
-spec fn State.is_valid(self) -> Bool {
+spec fn State.chases_only_the_silent(self) -> Bool {
   every key: (Text, Date) {
     if @orders.row(key) is not none and @open_follow_ups.row(key.0) is some(open) {
       key.1 <= open.last_order
@@ -201,16 +211,19 @@ fn adds_only_to_buyers_in_the_book(before: State, after: State) -> Bool {
 // their own is left what the farm is.
 fn leaves_everyone_two_days(before: State, after: State) -> Bool {
   farm = after.farm_week.days_off
-  if farm != before.farm_week.days_off {
-    return farm.leaves_two_days()
-      and after.weeks.all()
-        .to_list()
-        .all(((_, week)) => week.days_off.union(farm).leaves_two_days())
-  }
-
-  after.weeks.all_changes(before.weeks, (_, _, now) => {
+  changed_have_two = after.weeks.all_changes(before.weeks, (_, _, now) => {
     now is not some(week) or week.days_off.union(farm).leaves_two_days()
   })
+
+  changed_have_two and (farm == before.farm_week.days_off or after.has_two_days_for_all())
+}
+
+fn State.has_two_days_for_all(self) -> Bool {
+  claim result == @gives_everyone_two_days()
+
+  (farm, rows) = (@farm_week.days_off, @weeks.all().to_list())
+  prove every (id, week) in rows { @weeks.row(id) == week }
+  farm.leaves_two_days() and rows.all(((_, week)) => week.days_off.union(farm).leaves_two_days())
 }
 
 // Someone who respells their name doesn't get a new one.

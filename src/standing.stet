@@ -2,6 +2,7 @@
 import time { Date }
 import ../share/rhythm { Rhythm, Span, TimeOff }
 import ../share/terms { Status }
+import ../share/week { weekday_of }
 import ./state { ClosedFollowUp, Closure, State }
 
 // `days` and `left_out` add up to the days since the order before.
@@ -20,6 +21,11 @@ pub fn standing_of(db: State, buyer_id: Str, today: Date) -> Standing {
   claim result.rhythm
     == rhythm.rhythm_of(recent_orders(db, buyer_id), time_off_of(db, buyer_id), today.day_number())
   claim (result.rhythm is none) == (db.orders.count_under(buyer_id) < 3)
+  claim if result.rhythm is some(found) and last_order(db, buyer_id) is some(last) {
+    since = range_list(last.day_number() + 1, today.day_number() + 1)
+    found.silence == since.count(day => not is_left_out(db, buyer_id, day))
+  }
+
   claim (result.status is :lost) == is_lost(db, buyer_id)
   claim if result.status is not :lost {
     pace = rhythm.pace_of(result.rhythm)
@@ -52,9 +58,21 @@ pub fn is_flagged(db: State, buyer_id: Str, today: Date) -> Bool {
   claim result == (standing_of(db, buyer_id, today).status is :quiet | :late)
   claim if db.orders.count_under(buyer_id) < 3 or is_lost(db, buyer_id) { not result }
 
-  // Nobody is chased who ordered today or yesterday, or has been closed ever since an order.
+  // Nobody is chased who ordered today or yesterday, or if they or the farm have been closed ever
+  // since an order.
   claim every day: Date {
     if db.orders.has((buyer_id, day)) and time.days_between(day, today) <= 1 { not result }
+  }
+
+  claim every day: Date {
+    every id: Text {
+      if db.orders.has((buyer_id, day))
+          and db.farm_closures.row(id) is some(closure)
+          and time.days_between(day, closure.first) <= 1
+          and time.days_between(today, closure.last) >= 0 {
+        not result
+      }
+    }
   }
 
   claim every day: Date {
@@ -165,7 +183,26 @@ fn recent_orders(db: State, buyer_id: Str) -> List<rhythm.Day> {
   days.map(day => day.day_number()).reversed()
 }
 
+spec fn is_left_out(db: State, buyer_id: Str, day: Int) -> Bool {
+  (db.weeks.row(buyer_id) is some(week) and week.days_off.has(weekday_of(day)))
+    or db.farm_week.days_off.has(weekday_of(day))
+    or (any id: Text {
+      db.closures.row((buyer_id, id)) is some(closure) and covers(closure, day)
+    })
+    or (any id: Text {
+      db.farm_closures.row(id) is some(closure) and covers(closure, day)
+    })
+}
+
+spec fn covers(closure: Closure, day: Int) -> Bool {
+  closure.first.day_number() <= day <= closure.last.day_number()
+}
+
 fn time_off_of(db: State, buyer_id: Str) -> TimeOff {
+  claim every day: Int {
+    rhythm.is_open(day, result) == not is_left_out(db, buyer_id, day)
+  }
+
   TimeOff {
     weekly: db.days_off_of(buyer_id).union(db.farm_week.days_off),
     closures: closures_of(db, buyer_id) + farm_closures_of(db),
@@ -189,6 +226,16 @@ fn closures_of(db: State, buyer_id: Str) -> List<Span> {
 }
 
 pub fn farm_closures_of(db: State) -> List<Span> {
+  claim every id: Text {
+    if db.farm_closures.row(id) is some(closure) { result.has(span_of(closure)) }
+  }
+
+  claim every span in result {
+    any id: Text {
+      db.farm_closures.row(id) is some(closure) and span == span_of(closure)
+    }
+  }
+
   db.farm_closures.all()
     .values()
     .map(it => Span { first: it.first.day_number(), last: it.last.day_number() })
