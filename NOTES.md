@@ -13,7 +13,7 @@ There are none.
 - Only the owner assigns a buyer, hands a follow-up to someone else, calls one off, or reopens one that was lost.
 - Only the seller who has the follow-up, or the owner, can mark a buyer lost.
 - Only the owner sees the results, imports orders, deletes a buyer and manages the team.
-- Only the owner, and whoever wrote it, can read why a buyer was lost, so that sellers can be frank. Other sellers only see that the buyer was lost.
+- Only the owner, and whoever wrote it, can read why a buyer was lost, so that sellers can be frank. Other sellers only see that the buyer was lost. So a search neither lists nor counts a loss's note for them.
 - Nobody records anything under someone else's account.
 - Nobody gets a name that someone else on the team has, even if two ask for it at once. Capitals and spacing are ignored, and people who are invited or disabled count.
 - A buyer who is deleted takes their orders, days off, closures, calls and results with them.
@@ -42,6 +42,10 @@ There are none.
 ### Importing
 - Each line of an import, apart from a heading or a blank one, is read as one order or is reported with its number. Nothing is imported while any line is reported.
 - No cell runs over a line break, in any column, so a quoted cell has to be closed on its own line.
+
+### Searching the notes
+- Every entry that a search lists has all of its words in its note, and none is listed twice.
+- Searching changes nothing in the book.
 
 ## Other rules that a user would notice
 - "Today" is the date in Poland, wherever the server or the reader is.
@@ -79,3 +83,9 @@ There are none.
 - A follow-up that's called off leaves nothing in the results.
 - An import matches buyers by name, and adds those who are new. It takes up to 5,000 lines, and leaves out orders that the book already has, and past orders of a buyer whose follow-up stays open.
 - An import skips a first line whose second cell is a usual heading, such as "Date" or "Data zamówienia".
+- Anyone on the team can search the notes on orders, calls and losses, however old, from the Buyers screen. Nothing else is searched, such as a buyer's name or details, a closure's reason or an entry's title.
+- A search is split into words at any kind of space. A note matches if it has every word, in any order, even inside a longer word.
+- A search ignores capitals and the marks on ą ć ę ł ń ó ś ź ż, typed or saved. Any other letter or sign matches only itself, so "cafe" doesn't find "café", and a hyphen doesn't find a dash.
+- A search needs two characters apart from spaces, and takes 100 at most in all. Otherwise it says which is wrong, and lists nothing. A letter and its mark are one character.
+- A search runs when Search or Enter is pressed, and its results then follow the book. It says how many entries match, and lists the first 50. The newest day comes first, then buyers go as on the Buyers list, and one buyer's entries go as in their history.
+- Picking an entry that was found opens its buyer's page, and Back returns to the same search.
