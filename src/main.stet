@@ -20,13 +20,14 @@ import ./history
 import ./losses
 import ./privacy
 import ./results
+import ./search
 
 // Only these two functions can read why a buyer was lost.
 claim never uses private_rows.read_as except [access.explanation, access.explanation_for_owner]
 
-// Only these routes call them. The first two are in privacy.stet's proof, and the last is an
+// Only these routes call them. The first three are in privacy.stet's proof, and the last is an
 // owner's.
-claim never uses access.explanation except [losses.current, history.newest]
+claim never uses access.explanation except [losses.current, history.newest, search.notes]
 claim never uses access.explanation_for_owner except [results.within]
 
 // Nor can a route make up a reason, to see whether it's equal to the saved one.

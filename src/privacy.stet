@@ -5,17 +5,22 @@ import server/private_rows { Private }
 import ./history { History }
 import ./losses { Loss }
 import ./roles { Role }
+import ./search { Answer }
 import ./state { Explanation, State }
 
-pub type Query = current_loss(buyer_id: Text) | history(buyer_id: Text, count: Size)
+pub type Query =
+  | current_loss(buyer_id: Text)
+  | history(buyer_id: Text, count: Size)
+  | search(typed: Text)
 
-type Reply = loss(Loss?) | history(History)
+type Reply = loss(Loss?) | history(History) | search(Answer)
 type Outcome<E> = replied(Reply) | refused(E)
 
 fn reply_to(db: State, user: User, asked: Query) -> Reply {
   match asked {
     :current_loss(buyer_id) => :loss(losses.current(user, db, buyer_id))
     :history(buyer_id, count) => :history(history.newest(user, db, buyer_id, count))
+    :search(typed) => :search(search.notes(user, db, typed))
   }
 }
 

@@ -21,6 +21,7 @@ import ./losses
 import ./results
 import ./importing
 import ./deleting
+import ./search
 
 pub fn config() -> http.Config {
   http.Config {
@@ -46,6 +47,7 @@ pub fn add(edit router: backend.Router) {
   results.add_routes(edit router)
   importing.add_routes(edit router)
   deleting.add_routes(edit router)
+  search.add_routes(edit router)
   people.add_routes(edit router)
   reset.add_routes(edit router)
   backend.add_sign_out(edit router, database)
