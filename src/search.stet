@@ -2,10 +2,11 @@
 import time { Date }
 import extra/text_order
 import server/backend { User }
+import server/store
 import ./access
 import ./account
 import ./history { Event }
-import ./losses
+import ./losses { Why }
 import ./state { State }
 import ./wanted { LengthProblem, has_all }
 
@@ -23,24 +24,46 @@ pub data Hit { key place: Place, buyer: Text, event: Event, who: Text, note: Tex
 // `count` includes the matches that aren't listed.
 pub type Answer = found(count: Int, hits: List<Hit>) | not_searched(LengthProblem)
 
+// Why buyers were lost, as far as one person may read that. The keys are those of the follow-ups.
+type Reasons = Map<(Text, Text), Why>
+
 export query notes(user: User, db: State, typed: Text) -> Answer {
   if wanted.length_problem(typed) is some(problem) { return :not_searched(problem) }
-  words = wanted.words_of(typed)
 
+  // The rest of the search is given only these reasons, so no other can change even its count.
+  // The copy shares the tables' rows, so it's cheap.
+  book = State { ..copy db, explanations: store.Table() }
+  find(book, user, reasons_for(db, user), wanted.words_of(typed))
+}
+
+fn reasons_for(db: State, user: User) -> Reasons {
+  readable(db.closed_follow_ups.all().keys().map(key => (key, losses.why(db, user, key.0, key.1))))
+}
+
+fn readable(asked: [((Text, Text), Why?)]) -> Reasons {
+  var reasons = Reasons()
+  for (key, why) in asked {
+    if why is some(known) { reasons[key] = known }
+  }
+
+  reasons
+}
+
+fn find(db: State, user: User, reasons: Reasons, words: [Text]) -> Answer {
   // This is how the table on the Buyers screen sorts them.
   var buyers = access.buyers(db, user)
   text_order.sort_by(edit buyers, ((_, buyer)) => buyer.details.name)
 
   // The sort is stable, so it keeps the order of the buyers and of each one's entries.
-  var places = buyers.flat_map(((id, _)) => matches_of(db, user, id, words))
+  var places = buyers.flat_map(((id, _)) => matches_of(db, reasons, id, words))
   places.sort_by(place => -place.day.day_number())
   count = places.size
   places.truncate(max_listed)
-  :found(count, places.map(place => describe(db, user, place)))
+  :found(count, places.map(place => describe(db, reasons, place)))
 }
 
 // A day's entries are in the same order as in history.stet.
-fn matches_of(db: State, user: User, buyer_id: Str, words: [Text]) -> List<Place> {
+fn matches_of(db: State, reasons: Reasons, buyer_id: Str, words: [Text]) -> List<Place> {
   var places = List<Place>()
   for row in db.orders.all().under(buyer_id).reversed() {
     if row.read(order => has_all(order.note, words)) {
@@ -50,7 +73,7 @@ fn matches_of(db: State, user: User, buyer_id: Str, words: [Text]) -> List<Place
 
   for row in db.closed_follow_ups.all().under(buyer_id).reversed() {
     id = row.key().1
-    if losses.why(db, user, buyer_id, id) is some(why) and has_all(why.note, words) {
+    if reasons.get((buyer_id, id)) is some(why) and has_all(why.note, words) {
       places.push(Place { buyer_id, day: row.value().closed_on, source: :loss(id) })
     }
   }
@@ -65,7 +88,7 @@ fn matches_of(db: State, user: User, buyer_id: Str, words: [Text]) -> List<Place
   places
 }
 
-fn describe(db: State, user: User, place: Place) -> Hit {
+fn describe(db: State, reasons: Reasons, place: Place) -> Hit {
   Place { buyer_id, day, source } = place
   (event, entered_by, note): (Event, Text, Text) = match source {
     :order => {
@@ -78,7 +101,7 @@ fn describe(db: State, user: User, place: Place) -> Hit {
     }
     :loss(id) => {
       closed = db.closed_follow_ups.get((buyer_id, id)) else panic("it was just found")
-      why = losses.why(db, user, buyer_id, id) else panic("it was just read")
+      why = reasons.get((buyer_id, id)) else panic("it was just found")
       (:lost(why.reason), closed.closed_by, why.note)
     }
   }
