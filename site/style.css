@@ -57,8 +57,8 @@
 .history li { display: grid; grid-template-columns: 6.5rem 1fr 2rem; gap: .5rem; align-items: baseline; min-height: 2.5rem; margin: 0; padding-block: .5rem; border-bottom: 1px solid var(--border) }
 .history li > button { align-self: start; margin-block: -.25rem }
 .history time { color: var(--muted-foreground); font-variant-numeric: tabular-nums }
-.history .event { margin-inline-end: .5rem; font-weight: 500 }
-.history .event svg { display: inline; margin-inline-end: .4rem; vertical-align: -.15em }
+:is(.history, .hits) .event { margin-inline-end: .5rem; font-weight: 500 }
+:is(.history, .hits) .event svg { display: inline; margin-inline-end: .4rem; vertical-align: -.15em }
 
 /* The days of the week */
 .week { display: grid; grid-template-columns: repeat(7, minmax(0, 1fr)); gap: .2rem; margin: 0 0 .5rem; padding: 0; list-style: none }

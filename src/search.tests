@@ -1,5 +1,6 @@
 // The ticket's cases, and who may find a loss's note.
 import calls { Edit }
+import test_tabs { BrowserTab, becomes_true, css }
 import server/scenarios { TestClient, anonymous }
 import ../share/buyer_details { Details }
 import ./buyers
@@ -132,5 +133,106 @@ test "a new note is found at once, and one that's removed or deleted isn't" with
     expect notes_for(farm.marek, "boczniak") == [lakas_call, bistros_order]
     farm.marek.send(Server.orders.record(book.laka, days_ago(0), "boczniaki na próbę"))
     expect notes_for(farm.marek, "boczniak") == ["boczniaki na próbę", lakas_call, bistros_order]
+  })
+}
+
+fn open_search(person: TestClient) -> BrowserTab {
+  tab = person.open_tab("/buyers")
+  tab.click("Search notes")
+  tab
+}
+
+// Returns what the page then says of the search.
+fn search_on(tab: BrowserTab, typed: Str) -> Text {
+  tab.type("Words to find", typed)
+  tab.click("Search")
+  tab.texts(css(".match-count"))[0]
+}
+
+test "a seller picks an entry that was found, and Back returns to the same search"
+    with scenarios, test_tabs {
+  at_the_farm(farm => {
+    book = fill_book(farm)
+    tab = open_search(farm.marek)
+    expect tab.is_focused("Words to find")
+    tab.type("Words to find", "boczniak")
+    tab.press("enter")
+    expect tab.is_visible("4 entries match.")
+    expect tab.texts(css(".hits a")) == ["Bistro", "Łąka", "Sklep", "Bistro"]
+    expect tab.texts(css(".hits time"))
+      == ["20 Feb 2027", "20 Feb 2027", "20 Feb 2027", "2 Feb 2027"]
+    expect tab.texts(css(".hits .event"))
+      == ["Spoke to them", "Left a message", "Ordered", "Ordered"]
+    expect tab.texts(css(".hits small")) == ["Marek", "Ania", "Ania", "Ania"]
+    expect tab.texts(css(".hits .note")) == [bistros_call, lakas_call, skleps_order, bistros_order]
+
+    listed = tab.texts(css(".hits li"))
+    tab.click(css(".hits li:first-child a"))
+    expect tab.address() == "/buyers/{book.bistro}" and tab.texts(css("h1")) == ["Bistro"]
+    tab.back()
+    if each(false, true) { tab.reload() }
+    expect tab.value("Words to find") == "boczniak" and tab.texts(css(".hits li")) == listed
+  })
+}
+
+test "the page says when nothing matches, or the length is wrong, and lists nothing"
+    with scenarios, test_tabs {
+  at_the_farm(farm => {
+    _ = fill_book(farm)
+    tab = open_search(farm.ania)
+    for (typed, said) in [
+      ("b*k", "No entries match."),
+      ("k", "Type at least two characters, not counting spaces."),
+      ("   ", "Type at least two characters, not counting spaces."),
+      ("k".repeat(101), "That's too long. Keep it to 100 characters."),
+    ] {
+      expect search_on(tab, "10%") == "1 entry matches."
+      expect tab.texts(css(".hits .note")) == [skleps_order]
+      expect search_on(tab, typed) == said and tab.count(css(".hits li")) == 0
+    }
+  })
+}
+
+test "signs and spaces come back from the address as they were typed" with scenarios, test_tabs {
+  at_the_farm(farm => {
+    note = "<b>2+1</b> & #żółte? 10%20"
+    farm.ania.send(Server.orders.record(farm.buyer("Bistro"), days_ago(0), note))
+    tab = open_search(farm.ania)
+    expect search_on(tab, " {note}  ") == "1 entry matches."
+    tab.reload()
+    expect tab.value("Words to find") == " {note}  " and tab.texts(css(".hits .note")) == [note]
+  })
+}
+
+test "open searches follow the book, and only the owner's shows their loss"
+    with scenarios, test_tabs {
+  at_the_farm(farm => {
+    book = fill_book(farm)
+    (owners, mareks) = (open_search(farm.owner), open_search(farm.marek))
+    expect search_on(owners, "gield") == "No entries match."
+    expect search_on(mareks, "boczniak") == "4 entries match."
+    mareks.type("Words to find", "half typed")
+    _ = lose(farm, book.bistro, farm.owner)
+    farm.ania.send(Server.orders.record(book.laka, days_ago(0), "boczniaki na próbę"))
+    expect becomes_true(3s, () => owners.is_visible("1 entry matches."))
+    expect owners.texts(css(".hits li > *"))
+      == ["Bistro", "1 Mar 2027", "Lost: Price Owner", why_lost]
+    expect becomes_true(3s, () => mareks.is_visible("boczniaki na próbę"))
+    expect mareks.is_visible("5 entries match.") and not mareks.is_visible(why_lost)
+    expect mareks.value("Words to find") == "half typed"
+  })
+}
+
+test "every match is counted, and the newest 50 are listed" with scenarios, test_tabs {
+  at_the_farm(farm => {
+    hotel = farm.buyer("Hotel")
+    for days in 0..60 {
+      farm.ania.send(Server.orders.record(hotel, days_ago(days), "kurki"))
+    }
+
+    tab = open_search(farm.marek)
+    expect search_on(tab, "kurki") == "60 entries match. These are the first 50."
+    days = tab.texts(css(".hits time"))
+    expect days.size == 50 and days[0] == "1 Mar 2027" and days[49] == "11 Jan 2027"
   })
 }

@@ -13,6 +13,7 @@ import ./quiet_screen
 import ./follow_ups_screen
 import ./results_screen
 import ./import_screen
+import ./search_screen
 
 const config = site.Config {}
 

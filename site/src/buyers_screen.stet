@@ -59,7 +59,10 @@ view BuyersScreen(
     <h1>"Buyers"</h1>
     <div class="row">
       if @me.is_owner { <a class="button ghost" href="/import">"Import"</a> }
-      if not @everyone.is_empty() { <RecordOrdersButton/> }
+      if not @everyone.is_empty() {
+        <a class="button ghost" href="/buyers/notes"><Icon name={icons.search}/>"Search notes"</a>
+        <RecordOrdersButton/>
+      }
       <button class="primary" on.click={@is_adding = true}>
         <Icon name={icons.plus}/>"Add buyer"
       </button>

@@ -51,7 +51,7 @@ view EntryRow(buyer_id: Text, entry: Entry) {
   </li>
 }
 
-view EventTitle(event: history.Event) {
+pub view EventTitle(event: history.Event) {
   <span class="event">
     match event {
       :order => {
