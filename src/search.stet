@@ -1,12 +1,12 @@
 // Searching the notes in every buyer's history.
 import time { Date }
-import extra/text_order
 import server/backend { User }
 import server/store
 import ./access
 import ./account
 import ./history { Event }
 import ./losses { Why }
+import ./name_order
 import ./state { State }
 import ./wanted { LengthProblem, has_all }
 
@@ -50,13 +50,12 @@ fn readable(asked: [((Text, Text), Why?)]) -> Reasons {
 }
 
 fn find(db: State, user: User, reasons: Reasons, words: [Text]) -> Answer {
-  // This is how the table on the Buyers screen sorts them.
   var buyers = access.buyers(db, user)
-  text_order.sort_by(edit buyers, ((_, buyer)) => buyer.details.name)
+  buyers.sort_by(((_, buyer)) => name_order.key(buyer.details.name))
 
   // The sort is stable, so it keeps the order of the buyers and of each one's entries.
   var places = buyers.flat_map(((id, _)) => matches_of(db, reasons, id, words))
-  places.sort_by(place => -place.day.day_number())
+  places.sort_by_int(place => -place.day.day_number())
   count = places.size
   places.truncate(max_listed)
   :found(count, places.map(place => describe(db, reasons, place)))

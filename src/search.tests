@@ -1,8 +1,9 @@
 // The ticket's cases, and who may find a loss's note.
 import calls { Edit }
+import random
 import test_tabs { BrowserTab, becomes_true, css }
 import server/scenarios { TestClient, anonymous }
-import ../share/buyer_details { Details }
+import ../share/buyer_details { Details, name_key }
 import ./buyers
 import ./check_ins
 import ./closures
@@ -235,4 +236,42 @@ test "every match is counted, and the newest 50 are listed" with scenarios, test
     days = tab.texts(css(".hits time"))
     expect days.size == 50 and days[0] == "1 Mar 2027" and days[49] == "11 Jan 2027"
   })
+}
+
+fn expect_order_of_buyers_list(names: [Text]) {
+  at_the_farm(farm => {
+    for name in names {
+      farm.ania.send(Server.orders.record(farm.buyer(name), days_ago(0), "kurki"))
+    }
+
+    tab = farm.marek.open_tab("/buyers")
+    listed = tab.texts(css("tbody a"))
+    tab.click("Search notes")
+    expect search_on(tab, "kurki") == "{names.size} entries match."
+    expect tab.texts(css(".hits a")) == listed
+  })
+}
+
+test "within a day, buyers go as they do on the Buyers list" with scenarios, test_tabs {
+  names = "Żak|Źak|Zak|Zajazd|Łąka|Laka|Läka|Lody|bistro|Bar 10|Bar 2|Bar 02|Bar  3|Bar|Bar-Mleczny|Barka| Ul|„Ćma”|P&P|P.H.U.|(Stary)|7 Grzybów"
+  expect_order_of_buyers_list(names.split('|').list().map(name => Text(name)))
+}
+
+test "so do buyers with any mix of letters, numbers and signs" (seed: u32)
+    with scenarios, test_tabs {
+  set_time_limit(5m)
+  letters = "aAąĄbcćeęlłŁnńoósśzźŻ0129".chars.list()
+  signs = " _-–—,;:!?….'’\"”„«»()[]\{}@*/\\&#%`^°+<=>|~$€".chars.list()
+  var dice = random.new(seed), names = Map<Text, Text>()
+  for _ in 0..40 {
+    var name = "P"
+    for _ in 0..=dice.below(3) {
+      from = if dice.below(2) == 0 { letters } else { signs }
+      name.push_char(from[dice.below(from.size)])
+    }
+
+    names[name_key(name)] = name
+  }
+
+  expect_order_of_buyers_list(names.values())
 }
