@@ -137,6 +137,19 @@ test "a new note is found at once, and one that's removed or deleted isn't" with
   })
 }
 
+test "one buyer's entries on one day go as in their history" with scenarios {
+  at_the_farm(farm => {
+    (bistro, today) = (farm.quiet_buyer("Bistro"), days_ago(0))
+    farm.ania.send(Server.check_ins.record(bistro, today, :no_answer, "boczniak 1"))
+    _ = lose(farm, bistro, farm.ania)
+    farm.ania.send(Server.orders.record(bistro, today, "boczniak 2"))
+    farm.ania.send(Server.check_ins.record(bistro, today, :spoke, "boczniak 3"))
+    expected: List<Text> = ["boczniak 2", why_lost, "boczniak 3", "boczniak 1"]
+    expect notes_for(farm.ania, "boczniak") == expected
+    expect farm.ania.send(Server.history.newest(bistro, 4)).entries.map(it => it.note) == expected
+  })
+}
+
 fn open_search(person: TestClient) -> BrowserTab {
   tab = person.open_tab("/buyers")
   tab.click("Search notes")
