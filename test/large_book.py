@@ -1,48 +1,12 @@
 #!/usr/bin/env python3
-"""Fills the built server with ten years of a large farm's orders and closures, and checks the ranking."""
+"""Fills the built server with ten years of a large farm's orders and closures, and checks the ranking and a search."""
 import datetime
-import http.client
-import json
-import os
-import subprocess
 import time
-import uuid
+
+from built_server import running_server
 
 BUYERS = 400
 MAX_IMPORT = 5000
-OWNER = {"email": "owner@example.com", "password": "a long enough password"}
-
-
-class Client:
-    def __init__(self):
-        self.cookie = ""
-
-    def call(self, name, **arguments):
-        connection = http.client.HTTPConnection("127.0.0.1", int(os.environ["PORT"]), timeout=60)
-        headers = {
-            "content-type": "application/json",
-            "origin": os.environ["URL"].rstrip("/"),
-            "idempotency-key": str(uuid.uuid4()),
-            "cookie": self.cookie,
-        }
-        connection.request("POST", f"/_calls/{name}", json.dumps(arguments), headers)
-        reply = connection.getresponse()
-        body = reply.read()
-        assert reply.status == 200, (name, reply.status, body)
-        if cookies := reply.headers.get_all("set-cookie"):
-            self.cookie = "; ".join(cookie.split(";")[0] for cookie in cookies)
-        return json.loads(body)
-
-
-def sign_in():
-    client = Client()
-    for _ in range(300):
-        try:
-            client.call("account/sign_in", **OWNER)
-            return client
-        except ConnectionRefusedError:
-            time.sleep(0.1)
-    raise SystemExit("the server didn't start")
 
 
 def weekly_orders(today):
@@ -102,17 +66,26 @@ def check_with_time_off(owner):
         assert buyer["rhythm"]["silence"] in silences, (buyer, silences)
 
 
+def check_search(owner):
+    """Gives every buyer a call on one day. slow/many_notes.py has a note on every order too."""
+    today = owner.call("calendar/today")
+    for buyer in owner.call("buyers/names"):
+        owner.call("check_ins/record", buyer_id=buyer["id"], day=today, outcome="spoke", note="żółć " * 200)
+
+    began = time.monotonic()
+    count, hits = owner.call("search/notes", typed="zolc " * 20)["found"]
+    print(f"Found {count} notes in {time.monotonic() - began:.3f} s")
+
+    assert count == 2 * BUYERS, count
+    assert [hit["buyer"] for hit in hits] == [f"Buyer {n}" for n in range(50)], hits
+
+
 def open_days(after, through, closed):
     days = (after + datetime.timedelta(n + 1) for n in range((through - after).days))
     return sum(day not in closed and day.isoweekday() != 7 for day in days)
 
 
-settings = {"ADMIN_EMAIL": OWNER["email"], "ADMIN_PASSWORD": OWNER["password"], "DATA": "data"}
-server = subprocess.Popen([os.environ["PROGRAM"]], env=os.environ | settings)
-try:
-    owner = sign_in()
+with running_server("owner@example.com") as owner:
     check(owner)
     check_with_time_off(owner)
-finally:
-    server.terminate()
-    server.wait()
+    check_search(owner)
