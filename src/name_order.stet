@@ -7,9 +7,9 @@ import extra/text_order
 const signs = " _-–—,;:!?.'\"«»()[]\{}@*/\\&#%`^°+<=>|~$€"
 
 table straightened(letter: Char) -> Char {
-  '‘' or '’' => '\''
+  '‘' or '’'        => '\''
   '“' or '”' or '„' => '"'
-  else => letter
+  else              => letter
 }
 
 // Marks only decide between names that are otherwise alike, and then a plain letter comes first.

@@ -45,5 +45,8 @@ pub fn hidden_reason_changes_no_reply(
   before = outcome(() => reply_to(db, user, asked))
   db.explanations.put(key, Private(writer, other))
   after = outcome(() => reply_to(db, user, asked))
+
+  // The proof is quicker if it takes the search apart from the others.
+  prove if asked is not :search(_) { identical(before, after) }
   proof_only(identical(before, after))
 }

@@ -17,6 +17,8 @@ pub fn length_problem(typed: Str) -> LengthProblem? {
 pub fn words_of(typed: Str) -> List<Text> { unicode.words(typed).map(word => fold(word)) }
 
 pub fn has_all(note: Str, words: [Text]) -> Bool {
+  claim result == every word in words { fold(note).contains(word) }
+
   folded = fold(note)
   words.all(word => folded.contains(word))
 }
