@@ -88,4 +88,5 @@ There are none.
 - A search ignores capitals and the marks on ą ć ę ł ń ó ś ź ż, typed or saved. Any other letter or sign matches only itself, so "cafe" doesn't find "café", and a hyphen doesn't find a dash.
 - A search needs two characters apart from spaces, and takes 100 at most in all. Otherwise it says which is wrong, and lists nothing. A letter and its mark are one character.
 - A search runs when Search or Enter is pressed, and its results then follow the book. It says how many entries match, and lists the first 50. The newest day comes first, then buyers go as on the Buyers list, and one buyer's entries go as in their history.
+- The browser sorts the Buyers list and the server sorts a search. They agree on Polish letters, numbers and the usual signs, but may differ on two names that first differ in something rarer, such as an emoji.
 - Picking an entry that was found opens its buyer's page, and Back returns to the same search.
