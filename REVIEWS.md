@@ -41,3 +41,53 @@ I saw each of these. The first three are as NOTES.md says.
 - **An import takes any third and fourth cells.** `Bar;10.12.2026;20.12.2026;30.12.2026` is one order, from a new buyer whose town is a date. The preview gives the count of orders, but not the town.
 - **Escape, or a click outside "Log a call", throws away the typed note** without asking.
 - **A search's order within a day differs from the Buyers list's** for a name with a no-break space or "№". It agreed on Czech, German, Nordic, Vietnamese and Cyrillic letters, and this seems harmless.
+
+## 9 January 2027, second review, of commit 1a129d2
+
+The code is the same as in the review above, so its bugs are still there. I looked where it didn't, on the built server and in Chromium at desktop and phone sizes.
+
+I found nothing wrong with:
+- **Accounts,** with a real mail relay: repeated and withdrawn invitations, old links, two owners demoting each other at once 20 times, demoting and disabling someone whose screens are open, and restarts with other values of ADMIN_EMAIL.
+- **Upgrading** from commit 1c938ce. The book, the results, the sessions and a pending invitation all came through. That release then refused the data once it had days off and a farm closure.
+- **Saving from the page** on a slow network or offline, after a restart, while a colleague edits the same details or days off, or with Back pressed during a question.
+- **The tables'** sorting and filters, odd addresses, HTML in a name, and a browser in another time zone.
+- **What README.md says isn't proved about removals.** Removing a call, a closure or a buyer left the other entries alone.
+
+I couldn't try a backup, since `stet deploy docker` needs a tool that wasn't installed.
+
+### Bugs, worst first
+
+**1. An import drops a new buyer's kind and town, unless they're on the buyer's newest line.**
+- Input: the owner imports these lines, for a buyer who isn't in the book.
+
+      Bistro Kurka; 01.12.2026; restaurant; Tarnów
+      Bistro Kurka; 08.12.2026
+      Bistro Kurka; 15.12.2026
+
+- Right answer: a restaurant in Tarnów. The screen asks for "the buyer, the date, and if you like their kind and town", and no line says otherwise.
+- What it did: it said "Imported 3 orders.", and saved the buyer as "Other" with no town. A later import doesn't fill those in, so each such buyer has to be corrected by hand. The name can change too: with "Bistro Rydz" on 1 December and "BISTRO  RYDZ" on 8 December, the preview showed the first spelling, and the second was saved.
+
+**2. The search on Results finds nobody for six of the eight reasons for a loss.**
+- Input: one buyer is lost for each reason. On Results, the owner types "Closed for good" in the search above "Buyer by buyer".
+- Right answer: the buyer whose row says "Closed for good". SPEC.md has the owner see who was lost "with their reasons", and that column has no filter, so the search is the way to list them.
+- What it did: it listed nobody, while the chart above counted one. So did "Went to another supplier", "Deliveries", "Dropped mushrooms", "Couldn't be reached" and "Something else". "Price" and "Quality" work, so the owner has cause to trust an empty answer. "shut" and "menu", which aren't on the screen, each find a buyer.
+
+**3. "Record orders" says that a buyer isn't there, because of a space.**
+- Input: the book has Karczma. A seller types "Karczma " with a space after it, as a phone's keyboard does when a word is picked, and presses "Save order".
+- Right answer: Karczma is offered. NOTES.md has names be the same whatever their spacing, and the Buyers list's search finds them from the same text.
+- What it did: it said "No buyer has that name.", and then refused to save with "Choose one of the options." Enter does pick them. "Lipami " likewise misses Restauracja Pod Lipami. A buyer who was saved with a doubled space shows as "Bistro Rydz", but isn't offered when that's typed.
+
+**4. A long phone entry pushes the navigation off a phone's screen.**
+- Input: a buyer's phone is "+48 600 100 200 (szef kuchni), +48 14 621 33 44 (biuro)", which is 55 of the 100 characters allowed. They're assigned to Ania, who opens Follow-ups on a screen 360 pixels wide.
+- Right answer: the page fits the screen. README.md says that most of the work is done on a phone.
+- What it did: the entry ran off the card and the screen, the page became 405 pixels wide, and the bar with Quiet, Follow-ups and Buyers was out of view below it. With a slightly longer entry, the buyer's own page did the same.
+
+### For the owner to decide
+I saw each of these.
+- **Entering the Christmas closure can flag a buyer who is on time.** One ordered on three Mondays: 21 December, 28 December and 4 January. Once the farm's closures of 24 to 27 December and 31 December to 1 January were entered, their usual gap fell from 7 days to 4. They were then "Running late" on Saturday 9 January, two days before their next Monday. This follows SPEC.md, and README.md warns of it.
+- **An import takes the quotation marks off a name that's wholly inside them,** even between tabs. The book's `"Pod Lipami"` then gets a twin, `Pod Lipami`, who has the new orders. The preview does list the twin as new.
+- **An import refuses a last cell that's quoted after a semicolon and a space,** with a misleading reason. For `Bar; 01.12.2026; restaurant; "Nowy Sącz"` alone, it says "it needs a buyer and then a date". The same line without the spaces is read.
+- **An order that's pasted twice is reported as one "that the book already had",** even for a new buyer.
+- **Two phone numbers become one link.** "600 100 200 / 601 300 400" links to `tel:600100200%2F601300400`, so the second can't be tapped. I didn't try it on a real phone.
+- **Back throws away a note that's being typed** in "Log a call", without asking. A reload offers the text back. Back from a buyer also clears the search on Results.
+- **The first screen is slow with 800 flagged buyers,** as an import of years of former buyers could give. With Chromium slowed four times, to stand in for a phone, it took about 7 s to load and 3 s to open "Log a call".
