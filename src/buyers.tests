@@ -61,3 +61,34 @@ test "a buyer can't be given another's name, but can have their own respelled" w
     _ = ania.send(Server.buyers.update(id, Edit.of(saved, Details { name: "Sklep" })))
   })
 }
+
+test "spaces and invisible characters don't make a new name, but another letter does"
+    with scenarios {
+  play(() => {
+    (ania, _) = invited("Ania")
+    (first, second) = each(("Bar - Grill", "Bar-Grill"), ("Mewa", "Mewa\u{200E}"))
+    (refusal, saved) = ("{first} is already in the book.", Details { name: "Łąka" })
+    _ = ania.send(Server.buyers.add(Details { name: first }))
+    id = ania.send(Server.buyers.add(saved))
+    expect ania.send(Server.buyers.add(Details { name: second })) fails e and e.message == refusal
+    expect ania.send(Server.buyers.update(id, Edit.of(saved, Details { name: second }))) fails e
+      and e.message == refusal
+    _ = ania.send(Server.buyers.add(Details { name: "Laka" }))
+  })
+}
+
+test "a buyer's name has to have something visible" with scenarios, test_tabs {
+  play(() => {
+    ((ania, _), blank) = (invited("Ania"), each("\u{200B}", "\u{2800}"))
+    (tab, refusal) = (ania.open_tab("/buyers"), "Enter a name of up to 100 characters.")
+    tab.click("Add buyer")
+    tab.type("Name", blank)
+    tab.click("Add to the book")
+    expect ania.send(Server.buyers.names()).is_empty() and tab.is_visible(refusal)
+
+    saved = Details { name: "Bistro" }
+    id = ania.send(Server.buyers.add(saved))
+    expect ania.send(Server.buyers.update(id, Edit.of(saved, Details { name: blank }))) fails e
+      and e.message == refusal
+  })
+}

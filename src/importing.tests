@@ -107,3 +107,28 @@ test "quotation marks within one line are part of a name, or enclose it" with sc
       == [`"Kurka" Sp. z o.o.`, "Bar; Grill", `Bistro "Rydz"`]
   })
 }
+
+test "an import finds a buyer whose name is spaced differently" with scenarios, test_tabs {
+  at_the_farm(farm => {
+    id = farm.quiet_buyer("Kurka Sp. z o.o.")
+    tab = farm.owner.open_tab("/import")
+    tab.type("Orders", "Kurka Sp. z o. o.; 16.02.2027\nKurka Sp. z o. o.; 23.02.2027")
+    expect tab.texts(css(".preview strong")) == ["2 orders", "0 new buyers"]
+    tab.click("Import orders")
+    expect farm.owner.send(Server.buyers.names()).map(it => it.name) == ["Kurka Sp. z o.o."]
+    expect farm.rhythm_of(id) == (:steady, 7.0, 6)
+  })
+}
+
+test "a line whose name has nothing visible is reported" with scenarios, test_tabs {
+  at_the_farm(farm => {
+    blank = each("\u{200B}", "\u{2800}")
+    tab = farm.owner.open_tab("/import")
+    tab.type("Orders", "Bistro; 16.02.2027\n{blank}; 23.02.2027")
+    expect tab.texts(css(".preview li")) == ["Line 2: it needs a name of up to 100 characters."]
+    expect tab.is_disabled("Import orders")
+
+    lines = `{"lines": [{"buyer": "` + blank + `", "day": "2027-02-23"}]}`
+    expect farm.owner.post("/_calls/importing/add_orders", lines).status() == 400
+  })
+}

@@ -1,7 +1,7 @@
 import calls { Edit }
 import tasks
 import test_tabs { css, wait }
-import server/scenarios { TestClient, checkpoint, start }
+import server/scenarios { TestClient, checkpoint, consistently, start }
 import ./account { signed_in }
 import ./farm { at_the_farm }
 import ./people
@@ -92,4 +92,32 @@ test "someone who shares a name can respell it, but can't take it back once they
   set_name(edit db, "marek", "ANIA ŻAK")
   set_name(edit db, "marek", "Marek")
   expect set_name(edit db, "marek", "ania  żak") fails e and e.message == taken
+}
+
+test "a space or an invisible character doesn't make a colleague's name free" with scenarios {
+  at_the_farm(farm => {
+    since = checkpoint()
+    for name in ["Ania\u{200B}", "An\u{AD}ia", "\u{200E}Ania", "A nia"] {
+      expect rename(farm.marek, name) fails e and e.message == taken
+      expect farm.owner.send(Server.people.invite(name, "new@example.com", :seller)) fails e
+        and e.message == taken
+    }
+
+    expect consistently(1m, () => since.outgoing_calls("MAIL").is_empty())
+    rename(farm.marek, "\u{410}nia")  // That's a Cyrillic A.
+  })
+}
+
+test "a person's name has to have something visible" with scenarios, test_tabs {
+  at_the_farm(farm => {
+    (blank, refusal) = (each("\u{200B}", "\u{2800}"), "Enter a name of up to 100 characters.")
+    (account, office) = (farm.marek.open_tab("/account"), farm.owner.open_tab("/team"))
+    account.type("What your colleagues see", blank)
+    account.click("Change name")
+    expect name_of(farm.marek) == "Marek" and account.is_visible(refusal)
+    office.type("Their name", blank)
+    office.type("Their email", "new@example.com")
+    office.click("Invite")
+    expect office.count(css(".list li")) == 3 and office.is_visible(refusal)
+  })
 }
