@@ -1,0 +1,104 @@
+// However a name is spelled, and by whichever route it comes, only one buyer or person gets it.
+import calls { CallError, Edit }
+import random
+import unicode
+import server/scenarios
+import ../share/buyer_details { BuyerName, Details }
+import ../share/order_sheet { read_sheet }
+import ./account
+import ./buyers
+import ./farm { Farm, at_the_farm, days_ago }
+import ./importing
+import ./people
+
+// These all differ, and the first has nothing visible.
+const names = ["", "Łąka", "Laka", "Łąka2", "P.H.U.Żak", "PHUŻak", "Bar-Grill", "B\u{430}r-Grill"]
+
+// Spaces, zero-width characters, a soft hyphen, direction marks, fillers, a variation selector, a
+// tag, control characters and blank signs.
+const unseen = "   \u{A0}\u{2009}\u{3000}\u{200B}\u{200D}\u{2060}\u{FEFF}\u{AD}\u{200E}\u{202C}"
+  + "\u{34F}\u{3164}\u{115F}\u{FE0F}\u{E0041}\u{1}\u{7F}\u{FFF9}\u{FFFC}\u{2800}\u{1D159}"
+
+// Changes the capitals, and puts unseen characters anywhere, even between a letter and its mark.
+pub fn respelled(edit dice: random.Rng, name: Str) -> Text {
+  choices = unseen.chars.list()
+  var spelling = ""
+  for letter in (if dice.below(2) == 0 { unicode.nfd(name) } else { name }).chars {
+    if dice.below(4) == 0 { spelling.push_char(choices[dice.below(choices.size)]) }
+    spelling.push_char(if dice.below(3) == 0 { unicode.upper_char(letter) } else { letter })
+  }
+
+  if dice.below(2) == 0 { spelling.push_char(choices[dice.below(choices.size)]) }
+  spelling
+}
+
+fn is_accepted(send: fn() fails CallError) -> Bool {
+  send() catch e {
+    expect e.kind is :invalid
+    return false
+  }
+
+  true
+}
+
+test "each name is one buyer's, however they're added, renamed or imported" (seed: u32)
+    with scenarios {
+  set_time_limit(5m)
+  at_the_farm(farm => {
+    // This has each buyer's name by their id, as it's written in `names`.
+    var book = Map<Text, Text>(), dice = random.new(seed)
+    book[farm.buyer("Hotel")] = "Hotel"
+    for step in 0..24 {
+      name = names[dice.below(names.size)]
+      details = Details { name: BuyerName.of(respelled(edit dice, name)) else continue }
+      holder = book.keys().first_where(id => book[id] == name)
+      match dice.below(3) {
+        0 => {
+          expect is_accepted(() => { book[farm.ania.send(Server.buyers.add(details))] = name })
+            == (name != "" and holder is none)
+        }
+        1 => {
+          id = copy book.keys()[dice.below(book.size)]
+          change = Edit.of(farm.ania.send(Server.buyers.profile(id)).details, details)
+          is_free = name != "" and (holder is none or holder == id)
+          expect is_accepted(() => { _ = farm.ania.send(Server.buyers.update(id, change)) })
+            == is_free
+          if is_free { book[id] = name }
+        }
+        else => {
+          day = days_ago(30 - step)
+          sheet = read_sheet("{details.name};{day}", days_ago(0))
+          expect sheet.problems.is_empty() == (name != "")
+          _ = farm.owner.send(Server.importing.add_orders(sheet.orders))
+          for buyer in farm.ania.send(Server.buyers.list()).filter(it => it.last_order == day) {
+            expect if holder is some(id) { buyer.id == id } else { not book.has(buyer.id) }
+            book[buyer.id] = name
+          }
+        }
+      }
+
+      expect farm.ania.send(Server.buyers.names()).size == book.size
+    }
+  })
+}
+
+test "each name is one person's, however they're invited or renamed" (seed: u32) with scenarios {
+  set_time_limit(5m)
+  at_the_farm(farm => {
+    var others = List<Text>(), mareks = "Marek", dice = random.new(seed)
+    for step in 0..12 {
+      name = names[dice.below(names.size)]
+      spelling = account.UserName.of(respelled(edit dice, name)) else continue
+      is_free = name != "" and not others.has(name)
+      if dice.below(3) == 0 {
+        inviting = Server.people.invite(spelling, "new{step}@example.com", :seller)
+        expect is_accepted(() => farm.owner.send(inviting)) == (is_free and name != mareks)
+        if is_free and name != mareks { others.push(name) }
+      } else {
+        change = Edit.of(farm.marek.send(Server.account.me()).name, spelling)
+        expect is_accepted(() => { _ = farm.marek.send(Server.account.rename(change)) }) == is_free
+        if is_free { mareks = name }
+      }
+    }
+  })
+}
