@@ -15,8 +15,13 @@ There are none.
 - Only the owner sees the results, imports orders, deletes a buyer and manages the team.
 - Only the owner, and whoever wrote it, can read why a buyer was lost, so that sellers can be frank. Other sellers only see that the buyer was lost. So a search neither lists nor counts a loss's note for them.
 - Nobody records anything under someone else's account.
-- Nobody gets a name that someone else on the team has, even if two ask for it at once. Capitals and spacing are ignored, and people who are invited or disabled count.
 - A buyer who is deleted takes their orders, days off, closures, calls and results with them.
+
+### Names
+- Two names are the same if they differ only in capitals, spaces anywhere, or invisible characters.
+- No buyer gets another buyer's name, and no person a colleague's, even if two ask for it at once. People who are invited or disabled count.
+- No buyer or person gets a name with nothing visible, and an import reports a line that has one.
+- A book that an earlier release saved still opens. Its twins and blank names stay, with all their entries, and their other details can be edited.
 
 ### The rhythm
 - A buyer's usual gap is the median of their last eight gaps between orders.
@@ -52,9 +57,9 @@ There are none.
 - "Record orders" keeps the date from one order to the next, until midnight.
 - In "Record orders", the first Enter only picks the buyer, however much of the name was typed and in whatever capitals. A second Enter saves, but holding the first one down doesn't.
 - A buyer has one order a day at most. No order, call or closure is dated before the year 2000.
-- No two buyers have the same name, ignoring capitals and spacing.
 - A change of name or an invitation is refused, and no mail goes out, if the name is taken. People can respell their own name, and be invited again under it. Withdrawing an invitation frees its name.
-- Two people who were saved under one name by an earlier release both keep it, and can respell it. One who changes to another name can't take it back.
+- Twins that an earlier release saved, whether buyers or people, can change their name's capitals and the amount of space around its words. Any other spelling counts as a new name, so it's refused while the other twin has it. One who changes to another name can't take it back.
+- An imported line that fits several twins goes to the one that it matches apart from capitals and the amount of space around words, or else to the one who was added first.
 - An owner who's added at start-up is called "Owner", or else the first of "Owner 2", "Owner 3" and so on that's free.
 - A closure, a buyer's or the farm's, includes its first and last days, and lasts a year at most. Removing one asks first.
 - Days off have no start date, so they apply to past gaps too. Every change to days off or closures takes effect at once, and undoing it brings the old figures back.

@@ -3,10 +3,12 @@
 import csv
 import time { Date }
 import unicode
-import ./buyer_details { BuyerName, Kind, ShortText }
+import ./buyer_details { shows_something, BuyerName, Kind, ShortText }
+
+pub type VisibleName = BuyerName where shows_something(it)
 
 // The kind and the town are only used for a buyer who is new.
-pub data SheetOrder { buyer: BuyerName, day: Date, kind: Kind = :other, town: ShortText = "" }
+pub data SheetOrder { buyer: VisibleName, day: Date, kind: Kind = :other, town: ShortText = "" }
 
 // This keeps an import to one quick request.
 pub const max_orders = 5_000
@@ -73,7 +75,7 @@ fn is_heading(cells: [Text]) -> Bool {
 
 fn read_order(cells: [Text], today: Date) -> SheetOrder {
   [name, date, ..] = cells else fail BadLine { why: "it needs a buyer and then a date." }
-  buyer = BuyerName.of(name) else fail BadLine { why: "it needs a name of up to 100 characters." }
+  buyer = VisibleName.of(name) else fail BadLine { why: "it needs a name of up to 100 characters." }
   day = read_date(date) else fail BadLine { why: "“{date}” isn't a date such as 31.01.2027." }
   if day > today { fail BadLine { why: "{date} hasn't come yet." } }
   town = ShortText.of(cells.get(3) else "") else fail BadLine { why: "the town is too long." }

@@ -3,7 +3,7 @@ import calls { Edit }
 import fields
 import time { Date }
 import server/backend { Now, Tx, User }
-import ../share/buyer_details { name_key, Details, Kind }
+import ../share/buyer_details { is_same_spelling, shows_something, Details, Kind }
 import ./access
 import ./state { Buyer, State }
 import ../share/terms { Status }
@@ -48,22 +48,28 @@ export query profile(user: User, db: State, now: Now, id: Text) -> Profile {
 // Returns the new buyer's id.
 export mutation add(_user: User, edit db: State, edit tx: Tx, details: Details) -> Text {
   id = tx.new_id()
-  check_name_is_free(db, id, details.name)
+  check_new_name(db, id, details.name)
   db.buyers.insert(id, Buyer { details })
   id
 }
 
 export mutation update(user: User, edit db: State, id: Text, change: Edit<Details>) -> Details {
-  details = change.over(access.buyer(db, user, id).details)
-  check_name_is_free(db, id, details.name)
+  saved = access.buyer(db, user, id).details
+  details = change.over(saved)
+
+  // An earlier release may have saved a twin or a blank name, which the buyer can keep.
+  if not is_same_spelling(saved.name, details.name) { check_new_name(db, id, details.name) }
   db.buyers.put(id, Buyer { details })
   details
 }
 
 // A buyer who was entered twice would have their orders split, and both halves would look quiet.
-fn check_name_is_free(db: State, id: Str, name: Str) {
-  (other_id, other) = db.buyers.find(it => it.name, name_key(name)) else return
-  if other_id != id {
+fn check_new_name(db: State, id: Str, name: Str) {
+  if not shows_something(name) {
+    fail calls.invalid("Enter a name of up to 100 characters.", field: "name")
+  }
+
+  if db.buyers_named(name).first_where(((other_id, _)) => other_id != id) is some((_, other)) {
     fail calls.invalid("{other.details.name} is already in the book.", field: "name")
   }
 }

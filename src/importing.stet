@@ -2,7 +2,7 @@
 // start.
 import time { Date }
 import server/backend { Staff, Tx }
-import ../share/buyer_details { Details, name_key }
+import ../share/buyer_details { Details, is_same_spelling, name_key, shows_something }
 import ../share/order_sheet { SheetOrder, SheetOrders }
 import ./calendar
 import ./orders
@@ -23,9 +23,7 @@ export mutation add_orders(_: Staff, edit db: State, edit tx: Tx, lines: SheetOr
       if (old db).orders.has(key) { db.orders.has(key) }
     }
 
-    invariant every id: Text {
-      if (old db).buyers.has(id) { db.buyers.has(id) }
-    }
+    invariant every id: Text { is_untouched_or_new(old db, db, id) }
 
     calendar.check_has_come(line.day, tx.now)
     buyer_id = find_or_add_buyer(edit db, edit tx, line)
@@ -43,14 +41,29 @@ export mutation add_orders(_: Staff, edit db: State, edit tx: Tx, lines: SheetOr
 }
 
 fn find_or_add_buyer(edit db: State, edit tx: Tx, line: SheetOrder) -> Text {
-  if db.buyers.find(it => it.name, name_key(line.buyer)) is some((id, _)) { return id }
+  // There are several only if an earlier release saved twins.
+  named = db.buyers_named(line.buyer)
+  spelled_so = named.first_where(((_, buyer)) => is_same_spelling(buyer.details.name, line.buyer))
+  if (spelled_so else named.first()) is some((id, _)) { return id }
+
   id = tx.new_id()
   details = Details { name: line.buyer, kind: line.kind, town: line.town }
   db.buyers.insert(id, Buyer { details })
   id
 }
 
-// What an import has done so far to one buyer's follow-up. The proofs of the rules need this.
+// What an import has done so far to one buyer. The proofs of the rules need this.
+spec fn is_untouched_or_new(before: State, now: State, id: Text) -> Bool {
+  if before.buyers.has(id) { return now.buyers.row(id) == before.buyers.row(id) }
+  name = now.buyers.row(id)?.details.name else return true
+  shows_something(name) and every other: Text {
+    if other != id and now.buyers.row(other) is some(buyer) {
+      name_key(buyer.details.name) != name_key(name)
+    }
+  }
+}
+
+// The same for their follow-up.
 spec fn is_untouched_or_closed(before: State, now: State, buyer_id: Text) -> Bool {
   if now.open_follow_ups.row(buyer_id) is some(open) {
     before.open_follow_ups.row(buyer_id) == open and every day: Date {

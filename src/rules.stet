@@ -31,10 +31,18 @@ pub State is saved_state.Stored {
       tx.keeps_rule("only the owner can set someone else's name", only_own_name or is_owner)
     proved require kept_own_name
 
-    // This isn't an invariant, since an earlier release may have saved two people under one name.
+    // These aren't invariants, since an earlier release may have saved twins and blank names.
     were_free = gives_only_free_names(before, after)
     kept_distinct = tx.keeps_rule("nobody gets a name that someone else has", were_free)
     proved require kept_distinct
+
+    are_new = gives_buyers_only_free_names(before, after)
+    kept_single = tx.keeps_rule("no buyer gets a name that another has", are_new)
+    proved require kept_single
+
+    can_be_seen = gives_only_visible_names(before, after)
+    kept_visible = tx.keeps_rule("nobody gets a name with nothing visible", can_be_seen)
+    proved require kept_visible
 
     none_deleted = buyers.all_changes(before.buyers, (_, _, buyer) => buyer is not none)
     kept_buyers = tx.keeps_rule("only the owner deletes a buyer", none_deleted or is_owner)
@@ -229,12 +237,33 @@ fn State.has_two_days_for_all(self) -> Bool {
 // Someone who respells their name doesn't get a new one.
 fn gives_only_free_names(before: State, after: State) -> Bool {
   after.names.all_changes(before.names, (id, was, now) => {
-    key = name_key(now else return true)
-    if was is some(old_name) and name_key(old_name) == key { return true }
+    given = now else return true
+    if was is some(old_name) and is_same_spelling(old_name, given) { return true }
     everyone = after.names.all().to_list()
     prove every (other, name) in everyone { after.names.row(other) == name }
-    everyone.all(((other, name)) => other == id or name_key(name) != key)
+    everyone.all(((other, name)) => other == id or name_key(name) != name_key(given))
   })
+}
+
+fn gives_buyers_only_free_names(before: State, after: State) -> Bool {
+  after.buyers.all_changes(before.buyers, (id, was, now) => {
+    given = now?.details.name else return true
+    if was is some(buyer) and is_same_spelling(buyer.details.name, given) { return true }
+    after.buyers_named(given).all(((other, _)) => other == id)
+  })
+}
+
+fn gives_only_visible_names(before: State, after: State) -> Bool {
+  after.names.all_changes(before.names, (_, was, now) => is_kept_or_visible(was, now))
+    and after.buyers.all_changes(
+      before.buyers,
+      (_, was, now) => is_kept_or_visible(was?.details.name, now?.details.name),
+    )
+}
+
+fn is_kept_or_visible(was: Str?, now: Str?) -> Bool {
+  given = now else return true
+  shows_something(given) or (was is some(old_name) and is_same_spelling(old_name, given))
 }
 
 // Editing a colleague's entry would put words in their mouth too.

@@ -8,7 +8,9 @@ import server/members
 import server/private_rows { Private }
 import server/saved_state { Tx }
 import server/store
-import ../share/buyer_details { name_key, Details, Note, ShortText }
+import ../share/buyer_details {
+  is_same_spelling, name_key, shows_something, Details, Note, ShortText,
+}
 import ./calendar
 import ./roles
 import ./roles { Role }
@@ -21,10 +23,11 @@ pub type UserName = Text
 
 pub data Buyer { details: Details }
 
+// A name isn't a unique key, since an earlier release may have saved twins. A rule stops new ones.
 pub data BuyerIndexes { name: store.Index<Text> }
 
 pub BuyerIndexes is store.Indexes<Text, Buyer> {
-  fn add_keys(edit self, _id: Text, buyer: Buyer) { @name.add_unique(name_key(buyer.details.name)) }
+  fn add_keys(edit self, _id: Text, buyer: Buyer) { @name.add(name_key(buyer.details.name)) }
 }
 
 pub data Order { note: Note, entered_by: Text }
@@ -70,6 +73,21 @@ pub State is store.Tables
 
 pub fn State.days_off_of(self, buyer_id: Str) -> DaysOff {
   @weeks.get(buyer_id)?.days_off else DaysOff {}
+}
+
+// Gives them with their ids, and the one who was added first comes first.
+pub fn State.buyers_named(self, name: Str) -> List<(Text, Buyer)> {
+  claim every (id, buyer) in result {
+    @buyers.row(id) == buyer and name_key(buyer.details.name) == name_key(name)
+  }
+
+  claim every id: Text {
+    if @buyers.row(id) is some(buyer) and name_key(buyer.details.name) == name_key(name) {
+      result.has((id, buyer))
+    }
+  }
+
+  @buyers.all_with_key(it => it.name, name_key(name)).to_list()
 }
 
 pub const database = saved_state.Database<State>.new()

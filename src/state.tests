@@ -1,5 +1,6 @@
 // These tests break each rule in `State.rules` on purpose. The mutations never do, so nothing else
 // would notice if a rule were weakened or removed.
+import ../share/buyer_details { BuyerName }
 import ../share/week { off_on }
 
 const today = Date { year: 2027, month: 3, day: 1 }
@@ -41,7 +42,7 @@ test "nobody gets a name that someone else has" {
   var team = book()
   team.names.put("ania", "Ania Żak")
   team.names.put("marek", "Marek")
-  name: UserName = each("Ania Żak", " ANIA  żak ")
+  name: UserName = each("Ania Żak", " ANIA  żak ", "AniaŻak\u{200B}")
   expect broken_by("ania", team, db => db.names.put("ania", name)) is none
   expect broken_by("marek", team, db => db.names.put("marek", name)) == rule
   expect broken_by("owner", team, db => db.names.put("new", name)) == rule
@@ -54,6 +55,36 @@ test "two people who already share a name can work, and respell it or leave it" 
   for id in ["ania", "marek"] { team.names.put(id, "Ania") }
   expect broken_by("marek", team, db => db.orders.put(("bistro", today), order_by("marek"))) is none
   expect broken_by("marek", team, db => db.names.put("marek", each("ANIA", "Marek"))) is none
+}
+
+fn named(name: BuyerName, phone: ShortText = "") -> Buyer {
+  Buyer { details: Details { name, phone } }
+}
+
+test "no buyer gets a name that another has" {
+  (rule, name) = ("no buyer gets a name that another has", each("Bistro", "bi stro\u{200B}"))
+  expect broken_by("ania", book(), db => db.buyers.put("bistro", named(name))) is none
+  expect broken_by("ania", book(), db => db.buyers.put("new", named(name))) == rule
+  var two = book()
+  two.buyers.put("sklep", named("Sklep"))
+  expect broken_by("ania", two, db => db.buyers.put("sklep", named(name))) == rule
+}
+
+test "a twin who is already saved can be edited, but can't take the other's spelling" {
+  var twins = book()
+  twins.buyers.put("twin", named("Bis tro"))
+  expect broken_by("ania", twins, db => db.buyers.put("twin", named("BIS TRO", phone: "1"))) is none
+  expect broken_by("ania", twins, db => db.buyers.put("twin", named("Bistro")))
+    == "no buyer gets a name that another has"
+}
+
+test "nobody gets a name with nothing visible, but one that's already saved can stay" {
+  (rule, blank) = ("nobody gets a name with nothing visible", "\u{2800}")
+  expect broken_by("ania", book(), db => db.names.put("ania", blank)) == rule
+  expect broken_by("ania", book(), db => db.buyers.put(each("bistro", "new"), named(blank))) == rule
+  var saved = book()
+  saved.buyers.put("blank", named(blank))
+  expect broken_by("ania", saved, db => db.buyers.put("blank", named(blank, phone: "1"))) is none
 }
 
 test "only the owner deletes a buyer, and then leaves nothing behind" {

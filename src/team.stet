@@ -2,7 +2,7 @@
 // addresses are for the owner, in people.stet.
 import calls
 import server/backend { User }
-import ../share/buyer_details { name_key }
+import ../share/buyer_details { is_same_spelling, name_key, shows_something }
 import ./account
 import ./state { database, State, UserName }
 
@@ -21,25 +21,33 @@ export query active(_user: User) -> List<Colleague> {
   colleagues.sorted_by(colleague => colleague.name[..])
 }
 
-// Anyone can respell their own name, even if an earlier release let a colleague take it too.
+// Anyone can keep their own name, even if an earlier release let it be blank or a colleague's too.
 pub fn set_name(edit db: State, id: Str, name: UserName) {
   claim succeeds
-    == (has_name(old db, id, name) or every other: Text { not has_name(old db, other, name) })
+    == (((old db).names.row(id) is some(own) and is_same_spelling(own, name))
+      or (shows_something(name)
+        and every other: Text { other == id or not has_name(old db, other, name) }))
   claim if succeeds {
     db.names.row(id) == name and db.names.differs_only_at(old db.names, id)
   }
 
-  is_own = db.names.get(id) is some(own) and name_key(own) == name_key(name)
-  if not is_own and is_taken(db, name) { fail calls.invalid("That name is taken.") }
+  is_own = db.names.get(id) is some(own) and is_same_spelling(own, name)
+  if not is_own {
+    if not shows_something(name) { fail calls.invalid("Enter a name of up to 100 characters.") }
+    if is_taken(db, name, apart_from: id) { fail calls.invalid("That name is taken.") }
+  }
+
   db.names.put(id, name)
 }
 
 // Gives the first of "Owner", "Owner 2", "Owner 3" and so on that nobody has.
 pub fn free_name_for_owner(db: State) -> UserName {
-  claim every id: Text { not has_name(db, id, result) }
+  claim shows_something(result) and every id: Text { not has_name(db, id, result) }
 
   var name: UserName = "Owner", number = 1
   while is_taken(db, name) {
+    invariant shows_something(name)
+
     number += 1
     name = "Owner {number}"
   }
@@ -48,12 +56,12 @@ pub fn free_name_for_owner(db: State) -> UserName {
 }
 
 // People who are invited or disabled have names too.
-fn is_taken(db: State, name: Str) -> Bool {
-  claim result == any id: Text { has_name(db, id, name) }
+fn is_taken(db: State, name: Str, apart_from: Str? = none) -> Bool {
+  claim result == any id: Text { apart_from != id and has_name(db, id, name) }
 
   everyone = db.names.all().to_list()
   prove every (id, theirs) in everyone { db.names.row(id) == theirs }
-  everyone.any(((_, theirs)) => name_key(theirs) == name_key(name))
+  everyone.any(((id, theirs)) => apart_from != id and name_key(theirs) == name_key(name))
 }
 
 spec fn has_name(db: State, id: Str, name: Str) -> Bool {

@@ -121,3 +121,11 @@ test "a person's name has to have something visible" with scenarios, test_tabs {
     expect office.count(css(".list li")) == 3 and office.is_visible(refusal)
   })
 }
+
+test "someone whose name only looks like a colleague's can keep it, but not take their spelling" {
+  var db = State {}
+  db.names.put("ania", "Ania")
+  db.names.put("marek", "A nia")
+  set_name(edit db, "marek", "A NIA")
+  expect set_name(edit db, "marek", "Ania") fails e and e.message == taken
+}

@@ -14,7 +14,7 @@ class Client:
     def __init__(self):
         self.cookie = ""
 
-    def call(self, name, **arguments):
+    def call(self, name, status=200, /, **arguments):
         connection = http.client.HTTPConnection("127.0.0.1", int(os.environ["PORT"]), timeout=60)
         headers = {
             "content-type": "application/json",
@@ -25,7 +25,7 @@ class Client:
         connection.request("POST", f"/_calls/{name}", json.dumps(arguments), headers)
         reply = connection.getresponse()
         body = reply.read()
-        assert reply.status == 200, (name, reply.status, body)
+        assert reply.status == status, (name, reply.status, body)
         if cookies := reply.headers.get_all("set-cookie"):
             self.cookie = "; ".join(cookie.split(";")[0] for cookie in cookies)
         return json.loads(body)
