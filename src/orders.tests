@@ -1,7 +1,7 @@
 import tasks
-import test_tabs { css, wait }
+import test_tabs { BrowserTab, css, wait }
 import server/scenarios { kill, move_clock, start, stored_rows }
-import ./farm { at_the_farm, days_ago }
+import ./farm { Farm, at_the_farm, days_ago }
 import ./history
 import ./buyers
 
@@ -167,6 +167,60 @@ test "the first Enter only picks the buyer, so the date can still be changed"
     expect stored_rows("orders").size == 4 and farm.seller_of(id) is none
     expect farm.ania.send(Server.buyers.profile(id)).standing.last_order
       == days_ago(if changes_date { 3 } else { 0 })
+  })
+}
+
+fn offered(tab: BrowserTab) -> List<Text> { tab.texts(css("[role=option]")) }
+
+fn who_has_ordered(farm: Farm) -> List<Text> {
+  everyone = farm.owner.send(Server.buyers.list())
+  everyone.filter(it => it.last_order is not none).map(it => it.name)
+}
+
+// Gives Marek's "Record orders", in a book that has these buyers.
+fn recording_for(farm: Farm, names: [Str]) -> BrowserTab {
+  for name in names { _ = farm.buyer(name) }
+  tab = farm.marek.open_tab("/")
+  tab.click("Record orders")
+  tab
+}
+
+test "a space doesn't hide a buyer, or put another first" with scenarios, test_tabs {
+  at_the_farm(farm => {
+    names = ["Karczma", "Hotel", "Hotel Polski", "Restauracja Pod Lipami", "Bistro  Rydz"]
+    tab = recording_for(farm, names)
+    for (typed, found) in [
+      ("Karczma ", "Karczma"),
+      ("Lipami ", "Restauracja Pod Lipami"),
+      ("Bistro Rydz", "Bistro Rydz"),
+      ("Hotel ", "Hotel, Hotel Polski"),
+    ] {
+      tab.type("Who ordered?", typed)
+      expect offered(tab).join(", ") == found
+    }
+
+    tab.press("enter")
+    expect tab.value("Who ordered?") == "Hotel" and who_has_ordered(farm).is_empty()
+    tab.press("enter")
+    expect who_has_ordered(farm) == ["Hotel"]
+  })
+}
+
+test "Shift+Enter picks the highlighted buyer, even after another was picked"
+    with scenarios, test_tabs {
+  at_the_farm(farm => {
+    tab = recording_for(farm, ["Bar", "Bar Kurka", "Bar Rydz"])
+    tab.type("Who ordered?", "Ba")
+    if each(false, true) {
+      tab.press("enter")
+      tab.press("down")
+    }
+
+    tab.press("down")
+    tab.press("shift+enter")
+    expect tab.value("Who ordered?") == "Bar Kurka" and who_has_ordered(farm).is_empty()
+    tab.press("enter")
+    expect who_has_ordered(farm) == ["Bar Kurka"]
   })
 }
 
