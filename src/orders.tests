@@ -1,9 +1,12 @@
+import random
 import tasks
 import test_tabs { BrowserTab, css, wait }
+import unicode
 import server/scenarios { kill, move_clock, start, stored_rows }
 import ./farm { Farm, at_the_farm, days_ago }
 import ./history
 import ./buyers
+import ./names { respelled }
 
 test "an order is dated today unless the seller says otherwise" with scenarios, test_tabs {
   at_the_farm(farm => {
@@ -274,6 +277,59 @@ test "Enter saves an order just when its buyer was already picked" (keystrokes: 
 
       expect stored_rows("orders").size == saved
       if is_picked { expect tab.value("Who ordered?") == "Hotel" }
+    }
+  })
+}
+
+// Each is the start of another, or has its letters.
+const alike = ["Bar", "Bar  Kurka", "Barka", "Bar - Grill", "Laka", "Łąka", "Łąka\u{A0}2", "A Bar"]
+
+test "any part of a name offers its buyer, and the whole name puts them first" (seed: u32)
+    with scenarios, test_tabs {
+  set_time_limit(5m)
+  at_the_farm(farm => {
+    tab = recording_for(farm, alike)
+    var dice = random.new(seed)
+    for name in alike {
+      tab.type("Who ordered?", name)
+      shown = copy offered(tab)[0]
+      expect unicode.words(shown) == unicode.words(name)
+
+      letters = unicode.words(name).join("").chars.list()
+      start = dice.below(letters.size)
+      part = letters[start..=start + dice.below(letters.size - start)]
+      tab.type("Who ordered?", respelled(edit dice, part.map(it => Text("{it}")).join("")))
+      expect offered(tab).has(shown)
+      tab.type("Who ordered?", respelled(edit dice, letters.map(it => Text("{it}")).join("")))
+      expect offered(tab).first() == shown
+    }
+  })
+}
+
+test "Enter picks the buyer whom the list shows, and an order is saved for them alone" (seed: u32)
+    with scenarios, test_tabs {
+  set_time_limit(5m)
+  at_the_farm(farm => {
+    tab = recording_for(farm, ["Bar", "Bar Kurka", "Barka", "Laka", "Łąka"])
+    var dice = random.new(seed), picked: Text? = none
+    while who_has_ordered(farm).is_empty() {
+      match dice.below(6) {
+        0 => {
+          tab.type("Who ordered?", "")
+          tab.type("Who ordered?", ["Ba", "bar", "Bar ", "Łąka", "ka", " "][dice.below(6)])
+          picked = none
+        }
+        1 | 2 => tab.press("down")
+        3 => tab.press("up")
+        else => {
+          highlighted = tab.texts(css("[role=option][aria-selected=true]")).first()
+          is_saving = highlighted is none and picked is not none
+          if not is_saving { picked = highlighted else offered(tab).first() }
+          tab.press(["enter", "shift+enter"][dice.below(2)])
+          expect who_has_ordered(farm).join(", ") == if is_saving { picked else "" } else { "" }
+          expect tab.value("Who ordered?") == if is_saving { "" } else { picked else "" }
+        }
+      }
     }
   })
 }
