@@ -44,6 +44,10 @@ There are none.
 - A follow-up that has ended isn't changed. It's only removed with its buyer, or by being reopened for the seller who had it, and only a buyer's latest is reopened.
 - A follow-up keeps its result for as long as its order is in the book. An order belongs to the buyer's latest follow-up that was waiting for it, which is one that's about the silence after an earlier order.
 
+### Recording orders
+- In "Record orders", an order is saved only for the buyer who was picked.
+- Spacing, typed or saved, never hides a buyer there, and one whose whole name was typed comes first.
+
 ### Importing
 - Each line of an import, apart from a heading or a blank one, is read as one order or is reported with its number. Nothing is imported while any line is reported.
 - No cell runs over a line break, in any column, so a quoted cell has to be closed on its own line.
@@ -55,7 +59,8 @@ There are none.
 ## Other rules that a user would notice
 - "Today" is the date in Poland, wherever the server or the reader is.
 - "Record orders" keeps the date from one order to the next, until midnight.
-- In "Record orders", the first Enter only picks the buyer, however much of the name was typed and in whatever capitals. A second Enter saves, but holding the first one down doesn't.
+- In "Record orders", the first Enter, with or without Shift, picks the highlighted buyer, or else the top one, and saves nothing. A second Enter saves, unless a buyer has been highlighted again, but holding the first one down doesn't. In an empty field whose list is closed, Enter picks nobody.
+- After any whole name, "Record orders" offers the names that begin with what was typed, and then the rest. Within each of those, names that are spaced as it was typed come first.
 - A buyer has one order a day at most. No order, call or closure is dated before the year 2000.
 - A change of name or an invitation is refused, and no mail goes out, if the name is taken. People can respell their own name, and be invited again under it. Withdrawing an invitation frees its name.
 - Twins that an earlier release saved, whether buyers or people, can change their name's capitals and the amount of space around its words. Any other spelling counts as a new name, so it's refused while the other twin has it. One who changes to another name can't take it back.

@@ -183,7 +183,7 @@ fn who_has_ordered(farm: Farm) -> List<Text> {
 // Gives Marek's "Record orders", in a book that has these buyers.
 fn recording_for(farm: Farm, names: [Str]) -> BrowserTab {
   for name in names { _ = farm.buyer(name) }
-  tab = farm.marek.open_tab("/")
+  tab = farm.marek.open_tab("/buyers")
   tab.click("Record orders")
   tab
 }

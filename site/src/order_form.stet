@@ -3,9 +3,10 @@ import icons { Icon }
 import locale
 import text_search
 import time { Date }
+import unicode
 import widgets/combobox
 import widgets/toasts
-import ../../share/buyer_details { name_key, Note }
+import ../../share/buyer_details { is_same_spelling, name_key, visible_part, Note }
 import ../../src/buyers { Named }
 import ../../src/orders
 import ./dialogs
@@ -64,12 +65,21 @@ pub view OrdersDialog(today: Date, on.close) {
 
   // After a whole name, or with Shift held, the field leaves Enter to the form, which would save
   // before the date has been seen. So the buyer is picked here, by starting the field over.
-  fn pick_before_saving(press: KeyEvent) {
+  fn pick_before_saving(press: KeyEvent, field_text: Str) {
     if press.key != "Enter" { return }
     if press.repeat { press.prevent_default() }
-    if @typed.is_empty() { return }
-    named = (@everyone else []).first_where(it => name_key(it.name) == name_key(@typed))
-    option = named.map(option_for) else @options?.first() else return
+
+    // The field doesn't tell us which row is highlighted, but it tells a screen reader.
+    rows = Window.find(".form-dialog [role=option]", "aria-selected")
+    highlighted = rows.find_where(((is_selected, _)) => is_selected == "true")
+    if highlighted is none {
+      is_choosing = not @typed.is_empty() or (field_text.is_empty() and not rows.is_empty())
+      if not is_choosing { return }
+    } else if not (press.shift or press.ctrl or press.alt or press.meta) {
+      return  // The field has just picked that row, and `options` no longer goes with the rows.
+    }
+
+    option = copy (@options?.get(highlighted else 0) else return)
     press.prevent_default()
     @picked = option
     @pick_count += 1
@@ -97,7 +107,7 @@ pub view OrdersDialog(today: Date, on.close) {
             mode={:auto_highlight}
             no_options="No buyer has that name."
             on.search={@typed = value}
-            on.keydown={pick_before_saving(event)}
+            on.keydown={pick_before_saving(event, value)}
             placeholder="Start typing a name"
             required
             autofocus
@@ -113,14 +123,41 @@ pub view OrdersDialog(today: Date, on.close) {
   </FormDialog>
 }
 
-// Names that begin with what was typed come first, since Enter picks the top one.
+// The best fit comes first, since Enter picks the top one.
 fn matching(all: [Named], typed: Str) -> List<combobox.Option> {
-  var found = all.filter(buyer => text_search.contains(buyer.name, typed))
+  var found = all.filter(buyer => letters_of(buyer.name).contains(letters_of(typed)))
   locale.sort_by(edit found, buyer => buyer.name)
-  found.sort_by(buyer => not text_search.fold(buyer.name).starts_with(text_search.fold(typed)))
-  found.truncate(50)
-  found.map(option_for)
+  var ranked = found.map(buyer => (fit_of(buyer.name, typed), option_for(buyer)))
+  ranked.sort_by(((fit, _)) => Int(fit))
+  ranked.truncate(50)
+  ranked.map(((_, option)) => option)
 }
+
+// How well what was typed fits a name that has its letters. The best is first.
+type Fit =
+  | same_spelling
+  | same_name
+  | same_letters
+  | start
+  | start_spaced_otherwise
+  | inside
+  | inside_spaced_otherwise
+
+fn fit_of(name: Str, typed: Str) -> Fit {
+  if letters_of(name) == letters_of(typed) {
+    if is_same_spelling(name, typed) { return :same_spelling }
+    return if name_key(name) == name_key(typed) { :same_name } else { :same_letters }
+  }
+
+  if words_of(name).starts_with(words_of(typed)) { return :start }
+  if letters_of(name).starts_with(letters_of(typed)) { return :start_spaced_otherwise }
+  if words_of(name).contains(words_of(typed)) { :inside } else { :inside_spaced_otherwise }
+}
+
+// These two leave out capitals and accents.
+fn letters_of(text: Str) -> Text { text_search.fold(visible_part(text)) }
+
+fn words_of(text: Str) -> Text { text_search.fold(unicode.words(text).join(" ")) }
 
 fn option_for(buyer: Named) -> combobox.Option {
   combobox.Option { value: buyer.id, label: buyer.name }
