@@ -1,7 +1,7 @@
 import test_tabs { css }
 import server/scenarios { stored_rows }
 import ./buyers
-import ./farm { at_the_farm, days_ago }
+import ./farm { Farm, at_the_farm, days_ago }
 
 test "the owner pastes orders, checks who is new, and imports them" with scenarios, test_tabs {
   at_the_farm(farm => {
@@ -131,4 +131,32 @@ test "a line whose name has nothing visible is reported" with scenarios, test_ta
     lines = `{"lines": [{"buyer": "` + blank + `", "day": "2027-02-23"}]}`
     expect farm.owner.post("/_calls/importing/add_orders", lines).status() == 400
   })
+}
+
+const bistro_kurka = """
+  Bistro Kurka; 08.12.2026
+  Bistro Kurka; 01.12.2026; ; Tarnów
+  BISTRO KURKA; 15.12.2026; restaurant
+  bistro kurka; 22.12.2026; shop; Kraków
+  """
+
+test "a new buyer gets the first spelling, kind and town that are given" with scenarios, test_tabs {
+  at_the_farm(farm => {
+    tab = farm.owner.open_tab("/import")
+    tab.type("Orders", bistro_kurka)
+    expect tab.texts(css(".preview strong")) == ["4 orders", "1 new buyer"]
+    expect tab.texts(css(".preview .badge")) == ["Bistro Kurka"]
+    tab.click("Import orders")
+    expected = Details { name: "Bistro Kurka", kind: :restaurant, town: "Tarnów" }
+    expect everyones_details(farm) == [expected]
+
+    tab.type("Orders", "Bistro Kurka; 29.12.2026; shop; Kraków")
+    tab.click("Import orders")
+    expect stored_rows("orders").size == 5 and everyones_details(farm) == [expected]
+  })
+}
+
+fn everyones_details(farm: Farm) -> List<Details> {
+  ids = farm.owner.send(Server.buyers.names()).map(it => it.id)
+  ids.map(id => farm.owner.send(Server.buyers.profile(id)).details)
 }
