@@ -1,7 +1,11 @@
+import random
 import test_tabs { css }
+import unicode
 import server/scenarios { stored_rows }
+import ../share/buyer_details { BuyerName, visible_part }
 import ./buyers
 import ./farm { Farm, at_the_farm, days_ago }
+import ./names { respelled }
 
 test "the owner pastes orders, checks who is new, and imports them" with scenarios, test_tabs {
   at_the_farm(farm => {
@@ -159,4 +163,47 @@ test "a new buyer gets the first spelling, kind and town that are given" with sc
 fn everyones_details(farm: Farm) -> List<Details> {
   ids = farm.owner.send(Server.buyers.names()).map(it => it.id)
   ids.map(id => farm.owner.send(Server.buyers.profile(id)).details)
+}
+
+// The first buyer is already in the book, and "bar" isn't a kind that the import knows.
+const drawn_names = ["Hotel", "Bistro Kurka", "Sklep"]
+const drawn_kinds = ["", "", "restaurant", "sklep", "bar"]
+const drawn_towns = ["", "", "Tarnów", "Kraków"]
+
+test "whatever the dates, new buyers take their details from the top, and others keep theirs" (
+  seed: u32,
+) with scenarios, test_tabs {
+  set_time_limit(5m)
+  at_the_farm(farm => {
+    _ = farm.buyer("Hotel")
+    var dice = random.new(seed), pasted = "", expected = Map<Text, Details>()
+    for _ in 0..12 {
+      name = drawn_names[dice.below(3)]
+      spelling = BuyerName.of(unicode.trim(respelled(edit dice, name))) else panic("it's short")
+      (kind, town) = (drawn_kinds[dice.below(5)], drawn_towns[dice.below(4)])
+
+      // Each line goes above the earlier ones, so whatever it gives wins.
+      pasted = "{spelling};{days_ago(dice.below(9))};{kind};{town}\n{pasted}"
+      if name == "Hotel" { continue }
+      edit details = expected.get_or_insert(name, Details { name: spelling, kind: :other })
+      details.name = spelling
+      if town != "" { details.town = town }
+      match kind {
+        "restaurant" => details.kind = :restaurant
+        "sklep" => details.kind = :shop
+        "bar" => details.kind = :other
+        else => {}
+      }
+    }
+
+    tab = farm.owner.open_tab("/import")
+    tab.type("Orders", pasted)
+    previewed = tab.texts(css(".preview .badge"))
+    tab.click("Import orders")
+    saved = everyones_details(farm)
+    expect saved[0] == Details { name: "Hotel" }
+    expect saved[1..].sorted_by(it => it.name[..]) == expected.values().sorted_by(it => it.name[..])
+    expect previewed.map(it => visible_part(it)).sorted()
+      == saved[1..].map(it => visible_part(it.name)).sorted()
+  })
 }
