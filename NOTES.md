@@ -51,6 +51,7 @@ There are none.
 ### Importing
 - Each line of an import, apart from a heading or a blank one, is read as one order or is reported with its number. Nothing is imported while any line is reported.
 - No cell runs over a line break, in any column, so a quoted cell has to be closed on its own line.
+- An import never changes an existing buyer's details.
 
 ### Searching the notes
 - Every entry that a search lists has all of its words in its note, and none is listed twice.
@@ -92,6 +93,7 @@ There are none.
 - A follow-up stays with a seller who is disabled, and is marked so, until the owner hands it over.
 - A follow-up that's called off leaves nothing in the results.
 - An import matches buyers by name, and adds those who are new. It takes up to 5,000 lines, and leaves out orders that the book already has, and past orders of a buyer whose follow-up stays open.
+- A new buyer takes their spelling from their first line, counting from the top. Their kind comes from their first line where that cell isn't empty, and so, separately, does their town. Dates play no part, and a kind that the import doesn't know counts as Other.
 - An import skips a first line whose second cell is a usual heading, such as "Date" or "Data zamówienia".
 - Anyone on the team can search the notes on orders, calls and losses, however old, from the Buyers screen. Nothing else is searched, such as a buyer's name or details, a closure's reason or an entry's title.
 - A search is split into words at any kind of space. A note matches if it has every word, in any order, even inside a longer word.

@@ -3,12 +3,12 @@
 import csv
 import time { Date }
 import unicode
-import ./buyer_details { shows_something, BuyerName, Kind, ShortText }
+import ./buyer_details { name_key, shows_something, BuyerName, Details, Kind, ShortText }
 
 pub type VisibleName = BuyerName where shows_something(it)
 
-// The kind and the town are only used for a buyer who is new.
-pub data SheetOrder { buyer: VisibleName, day: Date, kind: Kind = :other, town: ShortText = "" }
+// The kind and the town are only used for a buyer who is new. An empty cell gives none, or "".
+pub data SheetOrder { buyer: VisibleName, day: Date, kind: Kind? = none, town: ShortText = "" }
 
 // This keeps an import to one quick request.
 pub const max_orders = 5_000
@@ -17,6 +17,30 @@ pub type SheetOrders = List<SheetOrder>
   where it.size <= max_orders, "Import fewer orders at a time."
 
 pub data Sheet { orders: List<SheetOrder> = [], problems: List<Text> = [] }
+
+// Gives the details that each buyer gets if they're new, by their `name_key`.
+pub fn buyers_in(lines: [SheetOrder]) -> Map<Text, Details> {
+  claim every key, details in result {
+    name_key(details.name) == key and shows_something(details.name)
+  }
+
+  var grouped = Map<Text, List<SheetOrder>>(), buyers = Map<Text, Details>()
+  for line in lines {
+    invariant every key, theirs in grouped { theirs.size > 0 and name_key(theirs[0].buyer) == key }
+
+    grouped.get_or_insert(name_key(line.buyer), []).push(line)
+  }
+
+  for key, theirs in grouped {
+    buyers[key] = Details {
+      name: theirs[0].buyer,
+      kind: theirs.filter_map(line => line.kind).first() else :other,
+      town: theirs.first_where(line => not line.town.is_empty())?.town else "",
+    }
+  }
+
+  buyers
+}
 
 data BadLine { why: Text }
 
@@ -93,7 +117,8 @@ fn read_date(text: Str) -> Date? {
   if day.year >= 2000 { day } else { none }
 }
 
-table kind_named(word: Str) -> Kind {
+table kind_named(word: Str) -> Kind? {
+  ""                            => none
   "restaurant" or "restauracja" => :restaurant
   "shop" or "sklep"             => :shop
   else                          => :other

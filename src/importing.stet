@@ -3,7 +3,7 @@
 import time { Date }
 import server/backend { Staff, Tx }
 import ../share/buyer_details { Details, is_same_spelling, name_key, shows_something }
-import ../share/order_sheet { SheetOrder, SheetOrders }
+import ../share/order_sheet { buyers_in, SheetOrders }
 import ./calendar
 import ./orders
 import ./state { Buyer, State }
@@ -13,7 +13,14 @@ pub data Imported { orders: Int = 0, already_there: Int = 0, held_back: Int = 0 
 
 // It's safe to import the same lines twice.
 export mutation add_orders(_: Staff, edit db: State, edit tx: Tx, lines: SheetOrders) -> Imported {
+  claim if succeeds {
+    every id: Text {
+      if (old db).buyers.has(id) { db.buyers.row(id) == (old db).buyers.row(id) }
+    }
+  }
+
   var imported = Imported {}
+  listed = buyers_in(lines)
 
   // The newest go first, so that one which closes a follow-up lets the older ones in.
   for line in lines.sorted_by(it => -it.day.day_number()) {
@@ -26,7 +33,8 @@ export mutation add_orders(_: Staff, edit db: State, edit tx: Tx, lines: SheetOr
     invariant every id: Text { is_untouched_or_new(old db, db, id) }
 
     calendar.check_has_come(line.day, tx.now)
-    buyer_id = find_or_add_buyer(edit db, edit tx, line)
+    buyer_id = find_buyer(db, line.buyer)
+      else add_buyer(edit db, edit tx, listed.get(name_key(line.buyer)) else panic("it's a line's"))
     if db.orders.has((buyer_id, line.day)) {
       imported.already_there += 1
     } else if db.open_follow_ups.get(buyer_id) is some(open) and line.day <= open.last_order {
@@ -40,14 +48,15 @@ export mutation add_orders(_: Staff, edit db: State, edit tx: Tx, lines: SheetOr
   imported
 }
 
-fn find_or_add_buyer(edit db: State, edit tx: Tx, line: SheetOrder) -> Text {
-  // There are several only if an earlier release saved twins.
-  named = db.buyers_named(line.buyer)
-  spelled_so = named.first_where(((_, buyer)) => is_same_spelling(buyer.details.name, line.buyer))
-  if (spelled_so else named.first()) is some((id, _)) { return id }
+// Several have the name only if an earlier release saved twins.
+fn find_buyer(db: State, name: Str) -> Text? {
+  named = db.buyers_named(name)
+  spelled_so = named.first_where(((_, buyer)) => is_same_spelling(buyer.details.name, name))
+  (spelled_so else named.first()).map(((id, _)) => id)
+}
 
+fn add_buyer(edit db: State, edit tx: Tx, details: Details) -> Text {
   id = tx.new_id()
-  details = Details { name: line.buyer, kind: line.kind, town: line.town }
   db.buyers.insert(id, Buyer { details })
   id
 }

@@ -1,7 +1,7 @@
 // Where the owner pastes past orders, and sees what they'd add before importing them.
 import text_search
 import ../../share/buyer_details { name_key }
-import ../../share/order_sheet { read_sheet, Sheet, SheetOrder, SheetOrders }
+import ../../share/order_sheet { buyers_in, read_sheet, Sheet, SheetOrder, SheetOrders }
 import ../../src/account
 import ../../src/buyers { Named }
 import ../../src/calendar
@@ -100,11 +100,9 @@ view Preview(sheet: Sheet, known: [Named]) {
 
 // They're sorted, so that two spellings of one name are side by side.
 fn new_names(lines: [SheetOrder], known: [Named]) -> List<Text> {
-  var seen = Set.of(known.map(buyer => name_key(buyer.name))), names = List<Text>()
-  for line in lines {
-    if seen.add(name_key(line.buyer)) { names.push(line.buyer) }
-  }
-
+  var listed = buyers_in(lines)
+  for buyer in known { _ = listed.swap_remove(name_key(buyer.name)) }
+  names: List<Text> = listed.values().map(details => details.name)
   names.sorted_by(name => text_search.fold(name))
 }
 
