@@ -1,4 +1,4 @@
-import test_tabs { css }
+import test_tabs { BrowserTab, css, wait }
 import server/scenarios { move_clock }
 import ./check_ins
 import ./farm { Farm, at_the_farm, days_ago }
@@ -226,5 +226,29 @@ test "a period of 30 days is today and the 29 before it" with scenarios, test_ta
     expect tab.count(css(".row-link")) == 2
     tab.click("30 days")
     expect tab.texts(css(".row-link")) == ["Ordered 29 days ago"]
+  })
+}
+
+// B1 to B8 are lost, one for each reason.
+fn lose_for_each_reason(farm: Farm) {
+  for i, reason in LossReason.all {
+    _ = lose(farm, "B{i + 1}", reason, if reason is :other { "Remont" } else { "" })
+  }
+}
+
+fn search_table(tab: BrowserTab, typed: Str) -> List<Text> {
+  tab.type(css("input[type=search]"), typed)
+  wait(1s)
+  tab.texts(css(".row-link"))
+}
+
+test "the search finds each reason for a loss as it's shown" with scenarios, test_tabs {
+  at_the_farm(farm => {
+    lose_for_each_reason(farm)
+    tab = farm.owner.open_tab("/results")
+    expect search_table(tab, "Closed for good") == ["B6"]
+    for i, reason in LossReason.all { expect search_table(tab, reason.label) == ["B{i + 1}"] }
+    expect search_table(tab, "Remont") == ["B8"]
+    for hidden in ["shut", "menu"] { expect search_table(tab, hidden).is_empty() }
   })
 }
