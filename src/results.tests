@@ -8,7 +8,8 @@ import ./losses
 import ./orders
 import ./state { Order }
 import ../share/order_sheet { SheetOrder }
-import ../share/terms { CallResult }
+import ../share/buyer_details { Kind }
+import ../share/terms { CallResult, Status }
 
 fn lose(farm: Farm, name: Str, reason: LossReason, note: Str = "") -> Text {
   (buyer, id) = farm.followed_up(name)
@@ -250,5 +251,37 @@ test "the search finds each reason for a loss as it's shown" with scenarios, tes
     for i, reason in LossReason.all { expect search_table(tab, reason.label) == ["B{i + 1}"] }
     expect search_table(tab, "Remont") == ["B8"]
     for hidden in ["shut", "menu"] { expect search_table(tab, hidden).is_empty() }
+  })
+}
+
+// A table is given each choice by its name in the code, which the page never shows.
+test "a table's search finds the rows that show a word, and no others" with scenarios, test_tabs {
+  set_time_limit(5m)
+  at_the_farm(farm => {
+    lose_for_each_reason(farm)
+    farm.ania.send(Server.orders.record(lose(farm, "C1", :menu), days_ago(0), ""))
+    for name in ["C2", "C3"] {
+      (buyer, _) = farm.followed_up(name)
+      if name == "C2" {
+        farm.ania.send(Server.check_ins.record(buyer, days_ago(0), :spoke, ""))
+      }
+
+      farm.ania.send(Server.orders.record(buyer, days_ago(0), ""))
+    }
+
+    _ = (farm.buyer("D1"), farm.quiet_buyer("D2"), farm.buyer("D3", ordered: [8, 15, 22]))
+    wordings = LossReason.all.map(it => Text("{it.name} {it.label}"))
+      + Outcome.all.map(it => Text("{it.name} {it.label}"))
+      + Status.all.map(it => Text("{it.name} {it.label}"))
+      + Kind.all.map(it => Text("{it.name} {it.label}"))
+
+    tab = farm.owner.open_tab(each("/results", "/buyers"))
+    (names, rows) = (tab.texts(css(".row-link")), tab.texts(css("tbody tr")))
+    for word in Set.of(wordings.join(" ").lower_ascii().words().list()) {
+      showing = names.filter(
+        name => rows.any(row => row.starts_with(name) and row.lower_ascii().contains(word))
+      )
+      expect (word, search_table(tab, word)) == (word, showing)
+    }
   })
 }
