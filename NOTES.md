@@ -92,6 +92,7 @@ There are none.
 - The results credit a follow-up to the seller who had it when it closed.
 - A follow-up stays with a seller who is disabled, and is marked so, until the owner hands it over.
 - A follow-up that's called off leaves nothing in the results.
+- The search on Results finds a reason for a loss by the words that are shown for it, and by no others.
 - An import matches buyers by name, and adds those who are new. It takes up to 5,000 lines, and leaves out orders that the book already has, and past orders of a buyer whose follow-up stays open.
 - A new buyer takes their spelling from their first line, counting from the top. Their kind comes from their first line where that cell isn't empty, and so, separately, does their town. Dates play no part, and a kind that the import doesn't know counts as Other.
 - An import skips a first line whose second cell is a usual heading, such as "Date" or "Data zamówienia".

@@ -2,7 +2,7 @@
 import icons { Icon }
 import locale
 import extra/data_table { DataTable, FilterOption }
-import ../../share/terms { Outcome, Period }
+import ../../share/terms { LossReason, Outcome, Period }
 import ../../src/results { Finished }
 import ./layout { Shell }
 import ./results_charts { ReasonChart, SellerChart }
@@ -48,13 +48,16 @@ view ResultsScreen(edit period: Period = :quarter) at "/results" in Shell {
 
 fn columns() -> List<data_table.Column> {
   outcomes = Outcome.all.map(it => FilterOption { value: it.name, label: it.label })
+  reasons = LossReason.all.map(it => FilterOption { value: it.name, label: it.label })
+  why = data_table.column("reason", "Why they were lost", cell_class: "wrap", also_shows: ["note"])
   [
     data_table.column("buyer", "Buyer"),
     data_table.column("outcome", "Outcome", options: outcomes),
     data_table.column("day", "When"),
     data_table.column("seller", "Seller", filter: true),
     data_table.column("calls", "Calls"),
-    data_table.column("reason", "Why they were lost", cell_class: "wrap", also_shows: ["note"]),
+    // The options give the search each reason's words. Passed to `column`, they'd add a filter too.
+    data_table.Column { ..why, options: reasons },
   ]
 }
 
