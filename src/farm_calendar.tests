@@ -91,6 +91,20 @@ test "a refusal names up to five of the buyers in the way, even lost ones" with 
   })
 }
 
+test "a refusal puts Polish letters in their places" with scenarios {
+  at_the_farm(farm => {
+    for name in ["Świerk", "bar", "Zajazd", "Łąka", "Mewa"] {
+      set_days_off(farm, farm.buyer(name), "Mon Tue Wed Thu Fri")
+    }
+
+    expect set_farm_days_off(farm, "Sun") fails e
+      and e.message.contains("leave bar, Łąka, Mewa, Świerk and Zajazd with")
+    set_days_off(farm, farm.buyer("Ćma"), "Mon Tue Wed Thu Fri")
+    expect set_farm_days_off(farm, "Sun") fails e
+      and e.message.contains("leave bar, Ćma, Łąka, Mewa, Świerk and 1 more with")
+  })
+}
+
 test "when a seller and the owner each take the last spare day at once, just one gets it"
     with scenarios {
   at_the_farm(farm => {
