@@ -1,15 +1,20 @@
-// However a name is spelled, and by whichever route it comes, only one buyer or person gets it.
+// However a name is spelled, and by whichever route it comes, only one buyer or person gets it. And
+// names are listed in one order.
 import calls { CallError, Edit }
 import random
+import test_tabs { css }
 import unicode
 import server/scenarios
 import ../share/buyer_details { BuyerName, Details }
 import ../share/order_sheet { read_sheet }
 import ./account
 import ./buyers
+import ./days_off { set_days_off }
 import ./farm { Farm, at_the_farm, days_ago }
+import ./farm_calendar { set_farm_days_off }
 import ./importing
 import ./people
+import ./team
 
 // These all differ, and the first has nothing visible.
 const names = ["", "Łąka", "Laka", "Łąka2", "P.H.U.Żak", "PHUŻak", "Bar-Grill", "B\u{430}r-Grill"]
@@ -100,5 +105,29 @@ test "each name is one person's, however they're invited or renamed" (seed: u32)
         if is_free { mareks = name }
       }
     }
+  })
+}
+
+test "wherever the server lists names, they go as on the Buyers list" (seed: u32)
+    with scenarios, test_tabs {
+  set_time_limit(5m)
+  at_the_farm(farm => {
+    var pool = [
+      "bar", "Bar 2", "Bar 10", "Barka", "Ćma", "Cyprys", "Łąka", "Lody", "Świt", "Żak", "Zosia",
+    ]
+    var dice = random.new(seed)
+    dice.shuffle(edit pool)
+    for i, person in [farm.owner, farm.ania, farm.marek] {
+      _ = person.send(
+        Server.account.rename(Edit.of(person.send(Server.account.me()).name, pool[i]))
+      )
+    }
+
+    for name in pool[..5] { set_days_off(farm, farm.buyer(name), "Mon Tue Wed Thu Fri") }
+    listed = farm.owner.open_tab("/buyers").texts(css("tbody a"))
+    expect set_farm_days_off(farm, "Sun") fails e
+      and e.message.contains("leave {listed[..4].join(", ")} and {listed[4]} with")
+    expect farm.owner.send(Server.team.active()).map(it => it.name)
+      == listed.filter(name => pool[..3].has(name))
   })
 }
