@@ -71,7 +71,7 @@ There are none.
 - Days off have no start date, so they apply to past gaps too. Every change to days off or closures takes effect at once, and undoing it brings the old figures back.
 - The farm's calendar applies to every buyer, including those added or imported later. It lists the closure that starts latest first.
 - A buyer's page shows how many of their orders fell on each day of the week, today and in the 83 days before, and marks the farm's days off. One of those can be the buyer's day off as well, and stays so if the farm gives it up.
-- When the farm's days off are refused, the buyers in the way are named in alphabetical order, or the first five and how many more. Six or seven days off are refused for the farm's own sake, and name nobody.
+- When the farm's days off are refused, the buyers in the way are named in the order of the Buyers list, or the first five and how many more. Six or seven days off are refused for the farm's own sake, and name nobody.
 - The page of a buyer who has a rhythm says how many days were left out of each recent gap and of the present silence, wherever any were.
 - While the farm is in a closure, the first screen says so, with the reason and the last day. If closures overlap or follow without a break, it gives the last day of them all, and the reason for each that isn't over yet.
 - "Closed until" on a buyer is for their own closures alone.
@@ -101,5 +101,5 @@ There are none.
 - A search ignores capitals and the marks on ą ć ę ł ń ó ś ź ż, typed or saved. Any other letter or sign matches only itself, so "cafe" doesn't find "café", and a hyphen doesn't find a dash.
 - A search needs two characters apart from spaces, and takes 100 at most in all. Otherwise it says which is wrong, and lists nothing. A letter and its mark are one character.
 - A search runs when Search or Enter is pressed, and its results then follow the book. It says how many entries match, and lists the first 50. The newest day comes first, then buyers go as on the Buyers list, and one buyer's entries go as in their history.
-- The browser sorts the Buyers list and the server sorts a search. They agree on Polish letters, numbers and the usual signs, but may differ on two names that first differ in something rarer, such as an emoji.
+- The browser sorts the Buyers list and the server sorts a search, a refusal's buyers and the sellers to assign to in the same way. They agree on Polish letters, numbers and the usual signs, but may differ on two names that first differ in something rarer, such as an emoji.
 - Picking an entry that was found opens its buyer's page, and Back returns to the same search.

@@ -2,11 +2,12 @@
 import calls { Edit }
 import time { Date }
 import server/backend { Now, Staff, Tx, User }
-import ../share/buyer_details { name_key, ShortText }
+import ../share/buyer_details { ShortText }
 import ../share/week { DaysOff }
 import ./access
 import ./calendar
 import ./closures { check_dates, latest_first, ListedClosure }
+import ./name_order
 import ./standing { closed_until, farm_closures_of }
 import ./state { Closure, State }
 
@@ -39,7 +40,7 @@ export mutation set_weekly(staff: Staff, edit db: State, change: Edit<DaysOff>) 
 
 // As in "Bar, Hotel and Kurka", or five names and "2 more".
 fn list_in_words(names: [Text]) -> Text {
-  var parts = names.sorted_by(name => name_key(name))
+  var parts = names.sorted_by(name => name_order.key(name))
   if names.size > max_named {
     parts.truncate(max_named)
     parts.push("{names.size - max_named} more")

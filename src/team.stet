@@ -4,6 +4,7 @@ import calls
 import server/backend { User }
 import ../share/buyer_details { is_same_spelling, name_key, shows_something }
 import ./account
+import ./name_order
 import ./state { database, State, UserName }
 
 pub data Colleague { key id: Text, name: Text, open_count: Int }
@@ -18,7 +19,7 @@ export query active(_user: User) -> List<Colleague> {
     open_count: account.open_count(db, member.id),
   })
 
-  colleagues.sorted_by(colleague => colleague.name[..])
+  colleagues.sorted_by(colleague => name_order.key(colleague.name))
 }
 
 // Anyone can keep their own name, even if an earlier release let it be blank or a colleague's too.
