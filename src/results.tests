@@ -164,6 +164,64 @@ test "a follow-up keeps its result when the buyer's next one begins and ends"
   })
 }
 
+// Gives each result's seller, outcome and day in March.
+fn credits(farm: Farm) -> Text {
+  finished = farm.owner.send(Server.results.within(:all_time))
+  finished.map(it => Text("{it.seller} {it.outcome.name} {it.day.day}")).join(", ")
+}
+
+fn march(day: Int) -> Date { days_ago(1 - day) }
+
+// Ania wins a buyer back with an order on 2 March. Marek gets them on 16 March, and the next day
+// enters an order for `mareks_day`.
+fn won_back_twice(farm: Farm, mareks_day: Int) -> Text {
+  (buyer, _) = farm.followed_up("Bistro")
+  farm.ania.send(Server.check_ins.record(buyer, march(1), :spoke, ""))
+  move_clock(24h)
+  farm.ania.send(Server.orders.record(buyer, march(2), ""))
+  move_clock(24h * 14)
+  farm.owner.send(Server.follow_ups.assign(buyer, farm.marek_id))
+  move_clock(24h)
+  farm.marek.send(Server.orders.record(buyer, march(mareks_day), ""))
+  buyer
+}
+
+test "correcting an order to a later day keeps its seller's result" with scenarios, test_tabs {
+  at_the_farm(farm => {
+    (buyer, removes_first) = (won_back_twice(farm, 17), each(true, false))
+    if removes_first { farm.ania.send(Server.orders.remove(buyer, march(2))) }
+    farm.ania.send(Server.orders.record(buyer, march(3), ""))
+    if not removes_first { farm.ania.send(Server.orders.remove(buyer, march(2))) }
+    tab = farm.owner.open_tab("/results")
+    tab.click("All time")
+    expect tab.texts(css("tbody td")) == [
+      "Bistro", "Ordered without a call", "17 Mar 2027", "Marek", "0", "",
+      "Bistro", "Ordered after a call", "3 Mar 2027", "Ania", "1", "",
+    ]
+  })
+}
+
+test "a follow-up doesn't get the order that closed the next one" with scenarios {
+  at_the_farm(farm => {
+    buyer = won_back_twice(farm, 10)
+    farm.ania.send(Server.orders.remove(buyer, march(2)))
+    expect credits(farm) == "Marek after_call 10"  // Ania called during that silence.
+    farm.ania.send(Server.orders.record(buyer, march(3), ""))
+    expect credits(farm) == "Ania after_call 3, Marek without_call 10"
+  })
+}
+
+test "nor one from the day on which the next was assigned" with scenarios {
+  at_the_farm(farm => {
+    buyer = won_back_twice(farm, 17)
+    farm.ania.send(Server.orders.remove(buyer, march(2)))
+    farm.ania.send(Server.orders.record(buyer, march(16), ""))
+    expect credits(farm) == "Marek after_call 16"
+    farm.ania.send(Server.orders.record(buyer, march(15), ""))
+    expect credits(farm) == "Ania after_call 15, Marek without_call 16"
+  })
+}
+
 test "a loss is dated when it's marked, and counts the calls until then" with scenarios {
   at_the_farm(farm => {
     (buyer, id) = farm.followed_up("Bistro")
