@@ -36,8 +36,8 @@ type Step =
   | reopen
   | next_day
 
-// A follow-up, which is about the silence after the day `since`.
-data Job { since: Int, began_on: Int, is_lost: Bool = false, ended_on: Int = 0 }
+// A follow-up, which is about the silence after the day `since`. `order` is the one that closed it.
+data Job { since: Int, began_on: Int, is_lost: Bool = false, ended_on: Int = 0, order: Int? = none }
 
 data Model {
   today: Int = 0,
@@ -51,16 +51,24 @@ data Model {
   ended: List<Job> = [],
 }
 
-fn Model.next_order(self, job: Job, newer_jobs: [Job]) -> Int? {
+// `taken` has the orders that earlier follow-ups got.
+fn Model.next_order(self, job: Job, newer_jobs: [Job], taken: [Int]) -> Int? {
   if job.is_lost { return @orders.first_where(day => day >= job.ended_on) }
-  later = @orders.filter(day => day > job.since and newer_jobs.all(it => day <= it.since))
-  later.min_by(day => (day > job.ended_on, day < job.began_on, (day - job.began_on).abs()))
+  later = @orders.filter(day => day > job.since and not taken.has(day))
+  if later.any(day => job.order == day) and newer_jobs.all(it => it.order != job.order) {
+    own = later.filter(day => job.order == day or newer_jobs.all(it => day <= it.since))
+    return own.min_by(day => (day > job.ended_on, day < job.began_on, (day - job.began_on).abs()))
+  }
+
+  first = try later.first()
+  if newer_jobs.any(it => it.order == first) { return none }
+  if newer_jobs.first() is some(next) and first >= next.began_on { none } else { first }
 }
 
 // The latest follow-up, if it has ended and the buyer hasn't ordered again.
 fn Model.unanswered(self) -> Job? {
   job = try @ended.last()
-  if @open is none and @next_order(job, []) is none { job } else { none }
+  if @open is none and @next_order(job, [], []) is none { job } else { none }
 }
 
 fn Model.is_left_out(self, day: Int) -> Bool {
@@ -99,12 +107,13 @@ fn Model.status(self) -> Status {
 // Gives each result's outcome and day, and how many calls it counts.
 fn Model.results(self) -> List<(Outcome, Int, Int)> {
   var found = List<(Outcome, Int, Int)>()
-  var jobs = copy @ended
+  var jobs = copy @ended, taken = List<Int>()
   if @open is some(job) { jobs.push(job) }
   for i, job in @ended {
-    next = @next_order(job, jobs[i + 1..])
+    next = @next_order(job, jobs[i + 1..], taken)
     if next is none and not job.is_lost { continue }
     day = next else job.ended_on
+    if not job.is_lost { taken.push(day) }
     calls = @calls.count(called => called <= day and not @orders.any(it => called <= it < day))
     outcome: Outcome = match (job.is_lost, next) {
       (true, none) => :lost
@@ -120,7 +129,7 @@ fn Model.results(self) -> List<(Outcome, Int, Int)> {
 
 fn Model.add_order(edit self, day: Int) -> Bool {
   if @orders.has(day) or (@open is some(job) and day < job.since) { return false }
-  if @open.take() is some(job) { @ended.push(Job { ..job, ended_on: @today }) }
+  if @open.take() is some(job) { @ended.push(Job { ..job, ended_on: @today, order: day }) }
   @orders.push(day)
   @orders.sort()
   true

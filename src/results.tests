@@ -1,3 +1,4 @@
+import random
 import test_tabs { BrowserTab, css, wait }
 import server/scenarios { move_clock }
 import ./check_ins
@@ -219,6 +220,33 @@ test "nor one from the day on which the next was assigned" with scenarios {
     expect credits(farm) == "Marek after_call 16"
     farm.ania.send(Server.orders.record(buyer, march(15), ""))
     expect credits(farm) == "Ania after_call 15, Marek without_call 16"
+  })
+}
+
+// A follow-up is assigned on each Monday in March, and its order is up to three days from that.
+test "however the orders' dates are corrected, each follow-up is dated by its own" (seed: u32)
+    with scenarios {
+  set_time_limit(5m)
+  at_the_farm(farm => {
+    buyer = farm.buyer("Bistro", ordered: List.filled_by(9, i => 5 + i))
+    var dice = random.new(seed), days = List<Date>()
+    for week in 0..4 {
+      farm.owner.send(Server.follow_ups.assign(buyer, farm.ania_id))
+      days.push(march(7 * week - dice.below(3) + 2))
+      move_clock(24h)
+      farm.marek.send(Server.orders.record(buyer, days[week], ""))
+      move_clock(24h * 6)
+      for _ in 0..3 {
+        (which, removes_first) = (dice.below(week + 1), dice.below(2) == 0)
+        corrected = march(7 * which + dice.below(5))
+        if corrected == days[which] { continue }
+        if removes_first { farm.marek.send(Server.orders.remove(buyer, days[which])) }
+        farm.marek.send(Server.orders.record(buyer, corrected, ""))
+        if not removes_first { farm.marek.send(Server.orders.remove(buyer, days[which])) }
+        days[which] = corrected
+        expect farm.owner.send(Server.results.within(:all_time)).map(it => it.day) == days
+      }
+    }
   })
 }
 
