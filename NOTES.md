@@ -1,7 +1,8 @@
 # Notes
 
 ## Open questions
-There are none.
+- Should an order that a follow-up got in place of a removed one be safe from an earlier follow-up? Today only the order that closed it is. Say that Marek's was closed by an order for 17 March, and he enters one for 10 March and then removes the first. If Ania then removes the order that closed her earlier follow-up, she gets 10 March, and Marek has no row until she enters her own again.
+- Should "Lost, then came back" count as being credited with an order? Today it doesn't, so if the order that brought a lost buyer back is removed, their next can date both that row and a later follow-up's.
 
 ## Rules that always hold
 
@@ -42,7 +43,8 @@ There are none.
 - Nothing but an order closes a follow-up as ordered, and it isn't opened again while that order is in the book.
 - Every lost buyer has a reason, which nobody can rewrite.
 - A follow-up that has ended isn't changed. It's only removed with its buyer, or by being reopened for the seller who had it, and only a buyer's latest is reopened.
-- A follow-up keeps its result for as long as its order is in the book. An order belongs to the buyer's latest follow-up that was waiting for it, which is one that's about the silence after an earlier order.
+- A follow-up keeps its result while the order that closed it is in the book, and no order is credited to two.
+- A follow-up whose order was removed gets the first order that ends the silence it was about, if that's dated before the buyer's next follow-up was assigned and didn't close a later one.
 
 ### Recording orders
 - In "Record orders", an order is saved only for the buyer who was picked.
@@ -86,8 +88,9 @@ There are none.
 - Reopening a loss erases its reason and note from the history and the results. The owner is first shown both and asked, and is asked again if the loss has changed meanwhile.
 - A lost buyer isn't flagged. An order from the day of the loss or later puts them back in the book, and the results then say that they came back. An order from before the loss, entered late, doesn't undo it.
 - A buyer who has an open follow-up isn't lost, even if the order that brought them back has been removed.
-- The result of a follow-up that an order closed is the buyer's first order while it was open. If none is dated then, it's their last one before that, or else their next. A period of the results goes by that order's date, and not by when it was entered.
-- An order closes only one follow-up. If a follow-up's order is removed and it can't be reopened, it only shows in the results if the buyer orders before another begins.
+- While the order that closed a follow-up is in the book, its result is the buyer's first order while it was open. If none is dated then, it's their last one before that. A period of the results goes by that order's date, and not by when it was entered.
+- If several follow-ups' orders were removed, the earliest gets an order first, and the next one's silence begins after that order. One that gets none has no row in the results.
+- When an import closes a follow-up, the buyer's newest line is the order that closed it.
 - An order came "after a call" if someone spoke to the buyer or left a message, after their previous order and no later than the day of the new one. It doesn't matter who called, whether that was before the assignment, or whether it was logged after the order. A call that nobody answered doesn't count.
 - The results credit a follow-up to the seller who had it when it closed.
 - A follow-up stays with a seller who is disabled, and is marked so, until the owner hands it over.

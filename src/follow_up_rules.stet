@@ -16,13 +16,16 @@ fn keeps_orders_while_followed_up(before: State, after: State) -> Bool {
   })
 }
 
-// An open follow-up's buyer hasn't ordered since, so this change has to save the order.
+// An open follow-up's buyer hasn't ordered since, so this change has to save the order that the
+// ended one names.
 fn closes_as_ordered_only_by_order(before: State, after: State) -> Bool {
   after.closed_follow_ups.all_changes(before.closed_follow_ups, ((buyer_id, _), was, closed) => {
     closed?.ending != :ordered
       or was?.ending == :ordered
       or (before.open_follow_ups.get(buyer_id) is some(was_open)
-        and has_ordered_since(after, buyer_id, was_open.last_order))
+        and closed?.order is some(day)
+        and day > was_open.last_order
+        and after.orders.has((buyer_id, day)))
   })
 }
 

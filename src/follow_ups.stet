@@ -1,6 +1,7 @@
 // A follow-up is one seller's job of finding out why a buyer has gone quiet. The owner opens it,
 // and it ends when the buyer orders, when they're marked lost, or when the owner calls it off.
 import calls
+import time { Date }
 import server/backend { Staff, Tx }
 import ../share/rhythm { min_orders }
 import ./access
@@ -85,9 +86,16 @@ pub fn still_open(db: State, buyer_id: Str, id: Str) -> FollowUp {
   })
 }
 
-pub fn close(edit db: State, tx: Tx, buyer_id: Str, follow_up: FollowUp, ending: Ending) {
+pub fn close(
+  edit db: State,
+  tx: Tx,
+  buyer_id: Str,
+  follow_up: FollowUp,
+  ending: Ending,
+  order: Date?,
+) {
   closed_on = calendar.farm_date(tx.now)
-  closed = ClosedFollowUp { follow_up, ending, closed_on, closed_by: tx.user_id }
+  closed = ClosedFollowUp { follow_up, ending, closed_on, closed_by: tx.user_id, order }
   db.open_follow_ups.remove(buyer_id)
   db.closed_follow_ups.insert((buyer_id, follow_up.id), closed)
 }

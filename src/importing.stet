@@ -79,9 +79,11 @@ spec fn is_untouched_or_closed(before: State, now: State, buyer_id: Text) -> Boo
       now.orders.row((buyer_id, day)) == before.orders.row((buyer_id, day))
     }
   } else if before.open_follow_ups.row(buyer_id) is some(was_open) {
-    now.closed_follow_ups.row((buyer_id, was_open.id))?.ending == :ordered and any day: Date {
-      day > was_open.last_order and now.orders.has((buyer_id, day))
-    }
+    now.closed_follow_ups.row((buyer_id, was_open.id)) is some(closed)
+      and closed.ending is :ordered
+      and closed.order is some(day)
+      and day > was_open.last_order
+      and now.orders.has((buyer_id, day))
   } else {
     true
   }

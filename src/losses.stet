@@ -61,7 +61,7 @@ export mutation mark_lost(
     fail calls.invalid("Say in a few words what happened.", field: "note")
   }
 
-  follow_ups.close(edit db, tx, buyer_id, follow_up, :lost)
+  follow_ups.close(edit db, tx, buyer_id, follow_up, :lost, none)
   db.explanations.insert((buyer_id, id), Private(tx.user_id, Explanation { reason, note }))
 }
 

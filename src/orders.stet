@@ -53,7 +53,7 @@ pub fn save(edit db: State, tx: Tx, buyer_id: Str, day: Date, note: Note) {
       )
     }
 
-    follow_ups.close(edit db, tx, buyer_id, follow_up, :ordered)
+    follow_ups.close(edit db, tx, buyer_id, follow_up, :ordered, day)
   }
 
   db.orders.insert((buyer_id, day), Order { note, entered_by: tx.user_id })

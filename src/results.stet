@@ -1,4 +1,6 @@
 // How the follow-ups turned out, for the owner.
+part credit
+
 import fields
 import time { Date }
 import server/backend { Now, Staff }
@@ -29,18 +31,22 @@ pub Finished is fields.Fields
 export query within(staff: Staff, db: State, now: Now, period: Period) -> List<Finished> {
   spec date = calendar.farm_date(now)
   claim if succeeds {
-    every it in result { is_true_to_the_book(db, it) and is_in(period, it.day, date) }
+    every it in result {
+      is_true_to_the_book(db, credits_in(db), it) and is_in(period, it.day, date)
+    }
   }
 
   // Each follow-up that ended in the period shows once.
   claim if succeeds { result.all_distinct(it => (it.buyer_id, it.id)) }
   claim if succeeds {
     every key: (Text, Text) {
-      if is_due(db, key, period, date) { result.any(it => (it.buyer_id, it.id) == key) }
+      if is_due(db, credits_in(db), key, period, date) {
+        result.any(it => (it.buyer_id, it.id) == key)
+      }
     }
   }
 
-  // A follow-up keeps its result for as long as an order that belongs to it is in the book.
+  // A follow-up keeps its result for as long as the order that closed it is in the book.
   claim if succeeds and period is :all_time {
     every key: (Text, Text) {
       if has_its_order(db, key) { result.any(it => (it.buyer_id, it.id) == key) }
@@ -55,25 +61,23 @@ export query within(staff: Staff, db: State, now: Now, period: Period) -> List<F
   }
 
   today = calendar.farm_date(now)
+  credits = credits_in(db)
   var found = List<Finished>()
   for row in db.closed_follow_ups.all() {
-    invariant every it in found { is_true_to_the_book(db, it) and is_in(period, it.day, today) }
+    invariant every it in found {
+      is_true_to_the_book(db, credits, it) and is_in(period, it.day, today)
+    }
+
     invariant every it in found { _rest.rows_left().get((it.buyer_id, it.id)) is none }
     invariant found.all_distinct(it => (it.buyer_id, it.id))
     invariant every key: (Text, Text) {
-      if period is :all_time and has_its_order(db, key) and _rest.rows_left().get(key) is none {
-        found.any(it => (it.buyer_id, it.id) == key)
-      }
-    }
-
-    invariant every key: (Text, Text) {
-      if is_due(db, key, period, today) and _rest.rows_left().get(key) is none {
+      if is_due(db, credits, key, period, today) and _rest.rows_left().get(key) is none {
         found.any(it => (it.buyer_id, it.id) == key)
       }
     }
 
     (buyer_id, id) = row.key()
-    finished = describe(db, staff, buyer_id, id, row.value()) else continue
+    finished = describe(db, staff, credits, buyer_id, id, row.value()) else continue
     if period.days is some(days) and time.days_between(finished.day, today) >= days { continue }
     found.push(finished)
   }
@@ -83,20 +87,26 @@ export query within(staff: Staff, db: State, now: Now, period: Period) -> List<F
 
 // The outcome is worked out from the orders and calls as they are now, so it follows any that are
 // entered late or corrected.
-fn describe(db: State, staff: Staff, buyer_id: Str, id: Str, closed: ClosedFollowUp) -> Finished? {
+fn describe(
+  db: State,
+  staff: Staff,
+  credits: Credits,
+  buyer_id: Str,
+  id: Str,
+  closed: ClosedFollowUp,
+) -> Finished? {
   proved require db.closed_follow_ups.row((buyer_id, id)) == closed
+  proved require every key, day in credits { is_in_its_silence(db, key, day) }
   claim if succeeds {
     if result is some(it) {
-      it.buyer_id == buyer_id and it.id == id and is_true_to_the_book(db, it)
+      it.buyer_id == buyer_id and it.id == id and is_true_to_the_book(db, credits, it)
     } else {
-      closed.ending is :ordered
-        and not (has_ordered_again(db, buyer_id, closed) and is_latest(db, buyer_id, id))
-        and not has_its_order(db, (buyer_id, id))
+      day_of(db, credits, buyer_id, id, closed) is none
     }
   }
 
   follow_up = closed.follow_up
-  order = next_order(db, buyer_id, id, closed)
+  order = next_order(db, buyer_id, closed, credits.get((buyer_id, id)))
   day = order else closed.closed_on
   calls = calls_between(db, buyer_id, last_order_before(db, buyer_id, day), day)
   why = access.explanation_for_owner(db, staff, buyer_id, id)
@@ -122,46 +132,11 @@ table outcome_of(ending: Ending, has_ordered: Bool, was_called: Bool) -> Outcome
   :lost    | false | _     => :lost
 }
 
-// The order that the result is about. That's the first one while the follow-up was open, or else
-// the nearest, so that copying in older orders doesn't take a result from its seller.
-fn next_order(db: State, buyer_id: Str, id: Str, closed: ClosedFollowUp) -> Date? {
-  claim if closed.ending is :ordered and result is some(day) { is_own_order(db, buyer_id, id, day) }
-
+// The order that the result is about.
+fn next_order(db: State, buyer_id: Str, closed: ClosedFollowUp, credited: Date?) -> Date? {
+  if closed.ending is :ordered { return credited }
   if not standing.is_back(db, buyer_id, closed) { return none }
-  if closed.ending is :lost {
-    return first_order_from(db, buyer_id, closed.closed_on) else panic("they're back")
-  }
-
-  FollowUp { opened_on, last_order, .. } = closed.follow_up
-  first = first_order_after(db, buyer_id, last_order) else panic("they're back")
-  if not is_own_order(db, buyer_id, id, first) { return none }
-  by_then = orders_between(db, buyer_id, last_order, closed.closed_on)
-    .filter(day => is_own_order(db, buyer_id, id, day))
-  by_then.first_where(day => day >= opened_on) else by_then.last() else first
-}
-
-// An order belongs to the latest follow-up that was waiting for it.
-fn is_own_order(db: State, buyer_id: Str, id: Str, day: Date) -> Bool {
-  claim result == belongs_to(db, (buyer_id, id), day)
-
-  if db.open_follow_ups.get(buyer_id) is some(open) and open.last_order < day { return false }
-  ended = db.closed_follow_ups.all().under(buyer_id).to_list()
-  prove every (key, closed) in ended {
-    key.0 == buyer_id and db.closed_follow_ups.row(key) == closed
-  }
-
-  prove every i in 0..ended.size {
-    every j in 0..i { ended[j].0.1 < ended[i].0.1 }
-  }
-
-  prove every key: (Text, Text) {
-    if key.0 == buyer_id and db.closed_follow_ups.row(key) is some(closed) {
-      ended.has((key, closed))
-    }
-  }
-
-  ended.last_where(((_, closed)) => closed.follow_up.last_order < day) is some((key, _))
-    and key.1 == id
+  first_order_from(db, buyer_id, closed.closed_on) else panic("they're back")
 }
 
 fn first_order_after(db: State, buyer_id: Str, day: Date) -> Date? {
@@ -181,7 +156,35 @@ fn first_order_after(db: State, buyer_id: Str, day: Date) -> Date? {
   next.first().map(key => key.1)
 }
 
-// The prover doesn't know where a date cuts a walk, so these three are only tested.
+// Gives those after the day `start`, up to and including `end`.
+fn orders_between(db: State, buyer_id: Str, start: Date, end: Date) -> List<Date> {
+  claim every day: Date {
+    result.has(day) == (start < day <= end and db.orders.has((buyer_id, day)))
+  }
+
+  claim every i in 0..result.size {
+    every j in 0..i { result[j] < result[i] }
+  }
+
+  var days = List<Date>(), reached = start
+  while first_order_after(db, buyer_id, reached) is some(next) and next <= end {
+    invariant start <= reached
+    invariant every day: Date {
+      days.has(day) == (start < day <= reached and day <= end and db.orders.has((buyer_id, day)))
+    }
+
+    invariant every i in 0..days.size {
+      every j in 0..i { days[j] < days[i] }
+    }
+
+    days.push(next)
+    reached = next
+  }
+
+  days
+}
+
+// The prover doesn't know where a date cuts a walk, so these two are only tested.
 fn first_order_from(db: State, buyer_id: Str, day: Date) -> Date? {
   later = db.orders.all().under(buyer_id).from((buyer_id, day))
   later.limit(1).keys().first().map(key => key.1)
@@ -190,12 +193,6 @@ fn first_order_from(db: State, buyer_id: Str, day: Date) -> Date? {
 fn last_order_before(db: State, buyer_id: Str, day: Date) -> Date? {
   earlier = db.orders.all().under(buyer_id).before((buyer_id, day))
   earlier.reversed().limit(1).keys().first().map(key => key.1)
-}
-
-// Gives those after the day `start`, up to and including `end`.
-fn orders_between(db: State, buyer_id: Str, start: Date, end: Date) -> List<Date> {
-  later = db.orders.all().under(buyer_id).after((buyer_id, start))
-  later.through((buyer_id, end)).keys().map(key => key.1)
 }
 
 // Counts the calls that got through after the day `start`, if any, up to and including `end`.
@@ -216,12 +213,12 @@ fn calls_between(db: State, buyer_id: Str, start: Date?, end: Date) -> Int {
 
 // ## What the results have to say, in terms of the saved rows
 
-spec fn is_true_to_the_book(db: State, it: Finished) -> Bool {
+spec fn is_true_to_the_book(db: State, credits: Credits, it: Finished) -> Bool {
   closed = db.closed_follow_ups.row((it.buyer_id, it.id)) else return false
   is_back = has_ordered_again(db, it.buyer_id, closed)
   it.seller_id == closed.follow_up.seller_id
-    and day_of(db, it.buyer_id, it.id, closed) == it.day
-    and (closed.ending is :lost or is_own_order(db, it.buyer_id, it.id, it.day))
+    and day_of(db, credits, it.buyer_id, it.id, closed) == it.day
+    and (closed.ending is :lost or is_in_its_silence(db, (it.buyer_id, it.id), it.day))
     and (it.reason is not none) == db.explanations.has((it.buyer_id, it.id))
     and match it.outcome {
       :after_call => closed.ending is :ordered and is_back and was_called(db, it.buyer_id, it.day)
@@ -251,35 +248,20 @@ spec fn has_ordered_again(db: State, buyer_id: Str, closed: ClosedFollowUp) -> B
 }
 
 // A result is dated by the buyer's next order, or by the loss if there has been none.
-spec fn day_of(db: State, buyer_id: Str, id: Str, closed: ClosedFollowUp) -> Date? {
-  if has_ordered_again(db, buyer_id, closed) {
-    next_order(db, buyer_id, id, closed)
-  } else if closed.ending is :lost {
-    closed.closed_on
+spec fn day_of(
+  db: State,
+  credits: Credits,
+  buyer_id: Str,
+  id: Str,
+  closed: ClosedFollowUp,
+) -> Date? {
+  if closed.ending is :ordered {
+    credits.get((buyer_id, id))
+  } else if has_ordered_again(db, buyer_id, closed) {
+    next_order(db, buyer_id, closed, none)
   } else {
-    none
+    closed.closed_on
   }
-}
-
-spec fn has_its_order(db: State, key: (Text, Text)) -> Bool {
-  any day: Date { db.orders.has((key.0, day)) and belongs_to(db, key, day) }
-}
-
-// That follow-up was waiting for an order on that day, and none of the buyer's later ones was.
-spec fn belongs_to(db: State, key: (Text, Text), day: Date) -> Bool {
-  was_waiting(db, key, day)
-    and not (db.open_follow_ups.row(key.0) is some(open) and open.last_order < day)
-    and every later: (Text, Text) {
-      if later.0 == key.0 and later.1 > key.1 { not was_waiting(db, later, day) }
-    }
-}
-
-spec fn was_waiting(db: State, key: (Text, Text), day: Date) -> Bool {
-  db.closed_follow_ups.row(key) is some(closed) and closed.follow_up.last_order < day
-}
-
-spec fn is_latest(db: State, buyer_id: Str, id: Str) -> Bool {
-  standing.latest_closed_id(db, buyer_id) == id and not db.open_follow_ups.has(buyer_id)
 }
 
 // Someone got through to them after their previous order, and no later than that day.
@@ -297,9 +279,15 @@ spec fn got_through(db: State, key: (Text, Date, Text)) -> Bool {
   db.check_ins.row(key)?.outcome is some(:spoke | :left_message)
 }
 
-spec fn is_due(db: State, key: (Text, Text), period: Period, today: Date) -> Bool {
+spec fn is_due(
+  db: State,
+  credits: Credits,
+  key: (Text, Text),
+  period: Period,
+  today: Date,
+) -> Bool {
   db.closed_follow_ups.row(key) is some(closed)
-    and day_of(db, key.0, key.1, closed) is some(day)
+    and day_of(db, credits, key.0, key.1, closed) is some(day)
     and is_in(period, day, today)
 }
 

@@ -14,7 +14,7 @@ import ../share/buyer_details {
 import ./calendar
 import ./roles
 import ./roles { Role }
-import ./standing { has_ordered_since, is_back, is_flagged, last_order, latest_closed_id }
+import ./standing { is_back, is_flagged, last_order, latest_closed_id }
 import ../share/terms { CallResult, LossReason }
 import ../share/week { DaysOff }
 
@@ -44,7 +44,15 @@ pub data FollowUp { id: Text, seller_id: Text, opened_on: Date, last_order: Date
 
 pub type Ending = ordered | lost
 
-pub data ClosedFollowUp { follow_up: FollowUp, ending: Ending, closed_on: Date, closed_by: Text }
+// `order` is the day of the one that closed it. A loss has none, and nor has a follow-up that ended
+// under an earlier release.
+pub data ClosedFollowUp {
+  follow_up: FollowUp,
+  ending: Ending,
+  closed_on: Date,
+  closed_by: Text,
+  order: Date? = none,
+}
 
 // Why a buyer was lost.
 pub data Explanation { reason: LossReason, note: Note }

@@ -227,7 +227,15 @@ fn followed_up() -> State {
 
 fn close(edit db: State, ending: Ending, closed_by: Str) {
   db.open_follow_ups.remove("bistro")
-  closed = ClosedFollowUp { follow_up: anias_follow_up(), ending, closed_on: today, closed_by }
+  order: Date? = if ending is :ordered { today } else { none }
+  closed = ClosedFollowUp {
+    follow_up: anias_follow_up(),
+    ending,
+    closed_on: today,
+    closed_by,
+    order,
+  }
+
   db.closed_follow_ups.put(("bistro", "1"), closed)
 }
 
@@ -250,6 +258,17 @@ test "a follow-up isn't closed as ordered with no order, or with an older one" {
     }
 
     close(edit db, :ordered, who)
+  })
+
+  expect broken == "only an order closes a follow-up as ordered"
+}
+
+test "a follow-up that an order closes says which order that was" {
+  named: Date? = each(none, some(february(3)), some(february(20)))
+  broken = broken_by("marek", followed_up(), db => {
+    db.orders.put(("bistro", today), order_by("marek"))
+    close(edit db, :ordered, "marek")
+    _ = db.closed_follow_ups.update(("bistro", "1"), closed => { closed.order = named })
   })
 
   expect broken == "only an order closes a follow-up as ordered"

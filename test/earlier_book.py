@@ -2,7 +2,8 @@
 """Opens a book that commit c1b5493 saved, which has things that this release wouldn't save.
 
 In earlier_book.zip, Ania added the buyers in NAMES in that order, each with an order on 1 December
-2026. Marek then became "Ania" followed by a zero-width space.
+2026. On 9 January 2027, she closed Bistro's follow-up with an order for 2 November, and Marek closed
+their next with one for 10 December. Marek then became "Ania" followed by a zero-width space.
 """
 import os
 import pathlib
@@ -34,6 +35,19 @@ def check_twins(owner, ania, marek, ids):
     assert ania.call("buyers/update", 400, id=ids[NAMES[1]], change=change)["message"] == refusal
 
 
+def check_results(owner, ania, marek, bistro):
+    """That book doesn't say which order closed each follow-up."""
+    anias, mareks = (it.call("account/me")["id"] for it in (ania, marek))
+    results = lambda: [(it["seller_id"], it["day"]) for it in owner.call("results/within", period="all_time")]
+    assert results() == [(anias, "2026-11-02"), (mareks, "2026-12-10")], results()
+    ania.call("orders/remove", buyer_id=bistro, day="2026-11-02")
+    assert results() == [(mareks, "2026-12-10")], results()
+    ania.call("orders/record", buyer_id=bistro, day="2026-11-03", note="")
+    assert results() == [(anias, "2026-11-03"), (mareks, "2026-12-10")], results()
+    marek.call("orders/remove", buyer_id=bistro, day="2026-12-10")
+    assert results() == [(anias, "2026-11-03")], results()
+
+
 with zipfile.ZipFile(pathlib.Path(__file__).with_suffix(".zip")) as book:
     os.umask(0o077)
     book.extractall()
@@ -42,3 +56,4 @@ with running_server("owner@example.com") as owner:
     ania, marek = sign_in("ania@example.com"), sign_in("marek@example.com")
     ids = {buyer["name"]: buyer["id"] for buyer in owner.call("buyers/names")}
     check_twins(owner, ania, marek, ids)
+    check_results(owner, ania, marek, ids["Bistro"])
