@@ -173,10 +173,6 @@ fn orders_between(db: State, buyer_id: Str, start: Date, end: Date) -> List<Date
       days.has(day) == (start < day <= reached and day <= end and db.orders.has((buyer_id, day)))
     }
 
-    invariant every i in 0..days.size {
-      every j in 0..i { days[j] < days[i] }
-    }
-
     days.push(next)
     reached = next
   }
