@@ -125,7 +125,8 @@ pub view OrdersDialog(today: Date, on.close) {
 
 // The best fit comes first, since Enter picks the top one.
 fn matching(all: [Named], typed: Str) -> List<combobox.Option> {
-  var found = all.filter(buyer => letters_of(buyer.name).contains(letters_of(typed)))
+  wanted = letters_of(typed)
+  var found = all.filter(buyer => letters_of(buyer.name).contains(wanted))
   locale.sort_by(edit found, buyer => buyer.name)
   var ranked = found.map(buyer => (fit_of(buyer.name, typed), option_for(buyer)))
   ranked.sort_by(((fit, _)) => Int(fit))
