@@ -2,6 +2,7 @@
 
 ## Open questions
 - Should an order that a follow-up got in place of a removed one be safe from an earlier follow-up? Today only the order that closed it is. Say that Marek's was closed by an order for 17 March, and he enters one for 10 March and then removes the first. If Ania then removes the order that closed her earlier follow-up, she gets 10 March, and Marek has no row until she enters her own again.
+- Should a follow-up reopen when its order is removed, if the only order since is one that an earlier follow-up got? Today it stays closed, with no row, and the owner can assign the buyer again once they're flagged.
 - Should "Lost, then came back" count as being credited with an order? Today it doesn't, so if the order that brought a lost buyer back is removed, their next can date both that row and a later follow-up's.
 
 ## Rules that always hold

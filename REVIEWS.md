@@ -1,5 +1,7 @@
 # Reviews
 
+Of the bugs below, only the fourth in each review is still open.
+
 ## 9 January 2027, of commit 7bb90a9
 
 I ran the built server, called it directly and through Chromium at desktop and phone sizes, and used scenes where days had to pass. I tried a visitor and a seller on the owner's routes, double presses, an order racing a loss 40 times, a kill during a save, an out-of-date screen, and a loss's note on a shared browser. I also tried the keys in "Record orders", odd and 5,000-line imports, closures from 2000 to 9999, deleting a buyer with 9,800 orders, and searching 208,000 notes (0.06 to 0.15 s). I found nothing wrong with the rhythm, the ranking, the search's matches or who may read what. A search took as long whether or not a hidden note matched.
