@@ -2,7 +2,6 @@ import test_tabs { css }
 import server/scenarios { StoredRow, stored_rows }
 import ./check_ins
 import ./closures
-import ./days_off { set_days_off }
 import ./farm { at_the_farm, days_ago }
 import ./losses
 import ./orders
@@ -12,7 +11,7 @@ test "deleting a buyer removes all that's theirs, and nothing else" with scenari
     (_, (buyer, id)) = (farm.buyer("Sklep", ordered: [1]), farm.followed_up("Bistro"))
     farm.ania.send(Server.closures.add(buyer, days_ago(1), days_ago(0), ""))
     farm.ania.send(Server.check_ins.record(buyer, days_ago(1), :spoke, ""))
-    set_days_off(farm, buyer, "Sun")
+    farm.set_days_off(buyer, "Sun")
     if each(false, true) {
       farm.ania.send(Server.losses.mark_lost(buyer, id, :price, ""))
     }

@@ -1,14 +1,22 @@
-// A farm for scenes to begin with. They start on Monday 1 March 2027, at 10:00 in Poland.
+// A farm for scenes to begin with, and the helpers that several features' tests share. A scene
+// starts on Monday 1 March 2027, at 10:00 in Poland.
+import calls { Edit }
+import random
 import time { Date }
+import unicode
 import server/scenarios { TestClient }
 import ../share/buyer_details { Details }
-import ../share/terms { Status }
+import ../share/terms { LossReason, Status }
+import ../share/week { off_on }
 import ./account { signed_in }
 import ./buyers
+import ./days_off
+import ./farm_calendar
+import ./follow_ups
+import ./losses
 import ./main { play }
 import ./orders
 import ./people { invited }
-import ./follow_ups
 
 pub data Farm {
   owner: TestClient,
@@ -40,12 +48,39 @@ pub fn Farm.buyer(self, name: Str, ordered: [Int] = []) -> Text {
 // They used to order weekly, and last did so on 9 February.
 pub fn Farm.quiet_buyer(self, name: Str) -> Text { @buyer(name, ordered: [20, 27, 34]) }
 
+// Returns the new follow-up's id.
+fn Farm.assign_to_ania(self, buyer_id: Str) -> Text {
+  @owner.send(Server.follow_ups.assign(buyer_id, @ania_id))
+  @owner.send(Server.buyers.profile(buyer_id)).follow_up?.id else panic("it's open")
+}
+
 // Assigns a quiet buyer to Ania, and returns their id and the follow-up's.
 pub fn Farm.followed_up(self, name: Str) -> (Text, Text) {
   id = @quiet_buyer(name)
-  @owner.send(Server.follow_ups.assign(id, @ania_id))
-  follow_up_id = @owner.send(Server.buyers.profile(id)).follow_up?.id else panic("it's open")
-  (id, follow_up_id)
+  (id, @assign_to_ania(id))
+}
+
+// Assigns the buyer to Ania, has `writer` mark them lost, and returns the follow-up's id.
+pub fn Farm.lose(self, buyer_id: Str, reason: LossReason, note: Str, writer: TestClient) -> Text {
+  id = @assign_to_ania(buyer_id)
+  writer.send(Server.losses.mark_lost(buyer_id, id, reason, note))
+  id
+}
+
+// Has Ania lose a quiet buyer, and returns their id.
+pub fn Farm.lost_buyer(self, name: Str, reason: LossReason, note: Str = "") -> Text {
+  id = @quiet_buyer(name)
+  _ = @lose(id, reason, note, writer: @ania)
+  id
+}
+
+// These two take days as in "Sat Sun". `from` is what the screen showed before the change.
+pub fn Farm.set_days_off(self, buyer_id: Str, to: Str, from: Str = "") {
+  _ = @marek.send(Server.days_off.set(buyer_id, Edit.of(off_on(from), off_on(to))))
+}
+
+pub fn Farm.set_farm_days_off(self, to: Str, from: Str = "") {
+  _ = @owner.send(Server.farm_calendar.set_weekly(Edit.of(off_on(from), off_on(to))))
 }
 
 // Returns the name of whoever has the buyer's open follow-up.
@@ -58,4 +93,22 @@ pub fn Farm.rhythm_of(self, buyer_id: Str) -> (Status, F64, Int) {
   standing = @owner.send(Server.buyers.profile(buyer_id)).standing
   rhythm = standing.rhythm else panic("they have three orders")
   (standing.status, F64(rhythm.usual_gap) / 2.0, rhythm.silence)
+}
+
+// Spaces, zero-width characters, a soft hyphen, direction marks, fillers, a variation selector, a
+// tag, control characters and blank signs.
+const unseen = "   \u{A0}\u{2009}\u{3000}\u{200B}\u{200D}\u{2060}\u{FEFF}\u{AD}\u{200E}\u{202C}"
+  + "\u{34F}\u{3164}\u{115F}\u{FE0F}\u{E0041}\u{1}\u{7F}\u{FFF9}\u{FFFC}\u{2800}\u{1D159}"
+
+// Changes the capitals, and puts unseen characters anywhere, even between a letter and its mark.
+pub fn respelled(edit dice: random.Rng, name: Str) -> Text {
+  choices = unseen.chars.list()
+  var spelling = ""
+  for letter in (if dice.below(2) == 0 { unicode.nfd(name) } else { name }).chars {
+    if dice.below(4) == 0 { spelling.push_char(choices[dice.below(choices.size)]) }
+    spelling.push_char(if dice.below(3) == 0 { unicode.upper_char(letter) } else { letter })
+  }
+
+  if dice.below(2) == 0 { spelling.push_char(choices[dice.below(choices.size)]) }
+  spelling
 }

@@ -5,15 +5,11 @@ import server/scenarios { kill, move_clock, start }
 import ../share/order_sheet { SheetOrder }
 import ../share/week { Weekday, off_on }
 import ./buyers
-import ./days_off { set_days_off }
+import ./days_off
 import ./deleting
 import ./farm { Farm, at_the_farm, days_ago }
 import ./importing
 import ./losses
-
-pub fn set_farm_days_off(farm: Farm, to: Str, from: Str = "") {
-  _ = farm.owner.send(Server.farm_calendar.set_weekly(Edit.of(off_on(from), off_on(to))))
-}
 
 // The first and last days are counted back from 1 March.
 fn close_farm(farm: Farm, first: Int, last: Int, reason: Str = "") {
@@ -27,7 +23,7 @@ test "the farm's day off is left out of a buyer's gaps and silence" with scenari
     id = farm.buyer("Sklep", ordered: [27, 24, 20, 17, 13, 10, 6, 3])
     move_clock(24h)
     expect farm.rhythm_of(id) == (:late, 3.0, 4)
-    set_farm_days_off(farm, "Sun")
+    farm.set_farm_days_off("Sun")
     expect farm.rhythm_of(id) == (:steady, 3.0, 3)
     gaps = farm.ania.send(Server.buyers.profile(id)).standing.gaps
     expect gaps.map(gap => gap.days) == [3, 3, 3, 3, 3, 3, 3]
@@ -38,24 +34,24 @@ test "the farm's day off is left out of a buyer's gaps and silence" with scenari
 
 test "neither a seller nor an out-of-date screen changes the farm's days off" with scenarios {
   at_the_farm(farm => {
-    set_farm_days_off(farm, "Sun")
+    farm.set_farm_days_off("Sun")
     clearing = Server.farm_calendar.set_weekly(Edit.of(off_on("Sun"), DaysOff {}))
     expect farm.ania.send(clearing) fails e and e.kind is :forbidden
-    expect set_farm_days_off(farm, "Sat") fails e and e.message.contains("changed since you saw it")
+    expect farm.set_farm_days_off("Sat") fails e and e.message.contains("changed since you saw it")
     expect farm_days_off(farm) == off_on("Sun")
   })
 }
 
 test "two days are left to each buyer, and to the farm in an empty book" with scenarios {
   at_the_farm(farm => {
-    set_farm_days_off(farm, "Sun")
+    farm.set_farm_days_off("Sun")
     (id, four) = (farm.buyer("Kurka"), "Mon Tue Wed Thu")
-    set_days_off(farm, id, four)
-    expect set_days_off(farm, id, "{four} Fri", from: four) fails e
+    farm.set_days_off(id, four)
+    expect farm.set_days_off(id, "{four} Fri", from: four) fails e
       and e.message
         == "Leave them at least two days a week that are neither their day off nor the farm's."
-    set_days_off(farm, id, "{four} Sun", from: four)
-    expect set_farm_days_off(farm, "Sat Sun", from: "Sun") fails e
+    farm.set_days_off(id, "{four} Sun", from: four)
+    expect farm.set_farm_days_off("Sat Sun", from: "Sun") fails e
       and e.message
         == "That would leave Kurka with fewer than two days a week. Change their days off first."
     expect farm.ania.send(Server.days_off.of_buyer(id)).days_off == off_on("{four} Sun")
@@ -64,8 +60,8 @@ test "two days are left to each buyer, and to the farm in an empty book" with sc
     farm.owner.send(Server.deleting.delete_buyer(Seen.of(at_stake)))
     expect farm_days_off(farm) == off_on("Sun")
     five = "Wed Thu Fri Sat Sun"
-    set_farm_days_off(farm, five, from: "Sun")
-    expect set_farm_days_off(farm, "Tue {five}", from: five) fails e
+    farm.set_farm_days_off(five, from: "Sun")
+    expect farm.set_farm_days_off("Tue {five}", from: five) fails e
       and e.message == "The farm has to keep at least two days a week."
     expect farm_days_off(farm) == off_on(five)
   })
@@ -75,8 +71,8 @@ test "a refusal names up to five of the buyers in the way, even lost ones" with 
   at_the_farm(farm => {
     (lost, id) = farm.followed_up("bistro")
     farm.ania.send(Server.losses.mark_lost(lost, id, :price, ""))
-    set_days_off(farm, lost, "Mon Tue Wed Thu Fri")
-    set_days_off(farm, farm.buyer("Already off on Sundays"), "Wed Thu Fri Sat Sun")
+    farm.set_days_off(lost, "Mon Tue Wed Thu Fri")
+    farm.set_days_off(farm.buyer("Already off on Sundays"), "Wed Thu Fri Sat Sun")
     for (name, named) in [
       ("Sklep", "bistro and Sklep"),
       ("Hotel", "bistro, Hotel and Sklep"),
@@ -85,8 +81,8 @@ test "a refusal names up to five of the buyers in the way, even lost ones" with 
       ("Deli", "Bar, bistro, Deli, Hotel, Kurka and 1 more"),
       ("Zajazd", "Bar, bistro, Deli, Hotel, Kurka and 2 more"),
     ] {
-      set_days_off(farm, farm.buyer(name), "Mon Tue Wed Thu Fri")
-      expect set_farm_days_off(farm, "Sun") fails e and e.message.contains("leave {named} with")
+      farm.set_days_off(farm.buyer(name), "Mon Tue Wed Thu Fri")
+      expect farm.set_farm_days_off("Sun") fails e and e.message.contains("leave {named} with")
     }
   })
 }
@@ -94,13 +90,13 @@ test "a refusal names up to five of the buyers in the way, even lost ones" with 
 test "a refusal puts Polish letters in their places" with scenarios {
   at_the_farm(farm => {
     for name in ["Świerk", "bar", "Zajazd", "Łąka", "Mewa"] {
-      set_days_off(farm, farm.buyer(name), "Mon Tue Wed Thu Fri")
+      farm.set_days_off(farm.buyer(name), "Mon Tue Wed Thu Fri")
     }
 
-    expect set_farm_days_off(farm, "Sun") fails e
+    expect farm.set_farm_days_off("Sun") fails e
       and e.message.contains("leave bar, Łąka, Mewa, Świerk and Zajazd with")
-    set_days_off(farm, farm.buyer("Ćma"), "Mon Tue Wed Thu Fri")
-    expect set_farm_days_off(farm, "Sun") fails e
+    farm.set_days_off(farm.buyer("Ćma"), "Mon Tue Wed Thu Fri")
+    expect farm.set_farm_days_off("Sun") fails e
       and e.message.contains("leave bar, Ćma, Łąka, Mewa, Świerk and 1 more with")
   })
 }
@@ -108,9 +104,9 @@ test "a refusal puts Polish letters in their places" with scenarios {
 test "when a seller and the owner each take the last spare day at once, just one gets it"
     with scenarios {
   at_the_farm(farm => {
-    set_farm_days_off(farm, "Sun")
+    farm.set_farm_days_off("Sun")
     id = farm.buyer("Kurka")
-    set_days_off(farm, id, "Mon Tue Wed")
+    farm.set_days_off(id, "Mon Tue Wed")
     adding_thursday = Edit.of(off_on("Mon Tue Wed"), off_on("Mon Tue Wed Thu"))
     adding_saturday = Edit.of(off_on("Sun"), off_on("Sat Sun"))
     simulate(only: [], () => {
@@ -136,7 +132,7 @@ test "when a seller and the owner each take the last spare day at once, just one
 
 test "a buyer's page marks the farm's days off, which can be theirs too" with scenarios, test_tabs {
   at_the_farm(farm => {
-    set_farm_days_off(farm, "Sat Sun")
+    farm.set_farm_days_off("Sat Sun")
     tab = farm.marek.open_tab("/buyers/{farm.buyer("Kurka")}")
     tab.click("Choose days off")
     expect tab.texts(css(".day-box"))[4..]
@@ -162,7 +158,7 @@ test "a day is left out once, whatever covers it, and for a buyer who comes late
     expect farm.rhythm_of(bistro) == (:quiet, 7.0, 13)
     farm.ania.send(Server.closures.add(bistro, days_ago(10), days_ago(5), ""))
     expect farm.rhythm_of(bistro) == (:late, 7.0, 10)
-    set_farm_days_off(farm, "Sun")
+    farm.set_farm_days_off("Sun")
     expect farm.rhythm_of(bistro) == (:late, 6.0, 8)
 
     lines = [20, 27, 34].map(days => SheetOrder { buyer: "Nowy", day: days_ago(days) })
@@ -235,7 +231,7 @@ test "the owner fills in the calendar, and a seller reads it" with scenarios, te
 
 test "the calendar's forms say why they're refused" with scenarios, test_tabs {
   at_the_farm(farm => {
-    set_days_off(farm, farm.buyer("Kurka"), "Mon Tue Wed Thu Fri")
+    farm.set_days_off(farm.buyer("Kurka"), "Mon Tue Wed Thu Fri")
     tab = farm.owner.open_tab("/calendar")
     for target in ["Choose days off", "Saturday", "Save days off"] { tab.click(target) }
     expect tab.has_text(css("dialog"), "That would leave Kurka with fewer than two days a week.")

@@ -5,8 +5,7 @@ import server/scenarios { stored_rows }
 import ../share/buyer_details { BuyerName, visible_part }
 import ../share/order_sheet { SheetOrder }
 import ./buyers
-import ./farm { Farm, at_the_farm, days_ago }
-import ./names { respelled }
+import ./farm { Farm, at_the_farm, days_ago, respelled }
 
 test "the owner pastes orders, checks who is new, and imports them" with scenarios, test_tabs {
   at_the_farm(farm => {

@@ -3,39 +3,18 @@
 import calls { CallError, Edit }
 import random
 import test_tabs { css }
-import unicode
 import server/scenarios
 import ../share/buyer_details { BuyerName, Details }
 import ../share/order_sheet { read_sheet }
 import ./account
 import ./buyers
-import ./days_off { set_days_off }
-import ./farm { Farm, at_the_farm, days_ago }
-import ./farm_calendar { set_farm_days_off }
+import ./farm { Farm, at_the_farm, days_ago, respelled }
 import ./importing
 import ./people
 import ./team
 
 // These all differ, and the first has nothing visible.
 const names = ["", "Łąka", "Laka", "Łąka2", "P.H.U.Żak", "PHUŻak", "Bar-Grill", "B\u{430}r-Grill"]
-
-// Spaces, zero-width characters, a soft hyphen, direction marks, fillers, a variation selector, a
-// tag, control characters and blank signs.
-const unseen = "   \u{A0}\u{2009}\u{3000}\u{200B}\u{200D}\u{2060}\u{FEFF}\u{AD}\u{200E}\u{202C}"
-  + "\u{34F}\u{3164}\u{115F}\u{FE0F}\u{E0041}\u{1}\u{7F}\u{FFF9}\u{FFFC}\u{2800}\u{1D159}"
-
-// Changes the capitals, and puts unseen characters anywhere, even between a letter and its mark.
-pub fn respelled(edit dice: random.Rng, name: Str) -> Text {
-  choices = unseen.chars.list()
-  var spelling = ""
-  for letter in (if dice.below(2) == 0 { unicode.nfd(name) } else { name }).chars {
-    if dice.below(4) == 0 { spelling.push_char(choices[dice.below(choices.size)]) }
-    spelling.push_char(if dice.below(3) == 0 { unicode.upper_char(letter) } else { letter })
-  }
-
-  if dice.below(2) == 0 { spelling.push_char(choices[dice.below(choices.size)]) }
-  spelling
-}
 
 fn is_accepted(send: fn() fails CallError) -> Bool {
   send() catch e {
@@ -123,9 +102,9 @@ test "wherever the server lists names, they go as on the Buyers list" (seed: u32
       )
     }
 
-    for name in pool[..5] { set_days_off(farm, farm.buyer(name), "Mon Tue Wed Thu Fri") }
+    for name in pool[..5] { farm.set_days_off(farm.buyer(name), "Mon Tue Wed Thu Fri") }
     listed = farm.owner.open_tab("/buyers").texts(css("tbody a"))
-    expect set_farm_days_off(farm, "Sun") fails e
+    expect farm.set_farm_days_off("Sun") fails e
       and e.message.contains("leave {listed[..4].join(", ")} and {listed[4]} with")
     expect farm.owner.send(Server.team.active()).map(it => it.name)
       == listed.filter(name => pool[..3].has(name))

@@ -3,10 +3,9 @@ import tasks
 import test_tabs { BrowserTab, css, wait }
 import unicode
 import server/scenarios { kill, move_clock, start, stored_rows }
-import ./farm { Farm, at_the_farm, days_ago }
+import ./farm { Farm, at_the_farm, days_ago, respelled }
 import ./history
 import ./buyers
-import ./names { respelled }
 
 test "an order is dated today unless the seller says otherwise" with scenarios, test_tabs {
   at_the_farm(farm => {

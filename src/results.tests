@@ -12,12 +12,6 @@ import ../share/order_sheet { SheetOrder }
 import ../share/buyer_details { Kind }
 import ../share/terms { CallResult, Status }
 
-fn lose(farm: Farm, name: Str, reason: LossReason, note: Str = "") -> Text {
-  (buyer, id) = farm.followed_up(name)
-  farm.ania.send(Server.losses.mark_lost(buyer, id, reason, note))
-  buyer
-}
-
 type Near = Int where 0 <= it < 6
 
 // Other buyers, some with ids that begin the same way, order on the same days.
@@ -280,9 +274,9 @@ test "the owner sees who ordered again and who was lost, and why" with scenarios
 
     farm.ania.send(Server.orders.record(won, days_ago(2), ""))
     farm.ania.send(Server.orders.record(farm.followed_up("Unprompted").0, days_ago(3), ""))
-    farm.ania.send(Server.orders.record(lose(farm, "Back", :menu), days_ago(0), ""))
-    _ = (lose(farm, "Lost A", :quality, "Bruised"), lose(farm, "Lost B", :quality))
-    _ = (lose(farm, "Lost C", :price), farm.followed_up("Still open"))
+    farm.ania.send(Server.orders.record(farm.lost_buyer("Back", :menu), days_ago(0), ""))
+    _ = (farm.lost_buyer("Lost A", :quality, "Bruised"), farm.lost_buyer("Lost B", :quality))
+    _ = (farm.lost_buyer("Lost C", :price), farm.followed_up("Still open"))
 
     tab = farm.owner.open_tab("/results")
     expect tab.texts(css(".stats dt + dd")) == ["1", "1", "1", "3"]
@@ -319,7 +313,7 @@ test "a period of 30 days is today and the 29 before it" with scenarios, test_ta
 // B1 to B8 are lost, one for each reason.
 fn lose_for_each_reason(farm: Farm) {
   for i, reason in LossReason.all {
-    _ = lose(farm, "B{i + 1}", reason, if reason is :other { "Remont" } else { "" })
+    _ = farm.lost_buyer("B{i + 1}", reason, if reason is :other { "Remont" } else { "" })
   }
 }
 
@@ -345,7 +339,7 @@ test "a table's search finds the rows that show a word, and no others" with scen
   set_time_limit(5m)
   at_the_farm(farm => {
     lose_for_each_reason(farm)
-    farm.ania.send(Server.orders.record(lose(farm, "C1", :menu), days_ago(0), ""))
+    farm.ania.send(Server.orders.record(farm.lost_buyer("C1", :menu), days_ago(0), ""))
     for name in ["C2", "C3"] {
       (buyer, _) = farm.followed_up(name)
       if name == "C2" {

@@ -10,7 +10,6 @@ import ./closures
 import ./deleting
 import ./farm { Farm, at_the_farm, days_ago }
 import ./farm_calendar
-import ./follow_ups
 import ./orders
 
 data Book { bistro: Text, sklep: Text, laka: Text }
@@ -29,14 +28,6 @@ fn fill_book(farm: Farm) -> Book {
   farm.ania.send(Server.orders.record(sklep, days_ago(9), skleps_order))
   farm.ania.send(Server.check_ins.record(laka, days_ago(9), :left_message, lakas_call))
   Book { bistro, sklep, laka }
-}
-
-// Assigns the buyer to Ania, has `writer` mark them lost, and returns the follow-up's id.
-fn lose(farm: Farm, buyer: Str, writer: TestClient) -> Text {
-  farm.owner.send(Server.follow_ups.assign(buyer, farm.ania_id))
-  id = farm.owner.send(Server.buyers.profile(buyer)).follow_up?.id else panic("it's open")
-  writer.send(Server.losses.mark_lost(buyer, id, :price, why_lost))
-  id
 }
 
 // This is for searches that have no more matches than are listed.
@@ -93,7 +84,7 @@ test "a search that's too short or too long lists nothing, and a visitor's is re
 test "a loss's note is found until the follow-up is reopened" with scenarios {
   at_the_farm(farm => {
     book = fill_book(farm)
-    id = lose(farm, book.bistro, farm.owner)
+    id = farm.lose(book.bistro, :price, why_lost, writer: farm.owner)
     expect hits_for(farm.owner, "gield").map(it => (it.buyer, it.place.day, it.event, it.who))
       == [("Bistro", days_ago(0), Event.lost(:price), "Owner")]
     expect notes_for(farm.owner, "boczniak")
@@ -108,7 +99,12 @@ test "a loss's note is listed and counted only for the owner and whoever wrote i
   at_the_farm(farm => {
     book = fill_book(farm)
     by_ania = each(false, true)
-    _ = lose(farm, book.bistro, if by_ania { farm.ania } else { farm.owner })
+    _ = farm.lose(
+      book.bistro,
+      :price,
+      why_lost,
+      writer: if by_ania { farm.ania } else { farm.owner },
+    )
 
     // That stays so once the buyer has come back.
     if each(false, true) {
@@ -141,7 +137,7 @@ test "one buyer's entries on one day go as in their history" with scenarios {
   at_the_farm(farm => {
     (bistro, today) = (farm.quiet_buyer("Bistro"), days_ago(0))
     farm.ania.send(Server.check_ins.record(bistro, today, :no_answer, "boczniak 1"))
-    _ = lose(farm, bistro, farm.ania)
+    _ = farm.lose(bistro, :price, why_lost, writer: farm.ania)
     farm.ania.send(Server.orders.record(bistro, today, "boczniak 2"))
     farm.ania.send(Server.check_ins.record(bistro, today, :spoke, "boczniak 3"))
     expected: List<Text> = ["boczniak 2", why_lost, "boczniak 3", "boczniak 1"]
@@ -226,7 +222,7 @@ test "open searches follow the book, and only the owner's shows their loss"
     expect search_on(owners, "gield") == "No entries match."
     expect search_on(mareks, "boczniak") == "4 entries match."
     mareks.type("Words to find", "half typed")
-    _ = lose(farm, book.bistro, farm.owner)
+    _ = farm.lose(book.bistro, :price, why_lost, writer: farm.owner)
     farm.ania.send(Server.orders.record(book.laka, days_ago(0), "boczniaki na próbę"))
     expect becomes_true(3s, () => owners.is_visible("1 entry matches."))
     expect owners.texts(css(".hits li > *"))
