@@ -3,6 +3,7 @@
 // the one on which the scene starts.
 import calls { Edit }
 import random
+import time { Date }
 import server/scenarios { move_clock }
 import ../share/order_sheet { SheetOrder }
 import ../share/terms { CallResult, Outcome, Status }
@@ -12,7 +13,7 @@ import ./check_ins
 import ./closures
 import ./days_off
 import ./farm_calendar
-import ./farm { Farm, at_the_farm, days_ago }
+import ./farm { Farm, at_the_farm, march }
 import ./follow_ups
 import ./importing
 import ./losses
@@ -35,6 +36,8 @@ type Step =
   | lose
   | reopen
   | next_day
+
+fn date_of(day: Int) -> Date { march(1 + day) }
 
 // A follow-up, which is about the silence after the day `since`. `order` is the one that closed it.
 data Job { since: Int, began_on: Int, is_lost: Bool = false, ended_on: Int = 0, order: Int? = none }
@@ -72,7 +75,7 @@ fn Model.unanswered(self) -> Job? {
 }
 
 fn Model.is_left_out(self, day: Int) -> Bool {
-  weekday = Weekday.all[days_ago(-day).weekday() - 1]
+  weekday = Weekday.all[date_of(day).weekday() - 1]
   @days_off.has(weekday)
     or @farm_days_off.has(weekday)
     or @closed_days.has(day)
@@ -219,18 +222,17 @@ fn switching(saved: DaysOff, day: Weekday) -> Edit<DaysOff> {
 fn take_step(farm: Farm, buyer: Str, step: Step) {
   open = farm.owner.send(Server.buyers.profile(buyer)).follow_up?.id else ""
   match step {
-    :order(day) => farm.marek.send(Server.orders.record(buyer, days_ago(-day), ""))
+    :order(day) => farm.marek.send(Server.orders.record(buyer, date_of(day), ""))
     :import_orders(days) => {
-      lines = days.map(day => SheetOrder { buyer: "Bistro", day: days_ago(-day) })
+      lines = days.map(day => SheetOrder { buyer: "Bistro", day: date_of(day) })
       _ = farm.owner.send(Server.importing.add_orders(lines))
     }
-    :remove_order(day) => farm.owner.send(Server.orders.remove(buyer, days_ago(-day)))
-    :call(day, outcome) =>
-      farm.ania.send(Server.check_ins.record(buyer, days_ago(-day), outcome, ""))
+    :remove_order(day) => farm.owner.send(Server.orders.remove(buyer, date_of(day)))
+    :call(day, outcome) => farm.ania.send(Server.check_ins.record(buyer, date_of(day), outcome, ""))
     :close_for(day) =>
-      farm.ania.send(Server.closures.add(buyer, days_ago(-day), days_ago(-day - 2), ""))
+      farm.ania.send(Server.closures.add(buyer, date_of(day), date_of(day + 2), ""))
     :close_farm_for(day) =>
-      farm.owner.send(Server.farm_calendar.add_closure(days_ago(-day), days_ago(-day - 3), ""))
+      farm.owner.send(Server.farm_calendar.add_closure(date_of(day), date_of(day + 3), ""))
     :remove_farm_closure => {
       latest = farm.owner.send(Server.farm_calendar.list_closures()).first()?.id else ""
       farm.owner.send(Server.farm_calendar.remove_closure(latest))
@@ -272,7 +274,7 @@ fn expect_agreement(farm: Farm, buyer: Str, model: Model) {
   expect listed.any(it => it.id == buyer) == (model.status() is :quiet | :late)
   shown = farm.owner.send(Server.results.within(:all_time))
   expect shown.map(it => (it.outcome, it.day, it.calls))
-    == model.results().map(((outcome, day, calls)) => (outcome, days_ago(-day), calls))
+    == model.results().map(((outcome, day, calls)) => (outcome, date_of(day), calls))
 }
 
 test "a buyer's status and results are the model's, whatever is entered or removed" (seed: u32)

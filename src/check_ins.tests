@@ -1,15 +1,13 @@
 import test_tabs { css }
 import server/scenarios { move_clock }
-import ./farm { at_the_farm, days_ago }
+import ./farm { at_the_farm, february, march }
 import ./history
 
 test "a logged call shows on the card, and puts the buyer behind those who are waiting"
     with scenarios, test_tabs {
   at_the_farm(farm => {
     ((bistro, _), (sklep, _)) = (farm.followed_up("Bistro"), farm.followed_up("Sklep"))
-    farm.ania.send(
-      Server.check_ins.record(sklep, days_ago(20), :spoke, "The day they last ordered")
-    )
+    farm.ania.send(Server.check_ins.record(sklep, february(9), :spoke, "The day they last ordered"))
     tab = farm.ania.open_tab("/follow-ups")
     expect tab.texts(css(".cards h2")) == ["Bistro", "Sklep"]
     tab.click("Log a call to Bistro")
@@ -18,7 +16,7 @@ test "a logged call shows on the card, and puts the buyer behind those who are w
     tab.click("Save call")
 
     // A call that's entered later, but was made earlier, isn't the latest.
-    farm.marek.send(Server.check_ins.record(bistro, days_ago(1), :no_answer, ""))
+    farm.marek.send(Server.check_ins.record(bistro, february(28), :no_answer, ""))
     tab.reload()
     expect tab.texts(css(".cards h2")) == ["Sklep", "Bistro"]
     expect tab.texts(css(".progress strong")) == ["Not called yet", "Left a message today"]
@@ -31,8 +29,8 @@ test "a logged call shows on the card, and puts the buyer behind those who are w
 test "of those who've been called, the one who has waited longest comes first"
     with scenarios, test_tabs {
   at_the_farm(farm => {
-    for (name, days) in [("Bistro", 0), ("Sklep", 4)] {
-      farm.ania.send(Server.check_ins.record(farm.followed_up(name).0, days_ago(days), :spoke, ""))
+    for (name, day) in [("Bistro", march(1)), ("Sklep", february(25))] {
+      farm.ania.send(Server.check_ins.record(farm.followed_up(name).0, day, :spoke, ""))
     }
 
     move_clock(24h)
@@ -47,8 +45,8 @@ test "of those who've been called, the one who has waited longest comes first"
 test "calls are listed among the orders, and can be removed" with scenarios, test_tabs {
   at_the_farm(farm => {
     id = farm.buyer("Bistro", ordered: [1, 5])
-    farm.ania.send(Server.check_ins.record(id, days_ago(1), :spoke, ""))
-    farm.marek.send(Server.check_ins.record(id, days_ago(7), :no_answer, ""))
+    farm.ania.send(Server.check_ins.record(id, february(28), :spoke, ""))
+    farm.marek.send(Server.check_ins.record(id, february(22), :no_answer, ""))
     tab = farm.ania.open_tab("/buyers/{id}")
     expect tab.texts(css(".event")) == ["Ordered", "Spoke to them", "Ordered", "No answer"]
     expect not tab.is_visible("Remove the call of 22 Feb 2027")
@@ -64,7 +62,7 @@ test "calls are listed among the orders, and can be removed" with scenarios, tes
 
 test "a call can't be dated tomorrow" with scenarios {
   at_the_farm(farm => {
-    call = Server.check_ins.record(farm.buyer("Bistro"), days_ago(-1), :spoke, "")
+    call = Server.check_ins.record(farm.buyer("Bistro"), march(2), :spoke, "")
     expect farm.ania.send(call) fails e and e.message == "That day hasn't come yet."
   })
 }

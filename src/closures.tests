@@ -1,11 +1,11 @@
 import test_tabs { css }
 import server/scenarios
-import ./farm { at_the_farm, days_ago }
+import ./farm { at_the_farm, february, march }
 
 test "one seller adds a closure, and another removes it" with scenarios, test_tabs {
   at_the_farm(farm => {
     id = farm.buyer("Bistro")
-    farm.ania.send(Server.closures.add(id, days_ago(1), days_ago(1), ""))
+    farm.ania.send(Server.closures.add(id, february(28), february(28), ""))
     tab = farm.ania.open_tab("/buyers/{id}")
     tab.click("Add closure")
     tab.type("First day closed", "2027-03-08")
@@ -25,10 +25,11 @@ test "one seller adds a closure, and another removes it" with scenarios, test_ta
 test "a closure can't run backward, or for over a year" with scenarios {
   at_the_farm(farm => {
     id = farm.buyer("Bistro")
-    expect farm.ania.send(Server.closures.add(id, days_ago(0), days_ago(1), "")) fails e
+    expect farm.ania.send(Server.closures.add(id, march(1), february(28), "")) fails e
       and e.message == "The last day can't be before the first."
-    expect farm.ania.send(Server.closures.add(id, days_ago(0), days_ago(-366), "")) fails e
-      and e.message == "A closure can last a year at most. Check the dates."
-    farm.ania.send(Server.closures.add(id, days_ago(0), days_ago(-365), ""))
+    expect farm.ania.send(
+      Server.closures.add(id, march(1), Date { year: 2028, month: 3, day: 1 }, "")
+    ) fails e and e.message == "A closure can last a year at most. Check the dates."
+    farm.ania.send(Server.closures.add(id, march(1), Date { year: 2028, month: 2, day: 29 }, ""))
   })
 }

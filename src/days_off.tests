@@ -1,7 +1,7 @@
 import test_tabs { css, wait }
 import server/scenarios { move_clock, stored_rows }
 import ../share/week { Weekday, off_on }
-import ./farm { Farm, at_the_farm, days_ago }
+import ./farm { Farm, at_the_farm, february }
 import ./follow_ups
 import ./losses
 import ./orders
@@ -22,9 +22,9 @@ test "a canteen's days off stop its clock" with scenarios {
     expect farm.rhythm_of(id) == (:quiet, 1.0, 5)
     farm.set_days_off(id, "Thu Fri Sat Sun")
     expect farm.rhythm_of(id) == (:steady, 1.0, 1)
-    for march in 2..=8 {
+    for day_in_march in 2..=8 {
       move_clock(24h)
-      expect farm.rhythm_of(id) == match march {
+      expect farm.rhythm_of(id) == match day_in_march {
         2 => (:late, 1.0, 2)
         3..=7 => (:late, 1.0, 3)
         else => (:quiet, 1.0, 4)
@@ -67,12 +67,13 @@ test "days off leave a follow-up open, and an order on one closes it" with scena
     expect farm.seller_of(id) == "Ania"
     expect farm.owner.send(Server.results.within(:all_time)).is_empty()
 
-    farm.marek.send(Server.orders.record(id, days_ago(2), ""))
+    farm.marek.send(Server.orders.record(id, february(27), ""))
     expect farm.seller_of(id) is none
     rows = farm.owner.send(Server.results.within(:all_time))
-    expect rows.map(it => (it.seller, it.outcome, it.day)) == [("Ania", :without_call, days_ago(2))]
+    expect rows.map(it => (it.seller, it.outcome, it.day))
+      == [("Ania", :without_call, february(27))]
     expect farm.ania.send(Server.buyers.profile(id)).standing.gaps.last()
-      == Gap { ended_on: days_ago(2), days: 1, left_out: 2 }
+      == Gap { ended_on: february(27), days: 1, left_out: 2 }
   })
 }
 

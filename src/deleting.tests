@@ -2,15 +2,15 @@ import test_tabs { css }
 import server/scenarios { StoredRow, stored_rows }
 import ./check_ins
 import ./closures
-import ./farm { at_the_farm, days_ago }
+import ./farm { at_the_farm, february, march }
 import ./losses
 import ./orders
 
 test "deleting a buyer removes all that's theirs, and nothing else" with scenarios, test_tabs {
   at_the_farm(farm => {
     (_, (buyer, id)) = (farm.buyer("Sklep", ordered: [1]), farm.followed_up("Bistro"))
-    farm.ania.send(Server.closures.add(buyer, days_ago(1), days_ago(0), ""))
-    farm.ania.send(Server.check_ins.record(buyer, days_ago(1), :spoke, ""))
+    farm.ania.send(Server.closures.add(buyer, february(28), march(1), ""))
+    farm.ania.send(Server.check_ins.record(buyer, february(28), :spoke, ""))
     farm.set_days_off(buyer, "Sun")
     if each(false, true) {
       farm.ania.send(Server.losses.mark_lost(buyer, id, :price, ""))
@@ -27,7 +27,7 @@ test "deleting a buyer removes all that's theirs, and nothing else" with scenari
       expect stored_rows(table).is_empty()
     }
 
-    expect farm.ania.send(Server.orders.record(buyer, days_ago(0), "")) fails e
+    expect farm.ania.send(Server.orders.record(buyer, march(1), "")) fails e
       and e.message == "That buyer isn't in the book."
   })
 }
@@ -40,7 +40,7 @@ test "a seller can't delete a buyer, nor the owner one who has just ordered"
       Server.deleting.delete_buyer(Seen.of(farm.owner.send(Server.deleting.at_stake(buyer))))
     expect not farm.ania.open_tab("/buyers/{buyer}").is_visible("Delete buyer")
     expect farm.ania.send(deleting) fails e and e.kind is :forbidden
-    farm.ania.send(Server.orders.record(buyer, days_ago(0), ""))
+    farm.ania.send(Server.orders.record(buyer, march(1), ""))
     expect farm.owner.send(deleting) fails e and e.message.contains("changed since you saw it")
   })
 }
@@ -54,8 +54,8 @@ fn entries() -> List<StoredRow> {
 test "no single press on a buyer's page erases what someone entered" with scenarios, test_tabs {
   at_the_farm(farm => {
     (buyer, id) = farm.followed_up("Bistro")
-    farm.ania.send(Server.check_ins.record(buyer, days_ago(0), :spoke, "They'll think about it"))
-    farm.ania.send(Server.closures.add(buyer, days_ago(-5), days_ago(-6), "Holiday"))
+    farm.ania.send(Server.check_ins.record(buyer, march(1), :spoke, "They'll think about it"))
+    farm.ania.send(Server.closures.add(buyer, march(6), march(7), "Holiday"))
     if each(false, true) {
       farm.ania.send(Server.losses.mark_lost(buyer, id, :price, "Too dear"))
     }

@@ -33,10 +33,18 @@ pub fn new_farm() -> Farm {
 
 pub fn at_the_farm(scene: fn(Farm)) { play(() => scene(new_farm())) }
 
-// Counts back from the day on which the scene started.
-pub fn days_ago(days: Int) -> Date {
-  Date { year: 2027, month: 3, day: 1 }.plus_days(-days) else panic("that's too far")
+// Write a date as the page shows it, with one of these three.
+pub fn january(day: time.Day) -> Date { Date { year: 2027, month: 1, day } }
+
+pub fn february(day: time.Day) -> Date { Date { year: 2027, month: 2, day } }
+
+// This one runs on into the months on either side, so that a test can work the day out.
+pub fn march(day: Int) -> Date {
+  Date { year: 2027, month: 3, day: 1 }.plus_days(day - 1) else panic("that's too far")
 }
+
+// This is for a buyer's past when it's drawn or looped over. It counts back from 1 March.
+pub fn days_ago(days: Size) -> Date { march(1 - days) }
 
 // Has Ania enter a buyer who ordered that many days ago, and returns their id.
 pub fn Farm.buyer(self, name: Str, ordered: [Int] = []) -> Text {

@@ -7,13 +7,12 @@ import ../share/week { Weekday, off_on }
 import ./buyers
 import ./days_off
 import ./deleting
-import ./farm { Farm, at_the_farm, days_ago }
+import ./farm { Farm, at_the_farm, days_ago, february, march }
 import ./importing
 import ./losses
 
-// The first and last days are counted back from 1 March.
-fn close_farm(farm: Farm, first: Int, last: Int, reason: Str = "") {
-  farm.owner.send(Server.farm_calendar.add_closure(days_ago(first), days_ago(last), reason))
+fn close_farm(farm: Farm, first: Date, last: Date, reason: Str = "") {
+  farm.owner.send(Server.farm_calendar.add_closure(first, last, reason))
 }
 
 fn farm_days_off(farm: Farm) -> DaysOff { farm.ania.send(Server.farm_calendar.weekly()) }
@@ -154,9 +153,9 @@ test "a day is left out once, whatever covers it, and for a buyer who comes late
   at_the_farm(farm => {
     bistro = farm.quiet_buyer("Bistro")
     expect farm.rhythm_of(bistro) == (:quiet, 7.0, 20)
-    close_farm(farm, 14, 8)
+    close_farm(farm, february(15), february(21))
     expect farm.rhythm_of(bistro) == (:quiet, 7.0, 13)
-    farm.ania.send(Server.closures.add(bistro, days_ago(10), days_ago(5), ""))
+    farm.ania.send(Server.closures.add(bistro, february(19), february(24), ""))
     expect farm.rhythm_of(bistro) == (:late, 7.0, 10)
     farm.set_farm_days_off("Sun")
     expect farm.rhythm_of(bistro) == (:late, 6.0, 8)
@@ -174,9 +173,9 @@ test "a day is left out once, whatever covers it, and for a buyer who comes late
 
 test "a seller reads the farm's closures, but can't add or remove one" with scenarios {
   at_the_farm(farm => {
-    close_farm(farm, 14, 8)
+    close_farm(farm, february(15), february(21))
     listed = farm.ania.send(Server.farm_calendar.list_closures())
-    expect farm.ania.send(Server.farm_calendar.add_closure(days_ago(1), days_ago(0), "")) fails e
+    expect farm.ania.send(Server.farm_calendar.add_closure(february(28), march(1), "")) fails e
       and e.kind is :forbidden
     expect farm.ania.send(Server.farm_calendar.remove_closure(listed[0].id)) fails e
       and e.kind is :forbidden
@@ -186,13 +185,18 @@ test "a seller reads the farm's closures, but can't add or remove one" with scen
 
 test "a farm closure can't run backward, last 367 days or start in 1999" with scenarios {
   at_the_farm(farm => {
-    expect close_farm(farm, 0, 1) fails e and e.message == "The last day can't be before the first."
-    expect close_farm(farm, 0, -366) fails e
+    expect close_farm(farm, march(1), february(28)) fails e
+      and e.message == "The last day can't be before the first."
+    expect close_farm(farm, march(1), Date { year: 2028, month: 3, day: 1 }) fails e
       and e.message == "A closure can last a year at most. Check the dates."
-    expect close_farm(farm, 9922, 9920) fails e
-      and e.message == "Check the year. 1999-12-31 is too long ago."
-    close_farm(farm, 0, -365)
-    close_farm(farm, 9921, 9921)
+    expect close_farm(
+      farm,
+      Date { year: 1999, month: 12, day: 31 },
+      Date { year: 2000, month: 1, day: 2 },
+    ) fails e and e.message == "Check the year. 1999-12-31 is too long ago."
+    close_farm(farm, march(1), Date { year: 2028, month: 2, day: 29 })
+    earliest = Date { year: 2000, month: 1, day: 1 }
+    close_farm(farm, earliest, earliest)
     expect farm.owner.send(Server.farm_calendar.list_closures()).size == 2
   })
 }
@@ -210,8 +214,8 @@ test "the owner fills in the calendar, and a seller reads it" with scenarios, te
     tab.type("Last day closed", "2028-01-02")
     tab.type("Reason", "Christmas")
     tab.click("Save closure")
-    close_farm(farm, 3, 3)
-    close_farm(farm, -1, -2)
+    close_farm(farm, february(26), february(26))
+    close_farm(farm, march(2), march(3))
     wait(3s)
     expect anias.texts(css(".week .is-off .sr-only")) == ["Sunday"]
     expect anias.texts(css(".closures strong"))
@@ -247,10 +251,10 @@ test "the first screen says that the farm is closed, through the last day"
     with scenarios, test_tabs {
   at_the_farm(farm => {
     id = farm.quiet_buyer("Bistro")
-    close_farm(farm, 3, -2, "Cold store repairs")
+    close_farm(farm, february(26), march(3), "Cold store repairs")
     tab = farm.marek.open_tab("/")
-    for march in 1..=4 {
-      (notice, silence) = if march <= 3 {
+    for day_in_march in 1..=4 {
+      (notice, silence) = if day_in_march <= 3 {
         ("The farm is closed until 3 Mar 2027. Cold store repairs", 16)
       } else {
         ("", 17)
@@ -270,12 +274,12 @@ test "the notice covers closures that run on into each other, even in an empty b
     with scenarios, test_tabs {
   at_the_farm(farm => {
     tab = farm.ania.open_tab("/")
-    close_farm(farm, 5, 1, "Over")
-    close_farm(farm, -1, -3, "Stocktaking")
-    close_farm(farm, -5, -6, "After a break")
+    close_farm(farm, february(24), february(28), "Over")
+    close_farm(farm, march(2), march(4), "Stocktaking")
+    close_farm(farm, march(6), march(7), "After a break")
     wait(3s)
     expect tab.count(css(".farm-closed")) == 0
-    for reason in ["Repairs", "", "Repairs"] { close_farm(farm, 0, 0, reason) }
+    for reason in ["Repairs", "", "Repairs"] { close_farm(farm, march(1), march(1), reason) }
     wait(3s)
     expect tab.texts(css(".farm-closed"))
       == ["The farm is closed until 4 Mar 2027. Repairs · Stocktaking"]

@@ -1,7 +1,7 @@
 import test_tabs { css, wait }
 import server/scenarios { stored_rows }
 import ./account
-import ./farm { at_the_farm, days_ago }
+import ./farm { at_the_farm, february, january, march }
 import ./orders
 import ./people
 
@@ -60,7 +60,7 @@ test "an order entered by anyone closes the follow-up" with scenarios {
     for person in [copy farm.ania, copy farm.marek, copy farm.owner] {
       name = person.send(Server.account.me()).name
       (buyer, id) = farm.followed_up("Bistro {name}")
-      person.send(Server.orders.record(buyer, days_ago(19), ""))
+      person.send(Server.orders.record(buyer, february(10), ""))
       expect farm.seller_of(buyer) is none
       expect farm.owner.send(Server.follow_ups.hand_over(buyer, id, farm.marek_id)) fails e
         and e.message == "{name} has entered an order from them, which closed this follow-up."
@@ -72,7 +72,7 @@ test "whatever fails, an order is never saved with its follow-up left open" with
   set_time_limit(2m)
   at_the_farm(farm => {
     (buyer, _) = farm.followed_up("Bistro")
-    reply = simulate(() => farm.marek.post_call(Server.orders.record(buyer, days_ago(0), "")))
+    reply = simulate(() => farm.marek.post_call(Server.orders.record(buyer, march(1), "")))
     is_saved = stored_rows("orders").size == 4
     expect is_saved == stored_rows("open_follow_ups").is_empty()
     expect is_saved == (stored_rows("closed_follow_ups").size == 1)
@@ -83,9 +83,9 @@ test "whatever fails, an order is never saved with its follow-up left open" with
 test "past orders can't be added or removed while a follow-up is open" with scenarios {
   at_the_farm(farm => {
     (buyer, _) = farm.followed_up("Bistro")
-    expect farm.marek.send(Server.orders.record(buyer, days_ago(21), "")) fails e
+    expect farm.marek.send(Server.orders.record(buyer, february(8), "")) fails e
       and e.message.contains("before their last order, on 9 February 2027")
-    expect farm.ania.send(Server.orders.remove(buyer, days_ago(20))) fails e
+    expect farm.ania.send(Server.orders.remove(buyer, february(9))) fails e
       and e.message.contains("while they're being followed up")
     expect farm.seller_of(buyer) == "Ania"
   })
@@ -94,13 +94,11 @@ test "past orders can't be added or removed while a follow-up is open" with scen
 test "removing a mistaken order opens the follow-up again, unless another has come" with scenarios {
   at_the_farm(farm => {
     (buyer, _) = farm.followed_up("Bistro")
-    for days in [0, 1] {
-      farm.marek.send(Server.orders.record(buyer, days_ago(days), ""))
-    }
+    for day in [march(1), february(28)] { farm.marek.send(Server.orders.record(buyer, day, "")) }
 
-    farm.marek.send(Server.orders.remove(buyer, days_ago(0)))
+    farm.marek.send(Server.orders.remove(buyer, march(1)))
     expect farm.seller_of(buyer) is none
-    farm.marek.send(Server.orders.remove(buyer, days_ago(1)))
+    farm.marek.send(Server.orders.remove(buyer, february(28)))
     expect farm.seller_of(buyer) == "Ania"
     expect stored_rows("closed_follow_ups").is_empty()
   })
@@ -109,8 +107,8 @@ test "removing a mistaken order opens the follow-up again, unless another has co
 test "a follow-up isn't opened again for a buyer who is left with two orders" with scenarios {
   at_the_farm(farm => {
     (buyer, _) = farm.followed_up("Bistro")
-    farm.ania.send(Server.orders.record(buyer, days_ago(0), ""))
-    for days in [34, 0] { farm.ania.send(Server.orders.remove(buyer, days_ago(days))) }
+    farm.ania.send(Server.orders.record(buyer, march(1), ""))
+    for day in [january(26), march(1)] { farm.ania.send(Server.orders.remove(buyer, day)) }
     expect farm.seller_of(buyer) is none
   })
 }

@@ -5,7 +5,7 @@ import server/scenarios { stored_rows }
 import ../share/buyer_details { BuyerName, visible_part }
 import ../share/order_sheet { SheetOrder }
 import ./buyers
-import ./farm { Farm, at_the_farm, days_ago, respelled }
+import ./farm { Farm, at_the_farm, days_ago, february, january, march, respelled }
 
 test "the owner pastes orders, checks who is new, and imports them" with scenarios, test_tabs {
   at_the_farm(farm => {
@@ -30,9 +30,9 @@ test "an imported order closes a follow-up, and an old one alone is held back" w
   at_the_farm(farm => {
     ((back, _), (silent, _)) = (farm.followed_up("Back"), farm.followed_up("Silent"))
     lines = [
-      SheetOrder { buyer: "Back", day: days_ago(50) },
-      SheetOrder { buyer: "Back", day: days_ago(2) },
-      SheetOrder { buyer: "Silent", day: days_ago(50) },
+      SheetOrder { buyer: "Back", day: january(10) },
+      SheetOrder { buyer: "Back", day: february(27) },
+      SheetOrder { buyer: "Silent", day: january(10) },
     ]
 
     expect farm.owner.send(Server.importing.add_orders(lines))
@@ -43,12 +43,12 @@ test "an imported order closes a follow-up, and an old one alone is held back" w
 
 test "nothing is imported by a seller, or if any order is in the future" with scenarios, test_tabs {
   at_the_farm(farm => {
-    good = SheetOrder { buyer: "Bistro", day: days_ago(0) }
+    good = SheetOrder { buyer: "Bistro", day: march(1) }
     expect not farm.ania.open_tab("/buyers").is_visible("Import")
     expect farm.ania.send(Server.importing.add_orders([good])) fails e and e.kind is :forbidden
     expect farm.owner.send(Server.importing.add_orders([
       good,
-      SheetOrder { ..good, day: days_ago(-1) },
+      SheetOrder { ..good, day: march(2) },
     ])) fails e and e.message == "That day hasn't come yet."
     expect stored_rows("buyers").is_empty()
   })

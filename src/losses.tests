@@ -2,7 +2,7 @@ import tasks
 import test_tabs { css, wait }
 import server/scenarios { TestClient, kill, move_clock, start, stored_rows }
 import ./buyers
-import ./farm { Farm, at_the_farm, days_ago }
+import ./farm { Farm, at_the_farm, days_ago, february, january, march }
 import ./follow_ups
 import ./orders
 import ./quiet
@@ -19,11 +19,11 @@ test "a lost buyer leaves the quiet list, until they order again" with scenarios
     expect farm.ania.send(Server.quiet.ranking()).flagged.is_empty()
     expect farm.owner.send(Server.follow_ups.assign(buyer, farm.marek_id)) fails e
       and e.message == "Bistro has been marked lost."
-    farm.marek.send(Server.orders.record(buyer, days_ago(41), ""))
+    farm.marek.send(Server.orders.record(buyer, january(19), ""))
     expect status_of(farm, buyer) == "lost"
-    farm.marek.send(Server.orders.record(buyer, days_ago(0), ""))
+    farm.marek.send(Server.orders.record(buyer, march(1), ""))
     expect status_of(farm, buyer) == "steady"
-    farm.marek.send(Server.orders.remove(buyer, days_ago(0)))
+    farm.marek.send(Server.orders.remove(buyer, march(1)))
     expect status_of(farm, buyer) == "lost" and farm.seller_of(buyer) is none
   })
 }
@@ -32,10 +32,10 @@ test "an order from before the loss, entered late, doesn't bring a buyer back" w
   at_the_farm(farm => {
     (buyer, id) = farm.followed_up("Bistro")
     farm.ania.send(Server.losses.mark_lost(buyer, id, :shut_down, ""))
-    farm.marek.send(Server.orders.record(buyer, days_ago(17), ""))
+    farm.marek.send(Server.orders.record(buyer, february(12), ""))
     expect status_of(farm, buyer) == "lost"
     expect farm.owner.send(Server.results.within(:month)).map(it => (it.outcome.name, it.day))
-      == [("lost", days_ago(0))]
+      == [("lost", march(1))]
 
     // The owner can still have another try.
     farm.owner.send(Server.losses.reopen(buyer, id))
@@ -59,7 +59,7 @@ test "only the follow-up's seller or the owner marks a buyer lost, with a reason
 test "nobody can mark a buyer lost once a colleague has entered an order" with scenarios {
   at_the_farm(farm => {
     (buyer, id) = farm.followed_up("Bistro")
-    farm.marek.send(Server.orders.record(buyer, days_ago(19), ""))
+    farm.marek.send(Server.orders.record(buyer, february(10), ""))
 
     // They're still quiet, so they can have a second follow-up, which the old screen doesn't show.
     if each(false, true) {
@@ -78,7 +78,7 @@ test "when an order and a loss come at once, the buyer doesn't end up lost" with
     (buyer, id) = farm.followed_up("Bistro")
     simulate(only: [], () => {
       (ordering, losing) = tasks.all(
-        () => farm.marek.post_call(Server.orders.record(buyer, days_ago(0), "")),
+        () => farm.marek.post_call(Server.orders.record(buyer, march(1), "")),
         () => farm.ania.post_call(Server.losses.mark_lost(buyer, id, :price, "")),
       )
 
@@ -111,7 +111,7 @@ test "only the owner reopens a lost follow-up, and not after an order" with scen
     expect farm.seller_of(buyer) == "Ania" and stored_rows("explanations").is_empty()
 
     farm.ania.send(Server.losses.mark_lost(buyer, id, :quality, ""))
-    farm.marek.send(Server.orders.record(buyer, days_ago(0), ""))
+    farm.marek.send(Server.orders.record(buyer, march(1), ""))
     expect farm.owner.send(Server.losses.reopen(buyer, id)) fails e
       and e.message == "They aren't marked lost any more."
   })
@@ -121,11 +121,11 @@ test "a buyer whose follow-up is opened again isn't lost from an earlier one" wi
   at_the_farm(farm => {
     (buyer, id) = farm.followed_up("Bistro")
     farm.ania.send(Server.losses.mark_lost(buyer, id, :price, ""))
-    farm.marek.send(Server.orders.record(buyer, days_ago(0), ""))
+    farm.marek.send(Server.orders.record(buyer, march(1), ""))
     move_clock(24h * 10)
     farm.owner.send(Server.follow_ups.assign(buyer, farm.marek_id))
-    farm.marek.send(Server.orders.record(buyer, days_ago(-10), ""))
-    for days in [0, -10] { farm.marek.send(Server.orders.remove(buyer, days_ago(days))) }
+    farm.marek.send(Server.orders.record(buyer, march(11), ""))
+    for day in [march(1), march(11)] { farm.marek.send(Server.orders.remove(buyer, day)) }
 
     expect farm.seller_of(buyer) == "Marek" and status_of(farm, buyer) == "quiet"
     expect farm.owner.send(Server.losses.current(buyer)) is none
@@ -216,7 +216,7 @@ test "a seller who is marking a buyer lost is told that an order has just come"
     tab = farm.ania.open_tab("/follow-ups")
     tab.click("Mark Bistro lost")
     tab.click("Price")
-    farm.marek.send(Server.orders.record(buyer, days_ago(0), ""))
+    farm.marek.send(Server.orders.record(buyer, march(1), ""))
     wait(3s)
     tab.click("Mark as lost")
     expect tab.is_visible("Marek has entered an order from them, which closed this follow-up.")
@@ -282,7 +282,7 @@ test "the server allows just what the model does" (steps: Steps) with scenarios 
   set_time_limit(5m)
   at_the_farm(farm => {
     buyer = farm.buyer("Bistro", ordered: [100, 101, 102])
-    take_step(farm, :assign, buyer, "", days_ago(0))
+    take_step(farm, :assign, buyer, "", march(1))
     var model = Model {}, id = ""
     for step in steps {
       if farm.owner.send(Server.buyers.profile(buyer)).follow_up is some(open) { id = open.id }

@@ -8,7 +8,7 @@ import ../share/buyer_details { BuyerName, Details }
 import ../share/order_sheet { read_sheet }
 import ./account
 import ./buyers
-import ./farm { Farm, at_the_farm, days_ago, respelled }
+import ./farm { at_the_farm, days_ago, march, respelled }
 import ./importing
 import ./people
 import ./team
@@ -51,7 +51,7 @@ test "each name is one buyer's, however they're added, renamed or imported" (see
         }
         else => {
           day = days_ago(30 - step)
-          sheet = read_sheet("{details.name};{day}", days_ago(0))
+          sheet = read_sheet("{details.name};{day}", march(1))
           expect sheet.problems.is_empty() == (name != "")
           _ = farm.owner.send(Server.importing.add_orders(sheet.orders))
           for buyer in farm.ania.send(Server.buyers.list()).filter(it => it.last_order == day) {

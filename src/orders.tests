@@ -3,7 +3,7 @@ import tasks
 import test_tabs { BrowserTab, css, wait }
 import unicode
 import server/scenarios { kill, move_clock, start, stored_rows }
-import ./farm { Farm, at_the_farm, days_ago, respelled }
+import ./farm { Farm, at_the_farm, days_ago, february, march, respelled }
 import ./history
 import ./buyers
 
@@ -42,7 +42,7 @@ test "Record orders, left open overnight, dates the morning's order today"
     tab.type("Who ordered?", "bis")
     tab.press_in("Who ordered?", "enter")
     tab.click("Save order")
-    expect farm.ania.send(Server.buyers.profile(id)).standing.last_order == days_ago(-1)
+    expect farm.ania.send(Server.buyers.profile(id)).standing.last_order == march(2)
   })
 }
 
@@ -77,8 +77,8 @@ test "a wrong date is refused, with the reason" with scenarios {
   at_the_farm(farm => {
     id = farm.buyer("Bistro", ordered: [2])
     (day, reason) = each(
-      (days_ago(-1), "That day hasn't come yet."),
-      (days_ago(2), "Ania has already entered their order for that day."),
+      (march(2), "That day hasn't come yet."),
+      (february(27), "Ania has already entered their order for that day."),
       (Date { year: 27, month: 3, day: 1 }, "Check the year. 0027-03-01 is too long ago."),
     )
     expect farm.marek.send(Server.orders.record(id, day, "")) fails e and e.message == reason
@@ -89,13 +89,13 @@ test "a seller removes their own order, and only the owner another's" with scena
   at_the_farm(farm => {
     id = farm.buyer("Bistro", ordered: [1, 2])
     expect not farm.marek.open_tab("/buyers/{id}").is_visible("Remove the order of 28 Feb 2027")
-    expect farm.marek.send(Server.orders.remove(id, days_ago(1))) fails e and e.kind is :forbidden
+    expect farm.marek.send(Server.orders.remove(id, february(28))) fails e and e.kind is :forbidden
 
     tab = farm.ania.open_tab("/buyers/{id}")
     tab.click("Remove the order of 28 Feb 2027")
     tab.click("Remove")
     expect tab.texts(css(".history time")) == ["27 Feb 2027"]
-    farm.owner.send(Server.orders.remove(id, days_ago(2)))
+    farm.owner.send(Server.orders.remove(id, february(27)))
     expect farm.ania.send(Server.history.newest(id, 9)).entries.is_empty()
   })
 }
@@ -138,7 +138,7 @@ test "a day's orders are entered one after another" with scenarios, test_tabs {
     }
 
     last_orders = ids.map(id => farm.ania.send(Server.buyers.profile(id)).standing.last_order)
-    expect last_orders == [some(days_ago(3)), none, some(days_ago(3))]
+    expect last_orders == [some(february(26)), none, some(february(26))]
 
     tab.type("Who ordered?", "Hotel")
     tab.press_in("Who ordered?", "enter")
@@ -168,7 +168,7 @@ test "the first Enter only picks the buyer, so the date can still be changed"
 
     expect stored_rows("orders").size == 4 and farm.seller_of(id) is none
     expect farm.ania.send(Server.buyers.profile(id)).standing.last_order
-      == days_ago(if changes_date { 3 } else { 0 })
+      == if changes_date { february(26) } else { march(1) }
   })
 }
 
@@ -350,7 +350,7 @@ test "two sellers enter the same order at once, and it's saved once" with scenar
   at_the_farm(farm => {
     (id, _) = farm.followed_up("Bistro")
     (sellers, ordering) =
-      ([copy farm.ania, copy farm.marek], Server.orders.record(id, days_ago(0), ""))
+      ([copy farm.ania, copy farm.marek], Server.orders.record(id, march(1), ""))
     simulate(only: [], () => {
       replies = tasks.map_index(2, i => sellers[i].post_call(ordering))
       expect replies.count(reply => reply.status() == 200) == 1

@@ -1,7 +1,7 @@
 import test_tabs { css, wait }
 import server/scenarios { move_clock }
 import ./closures
-import ./farm { at_the_farm, days_ago }
+import ./farm { at_the_farm, february, march }
 
 test "buyers are ranked by how far beyond their own gap they are" with scenarios, test_tabs {
   at_the_farm(farm => {
@@ -11,7 +11,7 @@ test "buyers are ranked by how far beyond their own gap they are" with scenarios
     _ = farm.buyer("Due today", ordered: [7, 14, 21])
     _ = farm.buyer("Two orders", ordered: [200, 201])
     on_holiday = farm.buyer("On holiday", ordered: [30, 37, 44])
-    farm.ania.send(Server.closures.add(on_holiday, days_ago(25), days_ago(0), ""))
+    farm.ania.send(Server.closures.add(on_holiday, february(4), march(1), ""))
 
     tab = farm.marek.open_tab("/")
     expect tab.texts(css(".quiet h3")) == ["Twice a week", "Monthly"]

@@ -2,7 +2,7 @@ import random
 import test_tabs { BrowserTab, css, wait }
 import server/scenarios { move_clock }
 import ./check_ins
-import ./farm { Farm, at_the_farm, days_ago }
+import ./farm { Farm, at_the_farm, days_ago, february, march }
 import ./follow_ups
 import ./importing
 import ./losses
@@ -29,30 +29,28 @@ test "the next and previous orders are the buyer's own" (ordered: List<(Near, Ne
     == theirs.filter(it => it < asked).max().map(it => days_ago(it))
   expect last_order_before(db, "b", days_ago(asked))
     == theirs.filter(it => it > asked).min().map(it => days_ago(it))
-  expect orders_between(db, "b", days_ago(asked), days_ago(2))
+  expect orders_between(db, "b", days_ago(asked), february(27))
     == [4, 3, 2].filter(it => it < asked and theirs.has(it)).map(it => days_ago(it))
 }
 
 test "an order counts as after a call only if one got through during the silence" with scenarios {
   at_the_farm(farm => {
-    // The last order was 20 days before they were assigned, and the new one is 5 days after.
+    // The last order was on 9 February, and the new one is on 6 March.
     (called, result, outcome) = each(
-      (20, CallResult.spoke, Outcome.without_call),
-      (19, :left_message, :after_call),
-      (10, :no_answer, :without_call),
-      (-5, :spoke, :after_call),
-      (-6, :spoke, :without_call),
+      (february(9), CallResult.spoke, Outcome.without_call),
+      (february(10), CallResult.left_message, Outcome.after_call),
+      (february(19), CallResult.no_answer, Outcome.without_call),
+      (march(6), CallResult.spoke, Outcome.after_call),
+      (march(7), CallResult.spoke, Outcome.without_call),
     )
 
     (buyer, _) = farm.followed_up("Bistro")
     move_clock(24h * 10)
-    for days in [-10, -5] {
-      farm.marek.send(Server.orders.record(buyer, days_ago(days), ""))
-    }
+    for day in [march(11), march(6)] { farm.marek.send(Server.orders.record(buyer, day, "")) }
 
-    farm.ania.send(Server.check_ins.record(buyer, days_ago(called), result, ""))
+    farm.ania.send(Server.check_ins.record(buyer, called, result, ""))
     finished = farm.owner.send(Server.results.within(:month)).last() else panic("it's listed")
-    expect finished.outcome == outcome and finished.day == days_ago(-5)
+    expect finished.outcome == outcome and finished.day == march(6)
   })
 }
 
@@ -60,12 +58,10 @@ test "the silence begins at the previous order, even if its date has been correc
     with scenarios {
   at_the_farm(farm => {
     (buyer, _) = farm.followed_up("Bistro")
-    farm.ania.send(Server.check_ins.record(buyer, days_ago(21), :spoke, ""))
-    for days in [5, 22] {
-      farm.ania.send(Server.orders.record(buyer, days_ago(days), ""))
-    }
+    farm.ania.send(Server.check_ins.record(buyer, february(8), :spoke, ""))
+    for day in [february(24), february(7)] { farm.ania.send(Server.orders.record(buyer, day, "")) }
 
-    farm.ania.send(Server.orders.remove(buyer, days_ago(20)))
+    farm.ania.send(Server.orders.remove(buyer, february(9)))
     expect farm.owner.send(Server.results.within(:month)) is [finished]
       and finished.outcome is :after_call
   })
@@ -74,12 +70,12 @@ test "the silence begins at the previous order, even if its date has been correc
 test "correcting the order before a follow-up doesn't take away its result" with scenarios {
   at_the_farm(farm => {
     (buyer, _) = farm.followed_up("Bistro")
-    farm.ania.send(Server.check_ins.record(buyer, days_ago(0), :spoke, ""))
-    farm.ania.send(Server.orders.record(buyer, days_ago(0), ""))
-    farm.ania.send(Server.orders.remove(buyer, days_ago(20)))
-    farm.ania.send(Server.orders.record(buyer, days_ago(19), ""))
+    farm.ania.send(Server.check_ins.record(buyer, march(1), :spoke, ""))
+    farm.ania.send(Server.orders.record(buyer, march(1), ""))
+    farm.ania.send(Server.orders.remove(buyer, february(9)))
+    farm.ania.send(Server.orders.record(buyer, february(10), ""))
     expect farm.owner.send(Server.results.within(:month)).map(it => (it.outcome, it.day))
-      == [(Outcome.after_call, days_ago(0))]
+      == [(Outcome.after_call, march(1))]
   })
 }
 
@@ -108,7 +104,7 @@ test "no change to the orders from before a follow-up changes how it turned out"
 ) with scenarios {
   set_time_limit(5m)
   at_the_farm(farm => {
-    ((buyer, id), today) = (farm.followed_up("Bistro"), days_ago(-days_taken))
+    ((buyer, id), today) = (farm.followed_up("Bistro"), march(1 + days_taken))
     move_clock(24h * days_taken)
     if outcome is :after_call {
       farm.ania.send(Server.check_ins.record(buyer, today, :spoke, ""))
@@ -130,11 +126,11 @@ test "no change to the orders from before a follow-up changes how it turned out"
 test "an order counts for one follow-up, even if an earlier one's is removed" with scenarios {
   at_the_farm(farm => {
     (buyer, _) = farm.followed_up("Bistro")
-    farm.ania.send(Server.orders.record(buyer, days_ago(15), ""))
+    farm.ania.send(Server.orders.record(buyer, february(14), ""))
     farm.owner.send(Server.follow_ups.assign(buyer, farm.marek_id))
-    farm.marek.send(Server.check_ins.record(buyer, days_ago(0), :spoke, ""))
-    farm.marek.send(Server.orders.record(buyer, days_ago(0), ""))
-    farm.ania.send(Server.orders.remove(buyer, days_ago(15)))
+    farm.marek.send(Server.check_ins.record(buyer, march(1), :spoke, ""))
+    farm.marek.send(Server.orders.record(buyer, march(1), ""))
+    farm.ania.send(Server.orders.remove(buyer, february(14)))
     expect farm.owner.send(Server.results.within(:month)).map(it => it.seller) == ["Marek"]
   })
 }
@@ -143,8 +139,8 @@ test "a follow-up keeps its result when the buyer's next one begins and ends"
     with scenarios, test_tabs {
   at_the_farm(farm => {
     (buyer, _) = farm.followed_up("Bistro")
-    farm.ania.send(Server.check_ins.record(buyer, days_ago(0), :spoke, ""))
-    farm.ania.send(Server.orders.record(buyer, days_ago(0), ""))
+    farm.ania.send(Server.check_ins.record(buyer, march(1), :spoke, ""))
+    farm.ania.send(Server.orders.record(buyer, march(1), ""))
     move_clock(24h * 14)
     farm.owner.send(Server.follow_ups.assign(buyer, farm.marek_id))
     tab = farm.owner.open_tab("/results")
@@ -152,7 +148,7 @@ test "a follow-up keeps its result when the buyer's next one begins and ends"
     anias: List<Text> = ["Bistro", "Ordered after a call", "1 Mar 2027", "Ania", "1", ""]
     expect tab.texts(css("tbody td")) == anias
 
-    farm.marek.send(Server.orders.record(buyer, days_ago(-14), ""))
+    farm.marek.send(Server.orders.record(buyer, march(15), ""))
     tab.reload()
     mareks: List<Text> = ["Bistro", "Ordered without a call", "15 Mar 2027", "Marek", "0", ""]
     expect tab.texts(css("tbody td")) == mareks + anias
@@ -164,8 +160,6 @@ fn credits(farm: Farm) -> Text {
   finished = farm.owner.send(Server.results.within(:all_time))
   finished.map(it => Text("{it.seller} {it.outcome.name} {it.day.day}")).join(", ")
 }
-
-fn march(day: Int) -> Date { days_ago(1 - day) }
 
 // Ania wins a buyer back with an order on 2 March. Marek gets them on 16 March, and the next day
 // enters an order for `mareks_day`.
@@ -248,10 +242,10 @@ test "a loss is dated when it's marked, and counts the calls until then" with sc
   at_the_farm(farm => {
     (buyer, id) = farm.followed_up("Bistro")
     move_clock(24h)
-    farm.ania.send(Server.check_ins.record(buyer, days_ago(-1), :spoke, ""))
+    farm.ania.send(Server.check_ins.record(buyer, march(2), :spoke, ""))
     farm.ania.send(Server.losses.mark_lost(buyer, id, :price, ""))
     expect farm.owner.send(Server.results.within(:month)) is [lost]
-      and lost.day == days_ago(-1)
+      and lost.day == march(2)
       and lost.calls == 1
   })
 }
@@ -268,13 +262,13 @@ test "the owner sees who ordered again and who was lost, and why" with scenarios
   at_the_farm(farm => {
     (won, id) = farm.followed_up("Won")
     farm.owner.send(Server.follow_ups.hand_over(won, id, farm.marek_id))
-    for days in [3, 4] {
-      farm.marek.send(Server.check_ins.record(won, days_ago(days), :spoke, ""))
+    for day in [february(26), february(25)] {
+      farm.marek.send(Server.check_ins.record(won, day, :spoke, ""))
     }
 
-    farm.ania.send(Server.orders.record(won, days_ago(2), ""))
-    farm.ania.send(Server.orders.record(farm.followed_up("Unprompted").0, days_ago(3), ""))
-    farm.ania.send(Server.orders.record(farm.lost_buyer("Back", :menu), days_ago(0), ""))
+    farm.ania.send(Server.orders.record(won, february(27), ""))
+    farm.ania.send(Server.orders.record(farm.followed_up("Unprompted").0, february(26), ""))
+    farm.ania.send(Server.orders.record(farm.lost_buyer("Back", :menu), march(1), ""))
     _ = (farm.lost_buyer("Lost A", :quality, "Bruised"), farm.lost_buyer("Lost B", :quality))
     _ = (farm.lost_buyer("Lost C", :price), farm.followed_up("Still open"))
 
@@ -339,14 +333,14 @@ test "a table's search finds the rows that show a word, and no others" with scen
   set_time_limit(5m)
   at_the_farm(farm => {
     lose_for_each_reason(farm)
-    farm.ania.send(Server.orders.record(farm.lost_buyer("C1", :menu), days_ago(0), ""))
+    farm.ania.send(Server.orders.record(farm.lost_buyer("C1", :menu), march(1), ""))
     for name in ["C2", "C3"] {
       (buyer, _) = farm.followed_up(name)
       if name == "C2" {
-        farm.ania.send(Server.check_ins.record(buyer, days_ago(0), :spoke, ""))
+        farm.ania.send(Server.check_ins.record(buyer, march(1), :spoke, ""))
       }
 
-      farm.ania.send(Server.orders.record(buyer, days_ago(0), ""))
+      farm.ania.send(Server.orders.record(buyer, march(1), ""))
     }
 
     _ = (farm.buyer("D1"), farm.quiet_buyer("D2"), farm.buyer("D3", ordered: [8, 15, 22]))

@@ -8,7 +8,7 @@ import ./buyers
 import ./check_ins
 import ./closures
 import ./deleting
-import ./farm { Farm, at_the_farm, days_ago }
+import ./farm { Farm, at_the_farm, days_ago, february, march }
 import ./farm_calendar
 import ./orders
 
@@ -23,10 +23,10 @@ const why_lost = "Tańsze boczniaki na giełdzie"
 // The buyers aren't added in the order of their names.
 fn fill_book(farm: Farm) -> Book {
   (sklep, laka, bistro) = (farm.buyer("Sklep"), farm.buyer("Łąka"), farm.buyer("Bistro", [20, 34]))
-  farm.ania.send(Server.orders.record(bistro, days_ago(27), bistros_order))
-  farm.marek.send(Server.check_ins.record(bistro, days_ago(9), :spoke, bistros_call))
-  farm.ania.send(Server.orders.record(sklep, days_ago(9), skleps_order))
-  farm.ania.send(Server.check_ins.record(laka, days_ago(9), :left_message, lakas_call))
+  farm.ania.send(Server.orders.record(bistro, february(2), bistros_order))
+  farm.marek.send(Server.check_ins.record(bistro, february(20), :spoke, bistros_call))
+  farm.ania.send(Server.orders.record(sklep, february(20), skleps_order))
+  farm.ania.send(Server.check_ins.record(laka, february(20), :left_message, lakas_call))
   Book { bistro, sklep, laka }
 }
 
@@ -60,8 +60,8 @@ test "only the notes in histories are searched, and signs are just signs" with s
     saved = Details { name: "Sklep" }
     change = Edit.of(saved, Details { ..saved, note: "Remont w marcu" })
     _ = farm.ania.send(Server.buyers.update(book.sklep, change))
-    farm.ania.send(Server.closures.add(book.sklep, days_ago(0), days_ago(-5), "Remont"))
-    farm.owner.send(Server.farm_calendar.add_closure(days_ago(-9), days_ago(-9), "Remont"))
+    farm.ania.send(Server.closures.add(book.sklep, march(1), march(6), "Remont"))
+    farm.owner.send(Server.farm_calendar.add_closure(march(10), march(10), "Remont"))
     for typed in ["remont", "Bistro", "Ordered", "Spoke", "Marek", "b*k"] {
       expect notes_for(farm.ania, typed).is_empty()
     }
@@ -86,7 +86,7 @@ test "a loss's note is found until the follow-up is reopened" with scenarios {
     book = fill_book(farm)
     id = farm.lose(book.bistro, :price, why_lost, writer: farm.owner)
     expect hits_for(farm.owner, "gield").map(it => (it.buyer, it.place.day, it.event, it.who))
-      == [("Bistro", days_ago(0), Event.lost(:price), "Owner")]
+      == [("Bistro", march(1), Event.lost(:price), "Owner")]
     expect notes_for(farm.owner, "boczniak")
       == [why_lost, bistros_call, lakas_call, skleps_order, bistros_order]
     expect notes_for(farm.owner, "Price").is_empty()
@@ -108,7 +108,7 @@ test "a loss's note is listed and counted only for the owner and whoever wrote i
 
     // That stays so once the buyer has come back.
     if each(false, true) {
-      farm.marek.send(Server.orders.record(book.bistro, days_ago(0), ""))
+      farm.marek.send(Server.orders.record(book.bistro, march(1), ""))
     }
 
     expect notes_for(farm.owner, "gield") == [why_lost]
@@ -128,14 +128,14 @@ test "a new note is found at once, and one that's removed or deleted isn't" with
     at_stake = farm.owner.send(Server.deleting.at_stake(book.sklep))
     farm.owner.send(Server.deleting.delete_buyer(calls.Seen.of(at_stake)))
     expect notes_for(farm.marek, "boczniak") == [lakas_call, bistros_order]
-    farm.marek.send(Server.orders.record(book.laka, days_ago(0), "boczniaki na próbę"))
+    farm.marek.send(Server.orders.record(book.laka, march(1), "boczniaki na próbę"))
     expect notes_for(farm.marek, "boczniak") == ["boczniaki na próbę", lakas_call, bistros_order]
   })
 }
 
 test "one buyer's entries on one day go as in their history" with scenarios {
   at_the_farm(farm => {
-    (bistro, today) = (farm.quiet_buyer("Bistro"), days_ago(0))
+    (bistro, today) = (farm.quiet_buyer("Bistro"), march(1))
     farm.ania.send(Server.check_ins.record(bistro, today, :no_answer, "boczniak 1"))
     _ = farm.lose(bistro, :price, why_lost, writer: farm.ania)
     farm.ania.send(Server.orders.record(bistro, today, "boczniak 2"))
@@ -206,7 +206,7 @@ test "the page says when nothing matches, or the length is wrong, and lists noth
 test "signs and spaces come back from the address as they were typed" with scenarios, test_tabs {
   at_the_farm(farm => {
     note = "<b>2+1</b> & #żółte? 10%20"
-    farm.ania.send(Server.orders.record(farm.buyer("Bistro"), days_ago(0), note))
+    farm.ania.send(Server.orders.record(farm.buyer("Bistro"), march(1), note))
     tab = open_search(farm.ania)
     expect search_on(tab, " {note}  ") == "1 entry matches."
     tab.reload()
@@ -223,7 +223,7 @@ test "open searches follow the book, and only the owner's shows their loss"
     expect search_on(mareks, "boczniak") == "4 entries match."
     mareks.type("Words to find", "half typed")
     _ = farm.lose(book.bistro, :price, why_lost, writer: farm.owner)
-    farm.ania.send(Server.orders.record(book.laka, days_ago(0), "boczniaki na próbę"))
+    farm.ania.send(Server.orders.record(book.laka, march(1), "boczniaki na próbę"))
     expect becomes_true(3s, () => owners.is_visible("1 entry matches."))
     expect owners.texts(css(".hits li > *"))
       == ["Bistro", "1 Mar 2027", "Lost: Price Owner", why_lost]
@@ -250,7 +250,7 @@ test "every match is counted, and the newest 50 are listed" with scenarios, test
 fn expect_order_of_buyers_list(names: [Text]) {
   at_the_farm(farm => {
     for name in names {
-      farm.ania.send(Server.orders.record(farm.buyer(name), days_ago(0), "kurki"))
+      farm.ania.send(Server.orders.record(farm.buyer(name), march(1), "kurki"))
     }
 
     tab = farm.marek.open_tab("/buyers")

@@ -1,7 +1,7 @@
 import test_tabs { BrowserTab, css }
 import server/scenarios
 import ./closures
-import ./farm { at_the_farm, days_ago }
+import ./farm { at_the_farm, february, january, march }
 
 fn figures(tab: BrowserTab) -> List<Text> { tab.texts(css(".stats dd")) }
 
@@ -9,8 +9,8 @@ test "a buyer's page shows their gaps, without the days they were closed"
     with scenarios, test_tabs {
   at_the_farm(farm => {
     id = farm.buyer("Bistro", ordered: [63, 57, 36, 28, 19])
-    farm.ania.send(Server.closures.add(id, days_ago(55), days_ago(42), ""))
-    farm.ania.send(Server.closures.add(id, days_ago(5), days_ago(2), ""))
+    farm.ania.send(Server.closures.add(id, january(5), january(18), ""))
+    farm.ania.send(Server.closures.add(id, february(24), february(27), ""))
     tab = farm.ania.open_tab("/buyers/{id}")
     expect figures(tab) == [
       "7.5 days", "Median of 4 gaps",
@@ -45,8 +45,8 @@ test "the table has each buyer's status, gap and last order" with scenarios, tes
   at_the_farm(farm => {
     _ = (farm.buyer("Bistro", ordered: [8, 15, 22]), farm.buyer("Sklep"))
     hotel = farm.buyer("Hotel", ordered: [20, 23, 27])
-    farm.ania.send(Server.closures.add(hotel, days_ago(-3), days_ago(-9), ""))
-    farm.ania.send(Server.closures.add(hotel, days_ago(19), days_ago(-2), ""))
+    farm.ania.send(Server.closures.add(hotel, march(4), march(10), ""))
+    farm.ania.send(Server.closures.add(hotel, february(10), march(3), ""))
     expect farm.ania.open_tab("/buyers").texts(css("tbody td")) == [
       "Bistro", "Running late", "Restaurant", "", "7 days", "21 Feb 2027",
       "Hotel", "On rhythm Closed until 10 Mar", "Restaurant", "", "3.5 days", "9 Feb 2027",

@@ -2,10 +2,9 @@
 // would notice if a rule were weakened or removed.
 import ../share/buyer_details { BuyerName }
 import ../share/week { off_on }
+import ./farm { february, january, march }
 
-const today = Date { year: 2027, month: 3, day: 1 }
-
-fn february(day: time.Day) -> Date { Date { year: 2027, month: 2, day } }
+const today = march(1)
 
 fn order_by(who: Str) -> Order { Order { note: "", entered_by: who } }
 
@@ -118,8 +117,7 @@ test "a seller removes only the orders that they entered" {
 }
 
 test "no order is dated in the future" {
-  tomorrow = Date { ..today, day: 2 }
-  expect broken_by("ania", book(), db => db.orders.put(("bistro", tomorrow), order_by("ania")))
+  expect broken_by("ania", book(), db => db.orders.put(("bistro", march(2)), order_by("ania")))
     == "no order or call is dated in the future"
 }
 
@@ -191,10 +189,8 @@ test "only the owner changes the farm's calendar" {
   closed.farm_closures.put("1", closure_until(today))
   expect broken_by(who, closed, db => db.farm_closures.put("2", closure_until(today))) == expected
   expect broken_by(who, closed, db => db.farm_closures.remove("1")) == expected
-  expect broken_by(who, closed, db => db.farm_closures.put("1", closure_until(Date {
-    ..today,
-    day: 2,
-  }))) == expected
+  expect broken_by(who, closed, db => db.farm_closures.put("1", closure_until(march(2))))
+    == expected
 }
 
 test "the same three rules hold for calls" {
@@ -203,11 +199,8 @@ test "the same three rules hold for calls" {
   expect broken_by("ania", book(), db => db.check_ins.put(key, call)) is none
   expect broken_by("marek", book(), db => db.check_ins.put(key, call))
     == "nobody records anything in someone else's name"
-  expect broken_by(
-    "ania",
-    book(),
-    db => db.check_ins.put(("bistro", Date { ..today, day: 2 }, "1"), call),
-  ) == "no order or call is dated in the future"
+  expect broken_by("ania", book(), db => db.check_ins.put(("bistro", march(2), "1"), call))
+    == "no order or call is dated in the future"
 
   var called = book()
   called.check_ins.put(key, call)
@@ -253,9 +246,7 @@ test "an order closes the open follow-up, and doesn't just drop it" {
 test "a follow-up isn't closed as ordered with no order, or with an older one" {
   (who, has_old_order) = (each("ania", "owner"), each(false, true))
   broken = broken_by(who, followed_up(), db => {
-    if has_old_order {
-      db.orders.put(("bistro", Date { ..today, month: 1 }), order_by(who))
-    }
+    if has_old_order { db.orders.put(("bistro", january(1)), order_by(who)) }
 
     close(edit db, :ordered, who)
   })
