@@ -71,7 +71,7 @@ test "buyers rank by their own pace, and quiet ones first" {
 type SmallDay = Int where 0 <= it < 40
 
 // The model crosses the days off and the closed days off a calendar, and walks through what's left.
-test "matches a walk through the calendar" (
+test "a rhythm is what a walk through the calendar gives" (
   ordered: List<SmallDay>,
   closed: List<(SmallDay, SmallDay)>,
   weekly: DaysOff,

@@ -147,7 +147,7 @@ test "a follow-up doesn't get the order that closed the next one" with scenarios
   })
 }
 
-test "nor one from the day on which the next was assigned" with scenarios {
+test "a follow-up doesn't get an order from the day on which the next was assigned" with scenarios {
   at_the_farm(farm => {
     buyer = won_back_twice(farm, 17)
     farm.ania.send(Server.orders.remove(buyer, march(2)))

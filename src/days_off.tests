@@ -109,7 +109,7 @@ test "a seller chooses days off by the orders on each day, and sees what's left 
   })
 }
 
-test "each box saves its own day" with scenarios, test_tabs {
+test "each box in “Choose days off” saves its own day" with scenarios, test_tabs {
   at_the_farm(farm => {
     tab = farm.marek.open_tab("/buyers/{farm.buyer("Bistro")}")
     for day in Weekday.all {
@@ -123,7 +123,8 @@ test "each box saves its own day" with scenarios, test_tabs {
   })
 }
 
-test "the orders that are counted are the buyer's, today and in the 83 days before" with scenarios {
+test "the counts by weekday are of the buyer's orders, today and in the 83 days before"
+    with scenarios {
   at_the_farm(farm => {
     ids = ["Bar", "Bistro", "Sklep"].map(name => farm.buyer(name, ordered: [0, 1, 8, 83, 84, 85]))
     expect farm.ania.send(Server.days_off.of_buyer(ids[1])).order_counts == [1, 1, 0, 0, 0, 0, 2]

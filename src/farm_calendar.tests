@@ -66,7 +66,7 @@ test "two days are left to each buyer, and to the farm in an empty book" with sc
   })
 }
 
-test "a refusal names up to five of the buyers in the way, even lost ones" with scenarios {
+test "a refusal of the farm's days off names up to five buyers, even lost ones" with scenarios {
   at_the_farm(farm => {
     (lost, id) = farm.followed_up("bistro")
     farm.ania.send(Server.losses.mark_lost(lost, id, :price, ""))
@@ -86,7 +86,7 @@ test "a refusal names up to five of the buyers in the way, even lost ones" with 
   })
 }
 
-test "a refusal puts Polish letters in their places" with scenarios {
+test "a refusal of the farm's days off sorts Polish names as the Buyers list does" with scenarios {
   at_the_farm(farm => {
     for name in ["Świerk", "bar", "Zajazd", "Łąka", "Mewa"] {
       farm.set_days_off(farm.buyer(name), "Mon Tue Wed Thu Fri")
@@ -270,7 +270,7 @@ test "the first screen says that the farm is closed, through the last day"
   })
 }
 
-test "the notice covers closures that run on into each other, even in an empty book"
+test "the farm's closed notice covers closures that run on, even in an empty book"
     with scenarios, test_tabs {
   at_the_farm(farm => {
     tab = farm.ania.open_tab("/")

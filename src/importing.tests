@@ -54,7 +54,7 @@ test "nothing is imported by a seller, or if any order is in the future" with sc
   })
 }
 
-test "the example fills an empty book with buyers at each pace" with scenarios, test_tabs {
+test "the import's example fills an empty book with buyers at each pace" with scenarios, test_tabs {
   at_the_farm(farm => {
     tab = farm.owner.open_tab("/")
     tab.click("Import past orders")

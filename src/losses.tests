@@ -91,7 +91,7 @@ test "when an order and a loss come at once, the buyer doesn't end up lost" with
   })
 }
 
-test "the reason is for the owner and whoever wrote it" with scenarios {
+test "the reason for a loss is shown only to the owner and whoever wrote it" with scenarios {
   at_the_farm(farm => {
     (buyer, id) = farm.followed_up("Bistro")
     farm.ania.send(Server.losses.mark_lost(buyer, id, :delivery, "Marek was late twice"))
@@ -278,7 +278,8 @@ fn take_step(farm: Farm, step: Step, buyer: Str, id: Str, day: Date) {
   }
 }
 
-test "the server allows just what the model does" (steps: Steps) with scenarios {
+test "orders, assignments and losses in any order are allowed just as a model says" (steps: Steps)
+    with scenarios {
   set_time_limit(5m)
   at_the_farm(farm => {
     buyer = farm.buyer("Bistro", ordered: [100, 101, 102])

@@ -1,11 +1,8 @@
-import random
 import tasks
 import test_tabs { css, wait }
-import unicode
 import server/scenarios { kill, move_clock, start, stored_rows }
 import ./farm { at_the_farm, february, march }
 import ./history
-import ./buyers
 
 test "an order is dated today unless the seller says otherwise" with scenarios, test_tabs {
   at_the_farm(farm => {
@@ -58,7 +55,7 @@ test "every dialog that's open at midnight moves on to the new day" with scenari
   })
 }
 
-test "a wrong date is refused, with the reason" with scenarios {
+test "an order with a wrong date is refused, with the reason" with scenarios {
   at_the_farm(farm => {
     id = farm.buyer("Bistro", ordered: [2])
     (day, reason) = each(

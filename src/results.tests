@@ -1,10 +1,8 @@
-import random
 import test_tabs { css }
 import server/scenarios { move_clock }
 import ./check_ins
 import ./farm { at_the_farm, days_ago, february, march }
 import ./follow_ups
-import ./importing
 import ./losses
 import ./orders
 import ./state { Order }

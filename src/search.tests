@@ -1,4 +1,4 @@
-// The ticket's cases, and who may find a loss's note.
+// Searching the notes: what's found, in what order, and who may find a loss's note.
 import calls { Edit }
 import random
 import test_tabs { BrowserTab, becomes_true, css }
@@ -133,7 +133,7 @@ test "a new note is found at once, and one that's removed or deleted isn't" with
   })
 }
 
-test "one buyer's entries on one day go as in their history" with scenarios {
+test "a search lists one buyer's entries on one day as their history does" with scenarios {
   at_the_farm(farm => {
     (bistro, today) = (farm.quiet_buyer("Bistro"), march(1))
     farm.ania.send(Server.check_ins.record(bistro, today, :no_answer, "boczniak 1"))
@@ -261,12 +261,12 @@ fn expect_order_of_buyers_list(names: [Text]) {
   })
 }
 
-test "within a day, buyers go as they do on the Buyers list" with scenarios, test_tabs {
+test "within a day, a search lists buyers as the Buyers list does" with scenarios, test_tabs {
   names = "Żak|Źak|Zak|Zajazd|Łąka|Laka|Läka|Lody|bistro|Bar 10|Bar 2|Bar 02|Bar  3|Bar|Bar-Mleczny|Barka| Ul|„Ćma”|P&P|P.H.U.|(Stary)|7 Grzybów"
   expect_order_of_buyers_list(names.split('|').list().map(name => Text(name)))
 }
 
-test "so do buyers with any mix of letters, numbers and signs" (seed: u32)
+test "a search sorts any mix of letters, numbers and signs as the Buyers list does" (seed: u32)
     with scenarios, test_tabs {
   set_time_limit(5m)
   letters = "aAąĄbcćeęlłŁnńoósśzźŻ0129".chars.list()

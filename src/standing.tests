@@ -41,7 +41,7 @@ test "only the newest nine orders set the rhythm" with scenarios, test_tabs {
   })
 }
 
-test "the table has each buyer's status, gap and last order" with scenarios, test_tabs {
+test "the Buyers list has each buyer's status, gap and last order" with scenarios, test_tabs {
   at_the_farm(farm => {
     _ = (farm.buyer("Bistro", ordered: [8, 15, 22]), farm.buyer("Sklep"))
     hotel = farm.buyer("Hotel", ordered: [20, 23, 27])

@@ -193,7 +193,7 @@ test "only the owner changes the farm's calendar" {
     == expected
 }
 
-test "the same three rules hold for calls" {
+test "a call is entered in one's own name, isn't dated ahead, and isn't removed by a colleague" {
   key = ("bistro", today, "1")
   call = CheckIn { outcome: :spoke, note: "", entered_by: "ania" }
   expect broken_by("ania", book(), db => db.check_ins.put(key, call)) is none
@@ -286,7 +286,7 @@ test "a follow-up isn't reopened while the order that closed it is in the book" 
   })) == "a follow-up isn't reopened after an order"
 }
 
-test "a follow-up is reopened when that order is removed, and is then no longer ended" {
+test "a follow-up is reopened when its order is removed, and is then no longer ended" {
   is_left_ended = each(false, true)
   broken = broken_by("marek", ordered_again(), db => {
     db.orders.remove(("bistro", today))

@@ -22,7 +22,7 @@ test "capitals and Polish marks are ignored, typed or saved" {
   expect finds(unicode.nfd(typed), note) and finds(typed, unicode.nfd(note))
 }
 
-test "other letters keep their marks, though not their capitals" {
+test "letters that aren't Polish keep their marks in a search, though not their capitals" {
   expect finds("CAFÉ", "Café") and finds("cafe\u{301}", "CAFÉ") and finds("ГРИБИ", "гриби")
   expect not finds("cafe", "café") and not finds("café", "cafe")
 }
