@@ -108,23 +108,28 @@ fn credits(farm: Farm) -> Text {
   finished.map(it => Text("{it.seller} {it.outcome.name} {it.day.day}")).join(", ")
 }
 
-// Ania wins a buyer back with an order on 2 March. Marek gets them on 16 March, and the next day
-// enters an order for `mareks_day`.
-fn won_back_twice(farm: Farm, mareks_day: Int) -> Text {
-  (buyer, _) = farm.followed_up("Bistro")
-  farm.ania.send(Server.check_ins.record(buyer, march(1), :spoke, ""))
+// Ania enters an order on 2 March. Marek gets the buyer on 16 March, and the next day enters an
+// order for `mareks_day`.
+fn order_twice(farm: Farm, buyer: Str, mareks_day: Date) {
   move_clock(24h)
   farm.ania.send(Server.orders.record(buyer, march(2), ""))
   move_clock(24h * 14)
   farm.owner.send(Server.follow_ups.assign(buyer, farm.marek_id))
   move_clock(24h)
-  farm.marek.send(Server.orders.record(buyer, march(mareks_day), ""))
+  farm.marek.send(Server.orders.record(buyer, mareks_day, ""))
+}
+
+// The same, for a buyer to whom Ania spoke on 1 March.
+fn won_back_twice(farm: Farm, mareks_day: Date) -> Text {
+  (buyer, _) = farm.followed_up("Bistro")
+  farm.ania.send(Server.check_ins.record(buyer, march(1), :spoke, ""))
+  order_twice(farm, buyer, mareks_day)
   buyer
 }
 
 test "correcting an order to a later day keeps its seller's result" with scenarios, test_tabs {
   at_the_farm(farm => {
-    (buyer, removes_first) = (won_back_twice(farm, 17), each(true, false))
+    (buyer, removes_first) = (won_back_twice(farm, march(17)), each(true, false))
     if removes_first { farm.ania.send(Server.orders.remove(buyer, march(2))) }
     farm.ania.send(Server.orders.record(buyer, march(3), ""))
     if not removes_first { farm.ania.send(Server.orders.remove(buyer, march(2))) }
@@ -139,7 +144,7 @@ test "correcting an order to a later day keeps its seller's result" with scenari
 
 test "a follow-up doesn't get the order that closed the next one" with scenarios {
   at_the_farm(farm => {
-    buyer = won_back_twice(farm, 10)
+    buyer = won_back_twice(farm, march(10))
     farm.ania.send(Server.orders.remove(buyer, march(2)))
     expect credits(farm) == "Marek after_call 10"  // Ania called during that silence.
     farm.ania.send(Server.orders.record(buyer, march(3), ""))
@@ -149,12 +154,66 @@ test "a follow-up doesn't get the order that closed the next one" with scenarios
 
 test "a follow-up doesn't get an order from the day on which the next was assigned" with scenarios {
   at_the_farm(farm => {
-    buyer = won_back_twice(farm, 17)
+    buyer = won_back_twice(farm, march(17))
     farm.ania.send(Server.orders.remove(buyer, march(2)))
     farm.ania.send(Server.orders.record(buyer, march(16), ""))
     expect credits(farm) == "Marek after_call 16"
     farm.ania.send(Server.orders.record(buyer, march(15), ""))
     expect credits(farm) == "Ania after_call 15, Marek without_call 16"
+  })
+}
+
+test "when two follow-ups' orders are removed, the earlier gets the one that's left"
+    with scenarios {
+  at_the_farm(farm => {
+    (buyer, _) = farm.followed_up("Bistro")
+    order_twice(farm, buyer, march(17))
+    farm.marek.send(Server.orders.record(buyer, march(10), ""))
+    farm.marek.send(Server.orders.remove(buyer, march(17)))
+    expect credits(farm) == "Ania without_call 2, Marek without_call 10"
+    farm.ania.send(Server.orders.remove(buyer, march(2)))
+    expect credits(farm) == "Ania without_call 10"
+    farm.ania.send(Server.orders.record(buyer, march(3), ""))
+    expect credits(farm) == "Ania without_call 3, Marek without_call 10"
+  })
+}
+
+test "a follow-up stays closed with no row if an earlier one got the only order since"
+    with scenarios {
+  at_the_farm(farm => {
+    (buyer, _) = farm.followed_up("Bistro")
+    order_twice(farm, buyer, march(17))
+    farm.ania.send(Server.orders.remove(buyer, march(2)))
+    farm.ania.send(Server.orders.record(buyer, march(3), ""))
+    farm.marek.send(Server.orders.remove(buyer, march(17)))
+    expect credits(farm) == "Ania without_call 3" and farm.seller_of(buyer) is none
+    expect farm.rhythm_of(buyer) == (:quiet, 7.0, 14)
+    farm.owner.send(Server.follow_ups.assign(buyer, farm.marek_id))
+    expect farm.seller_of(buyer) == "Marek"
+  })
+}
+
+test "a lost buyer's return can share its order with a later follow-up" with scenarios {
+  at_the_farm(farm => {
+    buyer = farm.lost_buyer("Bistro", :price)
+    order_twice(farm, buyer, march(17))
+    expect credits(farm) == "Ania came_back 2, Marek without_call 17"
+    farm.ania.send(Server.orders.remove(buyer, march(2)))
+    expect credits(farm) == "Ania came_back 17, Marek without_call 17"
+  })
+}
+
+test "the order that closes a follow-up in an import is the buyer's newest line" with scenarios {
+  at_the_farm(farm => {
+    (buyer, _) = farm.followed_up("Bistro")
+    move_clock(24h * 4)
+    lines = [february(23), march(4), march(2)].map(day => SheetOrder { buyer: "Bistro", day })
+    _ = farm.owner.send(Server.importing.add_orders(lines))
+    asking = Server.results.within(:all_time)
+    expect farm.owner.send(asking).map(it => (it.seller, it.day)) == [("Ania", march(2))]
+    farm.owner.send(Server.orders.remove(buyer, march(4)))
+    expect farm.owner.send(asking).map(it => (it.seller, it.day)) == [("Ania", february(23))]
+    expect farm.seller_of(buyer) is none
   })
 }
 

@@ -1,9 +1,12 @@
 import test_tabs { css, wait }
-import server/scenarios { stored_rows }
+import server/scenarios { move_clock, stored_rows }
 import ./account
 import ./farm { at_the_farm, february, january, march }
+import ./history { Event }
 import ./orders
 import ./people
+import ./results
+import ./buyers
 
 test "the owner assigns a quiet buyer, hands them over, and calls it off" with scenarios {
   at_the_farm(farm => {
@@ -101,6 +104,32 @@ test "removing a mistaken order opens the follow-up again, unless another has co
     farm.marek.send(Server.orders.remove(buyer, february(28)))
     expect farm.seller_of(buyer) == "Ania"
     expect stored_rows("closed_follow_ups").is_empty()
+  })
+}
+
+test "a follow-up that was called off doesn't stop the one before it from reopening"
+    with scenarios {
+  at_the_farm(farm => {
+    (buyer, anias) = farm.followed_up("Bistro")
+    move_clock(24h)
+    farm.ania.send(Server.orders.record(buyer, march(2), ""))
+    move_clock(24h * 14)
+    farm.owner.send(Server.follow_ups.assign(buyer, farm.marek_id))
+    mareks = farm.owner.send(Server.buyers.profile(buyer)).follow_up?.id else panic("it's open")
+    farm.owner.send(Server.follow_ups.call_off(buyer, mareks))
+    farm.ania.send(Server.orders.remove(buyer, march(2)))
+    expect farm.seller_of(buyer) == "Ania"
+    expect farm.owner.send(Server.results.within(:all_time)).is_empty()
+
+    // The history doesn't record a handover, which README.md lists as a limit.
+    farm.owner.send(Server.follow_ups.hand_over(buyer, anias, farm.marek_id))
+    expect farm.owner.send(Server.history.newest(buyer, 9)).entries.map(it => (it.day, it.event))
+      == [
+        (march(1), Event.assigned("Marek")),
+        (february(9), Event.order),
+        (february(2), Event.order),
+        (january(26), Event.order),
+      ]
   })
 }
 

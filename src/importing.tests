@@ -41,6 +41,32 @@ test "an imported order closes a follow-up, and an old one alone is held back" w
   })
 }
 
+const repeated_and_old = """
+  Bistro; 19.01.2027
+  Bistro; 09.02.2027
+  Sklep 2; 01.02.2027
+  Sklep 2; 01.02.2027
+  Lody; 01.02.2027
+  Łąka; 01.02.2027
+  """
+
+test "an import says how many lines it left out, and why" with scenarios, test_tabs {
+  at_the_farm(farm => {
+    (bistro, _) = farm.followed_up("Bistro")
+    tab = farm.owner.open_tab("/import")
+    tab.type("Orders", repeated_and_old)
+    expect tab.texts(css(".preview strong")) == ["6 orders", "3 new buyers"]
+    expect tab.texts(css(".preview .badge")) == ["Łąka", "Lody", "Sklep 2"]
+    tab.click("Import orders")
+    expect tab.is_visible(
+      "Imported 3 orders. Left out 2 that the book already had."
+        + " Left out 1 from buyers who are being followed up."
+        + " Paste those again once their follow-ups have closed."
+    )
+    expect farm.seller_of(bistro) == "Ania"
+  })
+}
+
 test "nothing is imported by a seller, or if any order is in the future" with scenarios, test_tabs {
   at_the_farm(farm => {
     good = SheetOrder { buyer: "Bistro", day: march(1) }

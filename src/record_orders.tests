@@ -104,6 +104,28 @@ test "a space doesn't hide a buyer, or put another first" with scenarios, test_t
   })
 }
 
+test "names that begin with what was typed come first, and then those spaced as it was"
+    with scenarios, test_tabs {
+  at_the_farm(farm => {
+    tab = recording_for(farm, ["Bar", "Bar Kurka", "Barka", "A Bar Kurka", "Stara Barka"])
+    tab.type("Who ordered?", "bark")
+    expect offered(tab) == ["Barka", "Bar Kurka", "Stara Barka", "A Bar Kurka"]
+    tab.type("Who ordered?", "bar k")
+    expect offered(tab) == ["Bar Kurka", "Barka", "A Bar Kurka", "Stara Barka"]
+  })
+}
+
+test "fifty buyers are offered at most, in the order of their numbers" with scenarios, test_tabs {
+  at_the_farm(farm => {
+    names = List.filled_by(60, i => Text("Sklep {i + 1}"))
+    tab = recording_for(farm, names.reversed())
+    tab.type("Who ordered?", "sklep")
+    expect offered(tab) == names[..50]
+    tab.type("Who ordered?", "sklep 6")
+    expect offered(tab) == ["Sklep 6", "Sklep 60"]
+  })
+}
+
 test "Shift+Enter picks the highlighted buyer, even after another was picked"
     with scenarios, test_tabs {
   at_the_farm(farm => {
