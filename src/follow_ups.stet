@@ -7,7 +7,8 @@ import ../share/rhythm { min_orders }
 import ./access
 import ./account
 import ./calendar
-import ./standing { current_loss, is_back, is_flagged, last_order, latest_closed_id }
+import ./order_days { last_order }
+import ./standing { current_loss, is_back, is_flagged, latest_closed_id }
 import ./state { ClosedFollowUp, Ending, FollowUp, State }
 
 // The owner's screen may be out of date, so this works out afresh whether the buyer is flagged.

@@ -1,4 +1,4 @@
-// The days on which each buyer ordered.
+// Entering and removing orders.
 import calls
 import time { Date }
 import server/backend { Tx, User }
@@ -8,7 +8,8 @@ import ./account
 import ./calendar
 import ./state { Order, State }
 import ./follow_ups
-import ./standing { has_ordered_since, latest_closed_id }
+import ./order_days { has_ordered_since }
+import ./standing { latest_closed_id }
 
 export mutation record(
   user: User,

@@ -7,6 +7,7 @@ import ./account
 import ./standing { Standing, standing_of }
 import ./state { Buyer, State }
 import ./access
+import ./order_days
 
 // `seller` is their name.
 pub data OpenFollowUp {
@@ -50,7 +51,7 @@ pub fn profile_of(db: State, user: User, id: Str, buyer: Buyer, today: Date) -> 
 
 fn call_since_last_order(db: State, id: Str) -> LastCall? {
   ((_, day, _), call) = try db.check_ins.all().under(id).reversed().limit(1).to_list().first()
-  if standing.last_order(db, id) is some(ordered_on) and day <= ordered_on { return none }
+  if order_days.last_order(db, id) is some(ordered_on) and day <= ordered_on { return none }
   LastCall {
     day,
     outcome: call.outcome,

@@ -8,7 +8,7 @@ import ../share/terms { LossReason, Outcome, Period }
 import ./access
 import ./account
 import ./calendar
-import ./standing
+import ./order_days { first_order_after, last_order_before, orders_between }
 import ./state { ClosedFollowUp, Ending, FollowUp, State }
 
 // `day` is that of the order, or else of the loss. `calls` counts those that got through.
@@ -106,7 +106,11 @@ fn describe(
   }
 
   follow_up = closed.follow_up
-  order = next_order(db, buyer_id, closed, credits.get((buyer_id, id)))
+  order: Date? = match closed.ending {
+    :ordered => credits.get((buyer_id, id))
+    :lost => came_back_on(db, buyer_id, closed.closed_on)
+  }
+
   day = order else closed.closed_on
   calls = calls_between(db, buyer_id, last_order_before(db, buyer_id, day), day)
   why = access.explanation_for_owner(db, staff, buyer_id, id)
@@ -132,63 +136,9 @@ table outcome_of(ending: Ending, has_ordered: Bool, was_called: Bool) -> Outcome
   :lost    | false | _     => :lost
 }
 
-// The order that the result is about.
-fn next_order(db: State, buyer_id: Str, closed: ClosedFollowUp, credited: Date?) -> Date? {
-  if closed.ending is :ordered { return credited }
-  if not standing.is_back(db, buyer_id, closed) { return none }
-  first_order_from(db, buyer_id, closed.closed_on) else panic("they're back")
-}
-
-fn first_order_after(db: State, buyer_id: Str, day: Date) -> Date? {
-  claim if result is some(first) { db.orders.has((buyer_id, first)) and first > day }
-  claim every other: Date {
-    if other > day and db.orders.has((buyer_id, other)) { result is some(first) and first <= other }
-  }
-
-  // The prover knows that these two walks meet, but not where a date cuts them. Testing the order
-  // on each side tells it, and is much quicker than reading all of the buyer's.
-  previous = db.orders.all().under(buyer_id).through((buyer_id, day)).reversed().limit(1).keys()
-  next = db.orders.all().under(buyer_id).after((buyer_id, day)).limit(1).keys()
-  if previous.any(key => key.1 > day) or next.any(key => key.1 <= day) {
-    panic("the walks meet at that day")
-  }
-
-  next.first().map(key => key.1)
-}
-
-// Gives those after the day `start`, up to and including `end`.
-fn orders_between(db: State, buyer_id: Str, start: Date, end: Date) -> List<Date> {
-  claim every day: Date {
-    result.has(day) == (start < day <= end and db.orders.has((buyer_id, day)))
-  }
-
-  claim every i in 0..result.size {
-    every j in 0..i { result[j] < result[i] }
-  }
-
-  var days = List<Date>(), reached = start
-  while first_order_after(db, buyer_id, reached) is some(next) and next <= end {
-    invariant start <= reached
-    invariant every day: Date {
-      days.has(day) == (start < day <= reached and day <= end and db.orders.has((buyer_id, day)))
-    }
-
-    days.push(next)
-    reached = next
-  }
-
-  days
-}
-
-// The prover doesn't know where a date cuts a walk, so these two are only tested.
-fn first_order_from(db: State, buyer_id: Str, day: Date) -> Date? {
-  later = db.orders.all().under(buyer_id).from((buyer_id, day))
-  later.limit(1).keys().first().map(key => key.1)
-}
-
-fn last_order_before(db: State, buyer_id: Str, day: Date) -> Date? {
-  earlier = db.orders.all().under(buyer_id).before((buyer_id, day))
-  earlier.reversed().limit(1).keys().first().map(key => key.1)
+// A lost buyer comes back with their first order from the day of the loss.
+fn came_back_on(db: State, buyer_id: Str, lost_on: Date) -> Date? {
+  first_order_after(db, buyer_id, lost_on.plus_days(-1) else panic("no loss is that early"))
 }
 
 // Counts the calls that got through after the day `start`, if any, up to and including `end`.
@@ -254,7 +204,7 @@ spec fn day_of(
   if closed.ending is :ordered {
     credits.get((buyer_id, id))
   } else if has_ordered_again(db, buyer_id, closed) {
-    next_order(db, buyer_id, closed, none)
+    came_back_on(db, buyer_id, closed.closed_on)
   } else {
     closed.closed_on
   }

@@ -8,27 +8,6 @@ import ./orders
 import ./state { Order }
 import ../share/terms { CallResult }
 
-type Near = Int where 0 <= it < 6
-
-// Other buyers, some with ids that begin the same way, order on the same days.
-test "the next and previous orders are the buyer's own" (ordered: List<(Near, Near)>, asked: Near) {
-  names = ["a", "b", "b1", "ba", "c", "d"]
-  var db = State {}
-  for (buyer, days) in ordered {
-    db.orders.put((names[buyer], days_ago(days)), Order { note: "", entered_by: "ania" })
-  }
-
-  theirs = ordered.filter(it => it.0 == 1).map(it => it.1)
-  expect first_order_from(db, "b", days_ago(asked))
-    == theirs.filter(it => it <= asked).max().map(it => days_ago(it))
-  expect first_order_after(db, "b", days_ago(asked))
-    == theirs.filter(it => it < asked).max().map(it => days_ago(it))
-  expect last_order_before(db, "b", days_ago(asked))
-    == theirs.filter(it => it > asked).min().map(it => days_ago(it))
-  expect orders_between(db, "b", days_ago(asked), february(27))
-    == [4, 3, 2].filter(it => it < asked and theirs.has(it)).map(it => days_ago(it))
-}
-
 test "an order counts as after a call only if one got through during the silence" with scenarios {
   at_the_farm(farm => {
     // The last order was on 9 February, and the new one is on 6 March.
@@ -61,6 +40,22 @@ test "the silence begins at the previous order, even if its date has been correc
     expect farm.owner.send(Server.results.within(:month)) is [finished]
       and finished.outcome is :after_call
   })
+}
+
+type Near = Int where 0 <= it < 6
+
+test "a lost buyer comes back with their own first order from the day of the loss" (
+  ordered: List<(Near, Near)>,
+  lost: Near,
+) {
+  names = ["a", "b", "b1", "ba", "c", "d"]
+  var db = State {}
+  for (buyer, days) in ordered {
+    db.orders.put((names[buyer], days_ago(days)), Order { note: "", entered_by: "ania" })
+  }
+
+  since = ordered.filter(((buyer, days)) => names[buyer] == "b" and days <= lost)
+  expect came_back_on(db, "b", days_ago(lost)) == since.map(((_, days)) => days_ago(days)).min()
 }
 
 test "a loss is dated when it's marked, and counts the calls until then" with scenarios {

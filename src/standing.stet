@@ -3,6 +3,7 @@ import time { Date }
 import ../share/rhythm { Rhythm, Span, TimeOff }
 import ../share/terms { Status }
 import ../share/week { weekday_of }
+import ./order_days { last_order }
 import ./state { ClosedFollowUp, Closure, State }
 
 // `days` and `left_out` add up to the days since the order before.
@@ -93,21 +94,6 @@ pub fn is_flagged(db: State, buyer_id: Str, today: Date) -> Bool {
     today.day_number(),
   )
   status is :quiet | :late
-}
-
-pub fn last_order(db: State, buyer_id: Str) -> Date? {
-  claim if result is some(last) { db.orders.has((buyer_id, last)) }
-  claim every day: Date {
-    if db.orders.has((buyer_id, day)) { result is some(last) and day <= last }
-  }
-
-  db.orders.all().under(buyer_id).reversed().limit(1).keys().first().map(key => key.1)
-}
-
-pub fn has_ordered_since(db: State, buyer_id: Str, day: Date) -> Bool {
-  claim result == any later: Date { later > day and db.orders.has((buyer_id, later)) }
-
-  last_order(db, buyer_id) is some(last) and last > day
 }
 
 // Whether the buyer has ordered again. An order that's entered late doesn't undo a loss that was

@@ -12,9 +12,10 @@ import ../share/buyer_details {
   is_same_spelling, name_key, shows_something, Details, Note, ShortText,
 }
 import ./calendar
+import ./order_days { last_order }
 import ./roles
 import ./roles { Role }
-import ./standing { is_back, is_flagged, last_order, latest_closed_id }
+import ./standing { is_back, is_flagged, latest_closed_id }
 import ../share/terms { CallResult, LossReason }
 import ../share/week { DaysOff }
 
