@@ -8,7 +8,13 @@ pub fn last_order(db: State, buyer_id: Str) -> Date? {
     if db.orders.has((buyer_id, day)) { result is some(last) and day <= last }
   }
 
-  db.orders.all().under(buyer_id).reversed().limit(1).keys().first().map(key => key.1)
+  db.orders.all()
+    .under(buyer_id)
+    .reversed()
+    .limit(1)
+    .keys()
+    .first()
+    .map(((_, ordered_on)) => ordered_on)
 }
 
 pub fn has_ordered_since(db: State, buyer_id: Str, day: Date) -> Bool {
@@ -27,11 +33,11 @@ pub fn first_order_after(db: State, buyer_id: Str, day: Date) -> Date? {
   // on each side tells it, and is much quicker than reading all of the buyer's.
   previous = db.orders.all().under(buyer_id).through((buyer_id, day)).reversed().limit(1).keys()
   next = db.orders.all().under(buyer_id).after((buyer_id, day)).limit(1).keys()
-  if previous.any(key => key.1 > day) or next.any(key => key.1 <= day) {
+  if previous.any(((_, other)) => other > day) or next.any(((_, other)) => other <= day) {
     panic("the walks meet at that day")
   }
 
-  next.first().map(key => key.1)
+  next.first().map(((_, ordered_on)) => ordered_on)
 }
 
 // Gives those after the day `start`, up to and including `end`.
@@ -61,5 +67,5 @@ pub fn orders_between(db: State, buyer_id: Str, start: Date, end: Date) -> List<
 // The prover doesn't know where a date cuts a walk, so this is only tested.
 pub fn last_order_before(db: State, buyer_id: Str, day: Date) -> Date? {
   earlier = db.orders.all().under(buyer_id).before((buyer_id, day))
-  earlier.reversed().limit(1).keys().first().map(key => key.1)
+  earlier.reversed().limit(1).keys().first().map(((_, ordered_on)) => ordered_on)
 }

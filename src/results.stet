@@ -1,6 +1,4 @@
 // How the follow-ups turned out, for the owner.
-part credit
-
 import fields
 import time { Date }
 import server/backend { Now, Staff }
@@ -8,8 +6,9 @@ import ../share/terms { LossReason, Outcome, Period }
 import ./access
 import ./account
 import ./calendar
-import ./order_days { first_order_after, last_order_before, orders_between }
-import ./state { ClosedFollowUp, Ending, FollowUp, State }
+import ./credit { Credits, credits_in, has_its_order, is_in_its_silence }
+import ./order_days { first_order_after, last_order_before }
+import ./state { ClosedFollowUp, Ending, State }
 
 // `day` is that of the order, or else of the loss. `calls` counts those that got through.
 pub data Finished {
@@ -39,17 +38,19 @@ export query within(staff: Staff, db: State, now: Now, period: Period) -> List<F
   // Each follow-up that ended in the period shows once.
   claim if succeeds { result.all_distinct(it => (it.buyer_id, it.id)) }
   claim if succeeds {
-    every key: (Text, Text) {
-      if is_due(db, credits_in(db), key, period, date) {
-        result.any(it => (it.buyer_id, it.id) == key)
+    every buyer_id: Text, id: Text {
+      if is_due(db, credits_in(db), buyer_id, id, period, date) {
+        result.any(it => it.buyer_id == buyer_id and it.id == id)
       }
     }
   }
 
   // A follow-up keeps its result for as long as the order that closed it is in the book.
   claim if succeeds and period is :all_time {
-    every key: (Text, Text) {
-      if has_its_order(db, key) { result.any(it => (it.buyer_id, it.id) == key) }
+    every buyer_id: Text, id: Text {
+      if has_its_order(db, buyer_id, id) {
+        result.any(it => it.buyer_id == buyer_id and it.id == id)
+      }
     }
   }
 
@@ -70,9 +71,10 @@ export query within(staff: Staff, db: State, now: Now, period: Period) -> List<F
 
     invariant every it in found { _rest.rows_left().get((it.buyer_id, it.id)) is none }
     invariant found.all_distinct(it => (it.buyer_id, it.id))
-    invariant every key: (Text, Text) {
-      if is_due(db, credits, key, period, today) and _rest.rows_left().get(key) is none {
-        found.any(it => (it.buyer_id, it.id) == key)
+    invariant every buyer_id: Text, id: Text {
+      if is_due(db, credits, buyer_id, id, period, today)
+          and _rest.rows_left().get((buyer_id, id)) is none {
+        found.any(it => it.buyer_id == buyer_id and it.id == id)
       }
     }
 
@@ -96,7 +98,10 @@ fn describe(
   closed: ClosedFollowUp,
 ) -> Finished? {
   proved require db.closed_follow_ups.row((buyer_id, id)) == closed
-  proved require every key, day in credits { is_in_its_silence(db, key, day) }
+  proved require if credits.get((buyer_id, id)) is some(day) {
+    is_in_its_silence(db, buyer_id, id, day)
+  }
+
   claim if succeeds {
     if result is some(it) {
       it.buyer_id == buyer_id and it.id == id and is_true_to_the_book(db, credits, it)
@@ -138,22 +143,26 @@ table outcome_of(ending: Ending, has_ordered: Bool, was_called: Bool) -> Outcome
 
 // A lost buyer comes back with their first order from the day of the loss.
 fn came_back_on(db: State, buyer_id: Str, lost_on: Date) -> Date? {
+  claim (result is not none) == any day: Date { day >= lost_on and db.orders.has((buyer_id, day)) }
+
   first_order_after(db, buyer_id, lost_on.plus_days(-1) else panic("no loss is that early"))
 }
 
 // Counts the calls that got through after the day `start`, if any, up to and including `end`.
 fn calls_between(db: State, buyer_id: Str, start: Date?, end: Date) -> Int {
-  claim (result > 0) == any key: (Text, Date, Text) {
-    key.0 == buyer_id
-      and got_through(db, key)
-      and key.1 <= end
-      and (start is not some(day) or day < key.1)
+  claim (result > 0) == any called_on: Date, call_id: Text {
+    got_through(db, buyer_id, called_on, call_id)
+      and called_on <= end
+      and (start is not some(day) or day < called_on)
   }
 
   calls = db.check_ins.all().under(buyer_id).to_list()
-  prove every (key, call) in calls { key.0 == buyer_id and db.check_ins.row(key) == call }
-  calls.count(((key, call)) => {
-    (start is not some(day) or day < key.1) and key.1 <= end and call.outcome.got_through
+  prove every ((whose, called_on, call_id), call) in calls {
+    whose == buyer_id and db.check_ins.row((whose, called_on, call_id)) == call
+  }
+
+  calls.count((((_, called_on, _), call)) => {
+    (start is not some(day) or day < called_on) and called_on <= end and call.outcome.got_through
   })
 }
 
@@ -164,7 +173,7 @@ spec fn is_true_to_the_book(db: State, credits: Credits, it: Finished) -> Bool {
   is_back = has_ordered_again(db, it.buyer_id, closed)
   it.seller_id == closed.follow_up.seller_id
     and day_of(db, credits, it.buyer_id, it.id, closed) == it.day
-    and (closed.ending is :lost or is_in_its_silence(db, (it.buyer_id, it.id), it.day))
+    and (closed.ending is :lost or is_in_its_silence(db, it.buyer_id, it.id, it.day))
     and (it.reason is not none) == db.explanations.has((it.buyer_id, it.id))
     and match it.outcome {
       :after_call => closed.ending is :ordered and is_back and was_called(db, it.buyer_id, it.day)
@@ -213,27 +222,27 @@ spec fn day_of(
 // Someone got through to them after their previous order, and no later than that day.
 spec fn was_called(db: State, buyer_id: Str, day: Date) -> Bool {
   previous = last_order_before(db, buyer_id, day)
-  any key: (Text, Date, Text) {
-    key.0 == buyer_id
-      and got_through(db, key)
-      and key.1 <= day
-      and (previous is not some(ordered_on) or ordered_on < key.1)
+  any called_on: Date, call_id: Text {
+    got_through(db, buyer_id, called_on, call_id)
+      and called_on <= day
+      and (previous is not some(ordered_on) or ordered_on < called_on)
   }
 }
 
-spec fn got_through(db: State, key: (Text, Date, Text)) -> Bool {
-  db.check_ins.row(key)?.outcome is some(:spoke | :left_message)
+spec fn got_through(db: State, buyer_id: Str, called_on: Date, call_id: Str) -> Bool {
+  db.check_ins.row((buyer_id, called_on, call_id))?.outcome is some(:spoke | :left_message)
 }
 
 spec fn is_due(
   db: State,
   credits: Credits,
-  key: (Text, Text),
+  buyer_id: Str,
+  id: Str,
   period: Period,
   today: Date,
 ) -> Bool {
-  db.closed_follow_ups.row(key) is some(closed)
-    and day_of(db, credits, key.0, key.1, closed) is some(day)
+  db.closed_follow_ups.row((buyer_id, id)) is some(closed)
+    and day_of(db, credits, buyer_id, id, closed) is some(day)
     and is_in(period, day, today)
 }
 
