@@ -3,7 +3,8 @@
 import csv
 import time { Date }
 import unicode
-import ./buyer_details { name_key, shows_something, BuyerName, Details, Kind, ShortText }
+import ./buyer_details { Details, Kind, ShortText }
+import ./naming { BuyerName, name_key, shows_something }
 
 pub type VisibleName = BuyerName where shows_something(it)
 

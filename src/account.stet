@@ -1,11 +1,10 @@
 // Signing in, and a person's own account.
 import calls { Edit }
 import server/backend { Password, Session, User }
+import ../share/naming { UserName }
 import ./roles
 import ./state { database, State }
 import ./team
-
-pub type UserName = state.UserName
 
 pub data Me { id: Text, name: UserName, is_owner: Bool, open_count: Int }
 

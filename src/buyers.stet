@@ -3,7 +3,8 @@ import calls { Edit }
 import fields
 import time { Date }
 import server/backend { Now, Tx, User }
-import ../share/buyer_details { is_same_spelling, shows_something, Details, Kind }
+import ../share/buyer_details { Details, Kind }
+import ../share/naming { enter_a_name, is_same_spelling, shows_something }
 import ./access
 import ./state { Buyer, State }
 import ../share/terms { Status }
@@ -65,9 +66,7 @@ export mutation update(user: User, edit db: State, id: Text, change: Edit<Detail
 
 // A buyer who was entered twice would have their orders split, and both halves would look quiet.
 fn check_new_name(db: State, id: Str, name: Str) {
-  if not shows_something(name) {
-    fail calls.invalid("Enter a name of up to 100 characters.", field: "name")
-  }
+  if not shows_something(name) { fail calls.invalid(enter_a_name, field: "name") }
 
   if db.buyers_named(name).first_where(((other_id, _)) => other_id != id) is some((_, other)) {
     fail calls.invalid("{other.details.name} is already in the book.", field: "name")

@@ -40,7 +40,7 @@ export mutation set_weekly(staff: Staff, edit db: State, change: Edit<DaysOff>) 
 
 // As in "Bar, Hotel and Kurka", or five names and "2 more".
 fn list_in_words(names: [Text]) -> Text {
-  var parts = names.sorted_by(name => name_order.key(name))
+  var parts = names.sorted_by(name => name_order.rank_of(name))
   if names.size > max_named {
     parts.truncate(max_named)
     parts.push("{names.size - max_named} more")

@@ -2,7 +2,8 @@
 // start.
 import time { Date }
 import server/backend { Staff, Tx }
-import ../share/buyer_details { Details, is_same_spelling, name_key, shows_something }
+import ../share/buyer_details { Details }
+import ../share/naming { is_same_spelling, name_key, shows_something }
 import ../share/order_sheet { buyers_in, SheetOrders }
 import ./calendar
 import ./orders

@@ -2,7 +2,7 @@ import random
 import test_tabs { css }
 import unicode
 import server/scenarios { stored_rows }
-import ../share/buyer_details { BuyerName, visible_part }
+import ../share/naming { BuyerName, visible_part }
 import ../share/order_sheet { SheetOrder }
 import ./buyers
 import ./farm { Farm, at_the_farm, days_ago, february, january, march, respelled }

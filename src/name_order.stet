@@ -12,8 +12,9 @@ table straightened(letter: Char) -> Char {
   else              => letter
 }
 
-// Marks only decide between names that are otherwise alike, and then a plain letter comes first.
-pub fn key(name: Str) -> (Text, Text) {
+// Gives what to sort by. Marks only decide between names that are otherwise alike, and then a plain
+// letter comes first.
+pub fn rank_of(name: Str) -> (Text, Text) {
   var ranked = "", marked = ""
   for letter in unicode.nfc(name).replace("…", "...").chars {
     if signs.find_bytes("{straightened(letter)}") is some(rank) {

@@ -4,7 +4,8 @@ import calls { CallError, Edit }
 import random
 import test_tabs { css }
 import server/scenarios
-import ../share/buyer_details { BuyerName, Details }
+import ../share/buyer_details { Details }
+import ../share/naming { BuyerName, UserName, enter_a_name }
 import ../share/order_sheet { read_sheet }
 import ./account
 import ./buyers
@@ -72,7 +73,7 @@ test "each name is one person's, however they're invited or renamed" (seed: u32)
     var others = List<Text>(), mareks = "Marek", dice = random.new(seed)
     for step in 0..12 {
       name = names[dice.below(names.size)]
-      spelling = account.UserName.of(respelled(edit dice, name)) else continue
+      spelling = UserName.of(respelled(edit dice, name)) else continue
       is_free = name != "" and not others.has(name)
       if dice.below(3) == 0 {
         inviting = Server.people.invite(spelling, "new{step}@example.com", :seller)
@@ -84,6 +85,19 @@ test "each name is one person's, however they're invited or renamed" (seed: u32)
         if is_free { mareks = name }
       }
     }
+  })
+}
+
+test "a name that's too long is refused in the same words as one with nothing visible"
+    with scenarios, test_tabs {
+  at_the_farm(farm => {
+    (buyers_tab, account_tab) = (farm.ania.open_tab("/buyers"), farm.marek.open_tab("/account"))
+    buyers_tab.click("Add buyer")
+    buyers_tab.type("Name", "a".repeat(101))
+    buyers_tab.click("Add to the book")
+    account_tab.type("What your colleagues see", "a".repeat(101))
+    account_tab.click("Change name")
+    expect buyers_tab.is_visible(enter_a_name) and account_tab.is_visible(enter_a_name)
   })
 }
 

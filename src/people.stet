@@ -6,8 +6,8 @@
 import server/backend { After, Staff, Tx }
 import server/members
 import server/password_reset
+import ../share/naming { UserName }
 import ./account
-import ./account { UserName }
 import ./account_mail
 import ./roles
 import ./roles { Role }

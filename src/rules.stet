@@ -32,7 +32,7 @@ pub State is saved_state.Stored {
     proved require kept_own_name
 
     // These aren't invariants, since an earlier release may have saved twins and blank names.
-    were_free = gives_only_free_names(before, after)
+    were_free = gives_people_only_free_names(before, after)
     kept_distinct = tx.keeps_rule("nobody gets a name that someone else has", were_free)
     proved require kept_distinct
 
@@ -235,7 +235,7 @@ fn State.has_two_days_for_all(self) -> Bool {
 }
 
 // Someone who respells their name doesn't get a new one.
-fn gives_only_free_names(before: State, after: State) -> Bool {
+fn gives_people_only_free_names(before: State, after: State) -> Bool {
   after.names.all_changes(before.names, (id, was, now) => {
     given = now else return true
     if was is some(old_name) and is_same_spelling(old_name, given) { return true }

@@ -82,7 +82,7 @@ fn all_matches(db: State, user: User, reasons: Reasons, words: [Text]) -> List<P
   }
 
   var buyers = access.buyers(db, user), places = List<Place>()
-  buyers.sort_by(((_, buyer)) => name_order.key(buyer.details.name))
+  buyers.sort_by(((_, buyer)) => name_order.rank_of(buyer.details.name))
   for done, (id, _) in buyers {
     invariant places.all_distinct(it => it)
     invariant every place: Place {

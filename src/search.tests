@@ -3,7 +3,8 @@ import calls { Edit }
 import random
 import test_tabs { BrowserTab, becomes_true, css }
 import server/scenarios { TestClient, anonymous }
-import ../share/buyer_details { Details, name_key }
+import ../share/buyer_details { Details }
+import ../share/naming { name_key }
 import ./buyers
 import ./check_ins
 import ./closures

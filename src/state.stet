@@ -8,9 +8,8 @@ import server/members
 import server/private_rows { Private }
 import server/saved_state { Tx }
 import server/store
-import ../share/buyer_details {
-  is_same_spelling, name_key, shows_something, Details, Note, ShortText,
-}
+import ../share/buyer_details { Details, Note, ShortText }
+import ../share/naming { UserName, is_same_spelling, name_key, shows_something }
 import ./calendar
 import ./order_days { last_order }
 import ./roles
@@ -18,9 +17,6 @@ import ./roles { Role }
 import ./standing { is_back, is_flagged, latest_closed_id }
 import ../share/terms { CallResult, LossReason }
 import ../share/week { DaysOff }
-
-pub type UserName = Text
-  where not it.is_blank() and it.char_count() <= 100, "Enter a name of up to 100 characters."
 
 pub data Buyer { details: Details }
 

@@ -1,6 +1,6 @@
 // These tests break each rule in `State.rules` on purpose. The mutations never do, so nothing else
 // would notice if a rule were weakened or removed.
-import ../share/buyer_details { BuyerName }
+import ../share/naming { BuyerName }
 import ../share/week { off_on }
 import ./farm { february, january, march }
 

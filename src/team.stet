@@ -2,10 +2,10 @@
 // addresses are for the owner, in people.stet.
 import calls
 import server/backend { User }
-import ../share/buyer_details { is_same_spelling, name_key, shows_something }
+import ../share/naming { UserName, enter_a_name, is_same_spelling, name_key, shows_something }
 import ./account
 import ./name_order
-import ./state { database, State, UserName }
+import ./state { database, State }
 
 pub data Colleague { key id: Text, name: Text, open_count: Int }
 
@@ -19,7 +19,7 @@ export query active(_user: User) -> List<Colleague> {
     open_count: account.open_count(db, member.id),
   })
 
-  colleagues.sorted_by(colleague => name_order.key(colleague.name))
+  colleagues.sorted_by(colleague => name_order.rank_of(colleague.name))
 }
 
 // Anyone can keep their own name, even if an earlier release let it be blank or a colleague's too.
@@ -34,7 +34,7 @@ pub fn set_name(edit db: State, id: Str, name: UserName) {
 
   is_own = db.names.get(id) is some(own) and is_same_spelling(own, name)
   if not is_own {
-    if not shows_something(name) { fail calls.invalid("Enter a name of up to 100 characters.") }
+    if not shows_something(name) { fail calls.invalid(enter_a_name) }
     if is_taken(db, name, apart_from: id) { fail calls.invalid("That name is taken.") }
   }
 

@@ -1,6 +1,6 @@
 // Where the owner pastes past orders, and sees what they'd add before importing them.
 import text_search
-import ../../share/buyer_details { name_key }
+import ../../share/naming { name_key }
 import ../../share/order_sheet { buyers_in, read_sheet, Sheet, SheetOrder, SheetOrders }
 import ../../src/account
 import ../../src/buyers { Named }

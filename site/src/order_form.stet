@@ -6,7 +6,8 @@ import time { Date }
 import unicode
 import widgets/combobox
 import widgets/toasts
-import ../../share/buyer_details { is_same_spelling, name_key, visible_part, Note }
+import ../../share/buyer_details { Note }
+import ../../share/naming { is_same_spelling, name_key, visible_part }
 import ../../src/buyers { Named }
 import ../../src/orders
 import ./dialogs
