@@ -1,15 +1,12 @@
 // Recording orders, for one buyer or for several in a row.
 import icons { Icon }
-import locale
-import text_search
 import time { Date }
-import unicode
 import widgets/combobox
 import widgets/toasts
 import ../../share/buyer_details { Note }
-import ../../share/naming { is_same_spelling, name_key, visible_part }
 import ../../src/buyers { Named }
 import ../../src/orders
+import ./buyer_matching { offers_for }
 import ./dialogs
 import ./form_parts { FormButtons, FormDialog }
 import ./layout { Field }
@@ -43,6 +40,21 @@ pub view RecordOrdersButton(...button) {
   </button>
 }
 
+type EnterEffect =
+  | field_has_picked  // The field saw the key first, and picked the highlighted buyer itself.
+  | picks             // The dialog picks the highlighted buyer, or else the top one.
+  | saves             // The form gets the key.
+
+// The first Enter picks, so that the date can be seen before a second one saves. The field would
+// leave Enter to the form after a whole name, or with a key such as Shift held. Someone is choosing
+// if they've typed since the last pick, or have opened the list under an empty field.
+table effect_of_enter(is_highlighted: Bool, has_modifier: Bool, is_choosing: Bool) -> EnterEffect {
+  true  | false | _     => :field_has_picked
+  true  | true  | _     => :picks
+  false | _     | true  => :picks
+  false | _     | false => :saves
+}
+
 // This stays open and keeps its date, so that a day's orders can be entered one after another.
 pub view OrdersDialog(today: Date, on.close) {
   var typed = ""  // A pick clears this.
@@ -50,7 +62,7 @@ pub view OrdersDialog(today: Date, on.close) {
   var pick_count = 0
   var usual_day = today
   live everyone = Server.buyers.names()
-  live options = @everyone.map(all => matching(all, @typed))
+  live options = @everyone.map(all => offers_for(all, @typed))
 
   task start_each_day_afresh {
     restart on today
@@ -64,27 +76,31 @@ pub view OrdersDialog(today: Date, on.close) {
     (@usual_day, @typed, @picked) = (day, "", none)
   }
 
-  // After a whole name, or with Shift held, the field leaves Enter to the form, which would save
-  // before the date has been seen. So the buyer is picked here, by starting the field over.
-  fn pick_before_saving(press: KeyEvent, field_text: Str) {
+  // The field only takes a buyer as it starts, so this starts it over.
+  fn pick(take option: combobox.Option) {
+    @picked = option
+    @pick_count += 1
+    @typed = ""
+  }
+
+  // The form saves on any Enter whose default hasn't been prevented, if a buyer is picked.
+  fn handle_enter(press: KeyEvent, field_text: Str) {
     if press.key != "Enter" { return }
-    if press.repeat { press.prevent_default() }
+    if press.repeat { press.prevent_default() }  // Holding Enter down never saves.
 
     // The field doesn't tell us which row is highlighted, but it tells a screen reader.
     rows = Window.find(".form-dialog [role=option]", "aria-selected")
     highlighted = rows.find_where(((is_selected, _)) => is_selected == "true")
-    if highlighted is none {
-      is_choosing = not @typed.is_empty() or (field_text.is_empty() and not rows.is_empty())
-      if not is_choosing { return }
-    } else if not (press.shift or press.ctrl or press.alt or press.meta) {
-      return  // The field has just picked that row, and `options` no longer goes with the rows.
-    }
+    effect = effect_of_enter(
+      is_highlighted: highlighted is not none,
+      has_modifier: press.shift or press.ctrl or press.alt or press.meta,
+      is_choosing: not @typed.is_empty() or (field_text.is_empty() and not rows.is_empty()),
+    )
 
-    option = copy (@options?.get(highlighted else 0) else return)
-    press.prevent_default()
-    @picked = option
-    @pick_count += 1
-    @typed = ""
+    if effect is :picks and @options?.get(highlighted else 0) is some(option) {
+      press.prevent_default()
+      pick(option)
+    }
   }
 
   <FormDialog title="Record orders" subtitle="Enter as many as you have." on.close={on.close()}>
@@ -108,7 +124,7 @@ pub view OrdersDialog(today: Date, on.close) {
             mode={:auto_highlight}
             no_options="No buyer has that name."
             on.search={@typed = value}
-            on.keydown={pick_before_saving(event, value)}
+            on.keydown={handle_enter(event, value)}
             placeholder="Start typing a name"
             required
             autofocus
@@ -122,45 +138,4 @@ pub view OrdersDialog(today: Date, on.close) {
       <FormButtons submit="Save order" cancel="Done" on.cancel={on.close()}/>
     </form>
   </FormDialog>
-}
-
-// The best fit comes first, since Enter picks the top one.
-fn matching(all: [Named], typed: Str) -> List<combobox.Option> {
-  wanted = letters_of(typed)
-  var found = all.filter(buyer => letters_of(buyer.name).contains(wanted))
-  locale.sort_by(edit found, buyer => buyer.name)
-  var ranked = found.map(buyer => (fit_of(buyer.name, typed), option_for(buyer)))
-  ranked.sort_by(((fit, _)) => Int(fit))
-  ranked.truncate(50)
-  ranked.map(((_, option)) => option)
-}
-
-// How well what was typed fits a name that has its letters. The best is first.
-type Fit =
-  | same_spelling
-  | same_name
-  | same_letters
-  | start
-  | start_spaced_otherwise
-  | inside
-  | inside_spaced_otherwise
-
-fn fit_of(name: Str, typed: Str) -> Fit {
-  if letters_of(name) == letters_of(typed) {
-    if is_same_spelling(name, typed) { return :same_spelling }
-    return if name_key(name) == name_key(typed) { :same_name } else { :same_letters }
-  }
-
-  if words_of(name).starts_with(words_of(typed)) { return :start }
-  if letters_of(name).starts_with(letters_of(typed)) { return :start_spaced_otherwise }
-  if words_of(name).contains(words_of(typed)) { :inside } else { :inside_spaced_otherwise }
-}
-
-// These two leave out capitals and accents.
-fn letters_of(text: Str) -> Text { text_search.fold(visible_part(text)) }
-
-fn words_of(text: Str) -> Text { text_search.fold(unicode.words(text).join(" ")) }
-
-fn option_for(buyer: Named) -> combobox.Option {
-  combobox.Option { value: buyer.id, label: buyer.name }
 }
