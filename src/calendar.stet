@@ -1,4 +1,5 @@
-// The farm's calendar. Everyone goes by the date in Poland, so they all see the same flags.
+// Today's date, and checks on a date that someone enters. Everyone goes by the date in Poland, so
+// they all see the same flags. The farm's days off and closures are in farm_calendar.stet.
 import calls
 import time { Date }
 import tzdata
