@@ -99,7 +99,7 @@ pub view OrdersDialog(today: Date, on.close) {
 
     if effect is :picks and @options?.get(highlighted else 0) is some(option) {
       press.prevent_default()
-      pick(option)
+      pick(copy option)
     }
   }
 
