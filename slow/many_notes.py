@@ -3,6 +3,7 @@
 
 Notes can't be imported, so entering them takes over a minute. Run `stet build`, and then this, with
 the length of each note if it isn't to be 60 characters. The most that a note can have is 1000.
+The server's log goes to tmp/many_notes.log.
 """
 import concurrent.futures
 import datetime
@@ -58,14 +59,15 @@ def check(owner, orders):
         assert listed == [(day, f"Buyer {n}", note) for day, n, note in expected[:50]], (typed, listed)
 
 
+(PROJECT / "tmp").mkdir(exist_ok=True)
 os.environ.setdefault("PROGRAM", str(PROJECT / "tmp" / "main"))
 os.environ.setdefault("PORT", "8089")
 os.environ.setdefault("URL", f"http://127.0.0.1:{os.environ['PORT']}")
-with tempfile.TemporaryDirectory() as folder:
+with tempfile.TemporaryDirectory() as folder, open(PROJECT / "tmp" / "many_notes.log", "w") as log:
     os.chdir(folder)
     orders = draw_orders(datetime.date.today() - datetime.timedelta(1))
     for part in range(OWNERS):
-        with running_server(f"owner{part}@example.com") as owner:
+        with running_server(f"owner{part}@example.com", log) as owner:
             enter(owner, [order for order in orders if order[1] % OWNERS == part])
-    with running_server("owner0@example.com") as owner:
+    with running_server("owner0@example.com", log) as owner:
         check(owner, orders)

@@ -1,4 +1,4 @@
-"""Runs the built server for the scripts beside this file, and calls it as the page does."""
+"""Runs the built server for the scripts in test/ and slow/, and calls it as the page does."""
 import contextlib
 import http.client
 import json
@@ -43,10 +43,13 @@ def sign_in(email):
 
 
 @contextlib.contextmanager
-def running_server(email):
-    """Gives a client for the owner who has that address, who is added if they're new."""
+def running_server(email, log=None):
+    """Gives a client for the owner who has that address, who is added if they're new.
+
+    The server logs each request, to the open file `log` if there is one.
+    """
     settings = {"ADMIN_EMAIL": email, "ADMIN_PASSWORD": PASSWORD, "DATA": "data"}
-    server = subprocess.Popen([os.environ["PROGRAM"]], env=os.environ | settings)
+    server = subprocess.Popen([os.environ["PROGRAM"]], env=os.environ | settings, stdout=log, stderr=log)
     try:
         yield sign_in(email)
     finally:
