@@ -40,7 +40,7 @@
 
 ### Dates and orders
 - "Today" is the date in Poland, wherever the server or the reader is.
-- A buyer has one order a day at most. No order, call or closure is dated before the year 2000.
+- A buyer has one order a day at most. No call or closure is dated before the year 2000, just as no order is.
 - "Record orders" keeps the date from one order to the next, until midnight.
 - "Record orders" offers fifty buyers at most. After any whole name come the names that begin with what was typed, and then the rest. Within each of those, names that are spaced as it was typed come first, and then they go as on the Buyers list.
 - In "Record orders", the first Enter, with or without Shift, picks the highlighted buyer, or else the top one, and saves nothing. A second Enter saves, unless a buyer has been highlighted again, but holding the first one down doesn't. In an empty field whose list is closed, Enter picks nobody.
@@ -53,27 +53,25 @@
 
 ### Days off and closures
 - Days off have no start date, so they apply to past gaps too, and the farm's calendar applies to buyers who are added later. Every change to days off or closures takes effect at once, and undoing it brings the old figures back. They stop the clock, but don't take back the silence that came before them.
-- A closure, a buyer's or the farm's, includes its first and last days, and lasts a year at most. Removing one asks first. The farm's calendar lists the one that starts latest first.
+- A closure, a buyer's or the farm's, includes its first and last days. Removing one asks first. The farm's calendar lists the one that starts latest first.
 - A buyer's page shows how many of their orders fell on each day of the week, today and in the 83 days before, and marks the farm's days off. One of those can be the buyer's day off as well, and stays so if the farm gives it up. If the buyer has a rhythm, the page also says how many days were left out of each recent gap and of the present silence, wherever any were.
 - When the farm's days off are refused, the buyers in the way are named, or the first five and how many more. Six or seven days off are refused for the farm's own sake, and name nobody.
 - While the farm is in a closure, the first screen says so, with the reason and the last day. If closures overlap or follow without a break, it gives the last day of them all, and the reason for each that isn't over yet.
 
-### Flags and follow-ups
-- A buyer is flagged as soon as their silence is longer than their usual gap. They're *quiet* once it's one and a half times that gap and at least three days beyond it, and *running late* until then. Quiet buyers rank first.
-- "Furthest beyond" is counted in usual gaps, and not in days. A bistro that orders every 3 days and has been silent for 12 ranks above a shop that orders every 30 and has been silent for 45.
-- Only a flagged buyer can be given a new follow-up, and a follow-up is only assigned or handed to someone who can sign in. It stays with a seller who is disabled, and is marked so, until the owner hands it over.
-- A buyer's past orders can't be removed while their follow-up is open.
-- Removing the order that closed a follow-up opens it again, unless another order or follow-up has come since, or fewer than three orders are left. A follow-up that was called off doesn't count as having come since, and leaves nothing in the history or the results. An order that's credited to an earlier follow-up does count.
+### Follow-ups and losses
+- A follow-up is only assigned or handed to someone who can sign in. It stays with a seller who is disabled, and is marked so, until the owner hands it over.
+- Removing the order that closed a follow-up opens it again, unless another order or follow-up has come since, or fewer than three orders are left. An order has come since even if it's credited to an earlier follow-up. A follow-up that was called off doesn't count as having come since, and leaves nothing in the history or the results.
 - A loss whose reason is "Something else" needs a note.
 - Reopening a loss erases its reason and note from the history and the results. The owner is first shown both and asked, and is asked again if the loss has changed meanwhile.
-- A lost buyer isn't flagged. An order from the day of the loss or later puts them back in the book, and an order from before it, entered late, doesn't. A buyer who has an open follow-up isn't lost, even if the order that brought them back has been removed.
+- An order from the day of a loss or later puts the buyer back in the book, and an order from before it, entered late, doesn't. A buyer who has an open follow-up isn't lost, even if the order that brought them back has been removed.
 
 ### The results
-- A result goes to the seller who had the follow-up when it closed. A period goes by the date of the result's order, and not by when that was entered. That order is found as follows.
+- A period goes by the date of a result's order, and not by when that was entered. That order is found as follows.
   - While the order that closed the follow-up is in the book, it's the buyer's first order while the follow-up was open. If none is dated then, it's their last one before that. When an import closes a follow-up, the buyer's newest line is the order that closed it.
+  - Earlier releases didn't save which order closed a follow-up. For those, it's taken to be the last order of that silence which was entered by whoever closed it, is dated no later than the day it closed, and wasn't awaited by a later follow-up. If there's none, it counts as removed.
   - If several follow-ups' orders were removed, the earliest gets an order first, even one that a later follow-up had got in place of its own. The next one's silence begins after that order, and one that gets none has no row.
   - For "Lost, then came back", it's the first order from the day of the loss. That isn't a credit, so a later follow-up can have the same order.
-- An order came "after a call" if someone spoke to the buyer or left a message, after their previous order and no later than the day of the new one. It doesn't matter who called, whether that was before the assignment, or whether it was logged after the order. A call that nobody answered doesn't count.
+- For "after a call", it doesn't matter who called, whether that was before the assignment, or whether it was logged after the order. A call that nobody answered doesn't count.
 - The search on Results finds a reason for a loss by the words that are shown for it, and by no others.
 
 ### Importing
@@ -86,4 +84,4 @@
 - A search is split into words at any kind of space. A note matches if it has every word, in any order, even inside a longer word.
 - A search ignores capitals and the marks on ą ć ę ł ń ó ś ź ż, typed or saved. Any other letter or sign matches only itself, so "cafe" doesn't find "café", and a hyphen doesn't find a dash.
 - A search needs two characters apart from spaces, and takes 100 at most in all. Otherwise it says which is wrong, and lists nothing. A letter and its mark are one character.
-- A search runs when Search or Enter is pressed, and its results then follow the book. It says how many entries match, and lists the first 50. The newest day comes first, then buyers go by name, and one buyer's entries go as in their history. Picking one opens its buyer's page, and Back returns to the same search.
+- A search runs when Search or Enter is pressed, and its results then follow the book. It says how many entries match, and lists the first 50. Within a day, buyers go by name, and one buyer's entries go as in their history. Picking one opens its buyer's page, and Back returns to the same search.

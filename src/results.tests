@@ -109,6 +109,32 @@ test "the owner sees who ordered again and who was lost, and why" with scenarios
   })
 }
 
+const readme_orders = """
+  Bistro Kurka; 01.12.2026; restaurant; Tarnów
+  Bistro Kurka; 08.12.2026
+  Bistro Kurka; 15.12.2026
+  Sklep u Zosi; 10.12.2026; shop; Bochnia
+  """
+
+test "the steps in README.md lead from an import to a result" with scenarios, test_tabs {
+  at_the_farm(farm => {
+    tab = farm.owner.open_tab("/")
+    tab.click("Import past orders")
+    tab.type("Orders", readme_orders)
+    for target in ["Import orders", "Quiet"] { tab.click(target) }
+    expect tab.texts(css(".quiet h3, .late h3")) == ["Bistro Kurka"]
+    for target in ["Assign Bistro Kurka", "To Owner"] { tab.click(target) }
+    tab.click(css("nav a[href='/follow-ups']"))
+    for label in ["Log call", "Save call", "They ordered", "Save order"] {
+      tab.click(css("button", text: label))
+    }
+
+    tab.click("Results")
+    expect tab.texts(css("tbody td"))
+      == ["Bistro Kurka", "Ordered after a call", "1 Mar 2027", "Owner", "1", ""]
+  })
+}
+
 test "a period of 30 days is today and the 29 before it" with scenarios, test_tabs {
   at_the_farm(farm => {
     for days in [29, 30] {
