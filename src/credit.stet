@@ -38,6 +38,8 @@ pub fn credits_in(db: State) -> Credits {
     }
 
     (buyer_id, id) = row.key()
+
+    // Whatever is taken went to one of this buyer's earlier follow-ups.
     prove every day: Date {
       if taken.has((buyer_id, day)) {
         any earlier_id: Text {
@@ -143,6 +145,7 @@ fn guess_closing_order(db: State, buyer_id: Str, id: Str, closed: ClosedFollowUp
   by_then = orders_between(db, buyer_id, closed.follow_up.last_order, closed.closed_on)
   var last: Date? = none
   for done, day in by_then {
+    // `last` is one that could have closed it, and no later one so far could have.
     invariant if last is some(found) { could_have_closed(db, buyer_id, id, found) }
     invariant every i in 0..done {
       if could_have_closed(db, buyer_id, id, by_then[i]) {

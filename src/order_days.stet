@@ -8,13 +8,8 @@ pub fn last_order(db: State, buyer_id: Str) -> Date? {
     if db.orders.has((buyer_id, day)) { result is some(last) and day <= last }
   }
 
-  db.orders.all()
-    .under(buyer_id)
-    .reversed()
-    .limit(1)
-    .keys()
-    .first()
-    .map(((_, ordered_on)) => ordered_on)
+  newest = db.orders.all().under(buyer_id).reversed().limit(1).keys()
+  newest.first().map(((_, ordered_on)) => ordered_on)
 }
 
 pub fn has_ordered_since(db: State, buyer_id: Str, day: Date) -> Bool {
